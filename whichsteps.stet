@@ -4,5 +4,10 @@
 pub module
 
 import ./src/gap
+import ./src/series
 
 pub type Gap = gap.Gap
+pub type Step = series.Step
+pub type IfEarly = series.IfEarly
+pub type Series = series.Series
+pub type InvalidSeries = series.InvalidSeries

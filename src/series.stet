@@ -1,0 +1,45 @@
+// The series that a user defines.
+
+import ./gap { Gap }
+
+// Both gaps run from the last event that counts, so they don't apply to the first step that's done.
+pub data Step {
+  kind: Text,
+  substitutes: List<Text> = [],
+  min_gap: Gap = :days(0),
+  max_gap: Gap? = none,
+  if_early: IfEarly = :keep_wait,
+}
+
+// What an event that comes too early does. A restart counts the minimum gap from that event.
+pub type IfEarly = keep_wait | restart_wait
+
+pub type Series { pub readonly name: Text, pub readonly steps: List<Step> }
+
+pub type InvalidSeries = no_steps(series: Text) | min_exceeds_max(series: Text, step: Size)
+
+InvalidSeries is Shown {
+  fn text(self) -> Text {
+    match self {
+      :no_steps(series) => "{series} has no steps"
+      :min_exceeds_max(series, step) =>
+        "the minimum gap of steps[{step}] in {series} can be longer than its maximum"
+    }
+  }
+}
+
+pub fn Series.new(take name: Text, take steps: List<Step>) -> Series fails InvalidSeries {
+  // An empty series would be complete for everyone, and so would always be the best.
+  if steps.is_empty() { fail :no_steps(name) }
+  if steps.find_where(step => step.can_be_impossible()) is some(step) {
+    fail :min_exceeds_max(name, step)
+  }
+
+  Series { name, steps }
+}
+
+pub fn Step.accepts(self, kind: Str) -> Bool { @kind == kind or @substitutes.has(kind) }
+
+fn Step.can_be_impossible(self) -> Bool {
+  @max_gap is some(max_gap) and @min_gap.can_exceed(max_gap)
+}
