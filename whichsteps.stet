@@ -6,6 +6,8 @@ pub module
 import ./src/gap
 import ./src/series
 
+pub type IfLate = series.IfLate
+
 pub type Gap = gap.Gap
 pub type Step = series.Step
 pub type IfEarly = series.IfEarly

@@ -14,7 +14,14 @@ pub data Step {
 // What an event that comes too early does. A restart counts the minimum gap from that event.
 pub type IfEarly = keep_wait | restart_wait
 
-pub type Series { pub readonly name: Text, pub readonly steps: List<Step> }
+// What happens to a series when a step misses its deadline.
+pub type IfLate = end | start_over
+
+pub type Series {
+  pub readonly name: Text,
+  pub readonly steps: List<Step>,
+  pub readonly if_late: IfLate,
+}
 
 pub type InvalidSeries = no_steps(series: Text) | min_exceeds_max(series: Text, step: Size)
 
@@ -28,14 +35,15 @@ InvalidSeries is Shown {
   }
 }
 
-pub fn Series.new(take name: Text, take steps: List<Step>) -> Series fails InvalidSeries {
+pub fn Series.new(take name: Text, take steps: List<Step>, if_late: IfLate = :end) -> Series
+    fails InvalidSeries {
   // An empty series would be complete for everyone, and so would always be the best.
   if steps.is_empty() { fail :no_steps(name) }
   if steps.find_where(step => step.can_be_impossible()) is some(step) {
     fail :min_exceeds_max(name, step)
   }
 
-  Series { name, steps }
+  Series { name, steps, if_late }
 }
 
 pub fn Step.accepts(self, kind: Str) -> Bool { @kind == kind or @substitutes.has(kind) }

@@ -12,16 +12,20 @@ pub type Verdict =
   | counts(step: Size)
   // `earliest` is the date that this event should have waited for.
   | too_early(step: Size, earliest: Date, restarted_wait: Bool)
+  | too_late(step: Size, latest: Date)
   | extra(ExtraReason)
 
 pub type ExtraReason =
   | not_due  // The step that was due doesn't accept this kind.
   | series_over
 
-// The days on which a step can be done.
-pub data Window { step: Size, earliest: Date }
+// The days on which a step can be done, including both ends.
+pub data Window { step: Size, earliest: Date, latest: Date? }
 
-pub type Stage = due(Window) | complete
+// A step that missed its deadline. If `earliest` is after `latest`, a restarted wait was the cause.
+pub data Lapse { step: Size, earliest: Date, latest: Date }
+
+pub type Stage = due(Window) | complete | ended
 
 pub data PastYear9999 { series: Text, step: Size }
 
@@ -37,15 +41,26 @@ const first_date = Date { year: 0, month: 1, day: 1 }
 pub type Tracker {
   pub readonly series: read Series,
   pub readonly counted: List<Counted> = [],
+  pub readonly lapses: List<Lapse> = [],
   pub readonly stage: Stage,
 }
 
 pub fn Tracker.new(series: Series) -> Tracker { Tracker { series, stage: stage_after(series, []) } }
 
+// Lets time pass, which may take the step that's due past its deadline.
+pub fn Tracker.advance_to(edit self, date: Date) {
+  if @stage is :due(window) and window.latest is some(latest) and date > latest {
+    @lapse(Lapse { step: window.step, earliest: window.earliest, latest })
+  }
+}
+
 // Judges the event that has this position in the history. Events are recorded in order of date.
 pub fn Tracker.record(edit self, event: Event, position: Size) -> Verdict {
-  :due(window) = @stage else return :extra(:series_over)
-  if not @series.steps[window.step].accepts(event.kind) { return :extra(:not_due) }
+  @advance_to(event.date)
+  :due(window) = @stage else return @judge_for_missed_step(event) else :extra(:series_over)
+  if not @series.steps[window.step].accepts(event.kind) {
+    return @judge_for_missed_step(event) else :extra(:not_due)
+  }
 
   if event.date < window.earliest {
     restarted_wait = @series.steps[window.step].if_early is :restart_wait
@@ -57,21 +72,54 @@ pub fn Tracker.record(edit self, event: Event, position: Size) -> Verdict {
   :counts(window.step)
 }
 
+// Recognizes an event that was meant for the step that lapsed, until a new attempt is under way.
+fn Tracker.judge_for_missed_step(self, event: Event) -> Verdict? {
+  if @stage is not :ended and not @counted.is_empty() { return none }
+  missed = try @lapses.last()
+  if not @series.steps[missed.step].accepts(event.kind) { return none }
+
+  if event.date > missed.latest {
+    :too_late(missed.step, missed.latest)
+  } else {
+    :too_early(missed.step, missed.earliest, restarted_wait: false)
+  }
+}
+
 fn Tracker.count(edit self, take entry: Counted) {
   @counted.push(entry)
   @stage = stage_after(@series, @counted)
 }
 
 fn Tracker.restart_wait(edit self, window: Window, start: Date) {
-  @stage = :due(Window { ..window, earliest: end_of_wait(@series, window.step, start) })
+  earliest = end_of_wait(@series, window.step, start)
+
+  // The deadline stays, or an event that doesn't count could stretch the maximum gap.
+  if window.latest is some(latest) and earliest > latest {
+    @lapse(Lapse { step: window.step, earliest, latest })
+  } else {
+    @stage = :due(Window { ..window, earliest })
+  }
+}
+
+fn Tracker.lapse(edit self, lapse: Lapse) {
+  @lapses.push(lapse)
+  match @series.if_late {
+    :end => @stage = :ended
+    :start_over => {
+      @counted.clear()
+      @stage = stage_after(@series, [])
+    }
+  }
 }
 
 fn stage_after(series: Series, counted: [Counted]) -> Stage {
-  last = counted.last() else return :due(Window { step: 0, earliest: first_date })
+  last = counted.last() else return :due(Window { step: 0, earliest: first_date, latest: none })
   step = last.step + 1
   if step == series.steps.size { return :complete }
 
-  :due(Window { step, earliest: end_of_wait(series, step, last.date) })
+  // No date can miss a deadline that's past the year 9999, so that's as good as none.
+  latest = series.steps[step].max_gap?.after(last.date)
+  :due(Window { step, earliest: end_of_wait(series, step, last.date), latest })
 }
 
 fn end_of_wait(series: Series, step: Size, start: Date) -> Date {

@@ -51,3 +51,43 @@ test "a wait that runs off the calendar is a failure" {
     step: 1,
   }
 }
+
+const timed_exam = Step { ..exam, max_gap: :days(15) }
+
+test "a step counts through the day that its maximum gap ends" {
+  expect verdicts(Series("Course", [class, timed_exam]), "class 0, exam 15")
+    == [:counts(0), :counts(1)]
+}
+
+test "a missed deadline ends the series" {
+  expect verdicts(Series("Course", [class, timed_exam]), "class 0, exam 16, class 17, exam 27")
+    == [:counts(0), :too_late(1, day(15)), :extra(:series_over), :too_late(1, day(15))]
+}
+
+test "a series can start over after a missed deadline" {
+  series = Series("Course", [class, timed_exam], if_late: :start_over)
+  expect verdicts(series, "class 0, exam 16, class 17, exam 27, exam 28")
+    == [:counts(0), :too_late(1, day(15)), :counts(0), :counts(1), :extra(:series_over)]
+}
+
+test "a late event begins the new attempt if it suits the first step" {
+  series = Series("Course", [timed_exam, timed_exam], if_late: :start_over)
+  expect verdicts(series, "exam 0, exam 16, exam 26") == [:counts(0), :counts(0), :counts(1)]
+}
+
+test "a restarted wait doesn't move the deadline" {
+  series = Series("Course", [class, Step { ..timed_exam, if_early: :restart_wait }])
+  expect verdicts(series, "class 0, exam 5, exam 15")[2] == :counts(1)
+  expect verdicts(series, "class 0, exam 5, exam 16")[2] == :too_late(1, day(15))
+}
+
+test "a wait that's restarted past the deadline misses it at once" {
+  steps: List<Step> = [class, Step { ..timed_exam, if_early: :restart_wait }]
+  expect verdicts(Series("Course", steps), "class 0, exam 6, exam 15, exam 16")[1..] == [
+    :too_early(1, day(10), restarted_wait: true),
+    :too_early(1, day(16), restarted_wait: false),
+    :too_late(1, day(15)),
+  ]
+
+  expect verdicts(Series("Course", steps, :start_over), "class 0, exam 6, class 7")[2] == :counts(0)
+}
