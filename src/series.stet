@@ -46,6 +46,8 @@ pub fn Series.new(take name: Text, take steps: List<Step>, if_late: IfLate = :en
   Series { name, steps, if_late }
 }
 
+pub fn Step.kinds(self) -> List<Text> { [@kind] + @substitutes }
+
 pub fn Step.accepts(self, kind: Str) -> Bool { @kind == kind or @substitutes.has(kind) }
 
 fn Step.can_be_impossible(self) -> Bool {

@@ -18,9 +18,12 @@ pub type Verdict =
 pub type ExtraReason =
   | not_due  // The step that was due doesn't accept this kind.
   | series_over
+  | expired  // It filled a step, but the series has started over since.
 
 // The days on which a step can be done, including both ends.
 pub data Window { step: Size, earliest: Date, latest: Date? }
+
+pub fn Window.first_day_from(self, today: Date) -> Date { max(@earliest, today) }
 
 // A step that missed its deadline. If `earliest` is after `latest`, a restarted wait was the cause.
 pub data Lapse { step: Size, earliest: Date, latest: Date }

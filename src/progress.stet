@@ -1,0 +1,102 @@
+// Judges a whole history under one series, and looks ahead to its finish.
+
+import time { Date }
+import ./series { Series }
+import ./tracker { Counted, Event, Lapse, PastYear9999, Tracker, Verdict }
+
+// Where a subject stands in one series.
+pub data Progress {
+  series: Text,
+  status: Status,
+  verdicts: List<Verdict>,  // One for each event, in the order that the history gave them.
+  counted: List<Counted>,   // In the order of the steps.
+  lapses: List<Lapse>,
+  plan: List<Planned>,  // Each step that remains, done with its own kind on its earliest date.
+}
+
+pub type Status = open(NextStep) | complete | ended
+
+// An event of any of these kinds counts on any day from `earliest` through `latest`.
+pub data NextStep { step: Size, kinds: List<Text>, earliest: Date, latest: Date? }
+
+pub data Planned { step: Size, kind: Text, date: Date }
+
+pub data FutureEvent { event: Size, date: Date }
+
+FutureEvent is Shown {
+  fn text(self) -> Text { "history[{@event}] is dated {@date}, which is after today" }
+}
+
+// The date of the last step, whether it's done or planned. It's none if the series has ended.
+pub fn Progress.finish(self) -> Date? {
+  match @status {
+    :open(_) => @plan.last()?.date
+    :complete => @counted.last()?.date
+    :ended => none
+  }
+}
+
+pub fn judge(series: Series, history: [Event], today: Date) -> Progress
+    fails FutureEvent | PastYear9999 {
+  // A mistyped year would otherwise complete a series with a step that nobody has done.
+  if history.find_where(event => event.date > today) is some(event) {
+    fail FutureEvent { event, date: history[event].date }
+  }
+
+  var tracker = Tracker(series)
+  var verdicts = List.filled(history.size, Verdict.extra(:expired))
+  for position in in_date_order(history) {
+    verdict = tracker.record(history[position], position)
+    if verdict is not :counts(_) { verdicts[position] = verdict }
+  }
+
+  // Of the events that filled a step, those that a fresh start has dropped stay expired.
+  tracker.advance_to(today)
+  for entry in tracker.counted { verdicts[entry.event] = :counts(entry.step) }
+
+  Progress {
+    series: series.name,
+    status: status_of(tracker, today),
+    verdicts,
+    counted: tracker.counted,
+    lapses: tracker.lapses,
+    plan: plan_from(tracker, history.size, today),
+  }
+}
+
+// The events' positions, earliest first. Those of one day stay in the history's order.
+fn in_date_order(history: [Event]) -> List<Size> {
+  var positions = List<Size>.filled_by(history.size, position => position)
+  positions.sort_by_int(position => history[position].date.day_number())
+  positions
+}
+
+fn status_of(tracker: Tracker, today: Date) -> Status {
+  match tracker.stage {
+    :due(window) => :open(NextStep {
+      step: window.step,
+      kinds: tracker.series.steps[window.step].kinds(),
+      earliest: window.first_day_from(today),
+      latest: window.latest,
+    })
+    :complete => :complete
+    :ended => :ended
+  }
+}
+
+// Each planned event goes through the tracker, so the plan obeys the same rules as a history.
+fn plan_from(take tracker: Tracker, history_size: Size, today: Date) -> List<Planned> {
+  var plan = List<Planned>()
+  while tracker.stage is :due(window) {
+    event = Event {
+      kind: tracker.series.steps[window.step].kind,
+      date: window.first_day_from(today),
+    }
+
+    :counts(step) = tracker.record(event, history_size + plan.size)
+      else panic("an event on the earliest date counts")
+    plan.push(Planned { step, kind: event.kind, date: event.date })
+  }
+
+  plan
+}
