@@ -3,13 +3,60 @@
 
 pub module
 
+import time { Date }
 import ./src/gap
+import ./src/progress { judge }
 import ./src/series
+import ./src/tracker
 
-pub type IfLate = series.IfLate
-
-pub type Gap = gap.Gap
-pub type Step = series.Step
-pub type IfEarly = series.IfEarly
+// What the user defines.
 pub type Series = series.Series
+pub type Step = series.Step
+pub type Gap = gap.Gap
+pub type IfEarly = series.IfEarly
+pub type IfLate = series.IfLate
+pub type Event = tracker.Event
+
+// What an assessment holds.
+pub type Progress = progress.Progress
+pub type Status = progress.Status
+pub type NextStep = progress.NextStep
+pub type Planned = progress.Planned
+pub type Verdict = tracker.Verdict
+pub type ExtraReason = tracker.ExtraReason
+pub type Counted = tracker.Counted
+pub type Lapse = tracker.Lapse
+
+// Failures.
 pub type InvalidSeries = series.InvalidSeries
+pub type FutureEvent = progress.FutureEvent
+pub type PastYear9999 = tracker.PastYear9999
+
+// `progress` has an entry for each series, in the order that they were given.
+pub data Assessment { progress: List<Progress> }
+
+// Judges a history under each series, as of `today`. The history needn't be sorted, but the events
+// of one day have to be listed in the order that they happened.
+pub fn assess(alternatives: [Series], history: [Event], today: Date) -> Assessment
+    fails FutureEvent | PastYear9999 {
+  Assessment { progress: alternatives.map(alternative => judge(alternative, history, today)) }
+}
+
+// Returns the series that finished first or can finish soonest, or none if they've all ended. A tie
+// goes to the one with the fewest steps left, and then to the one that was given first.
+pub fn Assessment.best(self) -> read Progress? {
+  var best: read Progress? = none
+  for candidate in @progress {
+    if candidate.status is :ended { continue }
+    if best is some(leader) and not is_ahead(candidate, leader) { continue }
+    best = candidate
+  }
+
+  best
+}
+
+fn is_ahead(a: Progress, b: Progress) -> Bool {
+  b_finish = b.finish() else return false
+  a_finish = a.finish() else return true
+  (a_finish, a.plan.size) < (b_finish, b.plan.size)
+}

@@ -1,0 +1,49 @@
+import ./src/helpers { day, events }
+
+fn repeated(name: Str, kind: Str, count: Size, days_apart: Size) -> Series {
+  Series(name, List.filled(count, Step { kind, min_gap: :days(days_apart), max_gap: :days(60) }))
+}
+
+fn best_name(alternatives: [Series], history: Str, today: Int) -> Text? {
+  assessment = assess(alternatives, events(history), day(today))
+  (try assessment.best()).series
+}
+
+test "each series judges the same events for itself" {
+  assessment = assess(
+    [repeated("Slow", "class", 2, 30), repeated("Fast", "class", 3, 7)],
+    events("class 0, class 7"),
+    day(7),
+  )
+  expect assessment.progress[0].verdicts
+    == [:counts(0), :too_early(1, day(30), restarted_wait: false)]
+  expect assessment.progress[1].verdicts == [:counts(0), :counts(1)]
+}
+
+test "the soonest finish wins, even with more steps to do" {
+  alternatives = [repeated("Two", "class", 2, 30), repeated("Three", "class", 3, 7)]
+  expect best_name(alternatives, "class 0", 22) == "Three"
+  expect best_name(alternatives, "class 0", 24) == "Two"
+}
+
+test "a tie goes to the fewest steps left, and then to the first series" {
+  alternatives = [
+    repeated("Three", "class", 3, 7),
+    repeated("Two", "class", 2, 14),
+    repeated("Twin", "class", 2, 14),
+  ]
+  expect best_name(alternatives, "", 0) == "Two"
+}
+
+test "a complete series beats one that could finish today, and the first completed stays best" {
+  alternatives = [repeated("Exam", "exam", 1, 0), repeated("Class", "class", 1, 0)]
+  expect best_name(alternatives, "class 5", 5) == "Class"
+  expect best_name(alternatives, "class 5, exam 6", 9) == "Class"
+}
+
+test "a series that has ended is never the best" {
+  alternatives = [repeated("Class", "class", 2, 1), repeated("Exam", "exam", 9, 50)]
+  expect best_name(alternatives, "class 0", 61) == "Exam"
+  expect best_name(alternatives, "class 0, exam 0", 61) is none
+  expect best_name([], "class 0", 0) is none
+}
