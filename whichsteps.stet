@@ -4,6 +4,7 @@
 pub module
 
 import time { Date }
+import ./src/condition
 import ./src/gap
 import ./src/progress { judge }
 import ./src/series
@@ -13,6 +14,7 @@ import ./src/tracker
 pub type Series = series.Series
 pub type Step = series.Step
 pub type Gap = gap.Gap
+pub type Condition = condition.Condition
 pub type IfEarly = series.IfEarly
 pub type IfLate = series.IfLate
 pub type Event = tracker.Event
@@ -36,10 +38,17 @@ pub type PastYear9999 = tracker.PastYear9999
 pub data Assessment { progress: List<Progress> }
 
 // Judges a history under each series, as of `today`. The history needn't be sorted, but the events
-// of one day have to be listed in the order that they happened.
-pub fn assess(alternatives: [Series], history: [Event], today: Date) -> Assessment
-    fails FutureEvent | PastYear9999 {
-  Assessment { progress: alternatives.map(alternative => judge(alternative, history, today)) }
+// of one day have to be listed in the order that they happened. `facts` says what's true of the
+// subject, for the conditions that skip steps.
+pub fn assess(
+  alternatives: [Series],
+  history: [Event],
+  today: Date,
+  facts: [Text] = [],
+) -> Assessment fails FutureEvent | PastYear9999 {
+  Assessment {
+    progress: alternatives.map(alternative => judge(alternative, history, today, facts)),
+  }
 }
 
 // Returns the series that finished first or can finish soonest, or none if they've all ended. A tie
@@ -55,6 +64,7 @@ pub fn Assessment.best(self) -> read Progress? {
   best
 }
 
+// A series with no finish date had every step skipped, and nothing is sooner than that.
 fn is_ahead(a: Progress, b: Progress) -> Bool {
   b_finish = b.finish() else return false
   a_finish = a.finish() else return true

@@ -47,3 +47,39 @@ test "a series that has ended is never the best" {
   expect best_name(alternatives, "class 0, exam 0", 61) is none
   expect best_name([], "class 0", 0) is none
 }
+
+fn course() -> Series {
+  Series("Course", [
+    Step { kind: "class", substitutes: ["intensive"], skip_if: :fact("licensed") },
+    Step { kind: "practice", min_gap: :days(5), skip_if: :counted("intensive", at_least: 1) },
+    Step { kind: "exam", min_gap: :days(10), max_gap: :days(20) },
+  ])
+}
+
+test "when the first step is skipped, the next has no wait" {
+  found = assess([course()], events("class 0"), day(1), facts: ["licensed"]).progress[0]
+  expect found.skipped == [0] and found.verdicts == [:extra(:not_due)]
+  expect found.status
+    == :open(NextStep { step: 1, kinds: ["practice"], earliest: day(1), latest: none })
+}
+
+test "after a skipped step, the gaps run from the last event that counts" {
+  found = assess([course()], events("intensive 0"), day(1)).progress[0]
+  expect found.skipped == [1]
+  expect found.status
+    == :open(NextStep { step: 2, kinds: ["exam"], earliest: day(10), latest: day(20) })
+}
+
+test "the plan leaves out the steps that it will skip, but doesn't assume a substitute" {
+  refresher = Step { kind: "refresher", skip_if: :counted("class", at_least: 1) }
+  assessment = assess([course(), Series("Short", [Step { kind: "class" }, refresher])], [], day(0))
+  expect assessment.progress.map(found => found.plan.size) == [3, 1]
+}
+
+test "a series whose steps are all skipped is complete, and is the best" {
+  waived = Series("Waived", [Step { kind: "exam", skip_if: :fact("licensed") }])
+  done = repeated("Class", "class", 1, 0)
+  assessment = assess(each([done, waived], [waived, done]), events("class 0"), day(0), ["licensed"])
+  best = try assessment.best()
+  expect best.series == "Waived" and best.status == :complete and best.finish() is none
+}

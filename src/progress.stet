@@ -10,6 +10,7 @@ pub data Progress {
   status: Status,
   verdicts: List<Verdict>,  // One for each event, in the order that the history gave them.
   counted: List<Counted>,   // In the order of the steps.
+  skipped: List<Size>,      // The steps that have been passed over so far.
   lapses: List<Lapse>,
   plan: List<Planned>,  // Each step that remains, done with its own kind on its earliest date.
 }
@@ -27,7 +28,8 @@ FutureEvent is Shown {
   fn text(self) -> Text { "history[{@event}] is dated {@date}, which is after today" }
 }
 
-// The date of the last step, whether it's done or planned. It's none if the series has ended.
+// The date of the last step, whether it's done or planned. It's none if the series has ended, or if
+// every step was skipped.
 pub fn Progress.finish(self) -> Date? {
   match @status {
     :open(_) => @plan.last()?.date
@@ -36,14 +38,14 @@ pub fn Progress.finish(self) -> Date? {
   }
 }
 
-pub fn judge(series: Series, history: [Event], today: Date) -> Progress
+pub fn judge(series: Series, history: [Event], today: Date, facts: [Text] = []) -> Progress
     fails FutureEvent | PastYear9999 {
   // A mistyped year would otherwise complete a series with a step that nobody has done.
   if history.find_where(event => event.date > today) is some(event) {
     fail FutureEvent { event, date: history[event].date }
   }
 
-  var tracker = Tracker(series)
+  var tracker = Tracker(series, facts)
   var verdicts = List.filled(history.size, Verdict.extra(:expired))
   for position in in_date_order(history) {
     verdict = tracker.record(history[position], position)
@@ -59,6 +61,7 @@ pub fn judge(series: Series, history: [Event], today: Date) -> Progress
     status: status_of(tracker, today),
     verdicts,
     counted: tracker.counted,
+    skipped: tracker.skipped(),
     lapses: tracker.lapses,
     plan: plan_from(tracker, history.size, today),
   }

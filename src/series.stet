@@ -1,5 +1,6 @@
 // The series that a user defines.
 
+import ./condition { Condition }
 import ./gap { Gap }
 
 // Both gaps run from the last event that counts, so they don't apply to the first step that's done.
@@ -9,6 +10,7 @@ pub data Step {
   min_gap: Gap = :days(0),
   max_gap: Gap? = none,
   if_early: IfEarly = :keep_wait,
+  skip_if: Condition? = none,
 }
 
 // What an event that comes too early does. A restart counts the minimum gap from that event.

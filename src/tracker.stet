@@ -43,12 +43,15 @@ const first_date = Date { year: 0, month: 1, day: 1 }
 
 pub type Tracker {
   pub readonly series: read Series,
+  pub readonly facts: [Text],
   pub readonly counted: List<Counted> = [],
   pub readonly lapses: List<Lapse> = [],
   pub readonly stage: Stage,
 }
 
-pub fn Tracker.new(series: Series) -> Tracker { Tracker { series, stage: stage_after(series, []) } }
+pub fn Tracker.new(series: Series, facts: [Text] = []) -> Tracker {
+  Tracker { series, facts, stage: stage_after(series, facts, []) }
+}
 
 // Lets time pass, which may take the step that's due past its deadline.
 pub fn Tracker.advance_to(edit self, date: Date) {
@@ -75,6 +78,18 @@ pub fn Tracker.record(edit self, event: Event, position: Size) -> Verdict {
   :counts(window.step)
 }
 
+// The steps that were passed over on the way to where the series stands.
+pub fn Tracker.skipped(self) -> List<Size> {
+  reached = match @stage {
+    :due(window) => window.step
+    :complete => @series.steps.size
+    :ended => @lapses.last()?.step else panic("only a lapse ends a series")
+  }
+
+  filled = Set.of(@counted.map(entry => entry.step))
+  List<Size>.filled_by(reached, step => step).filter(step => not filled.has(step))
+}
+
 // Recognizes an event that was meant for the step that lapsed, until a new attempt is under way.
 fn Tracker.judge_for_missed_step(self, event: Event) -> Verdict? {
   if @stage is not :ended and not @counted.is_empty() { return none }
@@ -90,7 +105,7 @@ fn Tracker.judge_for_missed_step(self, event: Event) -> Verdict? {
 
 fn Tracker.count(edit self, take entry: Counted) {
   @counted.push(entry)
-  @stage = stage_after(@series, @counted)
+  @stage = stage_after(@series, @facts, @counted)
 }
 
 fn Tracker.restart_wait(edit self, window: Window, start: Date) {
@@ -110,19 +125,28 @@ fn Tracker.lapse(edit self, lapse: Lapse) {
     :end => @stage = :ended
     :start_over => {
       @counted.clear()
-      @stage = stage_after(@series, [])
+      @stage = stage_after(@series, @facts, [])
     }
   }
 }
 
-fn stage_after(series: Series, counted: [Counted]) -> Stage {
-  last = counted.last() else return :due(Window { step: 0, earliest: first_date, latest: none })
-  step = last.step + 1
-  if step == series.steps.size { return :complete }
+fn stage_after(series: Series, facts: [Text], counted: [Counted]) -> Stage {
+  step = next_required_step(series, facts, counted) else return :complete
+  last = counted.last() else return :due(Window { step, earliest: first_date, latest: none })
 
   // No date can miss a deadline that's past the year 9999, so that's as good as none.
   latest = series.steps[step].max_gap?.after(last.date)
   :due(Window { step, earliest: end_of_wait(series, step, last.date), latest })
+}
+
+fn next_required_step(series: Series, facts: [Text], counted: [Counted]) -> Size? {
+  start = if counted.last() is some(last) { last.step + 1 } else { 0 }
+  for step in start..series.steps.size {
+    is_skipped = series.steps[step].skip_if is some(condition) and condition.holds(facts, counted)
+    if not is_skipped { return step }
+  }
+
+  none
 }
 
 fn end_of_wait(series: Series, step: Size, start: Date) -> Date {

@@ -1,0 +1,22 @@
+// The conditions under which a step is skipped.
+
+import ./tracker { Counted }
+
+// None of these looks at the date. One that did could change between the day that a step is offered
+// and the day that it's done, and the event would then be turned away.
+pub type Condition =
+  | fact(Text)                           // The subject has this fact.
+  | counted(kind: Text, at_least: Size)  // This many of the earlier steps were filled by this kind.
+  | all_of(List<Condition>)
+  | any_of(List<Condition>)
+  | none_of(List<Condition>)
+
+pub fn Condition.holds(self, facts: [Text], counted: [Counted]) -> Bool {
+  match self {
+    :fact(name) => facts.has(name)
+    :counted(kind, at_least) => counted.count(entry => entry.kind == kind) >= at_least
+    :all_of(parts) => parts.all(part => part.holds(facts, counted))
+    :any_of(parts) => parts.any(part => part.holds(facts, counted))
+    :none_of(parts) => not parts.any(part => part.holds(facts, counted))
+  }
+}
