@@ -1,0 +1,149 @@
+// Compares the package with a slow model that lives through a history one day at a time. The model
+// shares the package's types and calls none of its functions.
+
+import time { Date }
+import whichsteps { Condition, Event, Gap, Lapse, NextStep, Series, Status, Verdict }
+import ./worlds { World }
+
+data Done { step: Size, position: Size, event: Event }
+
+type Model {
+  series: Series,
+  facts: List<Text>,
+  done: List<Done> = [],
+  waiting_since: Date? = none,
+  lapses: List<Lapse> = [],
+  missed: Lapse? = none,
+  verdicts: List<Verdict> = [],
+}
+
+fn plus(date: Date, gap: Gap) -> Date {
+  end = match gap {
+    :days(count) => date.plus_days(count)
+    :weeks(count) => date.plus_days(7 * count)
+    :months(count) => date.plus_months(count)
+    :years(count) => date.plus_months(12 * count)
+  }
+
+  end else panic("the worlds are far from the calendar's ends")
+}
+
+fn Model.is_true(self, condition: Condition) -> Bool {
+  match condition {
+    :fact(name) => @facts.has(name)
+    :counted(kind, at_least) => @done.count(done => done.event.kind == kind) >= at_least
+    :all_of(parts) => parts.count(part => @is_true(part)) == parts.size
+    :any_of(parts) => parts.count(part => @is_true(part)) > 0
+    :none_of(parts) => parts.count(part => @is_true(part)) == 0
+  }
+}
+
+fn Model.kinds(self, step: Size) -> List<Text> {
+  [@series.steps[step].kind] + @series.steps[step].substitutes
+}
+
+// The next step, with a window that may have opened in the past.
+fn Model.next(self, today: Date) -> NextStep? {
+  if @missed is not none and @series.if_late is :end { return none }
+  for index, step in @series.steps {
+    if @done.any(done => done.step >= index) { continue }
+    if step.skip_if is some(condition) and @is_true(condition) { continue }
+
+    var next = NextStep { step: index, kinds: @kinds(index), earliest: today, latest: none }
+    if @waiting_since is some(start) { next.earliest = plus(start, step.min_gap) }
+    if @done.last() is some(last) and step.max_gap is some(gap) {
+      next.latest = plus(last.event.date, gap)
+    }
+
+    return next
+  }
+
+  none
+}
+
+fn Model.give_up_if_no_day_is_left(edit self, today: Date) {
+  next = @next(today) else return
+  latest = next.latest else return
+  if today <= latest and next.earliest <= latest { return }
+
+  lapse = Lapse { step: next.step, earliest: next.earliest, latest }
+  @lapses.push(lapse)
+  @missed = lapse
+  if @series.if_late is :start_over {
+    for done in @done { @verdicts[done.position] = :extra(:expired) }
+    @done.clear()
+    @waiting_since = none
+  }
+}
+
+fn Model.judge(edit self, event: Event) -> Verdict {
+  due = @next(event.date)
+  if due is some(next) and next.kinds.has(event.kind) {
+    if event.date < next.earliest {
+      restarts = @series.steps[next.step].if_early is :restart_wait
+      if restarts { @waiting_since = event.date }
+      return :too_early(next.step, next.earliest, restarts)
+    }
+
+    @done.push(Done { step: next.step, position: @verdicts.size, event })
+    @waiting_since = event.date
+    @missed = none
+    return :counts(next.step)
+  }
+
+  if @missed is some(missed) and @kinds(missed.step).has(event.kind) {
+    if event.date > missed.latest { return :too_late(missed.step, missed.latest) }
+    return :too_early(missed.step, missed.earliest, restarted_wait: false)
+  }
+
+  :extra(if due is none { :series_over } else { :not_due })
+}
+
+fn Model.status(self, today: Date) -> Status {
+  next = @next(today) else return if @missed is none { :complete } else { :ended }
+  :open(NextStep { ..next, earliest: max(next.earliest, today) })
+}
+
+fn lived_through(world: World, series: Series) -> Model {
+  var model = Model { series, facts: world.facts }
+  for date in (world.history.first()?.date else world.today).through(world.today) {
+    model.give_up_if_no_day_is_left(date)
+    for event in world.history {
+      if event.date != date { continue }
+      verdict = model.judge(event)
+      model.verdicts.push(verdict)
+      model.give_up_if_no_day_is_left(date)
+    }
+  }
+
+  model
+}
+
+test "the package agrees with the model" (seed: u64) {
+  world = World(seed)
+  for index, progress in world.assess().progress {
+    model = lived_through(world, world.alternatives[index])
+    expect progress.verdicts == model.verdicts
+    expect progress.status == model.status(world.today)
+    expect progress.lapses == model.lapses
+    expect progress.counted.map(entry => entry.event) == model.done.map(done => done.position)
+  }
+}
+
+test "the worlds reach every verdict and every status" {
+  var seen = Map<Text, Int>()
+  for seed in 0..100 {
+    for progress in World(u64(seed)).assess().progress {
+      seen.increment(progress.status.name)
+      for verdict in progress.verdicts {
+        seen.increment(if verdict is :extra(reason) { reason.name } else { verdict.name })
+      }
+
+      if progress.lapses.any(lapse => lapse.earliest > lapse.latest) {
+        seen.increment("restarted too late")
+      }
+    }
+  }
+
+  expect seen.size == 10 and seen.all((_, count) => count >= 10)
+}

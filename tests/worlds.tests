@@ -1,0 +1,74 @@
+// Draws series and histories from few kinds and days, so that events often land on a window's edge.
+
+import random { Rng }
+import time { Date }
+import whichsteps { Assessment, Condition, Event, Gap, Series, Step, assess }
+
+// The history is in order of date.
+pub data World { alternatives: List<Series>, history: List<Event>, today: Date, facts: List<Text> }
+
+const kinds: List<Text> = ["a", "a", "b", "c"]
+
+pub fn World.new(seed: u64) -> World {
+  var rng = random.new(seed)
+
+  // Half of the worlds move by the week, which lets gaps of months come into play.
+  is_slow = rng.below(2) == 0
+  alternatives = List.filled_by(3, number => draw_series(edit rng, "Series {number}", is_slow))
+
+  var history = List<Event>()
+  var today = later(Date { year: 2027, month: 12, day: 1 }, rng.below(90))
+  for _ in 0..rng.below(12) {
+    history.push(Event { kind: draw_kind(edit rng), date: today })
+    today = later(today, rng.below(4) + if is_slow { rng.below(5) * 7 } else { 0 })
+  }
+
+  World { alternatives, history, today, facts: List.filled(rng.below(2), "exempt") }
+}
+
+pub fn World.assess(self) -> Assessment { assess(@alternatives, @history, @today, @facts) }
+
+// The same world, on the day that one more event happens.
+pub fn World.after(self, kind: Str, date: Date) -> World {
+  World { ..self, history: @history + [Event { kind, date }], today: date }
+}
+
+pub fn later(date: Date, days: Int) -> Date {
+  date.plus_days(days) else panic("the worlds are far from the calendar's ends")
+}
+
+fn draw_kind(edit rng: Rng) -> Text { kinds[rng.below(kinds.size)] }
+
+fn draw_series(edit rng: Rng, name: Str, is_slow: Bool) -> Series {
+  steps = List.filled_by(1 + rng.below(5), _ => draw_step(edit rng, is_slow))
+  Series(name, steps, if rng.below(2) == 0 { :end } else { :start_over })
+}
+
+fn draw_step(edit rng: Rng, is_slow: Bool) -> Step {
+  shortest = rng.below(3)
+  longest = shortest + rng.below(3)
+  (min_gap, max_gap) = match (is_slow, rng.below(2)) {
+    (false, _) => (Gap.days(shortest * 2), Gap.days(shortest + longest))
+    (true, 0) => (Gap.weeks(shortest * 4), Gap.months(longest))
+    (true, _) => (Gap.months(shortest), Gap.days(longest * 31))
+  }
+
+  Step {
+    kind: draw_kind(edit rng),
+    substitutes: List.filled_by(rng.below(2), _ => draw_kind(edit rng)),
+    min_gap,
+    max_gap: if rng.below(3) == 0 { none } else { max_gap },
+    if_early: if rng.below(2) == 0 { :keep_wait } else { :restart_wait },
+    skip_if: if rng.below(3) == 0 { draw_condition(edit rng) } else { none },
+  }
+}
+
+fn draw_condition(edit rng: Rng) -> Condition {
+  parts: List<Condition> = [:fact("exempt"), :counted(draw_kind(edit rng), 1 + rng.below(2))]
+  match rng.below(4) {
+    0 => :all_of(parts)
+    1 => :any_of(parts)
+    2 => :none_of(parts)
+    else => parts[rng.below(2)]
+  }
+}
