@@ -1,0 +1,85 @@
+// What a user relies on, tried through the public calls on drawn series and histories.
+
+import random
+import whichsteps { Verdict }
+import ./worlds { World, later }
+
+fn last_verdict(world: World, series: Size) -> Verdict {
+  world.assess().progress[series].verdicts[world.history.size - 1]
+}
+
+test "any offered kind counts at either end of the offered window" (seed: u64) {
+  world = World(seed)
+  for series, progress in world.assess().progress {
+    :open(next) = progress.status else continue
+    expect next.earliest >= world.today
+    for kind in next.kinds {
+      for date in [next.earliest, next.latest else later(next.earliest, 9999)] {
+        expect last_verdict(world.after(kind, date), series) == :counts(next.step)
+      }
+    }
+  }
+}
+
+test "the day on either side of the window doesn't fill the step" (seed: u64) {
+  world = World(seed)
+  for series, progress in world.assess().progress {
+    :open(next) = progress.status else continue
+    if next.earliest > world.today {
+      restarts = world.alternatives[series].steps[next.step].if_early is :restart_wait
+      expect last_verdict(world.after(next.kinds[0], later(next.earliest, -1)), series)
+        == :too_early(next.step, next.earliest, restarts)
+    }
+
+    if next.latest is some(latest) {
+      verdict = last_verdict(world.after(next.kinds[0], later(latest, 1)), series)
+      begins_again = world.alternatives[series].if_late is :start_over
+        and verdict is :counts(step)
+        and step < next.step
+      expect verdict == :too_late(next.step, latest) or begins_again
+    }
+  }
+}
+
+test "following the plan completes the series on its finish date" (seed: u64) {
+  start = World(seed)
+  for series, progress in start.assess().progress {
+    if progress.status is :ended { continue }
+    var world = start
+    for planned in progress.plan { world = world.after(planned.kind, planned.date) }
+    outcome = world.assess().progress[series]
+    expect outcome.status == :complete and outcome.finish() == progress.finish()
+  }
+}
+
+test "no timing of any series' own kinds finishes before the best" (seed: u64, delays_seed: u64) {
+  start = World(seed)
+  assessment = start.assess()
+  soonest = assessment.best()?.finish() else return
+  var delays = random.new(delays_seed)
+  for series in 0..start.alternatives.size {
+    var world = start
+    for _ in 0..12 {
+      :open(next) = world.assess().progress[series].status else break
+      world =
+        world.after(next.kinds[0], max(world.today, later(next.earliest, delays.below(4) - 1)))
+    }
+
+    if world.assess().progress[series].finish() is some(finish) { expect finish >= soonest }
+  }
+}
+
+test "the order of a history's days doesn't matter" (seed: u64, order_seed: u64) {
+  world = World(seed)
+  var dates = Set.of(world.history.map(event => event.date)).keys()
+  var rng = random.new(order_seed)
+  rng.shuffle(edit dates)
+  positions = List.filled_by(world.history.size, position => position)
+  order = dates.flat_map(date => positions.filter(position => world.history[position].date == date))
+
+  shuffled = World { ..world, history: order.map(position => world.history[position]) }.assess()
+  for series, progress in world.assess().progress {
+    expect shuffled.progress[series].verdicts == order.map(position => progress.verdicts[position])
+    expect shuffled.progress[series].status == progress.status
+  }
+}
