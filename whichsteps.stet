@@ -54,6 +54,12 @@ pub fn assess(
 // Returns the series that finished first or can finish soonest, or none if they've all ended. A tie
 // goes to the one with the fewest steps left, and then to the one that was given first.
 pub fn Assessment.best(self) -> read Progress? {
+  claim (result is none) == @progress.all(other => other.status is :ended)
+  claim if result is some(chosen) { @progress.has(chosen) and chosen.status is not :ended }
+  claim if result is some(chosen) {
+    every other in @progress { not finishes_before(other, chosen) }
+  }
+
   var best: read Progress? = none
   for candidate in @progress {
     if candidate.status is :ended { continue }
@@ -69,4 +75,10 @@ fn is_ahead(a: Progress, b: Progress) -> Bool {
   b_finish = b.finish() else return false
   a_finish = a.finish() else return true
   (a_finish, a.plan.size) < (b_finish, b.plan.size)
+}
+
+spec fn finishes_before(a: Progress, b: Progress) -> Bool {
+  b_finish = b.finish() else return false
+  a_finish = a.finish() else return a.status is :complete
+  a_finish < b_finish
 }

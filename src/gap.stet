@@ -22,6 +22,14 @@ fn Gap.length(self) -> Length {
 
 // Returns the date that's this long after `start`, or none if that's past the year 9999.
 pub fn Gap.after(self, start: Date) -> Date? {
+  claim every date: Date {
+    @has_passed(start, date) == (result is some(end) and date >= end)
+  }
+
+  claim every date: Date {
+    @is_exceeded(start, date) == (result is some(end) and date > end)
+  }
+
   match @length() {
     :days(count) => start.plus_days(count)
     :months(count) => start.plus_months(count)
@@ -47,4 +55,25 @@ pub fn Gap.can_exceed(self, other: Gap) -> Bool {
   }
 
   false
+}
+
+// Whether `date` is at least this long after `start`.
+pub spec fn Gap.has_passed(self, start: Date, date: Date) -> Bool { @overrun(start, date) >= 0 }
+
+// Whether `date` is more than this long after `start`.
+pub spec fn Gap.is_exceeded(self, start: Date, date: Date) -> Bool { @overrun(start, date) > 0 }
+
+// This is negative before the gap's last day, zero on it, and positive after it.
+spec fn Gap.overrun(self, start: Date, date: Date) -> Int {
+  opaque
+
+  days = time.epoch_day(date) - time.epoch_day(start)
+  months = (date.year - start.year) * 12 + date.month - start.month
+  days_into_month = date.day - min(start.day, time.month_length(date.year, date.month))
+  match self {
+    :days(count) => days - count
+    :weeks(count) => days - 7 * count
+    :months(count) => if months == count { days_into_month } else { months - count }
+    :years(count) => if months == 12 * count { days_into_month } else { months - 12 * count }
+  }
 }
