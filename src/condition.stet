@@ -12,11 +12,23 @@ pub type Condition =
   | none_of(List<Condition>)
 
 pub fn Condition.holds(self, facts: [Text], counted: [Counted]) -> Bool {
+  claim result == @is_true(facts, counted)
+
   match self {
     :fact(name) => facts.has(name)
     :counted(kind, at_least) => counted.count(entry => entry.kind == kind) >= at_least
     :all_of(parts) => parts.all(part => part.holds(facts, counted))
     :any_of(parts) => parts.any(part => part.holds(facts, counted))
     :none_of(parts) => not parts.any(part => part.holds(facts, counted))
+  }
+}
+
+pub spec fn Condition.is_true(self, facts: [Text], counted: [Counted]) -> Bool {
+  match self {
+    :fact(name) => any fact in facts { fact == name }
+    :counted(kind, at_least) => at_least <= counted.count(entry => entry.kind == kind)
+    :all_of(parts) => every part in parts { part.is_true(facts, counted) }
+    :any_of(parts) => any part in parts { part.is_true(facts, counted) }
+    :none_of(parts) => every part in parts { not part.is_true(facts, counted) }
   }
 }

@@ -22,6 +22,7 @@ fn Gap.length(self) -> Length {
 
 // Returns the date that's this long after `start`, or none if that's past the year 9999.
 pub fn Gap.after(self, start: Date) -> Date? {
+  claim if result is some(end) { end >= start }
   claim every date: Date {
     @has_passed(start, date) == (result is some(end) and date >= end)
   }
@@ -75,5 +76,13 @@ spec fn Gap.overrun(self, start: Date, date: Date) -> Int {
     :weeks(count) => days - 7 * count
     :months(count) => if months == count { days_into_month } else { months - count }
     :years(count) => if months == 12 * count { days_into_month } else { months - 12 * count }
+  }
+}
+
+pub proof fn later_start_never_ends_sooner(gap: Gap, start: Date, later_start: Date) {
+  require start <= later_start
+
+  claim every date: Date {
+    if gap.has_passed(later_start, date) { gap.has_passed(start, date) }
   }
 }

@@ -1,6 +1,7 @@
 // Judges a whole history under one series, and looks ahead to its finish.
 
 import time { Date }
+import ./rules { follows_series, is_finished }
 import ./series { Series }
 import ./tracker { Counted, Event, Lapse, PastYear9999, Tracker, Verdict }
 
@@ -40,6 +41,9 @@ pub fn Progress.finish(self) -> Date? {
 
 pub fn judge(series: Series, history: [Event], today: Date, facts: [Text] = []) -> Progress
     fails FutureEvent | PastYear9999 {
+  claim if succeeds { follows_series(series, facts, result.counted) }
+  claim if succeeds and result.status is :complete { is_finished(series, facts, result.counted) }
+
   // A mistyped year would otherwise complete a series with a step that nobody has done.
   if history.find_where(event => event.date > today) is some(event) {
     fail FutureEvent { event, date: history[event].date }
@@ -47,7 +51,11 @@ pub fn judge(series: Series, history: [Event], today: Date, facts: [Text] = []) 
 
   var tracker = Tracker(series, facts)
   var verdicts = List.filled(history.size, Verdict.extra(:expired))
-  for position in in_date_order(history) {
+  order = in_date_order(history)
+  for turn, position in order {
+    invariant tracker.is_sound() and tracker.has_nothing_after(today)
+    invariant if turn < order.size { tracker.has_nothing_after(history[order[turn]].date) }
+
     verdict = tracker.record(history[position], position)
     if verdict is not :counts(_) { verdicts[position] = verdict }
   }
@@ -69,6 +77,11 @@ pub fn judge(series: Series, history: [Event], today: Date, facts: [Text] = []) 
 
 // The events' positions, earliest first. Those of one day stay in the history's order.
 fn in_date_order(history: [Event]) -> List<Size> {
+  claim every position in result { position < history.size }
+  claim every turn in 1..result.size {
+    history[result[turn - 1]].date <= history[result[turn]].date
+  }
+
   var positions = List<Size>.filled_by(history.size, position => position)
   positions.sort_by_int(position => history[position].date.day_number())
   positions
@@ -89,6 +102,8 @@ fn status_of(tracker: Tracker, today: Date) -> Status {
 
 // Each planned event goes through the tracker, so the plan obeys the same rules as a history.
 fn plan_from(take tracker: Tracker, history_size: Size, today: Date) -> List<Planned> {
+  proved require tracker.is_sound() and tracker.has_nothing_after(today)
+
   var plan = List<Planned>()
   while tracker.stage is :due(window) {
     event = Event {

@@ -1,6 +1,8 @@
 // Follows one series through a history, an event at a time.
 
 import time { Date }
+import ./gap { later_start_never_ends_sooner }
+import ./rules { follows_series, is_finished, is_next_step }
 import ./series { Series }
 
 pub data Event { kind: Text, date: Date }
@@ -50,11 +52,16 @@ pub type Tracker {
 }
 
 pub fn Tracker.new(series: Series, facts: [Text] = []) -> Tracker {
+  claim succeeds and result.counted.is_empty() and result.is_sound()
+
   Tracker { series, facts, stage: stage_after(series, facts, []) }
 }
 
 // Lets time pass, which may take the step that's due past its deadline.
 pub fn Tracker.advance_to(edit self, date: Date) {
+  claim succeeds
+  claim if (old self).is_sound() { @is_sound() }
+
   if @stage is :due(window) and window.latest is some(latest) and date > latest {
     @lapse(Lapse { step: window.step, earliest: window.earliest, latest })
   }
@@ -62,6 +69,10 @@ pub fn Tracker.advance_to(edit self, date: Date) {
 
 // Judges the event that has this position in the history. Events are recorded in order of date.
 pub fn Tracker.record(edit self, event: Event, position: Size) -> Verdict {
+  proved require @is_sound() and @has_nothing_after(event.date)
+
+  claim if succeeds { @is_sound() and @has_nothing_after(event.date) }
+
   @advance_to(event.date)
   :due(window) = @stage else return @judge_for_missed_step(event) else :extra(:series_over)
   if not @series.steps[window.step].accepts(event.kind) {
@@ -109,7 +120,15 @@ fn Tracker.count(edit self, take entry: Counted) {
 }
 
 fn Tracker.restart_wait(edit self, window: Window, start: Date) {
+  proved require @is_sound() and @has_nothing_after(start)
+  proved require @stage == :due(window)
+
+  claim if succeeds { @is_sound() }
+
   earliest = end_of_wait(@series, window.step, start)
+  proof if @counted.last() is some(last) {
+    later_start_never_ends_sooner(@series.steps[window.step].min_gap, last.date, start)
+  }
 
   // The deadline stays, or an event that doesn't count could stretch the maximum gap.
   if window.latest is some(latest) and earliest > latest {
@@ -140,6 +159,12 @@ fn stage_after(series: Series, facts: [Text], counted: [Counted]) -> Stage {
 }
 
 fn next_required_step(series: Series, facts: [Text], counted: [Counted]) -> Size? {
+  claim if result is some(step) {
+    is_next_step(series, facts, counted, step)
+  } else {
+    is_finished(series, facts, counted)
+  }
+
   start = if counted.last() is some(last) { last.step + 1 } else { 0 }
   for step in start..series.steps.size {
     is_skipped = series.steps[step].skip_if is some(condition) and condition.holds(facts, counted)
@@ -151,4 +176,27 @@ fn next_required_step(series: Series, facts: [Text], counted: [Counted]) -> Size
 
 fn end_of_wait(series: Series, step: Size, start: Date) -> Date {
   series.steps[step].min_gap.after(start) else fail PastYear9999 { series: series.name, step }
+}
+
+// What has counted follows the series, and so would an event in the window that's open.
+pub spec fn Tracker.is_sound(self) -> Bool {
+  follows_series(@series, @facts, @counted) and match @stage {
+    :due(window) => is_next_step(@series, @facts, @counted, window.step) and @respects_gaps(window)
+    :complete => is_finished(@series, @facts, @counted)
+    :ended => not @lapses.is_empty()
+  }
+}
+
+spec fn Tracker.respects_gaps(self, window: Window) -> Bool {
+  require window.step < @series.steps.size
+
+  last = @counted.last() else return true
+  step = @series.steps[window.step]
+  @has_nothing_after(window.earliest)
+    and (step.min_gap.after(last.date) is some(end) and window.earliest >= end)
+    and window.latest == step.max_gap?.after(last.date)
+}
+
+pub spec fn Tracker.has_nothing_after(self, date: Date) -> Bool {
+  every entry in @counted { entry.date <= date }
 }

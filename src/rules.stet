@@ -1,0 +1,49 @@
+// What it means for events to follow a series. The claims are written in these terms, and nothing
+// here is compiled.
+
+import time { Date }
+import ./series { Series, Step }
+import ./tracker { Counted }
+
+pub spec fn follows_series(series: Series, facts: [Text], counted: [Counted]) -> Bool {
+  last = counted.last() else return true
+  earlier = counted[..counted.size - 1]
+  follows_series(series, facts, earlier)
+    and is_next_step(series, facts, earlier, last.step)
+    and is_suitable(series.steps[last.step], last.kind)
+    and is_on_time(series.steps[last.step], earlier, last.date)
+}
+
+// Whether `step` comes after all that have been filled, with only excused steps in between, and
+// isn't excused itself.
+pub spec fn is_next_step(series: Series, facts: [Text], counted: [Counted], step: Int) -> Bool {
+  first_unfilled(counted) <= step < series.steps.size
+    and not is_excused(series.steps[step], facts, counted)
+    and every passed in first_unfilled(counted)..step {
+      is_excused(series.steps[passed], facts, counted)
+    }
+}
+
+pub spec fn is_finished(series: Series, facts: [Text], counted: [Counted]) -> Bool {
+  every step in first_unfilled(counted)..series.steps.size {
+    is_excused(series.steps[step], facts, counted)
+  }
+}
+
+pub spec fn is_suitable(step: Step, kind: Text) -> Bool {
+  kind == step.kind or any substitute in step.substitutes { kind == substitute }
+}
+
+pub spec fn is_on_time(step: Step, counted: [Counted], date: Date) -> Bool {
+  last = counted.last() else return true
+  step.min_gap.has_passed(last.date, date)
+    and not (step.max_gap is some(max_gap) and max_gap.is_exceeded(last.date, date))
+}
+
+spec fn is_excused(step: Step, facts: [Text], counted: [Counted]) -> Bool {
+  step.skip_if is some(condition) and condition.is_true(facts, counted)
+}
+
+spec fn first_unfilled(counted: [Counted]) -> Int {
+  if counted.last() is some(last) { last.step + 1 } else { 0 }
+}
