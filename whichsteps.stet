@@ -46,6 +46,13 @@ pub fn assess(
   today: Date,
   facts: [Text] = [],
 ) -> Assessment fails FutureEvent | PastYear9999 {
+  // So each of judge's claims holds for each series.
+  claim if succeeds {
+    result.progress.size == alternatives.size and every index, alternative in alternatives {
+      result.progress[index] == judge(alternative, history, today, facts)
+    }
+  }
+
   Assessment {
     progress: alternatives.map(alternative => judge(alternative, history, today, facts)),
   }

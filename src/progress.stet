@@ -1,7 +1,7 @@
 // Judges a whole history under one series, and looks ahead to its finish.
 
 import time { Date }
-import ./rules { follows_series, is_finished }
+import ./rules { are_separate_events, follows_series, is_finished, marks_exactly }
 import ./series { Series }
 import ./tracker { Counted, Event, Lapse, PastYear9999, Tracker, Verdict }
 
@@ -43,6 +43,10 @@ pub fn judge(series: Series, history: [Event], today: Date, facts: [Text] = []) 
     fails FutureEvent | PastYear9999 {
   claim if succeeds { follows_series(series, facts, result.counted) }
   claim if succeeds and result.status is :complete { is_finished(series, facts, result.counted) }
+  claim if succeeds { are_separate_events(result.counted, history) }
+  claim if succeeds {
+    result.verdicts.size == history.size and marks_exactly(result.verdicts, result.counted)
+  }
 
   // A mistyped year would otherwise complete a series with a step that nobody has done.
   if history.find_where(event => event.date > today) is some(event) {
@@ -55,6 +59,12 @@ pub fn judge(series: Series, history: [Event], today: Date, facts: [Text] = []) 
   for turn, position in order {
     invariant tracker.is_sound() and tracker.has_nothing_after(today)
     invariant if turn < order.size { tracker.has_nothing_after(history[order[turn]].date) }
+    invariant are_separate_events(tracker.counted, history)
+    invariant every entry in tracker.counted {
+      every later in turn..order.size { order[later] != entry.event }
+    }
+
+    invariant every verdict in verdicts { verdict is not :counts(_) }
 
     verdict = tracker.record(history[position], position)
     if verdict is not :counts(_) { verdicts[position] = verdict }
@@ -62,7 +72,11 @@ pub fn judge(series: Series, history: [Event], today: Date, facts: [Text] = []) 
 
   // Of the events that filled a step, those that a fresh start has dropped stay expired.
   tracker.advance_to(today)
-  for entry in tracker.counted { verdicts[entry.event] = :counts(entry.step) }
+  for done, entry in tracker.counted {
+    invariant marks_exactly(verdicts, tracker.counted[..done])
+
+    verdicts[entry.event] = :counts(entry.step)
+  }
 
   Progress {
     series: series.name,
@@ -77,6 +91,7 @@ pub fn judge(series: Series, history: [Event], today: Date, facts: [Text] = []) 
 
 // The events' positions, earliest first. Those of one day stay in the history's order.
 fn in_date_order(history: [Event]) -> List<Size> {
+  claim result.all_distinct(position => position)
   claim every position in result { position < history.size }
   claim every turn in 1..result.size {
     history[result[turn - 1]].date <= history[result[turn]].date

@@ -3,7 +3,26 @@
 
 import time { Date }
 import ./series { Series, Step }
-import ./tracker { Counted }
+import ./tracker { Counted, Event, Verdict }
+
+// Whether each entry is an event of the history, and no two are the same event.
+pub spec fn are_separate_events(counted: [Counted], history: [Event]) -> Bool {
+  counted.all_distinct(entry => entry.event) and every entry in counted {
+    history.get(entry.event) is some(event)
+      and event.kind == entry.kind
+      and event.date == entry.date
+  }
+}
+
+// Whether the events that are marked as counting are exactly these, each for its own step.
+pub spec fn marks_exactly(verdicts: [Verdict], counted: [Counted]) -> Bool {
+  (every entry in counted { verdicts.get(entry.event) == :counts(entry.step) })
+    and every position, verdict in verdicts {
+      if verdict is :counts(_) {
+        any entry in counted { entry.event == position }
+      }
+    }
+}
 
 pub spec fn follows_series(series: Series, facts: [Text], counted: [Counted]) -> Bool {
   last = counted.last() else return true

@@ -73,6 +73,16 @@ pub fn Tracker.record(edit self, event: Event, position: Size) -> Verdict {
 
   claim if succeeds { @is_sound() and @has_nothing_after(event.date) }
 
+  // Only an event that's said to count is added, and it's added once.
+  claim if succeeds {
+    if result is :counts(step) {
+      entry = Counted { step, event: position, kind: event.kind, date: event.date }
+      @counted == old @counted + [entry] or @counted == [entry]
+    } else {
+      @counted == old @counted or @counted.is_empty()
+    }
+  }
+
   @advance_to(event.date)
   :due(window) = @stage else return @judge_for_missed_step(event) else :extra(:series_over)
   if not @series.steps[window.step].accepts(event.kind) {
