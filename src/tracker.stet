@@ -2,7 +2,7 @@
 
 import time { Date }
 import ./gap { later_start_never_ends_sooner }
-import ./rules { follows_series, is_finished, is_next_step }
+import ./rules { follows_series, is_finished, is_next_step, is_suitable }
 import ./series { Series }
 
 pub data Event { kind: Text, date: Date }
@@ -81,6 +81,26 @@ pub fn Tracker.record(edit self, event: Event, position: Size) -> Verdict {
     } else {
       @counted == old @counted or @counted.is_empty()
     }
+  }
+
+  // Until the deadline, a suitable event counts or is too early.
+  claim if succeeds
+      and old @stage is :due(window)
+      and not window.has_closed_by(event.date)
+      and is_suitable(@series.steps[window.step], event.kind) {
+    restarts = @series.steps[window.step].if_early is :restart_wait
+    result
+      == if event.date >= window.earliest {
+        :counts(window.step)
+      } else {
+        :too_early(window.step, window.earliest, restarts)
+      }
+  }
+
+  // A wait that's said to restart runs from this event, and no other event moves it.
+  claim if succeeds and result is :too_early(step, _, true) { @has_wait_from(step, event.date) }
+  claim if succeeds and old @stage is :due(window) and not window.has_closed_by(event.date) {
+    result is :counts(_) | :too_early(_, _, true) or @stage == old @stage
   }
 
   @advance_to(event.date)
@@ -209,4 +229,18 @@ spec fn Tracker.respects_gaps(self, window: Window) -> Bool {
 
 pub spec fn Tracker.has_nothing_after(self, date: Date) -> Bool {
   every entry in @counted { entry.date <= date }
+}
+
+// Whether the wait for `step` runs from `start`, even if that has made it lapse.
+spec fn Tracker.has_wait_from(self, step: Size, start: Date) -> Bool {
+  end = @series.steps.get(step)?.min_gap.after(start) else return false
+  (@stage is :due(window) and window.step == step and window.earliest == end)
+    or (@lapses.last() is some(lapse)
+      and lapse.step == step
+      and lapse.latest < lapse.earliest
+      and lapse.earliest == end)
+}
+
+pub spec fn Window.has_closed_by(self, date: Date) -> Bool {
+  @latest is some(latest) and date > latest
 }
