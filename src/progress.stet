@@ -1,7 +1,11 @@
 // Judges a whole history under one series, and looks ahead to its finish.
 
+part offers
+
 import time { Date }
-import ./rules { are_separate_events, follows_series, is_finished, marks_exactly }
+import ./rules {
+  are_separate_events, follows_series, is_finished, is_next_step, is_suitable, marks_exactly,
+}
 import ./series { Series }
 import ./tracker { Counted, Event, Lapse, PastYear9999, Tracker, Verdict }
 
@@ -41,11 +45,29 @@ pub fn Progress.finish(self) -> Date? {
 
 pub fn judge(series: Series, history: [Event], today: Date, facts: [Text] = []) -> Progress
     fails FutureEvent | PastYear9999 {
+  claim (fails FutureEvent { .. }) == history.any(event => event.date > today)
+
+  // What counts is in order, of a suitable kind, and neither early nor late.
   claim if succeeds { follows_series(series, facts, result.counted) }
   claim if succeeds and result.status is :complete { is_finished(series, facts, result.counted) }
+
+  // An event fills at most one step, and its verdict says which.
   claim if succeeds { are_separate_events(result.counted, history) }
   claim if succeeds {
     result.verdicts.size == history.size and marks_exactly(result.verdicts, result.counted)
+  }
+
+  // An offer is for the next step, names all of its kinds, and has a day that's still to come.
+  claim if succeeds and result.status is :open(next) {
+    is_next_step(series, facts, result.counted, next.step)
+      and next.kinds == [series.steps[next.step].kind] + series.steps[next.step].substitutes
+      and today <= next.earliest <= (next.latest else next.earliest)
+  }
+
+  // `offer_is_honored` builds on this.
+  claim if succeeds {
+    replayed(series, facts, history, in_date_order(history)) is some(reached)
+      and result.reports(reached, today)
   }
 
   // A mistyped year would otherwise complete a series with a step that nobody has done.
@@ -58,6 +80,7 @@ pub fn judge(series: Series, history: [Event], today: Date, facts: [Text] = []) 
   order = in_date_order(history)
   for turn, position in order {
     invariant tracker.is_sound() and tracker.has_nothing_after(today)
+    invariant identical(replayed(series, facts, history, order[..turn]), some(tracker))
     invariant if turn < order.size { tracker.has_nothing_after(history[order[turn]].date) }
     invariant are_separate_events(tracker.counted, history)
     invariant every entry in tracker.counted {
@@ -91,6 +114,7 @@ pub fn judge(series: Series, history: [Event], today: Date, facts: [Text] = []) 
 
 // The events' positions, earliest first. Those of one day stay in the history's order.
 fn in_date_order(history: [Event]) -> List<Size> {
+  claim is_date_order(result, history)
   claim result.all_distinct(position => position)
   claim every position in result { position < history.size }
   claim every turn in 1..result.size {

@@ -22,8 +22,10 @@ pub type ExtraReason =
   | series_over
   | expired  // It filled a step, but the series has started over since.
 
-// The days on which a step can be done, including both ends.
+// The days on which a step can be done, including both ends. There's always at least one, since
+// `Series.new` refuses a minimum gap that can exceed the maximum.
 pub data Window { step: Size, earliest: Date, latest: Date? }
+  where earliest <= (latest else earliest)
 
 pub fn Window.first_day_from(self, today: Date) -> Date { max(@earliest, today) }
 
