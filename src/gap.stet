@@ -78,11 +78,3 @@ spec fn Gap.overrun(self, start: Date, date: Date) -> Int {
     :years(count) => if months == 12 * count { days_into_month } else { months - 12 * count }
   }
 }
-
-pub proof fn later_start_never_ends_sooner(gap: Gap, start: Date, later_start: Date) {
-  require start <= later_start
-
-  claim every date: Date {
-    if gap.has_passed(later_start, date) { gap.has_passed(start, date) }
-  }
-}

@@ -108,7 +108,6 @@ proof fn latest_event_is_last(
   claim extended_order == order + [history.size]
 
   prove every position in extended_order { position == history.size or order.has(position) }
-  prove every position in extended_order { (order + [history.size]).has(position) }
   prove every position in order + [history.size] { extended_order.has(position) }
 
   same_members_sorted(

@@ -87,8 +87,6 @@ pub fn judge(series: Series, history: [Event], today: Date, facts: [Text] = []) 
       every later in turn..order.size { order[later] != entry.event }
     }
 
-    invariant every verdict in verdicts { verdict is not :counts(_) }
-
     verdict = tracker.record(history[position], position)
     if verdict is not :counts(_) { verdicts[position] = verdict }
   }

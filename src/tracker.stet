@@ -1,7 +1,6 @@
 // Follows one series through a history, an event at a time.
 
 import time { Date }
-import ./gap { later_start_never_ends_sooner }
 import ./rules { follows_series, is_finished, is_next_step, is_suitable }
 import ./series { Series }
 
@@ -158,9 +157,6 @@ fn Tracker.restart_wait(edit self, window: Window, start: Date) {
   claim if succeeds { @is_sound() }
 
   earliest = end_of_wait(@series, window.step, start)
-  proof if @counted.last() is some(last) {
-    later_start_never_ends_sooner(@series.steps[window.step].min_gap, last.date, start)
-  }
 
   // The deadline stays, or an event that doesn't count could stretch the maximum gap.
   if window.latest is some(latest) and earliest > latest {
