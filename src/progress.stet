@@ -87,6 +87,9 @@ pub fn judge(series: Series, history: [Event], today: Date, facts: [Text] = []) 
       every later in turn..order.size { order[later] != entry.event }
     }
 
+    // No event is marked as counting until it's known not to have expired.
+    invariant every verdict in verdicts { verdict is not :counts(_) }
+
     verdict = tracker.record(history[position], position)
     if verdict is not :counts(_) { verdicts[position] = verdict }
   }
@@ -119,8 +122,9 @@ fn in_date_order(history: [Event]) -> List<Size> {
     history[result[turn - 1]].date <= history[result[turn]].date
   }
 
+  days = history.map(event => event.date.day_number())
   var positions = List<Size>.filled_by(history.size, position => position)
-  positions.sort_by_int(position => history[position].date.day_number())
+  positions.sort_by_int(position => days[position])
   positions
 }
 
