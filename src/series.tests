@@ -1,8 +1,8 @@
 import ./gap { Gap }
 
 test "a step accepts its own kind and its substitutes" {
-  step = Step { kind: "class", substitutes: ["webinar"] }
-  expect step.accepts(each("class", "webinar"))
+  step = Step { kind: "class", substitutes: ["webinar", "workshop", "tutoring"] }
+  expect step.accepts(each("class", "webinar", "workshop", "tutoring"))
   expect not step.accepts(each("exam", "Class", ""))
 }
 

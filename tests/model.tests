@@ -147,3 +147,18 @@ test "the worlds reach every verdict and every status" {
 
   expect seen.size == 10 and seen.all((_, count) => count >= 10)
 }
+
+test "the worlds fill steps with a substitute that isn't the first" {
+  var found = 0
+  for seed in 0..100 {
+    world = World(u64(seed))
+    for series, progress in world.assess().progress {
+      found += progress.counted.count(entry => {
+        step = world.alternatives[series].steps[entry.step]
+        entry.kind != step.kind and entry.kind != step.substitutes[0]
+      })
+    }
+  }
+
+  expect found >= 10
+}

@@ -9,6 +9,9 @@ pub data World { alternatives: List<Series>, history: List<Event>, today: Date, 
 
 const kinds: List<Text> = ["a", "a", "b", "c"]
 
+// Most steps have few substitutes, or hardly any event would be of the wrong kind.
+const substitute_counts = [0, 0, 1, 2, 3]
+
 pub fn World.new(seed: u64) -> World {
   var rng = random.new(seed)
 
@@ -55,7 +58,7 @@ fn draw_step(edit rng: Rng, is_slow: Bool) -> Step {
 
   Step {
     kind: draw_kind(edit rng),
-    substitutes: List.filled_by(rng.below(2), _ => draw_kind(edit rng)),
+    substitutes: List.filled_by(substitute_counts[rng.below(5)], _ => draw_kind(edit rng)),
     min_gap,
     max_gap: if rng.below(3) == 0 { none } else { max_gap },
     if_early: if rng.below(2) == 0 { :keep_wait } else { :restart_wait },
