@@ -70,6 +70,23 @@ test "after a skipped step, the gaps run from the last event that counts" {
     == :open(NextStep { step: 2, kinds: ["exam"], earliest: day(10), latest: day(20) })
 }
 
+test "the skipped steps are those before where the series stands, whatever its status" {
+  optional = Step { kind: "tour", skip_if: :fact("returning") }
+  exam = Step { kind: "exam", max_gap: :days(5) }
+  steps: List<Step> = [optional, Step { kind: "class" }, optional, exam, optional]
+  (if_late, history, today, status, skipped) = each(
+    (IfLate.end, "", 0, "open", List<Size>.filled(1, 0)),
+    (:end, "class 0", 5, "open", [0, 2]),
+    (:end, "class 0", 6, "ended", [0, 2]),
+    (:start_over, "class 0", 6, "open", [0]),
+    (:end, "class 0, exam 5", 6, "complete", [0, 2, 4]),
+  )
+
+  series = Series("Induction", steps, if_late)
+  found = assess([series], events(history), day(today), ["returning"]).progress[0]
+  expect found.status.name == status and found.skipped == skipped
+}
+
 test "the plan leaves out the steps that it will skip, but doesn't assume a substitute" {
   refresher = Step { kind: "refresher", skip_if: :counted("class", at_least: 1) }
   assessment = assess([course(), Series("Short", [Step { kind: "class" }, refresher])], [], day(0))

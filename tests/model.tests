@@ -104,6 +104,19 @@ fn Model.status(self, today: Date) -> Status {
   :open(NextStep { ..next, earliest: max(next.earliest, today) })
 }
 
+// Goes through the steps from the top, and stops at the first that's neither done nor excused.
+fn Model.skipped(self) -> List<Size> {
+  var skipped = List<Size>()
+  for index, step in @series.steps {
+    if @done.any(done => done.step == index) { continue }
+    earlier = Model { ..self, done: @done.filter(done => done.step < index) }
+    if not (step.skip_if is some(condition) and earlier.is_true(condition)) { break }
+    skipped.push(index)
+  }
+
+  skipped
+}
+
 fn lived_through(world: World, series: Series) -> Model {
   var model = Model { series, facts: world.facts }
   for date in (world.history.first()?.date else world.today).through(world.today) {
@@ -126,6 +139,7 @@ test "the package agrees with the model" (seed: u64) {
     expect progress.verdicts == model.verdicts
     expect progress.status == model.status(world.today)
     expect progress.lapses == model.lapses
+    expect progress.skipped == model.skipped()
     expect progress.counted.map(entry => entry.event) == model.done.map(done => done.position)
   }
 }
@@ -146,6 +160,17 @@ test "the worlds reach every verdict and every status" {
   }
 
   expect seen.size == 10 and seen.all((_, count) => count >= 10)
+}
+
+test "the worlds skip steps under every status" {
+  var seen = Map<Text, Int>()
+  for seed in 0..200 {
+    for progress in World(u64(seed)).assess().progress {
+      if not progress.skipped.is_empty() { seen.increment(progress.status.name) }
+    }
+  }
+
+  expect seen.size == 3 and seen.all((_, count) => count >= 10)
 }
 
 test "the worlds fill steps with a substitute that isn't the first" {
