@@ -6,6 +6,7 @@
 - **May a later event change which earlier one fills a step?** It may not. A step goes to the first event that fits it, so repeating a step doesn't buy more time for the next one.
 - **Do the facts that skip a step have dates?** They don't: a fact holds for the whole history. A waiver that's granted partway is best recorded as an event, with its kind as a substitute.
 - **Should "soonest" assume a substitute that would skip a later step?** It doesn't, since that substitute may not be on offer. To have such a shortcut compete, define it as a series of its own.
+- **Should "soonest" consider giving up an attempt?** It doesn't. If a substitute has lost the subject a skip, then missing a deadline on purpose and starting over with the step's own kind can finish sooner than the plan.
 
 ## Rules that must always hold
 1. An event fills at most one step of a series.

@@ -100,3 +100,24 @@ test "a series whose steps are all skipped is complete, and is the best" {
   best = try assessment.best()
   expect best.series == "Waived" and best.status == :complete and best.finish() is none
 }
+
+test "of two series whose steps are all skipped, the first is the best" {
+  steps: List<Step> = [Step { kind: "exam", skip_if: :fact("licensed") }]
+  assessment = assess([Series("First", steps), Series("Second", steps)], [], day(0), ["licensed"])
+  expect assessment.best()?.series == "First"
+}
+
+test "the finish is that of the attempt under way, even if giving it up would be quicker" {
+  series = Series(
+    "Course",
+    [
+      Step { kind: "class", substitutes: ["webinar"] },
+      Step { kind: "exam", max_gap: :days(5) },
+      Step { kind: "placement", min_gap: :days(90), skip_if: :counted("class", at_least: 1) },
+    ],
+    if_late: :start_over,
+  )
+
+  expect assess([series], events("webinar 0"), day(0)).progress[0].finish() == day(90)
+  expect assess([series], events("webinar 0"), day(6)).progress[0].finish() == day(6)
+}

@@ -2,8 +2,8 @@
 // shares the package's types and calls none of its functions.
 
 import time { Date }
-import whichsteps { Condition, Event, Gap, Lapse, NextStep, Series, Status, Verdict }
-import ./worlds { World }
+import whichsteps { Condition, Event, Gap, Lapse, NextStep, Planned, Series, Status, Verdict }
+import ./worlds { World, later }
 
 data Done { step: Size, position: Size, event: Event }
 
@@ -117,6 +117,28 @@ fn Model.skipped(self) -> List<Size> {
   skipped
 }
 
+// Lives on from today, and does each step on the first day that it's due.
+fn Model.plan(take self, today: Date) -> List<Planned> {
+  var plan = List<Planned>(), date = today
+  while @next(date) is some(next) {
+    if date < next.earliest {
+      date = later(date, 1)
+      continue
+    }
+
+    kind = @series.steps[next.step].kind
+    _ = @judge(Event { kind, date })
+    plan.push(Planned { step: next.step, kind, date })
+  }
+
+  plan
+}
+
+fn Model.finish(self, today: Date) -> Date? {
+  if @status(today) is :ended { return none }
+  (@done.map(done => done.event.date) + @plan(today).map(planned => planned.date)).max()
+}
+
 fn lived_through(world: World, series: Series) -> Model {
   var model = Model { series, facts: world.facts }
   for date in (world.history.first()?.date else world.today).through(world.today) {
@@ -140,8 +162,23 @@ test "the package agrees with the model" (seed: u64) {
     expect progress.status == model.status(world.today)
     expect progress.lapses == model.lapses
     expect progress.skipped == model.skipped()
+    expect progress.plan == model.plan(world.today)
+    expect progress.finish() == model.finish(world.today)
     expect progress.counted.map(entry => entry.event) == model.done.map(done => done.position)
   }
+}
+
+test "the best series is the first in the model's ranking" (seed: u64) {
+  world = World(seed)
+  var ranking = List<(Int, Int, Int)>()
+  for index, series in world.alternatives {
+    model = lived_through(world, series)
+    if model.status(world.today) is :ended { continue }
+    finish = if model.finish(world.today) is some(date) { date.day_number() } else { 0 }
+    ranking.push((finish, model.plan(world.today).size, index))
+  }
+
+  expect world.assess().best()?.series == ranking.min().map(rank => world.alternatives[rank.2].name)
 }
 
 test "the worlds reach every verdict and every status" {
