@@ -1,0 +1,64 @@
+// Tries gaps of any length and dates near the calendar's ends, which the worlds stay away from.
+
+import time { Date }
+import whichsteps { Event, FutureEvent, Gap, IfEarly, IfLate, InvalidSeries, PastYear9999 }
+import whichsteps { Series, Step, assess }
+
+data Wait { min_gap: Gap, max_gap: Gap?, if_early: IfEarly }
+
+type Waits = List<Wait> where 1 <= it.size <= 3
+
+test "any series that's accepted can be assessed on any dates" (
+  waits: Waits,
+  if_late: IfLate,
+  dates: List<Date>,
+  today: Date,
+) {
+  steps = waits.map(wait => Step {
+    kind: "class",
+    min_gap: wait.min_gap,
+    max_gap: wait.max_gap,
+    if_early: wait.if_early,
+  })
+
+  series = Series("Course", steps, if_late) catch _ { return }
+  history = dates.map(date => Event { kind: "class", date: min(date, today) })
+  assessment = assess([series], history, today) catch PastYear9999(failure) {
+    // A wait starts today at the latest, or after the planned waits before it.
+    var end: Date? = today
+    for step in steps[..=failure.step] { end = step.min_gap.after(end else break) }
+    expect end is none
+    return
+  }
+
+  expect assessment.progress[0].verdicts.size == history.size
+}
+
+test "the calendar's first and last days can each be a step's day" {
+  first = Date { year: 0, month: 1, day: 1 }
+  last = Date { year: 9999, month: 12, day: 31 }
+  gap = Gap.days(last.day_number() - first.day_number())
+  series = Series("Long", [Step { kind: "a" }, Step { kind: "b", min_gap: gap, max_gap: gap }])
+  expect assess([series], [], first).progress[0].finish() == last
+
+  history = [Event { kind: "a", date: first }, Event { kind: "b", date: last }]
+  expect assess([series], history, last).progress[0].verdicts == [:counts(0), :counts(1)]
+}
+
+test "a restarted wait that runs off the calendar fails the whole assessment" {
+  exam = Step { kind: "exam", min_gap: :days(10), if_early: :restart_wait }
+  alternatives = [Series("Short", [exam]), Series("Long", [Step { kind: "class" }, exam])]
+  today = Date { year: 9999, month: 12, day: 22 }
+  history = [Event { kind: "class", date: today.with_day(20) }, Event { kind: "exam", date: today }]
+  expect assess(alternatives, history, today) fails PastYear9999 { series: "Long", step: 1 }
+}
+
+test "each failure says what's wrong, and where" {
+  expect "{InvalidSeries.no_steps("Course")}" == "Course has no steps"
+  expect "{InvalidSeries.min_exceeds_max("Course", 2)}"
+    == "the minimum gap of steps[2] in Course can be longer than its maximum"
+  expect "{FutureEvent { event: 3, date: Date { year: 2072, month: 1, day: 8 } }}"
+    == "history[3] is dated 2072-01-08, which is after today"
+  expect "{PastYear9999 { series: "Course", step: 1 }}"
+    == "the wait for steps[1] in Course ends after the year 9999"
+}
