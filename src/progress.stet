@@ -4,7 +4,8 @@ part offers
 
 import time { Date }
 import ./rules {
-  are_separate_events, follows_series, is_finished, is_next_step, is_suitable, marks_exactly,
+  are_separate_events, follows_series, is_finished, is_next_step, is_suitable, lists_skipped,
+  marks_exactly,
 }
 import ./series { Series }
 import ./tracker { Counted, Event, Lapse, PastYear9999, Tracker, Verdict }
@@ -50,6 +51,7 @@ pub fn judge(series: Series, history: [Event], today: Date, facts: [Text] = []) 
   // What counts is in order, of a suitable kind, and neither early nor late.
   claim if succeeds { follows_series(series, facts, result.counted) }
   claim if succeeds and result.status is :complete { is_finished(series, facts, result.counted) }
+  claim if succeeds { lists_skipped(series, facts, result.counted, result.skipped) }
 
   // An event fills at most one step, and its verdict says which.
   claim if succeeds { are_separate_events(result.counted, history) }

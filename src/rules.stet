@@ -49,6 +49,28 @@ pub spec fn is_finished(series: Series, facts: [Text], counted: [Counted]) -> Bo
   }
 }
 
+// Whether `skipped` has, in order, each unfilled step before the one that's needed next.
+pub spec fn lists_skipped(
+  series: Series,
+  facts: [Text],
+  counted: [Counted],
+  skipped: [Size],
+) -> Bool {
+  skipped.strictly_sorted((a, b) => a < b)
+    and (every step in skipped { step < series.steps.size })
+    and every step in 0..series.steps.size {
+      skipped.has(step) == is_passed_over(series, facts, counted, step)
+    }
+}
+
+spec fn is_passed_over(series: Series, facts: [Text], counted: [Counted], step: Int) -> Bool {
+  step < series.steps.size
+    and (every entry in counted { entry.step != step })
+    and every passed in first_unfilled(counted)..=step {
+      is_excused(series.steps[passed], facts, counted)
+    }
+}
+
 pub spec fn is_suitable(step: Step, kind: Text) -> Bool {
   kind == step.kind or any substitute in step.substitutes { kind == substitute }
 }

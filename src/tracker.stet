@@ -1,7 +1,7 @@
 // Follows one series through a history, an event at a time.
 
 import time { Date }
-import ./rules { follows_series, is_finished, is_next_step, is_suitable }
+import ./rules { follows_series, is_finished, is_next_step, is_suitable, lists_skipped }
 import ./series { Series }
 
 pub data Event { kind: Text, date: Date }
@@ -122,6 +122,8 @@ pub fn Tracker.record(edit self, event: Event, position: Size) -> Verdict {
 
 // The steps that were passed over on the way to where the series stands.
 pub fn Tracker.skipped(self) -> List<Size> {
+  claim if @is_sound() { lists_skipped(@series, @facts, @counted, result) }
+
   reached = match @stage {
     :due(window) => window.step
     :complete => @series.steps.size
@@ -211,7 +213,7 @@ pub spec fn Tracker.is_sound(self) -> Bool {
   follows_series(@series, @facts, @counted) and match @stage {
     :due(window) => is_next_step(@series, @facts, @counted, window.step) and @respects_gaps(window)
     :complete => is_finished(@series, @facts, @counted)
-    :ended => not @lapses.is_empty()
+    :ended => @lapses.last() is some(lapse) and is_next_step(@series, @facts, @counted, lapse.step)
   }
 }
 
