@@ -153,8 +153,3 @@ spec fn NextStep.is_open_in(self, tracker: Tracker) -> Bool {
     and @latest == window.latest
     and every kind in @kinds { is_suitable(step, kind) }
 }
-
-fn advanced(take tracker: Tracker, date: Date) -> Tracker? {
-  tracker.advance_to(date) catch _ { return none }
-  tracker
-}

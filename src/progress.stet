@@ -8,7 +8,7 @@ import ./rules {
   marks_exactly,
 }
 import ./series { Series }
-import ./tracker { Counted, Event, Lapse, PastYear9999, Tracker, Verdict }
+import ./tracker { Counted, Event, Lapse, PastYear9999, Tracker, Verdict, advanced }
 
 // Where a subject stands in one series.
 pub data Progress {

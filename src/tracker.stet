@@ -53,7 +53,7 @@ pub type Tracker {
 }
 
 pub fn Tracker.new(series: Series, facts: [Text] = []) -> Tracker {
-  claim succeeds and result.counted.is_empty() and result.is_sound()
+  claim succeeds and result.counted.is_empty() and result.lapses.is_empty() and result.is_sound()
 
   Tracker { series, facts, stage: stage_after(series, facts, []) }
 }
@@ -63,9 +63,22 @@ pub fn Tracker.advance_to(edit self, date: Date) {
   claim succeeds
   claim if (old self).is_sound() { @is_sound() }
 
+  // A step lapses as soon as its deadline has passed, and never before.
+  claim if old @stage is :due(window) and window.latest is some(latest) and date > latest {
+    @has_lapsed(old self, Lapse { step: window.step, earliest: window.earliest, latest })
+  } else {
+    identical(self, old self)
+  }
+
   if @stage is :due(window) and window.latest is some(latest) and date > latest {
     @lapse(Lapse { step: window.step, earliest: window.earliest, latest })
   }
+}
+
+// This is `advance_to` in a form that a claim can call.
+pub fn advanced(take tracker: Tracker, date: Date) -> Tracker? {
+  tracker.advance_to(date) catch _ { return none }
+  tracker
 }
 
 // Judges the event that has this position in the history. Events are recorded in order of date.
@@ -73,6 +86,13 @@ pub fn Tracker.record(edit self, event: Event, position: Size) -> Verdict {
   proved require @is_sound() and @has_nothing_after(event.date)
 
   claim if succeeds { @is_sound() and @has_nothing_after(event.date) }
+
+  // The event is judged as things stand on its date, and has just the effect that's reported.
+  claim if succeeds {
+    advanced(old self, event.date) is some(before)
+      and result == before.verdict_for(event)
+      and @shows_effect(before, event, position, result)
+  }
 
   // Only an event that's said to count is added, and it's added once.
   claim if succeeds {
@@ -154,9 +174,9 @@ fn Tracker.count(edit self, take entry: Counted) {
 
 fn Tracker.restart_wait(edit self, window: Window, start: Date) {
   proved require @is_sound() and @has_nothing_after(start)
-  proved require @stage == :due(window)
+  proved require @stage == :due(window) and start < window.earliest
 
-  claim if succeeds { @is_sound() }
+  claim if succeeds { @is_sound() and @has_restarted(old self, start) }
 
   earliest = end_of_wait(@series, window.step, start)
 
@@ -220,7 +240,7 @@ pub spec fn Tracker.is_sound(self) -> Bool {
 spec fn Tracker.respects_gaps(self, window: Window) -> Bool {
   require window.step < @series.steps.size
 
-  last = @counted.last() else return true
+  last = @counted.last() else return window.earliest == first_date and window.latest is none
   step = @series.steps[window.step]
   @has_nothing_after(window.earliest)
     and (step.min_gap.after(last.date) is some(end) and window.earliest >= end)
@@ -229,6 +249,69 @@ spec fn Tracker.respects_gaps(self, window: Window) -> Bool {
 
 pub spec fn Tracker.has_nothing_after(self, date: Date) -> Bool {
   every entry in @counted { entry.date <= date }
+}
+
+// The verdict that the rules give an event, once the tracker has advanced to its date.
+pub spec fn Tracker.verdict_for(self, event: Event) -> Verdict {
+  if @stage is :due(window)
+      and @series.steps.get(window.step) is some(step)
+      and is_suitable(step, event.kind) {
+    if event.date >= window.earliest { return :counts(window.step) }
+    return :too_early(window.step, window.earliest, step.if_early is :restart_wait)
+  }
+
+  if (@stage is :ended or @counted.is_empty())
+      and @lapses.last() is some(missed)
+      and @series.steps.get(missed.step) is some(step)
+      and is_suitable(step, event.kind) {
+    if event.date > missed.latest { return :too_late(missed.step, missed.latest) }
+    return :too_early(missed.step, missed.earliest, restarted_wait: false)
+  }
+
+  :extra(if @stage is :due(_) { :not_due } else { :series_over })
+}
+
+spec fn Tracker.shows_effect(
+  self,
+  before: Tracker,
+  event: Event,
+  position: Size,
+  verdict: Verdict,
+) -> Bool {
+  match verdict {
+    :counts(step) => @counted
+        == before.counted + [Counted { step, event: position, kind: event.kind, date: event.date }]
+      and @lapses == before.lapses
+      and (@stage is :complete or (@stage is :due(window) and @opens_after(window, event.date)))
+    :too_early(_, _, true) => @has_restarted(before, event.date)
+    :too_early(_, _, false) | :too_late(_, _) | :extra(_) => identical(self, before)
+  }
+}
+
+spec fn Tracker.opens_after(self, window: Window, start: Date) -> Bool {
+  @series.steps.get(window.step)?.min_gap.after(start) == window.earliest
+}
+
+// Whether the wait now runs from `start` with the same deadline, or has lapsed if that leaves no
+// day.
+spec fn Tracker.has_restarted(self, before: Tracker, start: Date) -> Bool {
+  :due(window) = before.stage else return false
+  earliest = @series.steps.get(window.step)?.min_gap.after(start) else return false
+  if window.latest is some(latest) and earliest > latest {
+    return @has_lapsed(before, Lapse { step: window.step, earliest, latest })
+  }
+
+  @counted == before.counted
+    and @lapses == before.lapses
+    and @stage == :due(Window { ..window, earliest })
+}
+
+// Whether the lapse has been noted, and the series has ended or started over as it's defined to.
+spec fn Tracker.has_lapsed(self, before: Tracker, lapse: Lapse) -> Bool {
+  @lapses == before.lapses + [lapse] and match @series.if_late {
+    :end => @stage is :ended and @counted == before.counted
+    :start_over => @stage is not :ended and @counted.is_empty()
+  }
 }
 
 // Whether the wait for `step` runs from `start`, even if that has made it lapse.
