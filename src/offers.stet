@@ -1,5 +1,4 @@
-// Proves that an offer is honored. That compares two calls of `judge`, so `replayed` gives a name
-// to the tracker that each call arrives at.
+// Proves what becomes of an event that answers an offer, by comparing two calls of `judge`.
 
 part of progress
 
@@ -61,40 +60,6 @@ spec fn NextStep.invites(self, event: Event) -> Bool {
   @kinds.has(event.kind) and @earliest <= event.date and event.date <= (@latest else event.date)
 }
 
-spec fn replayed(series: Series, facts: [Text], history: [Event], order: [Size]) -> Tracker? {
-  position = order.last() else return started(series, facts)
-  tracker = try replayed(series, facts, history, order[..order.size - 1])
-  event = try history.get(position)
-  if not (tracker.is_sound() and tracker.has_nothing_after(event.date)) { return none }
-  recorded(tracker, event, position)
-}
-
-fn started(series: Series, facts: [Text]) -> Tracker? {
-  Tracker(series, facts) catch _ { none }
-}
-
-fn recorded(take tracker: Tracker, event: Event, position: Size) -> Tracker? {
-  proved require tracker.is_sound() and tracker.has_nothing_after(event.date)
-
-  _ = tracker.record(event, position) catch _ { return none }
-  tracker
-}
-
-// Whether `order` has every position of the history, by date and then by position.
-spec fn is_date_order(order: [Size], history: [Event]) -> Bool {
-  (every position in order { position < history.size })
-    and (every position in 0..history.size { order.has(position) })
-    and order.strictly_sorted((a, b) => comes_before(history, a, b))
-}
-
-spec fn comes_before(history: [Event], a: Int, b: Int) -> Bool {
-  (day_of(history, a), a) < (day_of(history, b), b)
-}
-
-spec fn day_of(history: [Event], position: Int) -> Int {
-  if history.get(position) is some(event) { time.epoch_day(event.date) } else { 0 }
-}
-
 proof fn latest_event_is_last(
   history: [Event],
   event: Event,
@@ -134,22 +99,4 @@ proof fn replay_ignores_unused_event(
   if not order.is_empty() {
     replay_ignores_unused_event(series, facts, history, event, order[..order.size - 1])
   }
-}
-
-// What a Progress tells us about the tracker as it was after the history's last event.
-spec fn Progress.reports(self, tracker: Tracker, today: Date) -> Bool {
-  tracker.is_sound()
-    and tracker.has_nothing_after(today)
-    and advanced(tracker, today) is some(now)
-    and @counted == now.counted
-    and if @status is :open(next) { next.is_open_in(now) }
-}
-
-spec fn NextStep.is_open_in(self, tracker: Tracker) -> Bool {
-  :due(window) = tracker.stage else return false
-  step = tracker.series.steps.get(window.step) else return false
-  @step == window.step
-    and @earliest >= window.earliest
-    and @latest == window.latest
-    and every kind in @kinds { is_suitable(step, kind) }
 }

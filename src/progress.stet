@@ -1,6 +1,6 @@
 // Judges a whole history under one series, and looks ahead to its finish.
 
-part offers
+part offers, replay
 
 import time { Date }
 import ./rules {
@@ -59,6 +59,12 @@ pub fn judge(series: Series, history: [Event], today: Date, facts: [Text] = []) 
     result.verdicts.size == history.size and marks_exactly(result.verdicts, result.counted)
   }
 
+  // Every other verdict reaches the result too, with its dates and whether it restarted the wait.
+  claim if succeeds {
+    verdicts_due(series, facts, history, in_date_order(history)) is some(due)
+      and reports_each(result.verdicts, in_date_order(history), due)
+  }
+
   // An offer is for the next step, names all of its kinds, and has a day that's still to come.
   claim if succeeds and result.status is :open(next) {
     is_next_step(series, facts, result.counted, next.step)
@@ -80,6 +86,7 @@ pub fn judge(series: Series, history: [Event], today: Date, facts: [Text] = []) 
   var tracker = Tracker(series, facts)
   var verdicts = List.filled(history.size, Verdict.extra(:expired))
   order = in_date_order(history)
+  spec var judged: [Verdict] = []
   for turn, position in order {
     invariant tracker.is_sound() and tracker.has_nothing_after(today)
     invariant identical(replayed(series, facts, history, order[..turn]), some(tracker))
@@ -91,15 +98,26 @@ pub fn judge(series: Series, history: [Event], today: Date, facts: [Text] = []) 
 
     // No event is marked as counting until it's known not to have expired.
     invariant every verdict in verdicts { verdict is not :counts(_) }
+    invariant verdicts_due(series, facts, history, order[..turn]) == some(judged)
+    invariant judged.size == turn and verdicts.size == history.size
+    invariant reports_each(verdicts, order[..turn], judged)
+    invariant every later in turn..order.size { verdicts[order[later]] is :extra(:expired) }
+    invariant every entry in tracker.counted {
+      every earlier in 0..turn {
+        if order[earlier] == entry.event { judged[earlier] == :counts(entry.step) }
+      }
+    }
 
     verdict = tracker.record(history[position], position)
     if verdict is not :counts(_) { verdicts[position] = verdict }
+    spec judged += [verdict]
   }
 
   // Of the events that filled a step, those that a fresh start has dropped stay expired.
   tracker.advance_to(today)
   for done, entry in tracker.counted {
     invariant marks_exactly(verdicts, tracker.counted[..done])
+    invariant reports_each(verdicts, order, judged)
 
     verdicts[entry.event] = :counts(entry.step)
   }
@@ -117,7 +135,7 @@ pub fn judge(series: Series, history: [Event], today: Date, facts: [Text] = []) 
 
 // The events' positions, earliest first. Those of one day stay in the history's order.
 fn in_date_order(history: [Event]) -> List<Size> {
-  claim is_date_order(result, history)
+  claim is_date_order(result, history) and result.size == history.size
   claim result.all_distinct(position => position)
   claim every position in result { position < history.size }
   claim every turn in 1..result.size {

@@ -1,0 +1,73 @@
+// Names the tracker that each part of a history leads to, so that claims can say how every event
+// was judged, and can compare two calls of `judge`.
+
+part of progress
+
+spec fn replayed(series: Series, facts: [Text], history: [Event], order: [Size]) -> Tracker? {
+  position = order.last() else return started(series, facts)
+  tracker = try replayed(series, facts, history, order[..order.size - 1])
+  event = try history.get(position)
+  if not (tracker.is_sound() and tracker.has_nothing_after(event.date)) { return none }
+  recorded(tracker, event, position)
+}
+
+fn started(series: Series, facts: [Text]) -> Tracker? {
+  Tracker(series, facts) catch _ { none }
+}
+
+fn recorded(take tracker: Tracker, event: Event, position: Size) -> Tracker? {
+  proved require tracker.is_sound() and tracker.has_nothing_after(event.date)
+
+  _ = tracker.record(event, position) catch _ { return none }
+  tracker
+}
+
+// Whether `order` has every position of the history, by date and then by position.
+spec fn is_date_order(order: [Size], history: [Event]) -> Bool {
+  (every position in order { position < history.size })
+    and (every position in 0..history.size { order.has(position) })
+    and order.strictly_sorted((a, b) => comes_before(history, a, b))
+}
+
+spec fn comes_before(history: [Event], a: Int, b: Int) -> Bool {
+  (day_of(history, a), a) < (day_of(history, b), b)
+}
+
+spec fn day_of(history: [Event], position: Int) -> Int {
+  if history.get(position) is some(event) { time.epoch_day(event.date) } else { 0 }
+}
+
+// The verdict that each event of `order` was due, after the events before it.
+spec fn verdicts_due(series: Series, facts: [Text], history: [Event], order: [Size]) -> [Verdict]? {
+  position = order.last() else return []
+  earlier = order[..order.size - 1]
+  event = try history.get(position)
+  tracker = try advanced(try replayed(series, facts, history, earlier), event.date)
+  (try verdicts_due(series, facts, history, earlier)) + [tracker.verdict_for(event)]
+}
+
+// Whether each event has the verdict that it was due. If that was to count, it may have expired.
+spec fn reports_each(verdicts: [Verdict], order: [Size], due: [Verdict]) -> Bool {
+  due.size == order.size and every turn, position in order {
+    verdicts.get(position) is some(verdict)
+      and (verdict == due[turn] or (due[turn] is :counts(_) and verdict is :extra(:expired)))
+  }
+}
+
+// What a Progress tells us about the tracker as it was after the history's last event.
+spec fn Progress.reports(self, tracker: Tracker, today: Date) -> Bool {
+  tracker.is_sound()
+    and tracker.has_nothing_after(today)
+    and advanced(tracker, today) is some(now)
+    and @counted == now.counted
+    and if @status is :open(next) { next.is_open_in(now) }
+}
+
+spec fn NextStep.is_open_in(self, tracker: Tracker) -> Bool {
+  :due(window) = tracker.stage else return false
+  step = tracker.series.steps.get(window.step) else return false
+  @step == window.step
+    and @earliest >= window.earliest
+    and @latest == window.latest
+    and every kind in @kinds { is_suitable(step, kind) }
+}
