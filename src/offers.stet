@@ -20,8 +20,109 @@ pub proof fn offer_is_honored(
   claim judge(series, history, today, facts).status is :open(offer)
     and judge(series, extended, event.date, facts).verdicts[history.size] == :counts(offer.step)
 
+  added_event_is_judged_last(series, history, today, facts, event, extended)
+  tracker = replayed(series, facts, history, in_date_order(history)) else return
+  :open(offered) = judge(series, history, today, facts).status else return
+  invited_event_counts(tracker, today, offered, event, history.size)
+  prove judge(series, extended, event.date, facts).counted.last() is some(entry)
+    and entry.step == offered.step
+    and entry.event == history.size
+}
+
+// No day before the offered window would count. The event is too early, and its verdict says
+// whether it restarted the wait.
+pub proof fn early_event_is_reported(
+  series: Series,
+  history: [Event],
+  today: Date,
+  facts: [Text],
+  event: Event,
+  extended: [Event],
+) {
+  require extended == history + [event]
+  require judge(series, history, today, facts) returns before
+    and before.status is :open(next)
+    and next.kinds.has(event.kind)
+    and today <= event.date < next.earliest
+  require judge(series, extended, event.date, facts) returns _
+
+  spec earlier = judge(series, history, today, facts)
+  spec later = judge(series, extended, event.date, facts)
+
+  claim earlier.status is :open(offer)
+    and later.verdicts[history.size] is :too_early(step, earliest, restarted_wait)
+    and step == offer.step
+    and earliest == offer.earliest
+    and restarted_wait == (series.steps[step].if_early is :restart_wait)
+    and if restarted_wait {
+      later.waits_from(event.date, series, offer)
+    } else {
+      later.status == earlier.status
+    }
+
+  added_event_is_judged_last(series, history, today, facts, event, extended)
+}
+
+// Whether the offer's wait now runs from `start`, or has lapsed if that leaves it no day.
+spec fn Progress.waits_from(self, start: Date, series: Series, offer: NextStep) -> Bool {
+  earliest = series.steps.get(offer.step)?.min_gap.after(start) else return false
+  if offer.latest is some(latest) and earliest > latest {
+    return @lapses.last() == Lapse { step: offer.step, earliest, latest }
+  }
+
+  @status == :open(NextStep { ..offer, earliest })
+}
+
+// After the offered window, the event is too late. It can only count by beginning a new attempt.
+pub proof fn late_event_is_reported(
+  series: Series,
+  history: [Event],
+  today: Date,
+  facts: [Text],
+  event: Event,
+  extended: [Event],
+) {
+  require extended == history + [event]
+  require judge(series, history, today, facts) returns before
+    and before.status is :open(next)
+    and next.kinds.has(event.kind)
+    and event.date > (next.latest else event.date)
+  require judge(series, extended, event.date, facts) returns _
+
+  spec later = judge(series, extended, event.date, facts)
+
+  claim judge(series, history, today, facts).status is :open(offer)
+    and offer.latest is some(latest)
+    and match later.verdicts[history.size] {
+      :counts(_) => series.if_late is :start_over and later.counted.size == 1
+      else => later.verdicts[history.size] == :too_late(offer.step, latest)
+    }
+
+  added_event_is_judged_last(series, history, today, facts, event, extended)
+}
+
+// The second call reaches the first call's tracker, and then records one more event.
+proof fn added_event_is_judged_last(
+  series: Series,
+  history: [Event],
+  today: Date,
+  facts: [Text],
+  event: Event,
+  extended: [Event],
+) {
+  require extended == history + [event], today <= event.date
+  require judge(series, history, today, facts) returns _
+  require judge(series, extended, event.date, facts) returns _
+
+  spec later = judge(series, extended, event.date, facts)
+
+  claim replayed(series, facts, history, in_date_order(history)) is some(reached)
+    and recorded(reached, event, history.size) is some(after)
+    and later.reports(after, event.date)
+    and advanced(reached, event.date) is some(now)
+    and is_report_of(later.verdicts[history.size], now.verdict_for(event))
+
   order = in_date_order(history)
-  prove today <= event.date
   latest_event_is_last(history, event, extended, order, in_date_order(extended))
   replay_ignores_unused_event(series, facts, history, event, order)
   prove in_date_order(extended)[..order.size] == order
@@ -31,13 +132,7 @@ pub proof fn offer_is_honored(
     replayed(series, facts, extended, in_date_order(extended)),
     recorded(tracker, event, history.size),
   )
-  earlier = judge(series, history, today, facts)
-  later = judge(series, extended, event.date, facts)
-  :open(offered) = earlier.status else return
-  invited_event_counts(tracker, today, offered, event, history.size)
-  prove later.counted.last() is some(entry)
-    and entry.step == offered.step
-    and entry.event == history.size
+  prove in_date_order(extended)[order.size] == history.size
 }
 
 proof fn invited_event_counts(
@@ -48,7 +143,9 @@ proof fn invited_event_counts(
   position: Size,
 ) {
   require tracker.is_sound(), tracker.has_nothing_after(today), today <= event.date
-  require advanced(tracker, today) is some(now) and next.is_open_in(now) and next.invites(event)
+  require advanced(tracker, today) is some(now)
+    and next.is_open_in(now, today)
+    and next.invites(event)
 
   claim if recorded(tracker, event, position) is some(after)
       and advanced(after, event.date) is some(final) {

@@ -72,9 +72,11 @@ pub fn judge(series: Series, history: [Event], today: Date, facts: [Text] = []) 
       and today <= next.earliest <= (next.latest else next.earliest)
   }
 
-  // `offer_is_honored` builds on this.
+  // The rest of the result is where the history has led. The proofs in offers.stet build on this.
   claim if succeeds {
     replayed(series, facts, history, in_date_order(history)) is some(reached)
+      and identical(reached.series, series)
+      and reached.facts == facts
       and result.reports(reached, today)
   }
 

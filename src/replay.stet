@@ -49,9 +49,12 @@ spec fn verdicts_due(series: Series, facts: [Text], history: [Event], order: [Si
 // Whether each event has the verdict that it was due. If that was to count, it may have expired.
 spec fn reports_each(verdicts: [Verdict], order: [Size], due: [Verdict]) -> Bool {
   due.size == order.size and every turn, position in order {
-    verdicts.get(position) is some(verdict)
-      and (verdict == due[turn] or (due[turn] is :counts(_) and verdict is :extra(:expired)))
+    verdicts.get(position) is some(verdict) and is_report_of(verdict, due[turn])
   }
+}
+
+spec fn is_report_of(verdict: Verdict, due: Verdict) -> Bool {
+  verdict == due or (due is :counts(_) and verdict is :extra(:expired))
 }
 
 // What a Progress tells us about the tracker as it was after the history's last event.
@@ -60,14 +63,19 @@ spec fn Progress.reports(self, tracker: Tracker, today: Date) -> Bool {
     and tracker.has_nothing_after(today)
     and advanced(tracker, today) is some(now)
     and @counted == now.counted
-    and if @status is :open(next) { next.is_open_in(now) }
+    and @lapses == now.lapses
+    and match @status {
+      :open(next) => next.is_open_in(now, today)
+      :complete => now.stage is :complete
+      :ended => now.stage is :ended
+    }
 }
 
-spec fn NextStep.is_open_in(self, tracker: Tracker) -> Bool {
+spec fn NextStep.is_open_in(self, tracker: Tracker, today: Date) -> Bool {
   :due(window) = tracker.stage else return false
   step = tracker.series.steps.get(window.step) else return false
   @step == window.step
-    and @earliest >= window.earliest
+    and @earliest == max(window.earliest, today)
     and @latest == window.latest
-    and every kind in @kinds { is_suitable(step, kind) }
+    and @kinds == [step.kind] + step.substitutes
 }
