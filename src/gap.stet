@@ -78,3 +78,12 @@ spec fn Gap.overrun(self, start: Date, date: Date) -> Int {
     :years(count) => if months == 12 * count { days_into_month } else { months - 12 * count }
   }
 }
+
+// Once a gap has passed since `start`, it has passed since any earlier date.
+pub proof fn later_start_ends_later(gap: Gap, start: Date) {
+  claim every earlier: Date {
+    every date: Date {
+      if earlier <= start and gap.has_passed(start, date) { gap.has_passed(earlier, date) }
+    }
+  }
+}

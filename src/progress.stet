@@ -1,11 +1,12 @@
 // Judges a whole history under one series, and looks ahead to its finish.
 
-part offers, replay
+part offers, replay, waits
 
 import time { Date }
+import ./gap { later_start_ends_later }
 import ./rules {
-  are_separate_events, follows_series, is_finished, is_next_step, is_suitable, lists_skipped,
-  marks_exactly,
+  steps_rise, are_separate_events, follows_series, is_finished, is_next_step, is_suitable,
+  lists_skipped, marks_exactly,
 }
 import ./series { Series }
 import ./tracker { Counted, Event, Lapse, PastYear9999, Tracker, Verdict, advanced }
@@ -77,6 +78,7 @@ pub fn judge(series: Series, history: [Event], today: Date, facts: [Text] = []) 
     replayed(series, facts, history, in_date_order(history)) is some(reached)
       and identical(reached.series, series)
       and reached.facts == facts
+      and advanced(reached, today) returns _
       and result.reports(reached, today)
   }
 

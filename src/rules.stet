@@ -88,3 +88,9 @@ spec fn is_excused(step: Step, facts: [Text], counted: [Counted]) -> Bool {
 spec fn first_unfilled(counted: [Counted]) -> Int {
   if counted.last() is some(last) { last.step + 1 } else { 0 }
 }
+
+pub proof fn steps_rise(series: Series, facts: [Text], counted: [Counted]) {
+  require follows_series(series, facts, counted)
+
+  claim every entry in counted { entry.step < first_unfilled(counted) }
+}

@@ -271,7 +271,7 @@ pub spec fn Tracker.verdict_for(self, event: Event) -> Verdict {
   :extra(if @stage is :due(_) { :not_due } else { :series_over })
 }
 
-spec fn Tracker.shows_effect(
+pub spec fn Tracker.shows_effect(
   self,
   before: Tracker,
   event: Event,
