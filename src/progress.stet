@@ -5,8 +5,8 @@ part offers, replay, waits
 import time { Date }
 import ./gap { later_start_ends_later }
 import ./rules {
-  steps_rise, are_separate_events, follows_series, is_finished, is_next_step, is_suitable,
-  lists_skipped, marks_exactly,
+  steps_rise, is_completion, wastes_no_day, are_separate_events, follows_series, is_finished,
+  is_next_step, is_suitable, lists_skipped, marks_exactly,
 }
 import ./series { Series }
 import ./tracker { Counted, Event, Lapse, PastYear9999, Tracker, Verdict, advanced }
@@ -73,6 +73,28 @@ pub fn judge(series: Series, history: [Event], today: Date, facts: [Text] = []) 
       and today <= next.earliest <= (next.latest else next.earliest)
   }
 
+  // The plan begins with the offer, and finishes the series without breaking a rule or losing a
+  // day.
+  claim if succeeds {
+    if result.status is :open(next) {
+      is_completion(series, facts, result.counted, as_counted(result.plan))
+        and wastes_no_day(series, next.earliest, as_counted(result.plan))
+        and result.plan[0].step == next.step
+    } else {
+      result.plan.is_empty()
+    }
+  }
+
+  // The finish is the date of the last step, done or planned.
+  claim if succeeds {
+    result.finish()
+      == if result.status is :ended {
+        none
+      } else {
+        (result.counted + as_counted(result.plan)).last()?.date
+      }
+  }
+
   // The rest of the result is where the history has led. The proofs in offers.stet build on this.
   claim if succeeds {
     replayed(series, facts, history, in_date_order(history)) is some(reached)
@@ -133,7 +155,7 @@ pub fn judge(series: Series, history: [Event], today: Date, facts: [Text] = []) 
     counted: tracker.counted,
     skipped: tracker.skipped(),
     lapses: tracker.lapses,
-    plan: plan_from(tracker, history.size, today),
+    plan: plan_from(tracker, today),
   }
 }
 
@@ -166,20 +188,66 @@ fn status_of(tracker: Tracker, today: Date) -> Status {
 }
 
 // Each planned event goes through the tracker, so the plan obeys the same rules as a history.
-fn plan_from(take tracker: Tracker, history_size: Size, today: Date) -> List<Planned> {
+fn plan_from(take tracker: Tracker, today: Date) -> List<Planned> {
   proved require tracker.is_sound() and tracker.has_nothing_after(today)
+  proved require if tracker.stage is :due(window) { not window.has_closed_by(today) }
+
+  spec start = old tracker
+
+  claim if succeeds {
+    if start.stage is :due(window) {
+      is_completion(start.series, start.facts, start.counted, as_counted(result))
+        and wastes_no_day(start.series, max(window.earliest, today), as_counted(result))
+        and result[0].step == window.step
+    } else {
+      result.is_empty()
+    }
+  }
 
   var plan = List<Planned>()
   while tracker.stage is :due(window) {
+    decreases tracker.series.steps.size - (tracker.counted.last()?.step else -1)
+    invariant tracker.is_sound() and tracker.counted == start.counted + as_counted(plan)
+    invariant identical(tracker.series, start.series) and tracker.facts == start.facts
+    invariant every entry in as_counted(plan) {
+      start.series.steps.get(entry.step)?.kind == entry.kind
+    }
+
+    invariant if plan.last() is some(last) {
+      start.stage is :due(first)
+        and plan[0].step == first.step
+        and wastes_no_day(start.series, max(first.earliest, today), as_counted(plan))
+        and today <= last.date
+        and (tracker.stage is :complete
+          or (tracker.stage is :due(next) and tracker.opens_after(next, last.date)))
+    } else {
+      identical(tracker, start)
+    }
+
     event = Event {
       kind: tracker.series.steps[window.step].kind,
       date: window.first_day_from(today),
     }
 
-    :counts(step) = tracker.record(event, history_size + plan.size)
-      else panic("an event on the earliest date counts")
+    verdict = tracker.record(event, planned_position)
+
+    // So the panic can't hide a plan that breaks the claim.
+    prove verdict is :counts(_)
+    :counts(step) = verdict else panic("an event on the earliest date counts")
     plan.push(Planned { step, kind: event.kind, date: event.date })
   }
 
   plan
+}
+
+// A planned event isn't in the history, and nothing reads the position that it's recorded with.
+const planned_position = 0
+
+pub spec fn as_counted(plan: [Planned]) -> [Counted] {
+  plan.map(planned => Counted {
+    step: planned.step,
+    event: planned_position,
+    kind: planned.kind,
+    date: planned.date,
+  })
 }

@@ -49,6 +49,25 @@ pub spec fn is_finished(series: Series, facts: [Text], counted: [Counted]) -> Bo
   }
 }
 
+// Whether `rest` finishes the series within its rules, using each remaining step's own kind.
+pub spec fn is_completion(
+  series: Series,
+  facts: [Text],
+  counted: [Counted],
+  rest: [Counted],
+) -> Bool {
+  follows_series(series, facts, counted + rest)
+    and is_finished(series, facts, counted + rest)
+    and every entry in rest { series.steps.get(entry.step)?.kind == entry.kind }
+}
+
+// Whether the first of `rest` is on `start`, and each other is on the day that its wait ends.
+pub spec fn wastes_no_day(series: Series, start: Date, rest: [Counted]) -> Bool {
+  rest.first()?.date == start and every index in 1..rest.size {
+    series.steps.get(rest[index].step)?.min_gap.after(rest[index - 1].date) == rest[index].date
+  }
+}
+
 // Whether `skipped` has, in order, each unfilled step before the one that's needed next.
 pub spec fn lists_skipped(
   series: Series,

@@ -288,7 +288,7 @@ pub spec fn Tracker.shows_effect(
   }
 }
 
-spec fn Tracker.opens_after(self, window: Window, start: Date) -> Bool {
+pub spec fn Tracker.opens_after(self, window: Window, start: Date) -> Bool {
   @series.steps.get(window.step)?.min_gap.after(start) == window.earliest
 }
 
