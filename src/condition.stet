@@ -32,3 +32,16 @@ pub spec fn Condition.is_true(self, facts: [Text], counted: [Counted]) -> Bool {
     :none_of(parts) => every part in parts { not part.is_true(facts, counted) }
   }
 }
+
+// A condition looks at the kinds that have counted, and at nothing else about those events.
+pub proof fn only_kinds_matter(condition: Condition, facts: [Text], a: [Counted], b: [Counted]) {
+  require a.size == b.size, every index in 0..a.size { a[index].kind == b[index].kind }
+
+  claim condition.is_true(facts, a) == condition.is_true(facts, b)
+
+  if condition is :all_of(parts) | :any_of(parts) | :none_of(parts) {
+    prove every part in parts { part.is_true(facts, a) == part.is_true(facts, b) } by {
+      only_kinds_matter(part, facts, a, b)
+    }
+  }
+}

@@ -100,11 +100,11 @@ pub spec fn is_on_time(step: Step, counted: [Counted], date: Date) -> Bool {
     and not (step.max_gap is some(max_gap) and max_gap.is_exceeded(last.date, date))
 }
 
-spec fn is_excused(step: Step, facts: [Text], counted: [Counted]) -> Bool {
+pub spec fn is_excused(step: Step, facts: [Text], counted: [Counted]) -> Bool {
   step.skip_if is some(condition) and condition.is_true(facts, counted)
 }
 
-spec fn first_unfilled(counted: [Counted]) -> Int {
+pub spec fn first_unfilled(counted: [Counted]) -> Int {
   if counted.last() is some(last) { last.step + 1 } else { 0 }
 }
 
