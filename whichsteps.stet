@@ -67,11 +67,27 @@ pub fn Assessment.best(self) -> read Progress? {
     every other in @progress { not finishes_before(other, chosen) }
   }
 
+  // It outranks every series before it, and none after it outranks it.
+  claim if result is some(chosen) {
+    any at in 0..@progress.size { @progress[at] == chosen and is_first_best(@progress, at) }
+  }
+
   var best: read Progress? = none
-  for candidate in @progress {
+  spec var best_at = 0
+  for at, candidate in @progress {
+    invariant if best is some(leader) {
+      0 <= best_at < at
+        and @progress[best_at] == leader
+        and leader.status is not :ended
+        and is_first_best(@progress[..at], best_at)
+    } else {
+      every other in @progress[..at] { other.status is :ended }
+    }
+
     if candidate.status is :ended { continue }
     if best is some(leader) and not is_ahead(candidate, leader) { continue }
     best = candidate
+    spec best_at = at
   }
 
   best
@@ -88,4 +104,19 @@ spec fn finishes_before(a: Progress, b: Progress) -> Bool {
   b_finish = b.finish() else return false
   a_finish = a.finish() else return a.status is :complete
   a_finish < b_finish
+}
+
+spec fn is_first_best(progress: [Progress], best: Int) -> Bool {
+  chosen = progress.get(best) else return false
+  every at, other in progress {
+    if other.status is not :ended {
+      if at < best { outranks(chosen, other) } else { not outranks(other, chosen) }
+    }
+  }
+}
+
+spec fn outranks(a: Progress, b: Progress) -> Bool {
+  b_finish = b.finish() else return false
+  a_finish = a.finish() else return true
+  a_finish < b_finish or (a_finish == b_finish and a.plan.size < b.plan.size)
 }

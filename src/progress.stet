@@ -5,8 +5,8 @@ part offers, replay, waits
 import time { Date }
 import ./gap { later_start_ends_later }
 import ./rules {
-  steps_rise, is_completion, wastes_no_day, are_separate_events, follows_series, is_finished,
-  is_next_step, is_suitable, lists_skipped, marks_exactly,
+  steps_rise, deadline, is_completion, wastes_no_day, are_separate_events, follows_series,
+  is_finished, is_next_step, is_suitable, lists_skipped, marks_exactly,
 }
 import ./series { Series }
 import ./tracker { Counted, Event, Lapse, PastYear9999, Tracker, Verdict, advanced }
@@ -48,6 +48,7 @@ pub fn Progress.finish(self) -> Date? {
 pub fn judge(series: Series, history: [Event], today: Date, facts: [Text] = []) -> Progress
     fails FutureEvent | PastYear9999 {
   claim (fails FutureEvent { .. }) == history.any(event => event.date > today)
+  claim if succeeds { result.series == series.name }
 
   // What counts is in order, of a suitable kind, and neither early nor late.
   claim if succeeds { follows_series(series, facts, result.counted) }
@@ -71,6 +72,16 @@ pub fn judge(series: Series, history: [Event], today: Date, facts: [Text] = []) 
     is_next_step(series, facts, result.counted, next.step)
       and next.kinds == [series.steps[next.step].kind] + series.steps[next.step].substitutes
       and today <= next.earliest <= (next.latest else next.earliest)
+      and next.latest == deadline(series, result.counted, next.step)
+  }
+
+  // A series only ends if it's defined to, and its next step has no day left before its deadline.
+  claim if succeeds and result.status is :ended {
+    series.if_late is :end
+      and result.lapses.last() is some(lapse)
+      and is_next_step(series, facts, result.counted, lapse.step)
+      and deadline(series, result.counted, lapse.step) == lapse.latest
+      and max(today, lapse.earliest) > lapse.latest
   }
 
   // The plan begins with the offer, and finishes the series without breaking a rule or losing a
@@ -115,6 +126,7 @@ pub fn judge(series: Series, history: [Event], today: Date, facts: [Text] = []) 
   spec var judged: [Verdict] = []
   for turn, position in order {
     invariant tracker.is_sound() and tracker.has_nothing_after(today)
+    invariant tracker.has_no_lapse_after(today)
     invariant identical(replayed(series, facts, history, order[..turn]), some(tracker))
     invariant if turn < order.size { tracker.has_nothing_after(history[order[turn]].date) }
     invariant are_separate_events(tracker.counted, history)

@@ -100,6 +100,11 @@ pub spec fn is_on_time(step: Step, counted: [Counted], date: Date) -> Bool {
     and not (step.max_gap is some(max_gap) and max_gap.is_exceeded(last.date, date))
 }
 
+// The last day for `step`. It has none if nothing has counted, or if that's past the year 9999.
+pub spec fn deadline(series: Series, counted: [Counted], step: Int) -> Date? {
+  (try series.steps.get(step)).max_gap?.after((try counted.last()).date)
+}
+
 pub spec fn is_excused(step: Step, facts: [Text], counted: [Counted]) -> Bool {
   step.skip_if is some(condition) and condition.is_true(facts, counted)
 }

@@ -39,6 +39,12 @@ InvalidSeries is Shown {
 
 pub fn Series.new(take name: Text, take steps: List<Step>, if_late: IfLate = :end) -> Series
     fails InvalidSeries {
+  claim if succeeds {
+    result.name == old name and result.steps == old steps and result.if_late == if_late
+  }
+
+  claim (fails :no_steps(_)) == (old steps).is_empty()
+
   // An empty series would be complete for everyone, and so would always be the best.
   if steps.is_empty() { fail :no_steps(name) }
   if steps.find_where(step => step.can_be_impossible()) is some(step) {

@@ -1,7 +1,7 @@
 // Follows one series through a history, an event at a time.
 
 import time { Date }
-import ./rules { follows_series, is_finished, is_next_step, is_suitable, lists_skipped }
+import ./rules { deadline, follows_series, is_finished, is_next_step, is_suitable, lists_skipped }
 import ./series { Series }
 
 pub data Event { kind: Text, date: Date }
@@ -233,7 +233,10 @@ pub spec fn Tracker.is_sound(self) -> Bool {
   follows_series(@series, @facts, @counted) and match @stage {
     :due(window) => is_next_step(@series, @facts, @counted, window.step) and @respects_gaps(window)
     :complete => is_finished(@series, @facts, @counted)
-    :ended => @lapses.last() is some(lapse) and is_next_step(@series, @facts, @counted, lapse.step)
+    :ended => @series.if_late is :end
+      and @lapses.last() is some(lapse)
+      and is_next_step(@series, @facts, @counted, lapse.step)
+      and deadline(@series, @counted, lapse.step) == lapse.latest
   }
 }
 
@@ -249,6 +252,11 @@ spec fn Tracker.respects_gaps(self, window: Window) -> Bool {
 
 pub spec fn Tracker.has_nothing_after(self, date: Date) -> Bool {
   every entry in @counted { entry.date <= date }
+}
+
+// Whether the last lapse had happened by `date`.
+pub spec fn Tracker.has_no_lapse_after(self, date: Date) -> Bool {
+  if @lapses.last() is some(lapse) { max(date, lapse.earliest) > lapse.latest }
 }
 
 // The verdict that the rules give an event, once the tracker has advanced to its date.
