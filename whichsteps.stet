@@ -46,6 +46,10 @@ pub fn assess(
   today: Date,
   facts: [Text] = [],
 ) -> Assessment fails FutureEvent | PastYear9999 {
+  // Only a condition that's nested deeply enough to fill the stack can stop it.
+  claim never panics except ["deep recursion"]
+  claim terminates
+
   // So each of judge's claims holds for each series.
   claim if succeeds {
     result.progress.size == alternatives.size and every index, alternative in alternatives {

@@ -1,5 +1,7 @@
 // Lengths of time on the calendar.
 
+part cycle
+
 import time { Date }
 
 // Months and years keep the day of the month, or take the last day of a month that's too short.
@@ -40,6 +42,8 @@ pub fn Gap.after(self, start: Date) -> Date? {
 // Whether there's a date from which this gap ends later than `other` does. For example, 30 days
 // can exceed a month, and 4 weeks can't.
 pub fn Gap.can_exceed(self, other: Gap) -> Bool {
+  claim result or every start: Date { @fits_within(other, start) }
+
   match (@length(), other.length()) {
     (:days(own), :days(others)) | (:months(own), :months(others)) => return own > others
     else => {}
@@ -47,15 +51,26 @@ pub fn Gap.can_exceed(self, other: Gap) -> Bool {
 
   // Counted from any other day, a run of months is no longer or shorter than it can be from a 1st.
   for year in 0..years_in_cycle {
-    for month in 1..=12 {
+    invariant fits_in_cycle(self, other, year * 12)
+
+    for month in 1..13 {
+      invariant fits_in_cycle(self, other, year * 12 + month - 1)
+
       start = Date { year, month, day: 1 }
+      prove start == first_of(year * 12 + month - 1)
       other_end = other.after(start) else continue
       end = @after(start) else return true
       if end > other_end { return true }
     }
   }
 
+  prove every start: Date { @fits_within(other, start) } by { cycle_is_enough(self, other, start) }
   false
+}
+
+// Whether this gap ends no later than `other`, if that ends by the year 9999.
+pub spec fn Gap.fits_within(self, other: Gap, start: Date) -> Bool {
+  if other.after(start) is some(latest) { @after(start) is some(end) and end <= latest }
 }
 
 // Whether `date` is at least this long after `start`.

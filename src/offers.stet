@@ -21,12 +21,6 @@ pub proof fn offer_is_honored(
     and judge(series, extended, event.date, facts).verdicts[history.size] == :counts(offer.step)
 
   added_event_is_judged_last(series, history, today, facts, event, extended)
-  tracker = replayed(series, facts, history, in_date_order(history)) else return
-  :open(offered) = judge(series, history, today, facts).status else return
-  invited_event_counts(tracker, today, offered, event, history.size)
-  prove judge(series, extended, event.date, facts).counted.last() is some(entry)
-    and entry.step == offered.step
-    and entry.event == history.size
 }
 
 // No day before the offered window would count. The event is too early, and its verdict says
@@ -114,13 +108,12 @@ proof fn added_event_is_judged_last(
   require judge(series, history, today, facts) returns _
   require judge(series, extended, event.date, facts) returns _
 
+  spec earlier = judge(series, history, today, facts)
   spec later = judge(series, extended, event.date, facts)
 
-  claim replayed(series, facts, history, in_date_order(history)) is some(reached)
-    and recorded(reached, event, history.size) is some(after)
-    and later.reports(after, event.date)
-    and advanced(reached, event.date) is some(now)
-    and is_report_of(later.verdicts[history.size], now.verdict_for(event))
+  claim if earlier.status is :open(offer) and offer.kinds.has(event.kind) {
+    later.answers(series, offer, event, history.size)
+  }
 
   order = in_date_order(history)
   latest_event_is_last(history, event, extended, order, in_date_order(extended))
@@ -133,23 +126,71 @@ proof fn added_event_is_judged_last(
     recorded(tracker, event, history.size),
   )
   prove in_date_order(extended)[order.size] == history.size
+  :open(offered) = earlier.status else return
+  if not offered.kinds.has(event.kind) { return }
+  after = recorded(tracker, event, history.size) else return
+  prove later.reports(after, event.date)
+  prove advanced(after, event.date) is not none
+  prove advanced(tracker, event.date) is some(now)
+    and is_report_of(later.verdicts[history.size], now.verdict_for(event))
+  tracker_answers(tracker, today, offered, event, history.size, later)
 }
 
-proof fn invited_event_counts(
+// The three public claims together, for the event at `position`.
+spec fn Progress.answers(
+  self,
+  series: Series,
+  offer: NextStep,
+  event: Event,
+  position: Int,
+) -> Bool {
+  verdict = @verdicts.get(position) else return false
+  step = series.steps.get(offer.step) else return false
+  if event.date < offer.earliest {
+    restarts = step.if_early is :restart_wait
+    verdict == :too_early(offer.step, offer.earliest, restarts)
+      and if restarts { @waits_from(event.date, series, offer) } else { @status == :open(offer) }
+  } else if offer.latest is some(latest) and event.date > latest {
+    verdict == :too_late(offer.step, latest)
+      or (verdict is :counts(_) and series.if_late is :start_over and @counted.size == 1)
+  } else {
+    verdict == :counts(offer.step)
+  }
+}
+
+proof fn tracker_answers(
   tracker: Tracker,
   today: Date,
-  next: NextStep,
+  offer: NextStep,
   event: Event,
   position: Size,
+  later: Progress,
 ) {
   require tracker.is_sound(), tracker.has_nothing_after(today), today <= event.date
-  require advanced(tracker, today) is some(now)
-    and next.is_open_in(now, today)
-    and next.invites(event)
+  require advanced(tracker, today) is some(offering) and offer.is_open_in(offering, today)
+  require offer.kinds.has(event.kind), position < later.verdicts.size
+  require advanced(tracker, event.date) is some(now)
+    and is_report_of(later.verdicts[position], now.verdict_for(event))
+  require recorded(tracker, event, position) is some(after)
+    and advanced(after, event.date) is not none
+    and later.reports(after, event.date)
+  require marks_exactly(later.verdicts, later.counted)
 
-  claim if recorded(tracker, event, position) is some(after)
-      and advanced(after, event.date) is some(final) {
-    final.counted.last() is some(entry) and entry.step == next.step and entry.event == position
+  claim later.answers(tracker.series, offer, event, position)
+
+  // These steps make the proof much quicker.
+  before = advanced(tracker, event.date) else return
+  reached = recorded(tracker, event, position) else return
+  prove reached.shows_effect(before, event, position, before.verdict_for(event))
+  prove identical(advanced(reached, event.date), some(reached))
+  if event.date < offer.earliest {
+    prove identical(advanced(tracker, today), some(before))
+    prove before.verdict_for(event) is :too_early(_, _, _)
+  } else if event.date > (offer.latest else event.date) {
+    prove before.verdict_for(event) is :too_late(_, _) | :counts(_)
+  } else {
+    prove identical(advanced(tracker, today), some(before))
+    prove before.verdict_for(event) == :counts(offer.step)
   }
 }
 

@@ -5,8 +5,8 @@ part offers, replay, waits
 import time { Date }
 import ./gap { later_start_ends_later }
 import ./rules {
-  steps_rise, deadline, is_completion, wastes_no_day, are_separate_events, follows_series,
-  is_finished, is_next_step, is_suitable, lists_skipped, marks_exactly,
+  are_separate_events, deadline, follows_series, is_completion, is_finished, is_next_step,
+  lists_skipped, marks_exactly, steps_rise, wastes_no_day,
 }
 import ./series { Series }
 import ./tracker { Counted, Event, Lapse, PastYear9999, Tracker, Verdict, advanced }
@@ -48,6 +48,7 @@ pub fn Progress.finish(self) -> Date? {
 pub fn judge(series: Series, history: [Event], today: Date, facts: [Text] = []) -> Progress
     fails FutureEvent | PastYear9999 {
   claim (fails FutureEvent { .. }) == history.any(event => event.date > today)
+  claim never panics except ["deep recursion"]
   claim if succeeds { result.series == series.name }
 
   // What counts is in order, of a suitable kind, and neither early nor late.
@@ -241,11 +242,8 @@ fn plan_from(take tracker: Tracker, today: Date) -> List<Planned> {
       date: window.first_day_from(today),
     }
 
-    verdict = tracker.record(event, planned_position)
-
-    // So the panic can't hide a plan that breaks the claim.
-    prove verdict is :counts(_)
-    :counts(step) = verdict else panic("an event on the earliest date counts")
+    :counts(step) =
+      tracker.record(event, planned_position) else panic("an event on the earliest date counts")
     plan.push(Planned { step, kind: event.kind, date: event.date })
   }
 

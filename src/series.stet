@@ -1,5 +1,6 @@
 // The series that a user defines.
 
+import time { Date }
 import ./condition { Condition }
 import ./gap { Gap }
 
@@ -24,6 +25,12 @@ pub type Series {
   pub readonly steps: List<Step>,
   pub readonly if_late: IfLate,
 }
+  // A step has at least one day to be done on, whatever date its gaps run from.
+  claim every step in @steps {
+    if step.max_gap is some(max_gap) {
+      every start: Date { step.min_gap.fits_within(max_gap, start) }
+    }
+  }
 
 pub type InvalidSeries = no_steps(series: Text) | min_exceeds_max(series: Text, step: Size)
 

@@ -230,14 +230,17 @@ fn end_of_wait(series: Series, step: Size, start: Date) -> Date {
 
 // What has counted follows the series, and so would an event in the window that's open.
 pub spec fn Tracker.is_sound(self) -> Bool {
-  follows_series(@series, @facts, @counted) and match @stage {
-    :due(window) => is_next_step(@series, @facts, @counted, window.step) and @respects_gaps(window)
-    :complete => is_finished(@series, @facts, @counted)
-    :ended => @series.if_late is :end
-      and @lapses.last() is some(lapse)
-      and is_next_step(@series, @facts, @counted, lapse.step)
-      and deadline(@series, @counted, lapse.step) == lapse.latest
-  }
+  follows_series(@series, @facts, @counted)
+    and (every lapse in @lapses { lapse.step < @series.steps.size })
+    and match @stage {
+      :due(window) =>
+        is_next_step(@series, @facts, @counted, window.step) and @respects_gaps(window)
+      :complete => is_finished(@series, @facts, @counted)
+      :ended => @series.if_late is :end
+        and @lapses.last() is some(lapse)
+        and is_next_step(@series, @facts, @counted, lapse.step)
+        and deadline(@series, @counted, lapse.step) == lapse.latest
+    }
 }
 
 spec fn Tracker.respects_gaps(self, window: Window) -> Bool {

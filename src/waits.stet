@@ -41,6 +41,18 @@ pub proof fn reported_restarts_take_effect(
   }
 
   judge_keeps_waits(series, history, today, facts)
+
+  // This step makes the proof much quicker.
+  prove every step: Size {
+    every date: Date {
+      respects_restarts(series, step, date, history, in_date_order(history), progress.verdicts)
+        == every position, event in history {
+          respects_restart(series, step, date, event, progress.verdicts[position])
+        }
+    }
+  } by {
+    covers_history(series, step, date, history, in_date_order(history), progress.verdicts)
+  }
 }
 
 proof fn judge_keeps_waits(series: Series, history: [Event], today: Date, facts: [Text]) {
@@ -171,4 +183,20 @@ proof fn effect_keeps_waits(
   if after.stage is :due(window) {
     later_start_ends_later(after.series.steps[window.step].min_gap, event.date)
   }
+}
+
+proof fn covers_history(
+  series: Series,
+  step: Int,
+  date: Date,
+  history: [Event],
+  order: [Size],
+  verdicts: [Verdict],
+) {
+  require is_date_order(order, history), verdicts.size == history.size
+
+  claim respects_restarts(series, step, date, history, order, verdicts)
+    == every position, event in history {
+      respects_restart(series, step, date, event, verdicts[position])
+    }
 }
