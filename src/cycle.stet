@@ -60,7 +60,6 @@ proof fn cycle_is_enough(gap: Gap, other: Gap, start: Date) {
 
       // If the last month is too short for the day, the run is as long as from the next 1st.
       if latest.day < start.day { days_fit_in_run(gap, other, month + 1, days, months) }
-      prove time.epoch_day(start) + days <= time.epoch_day(latest)
     }
     (:months(months), :days(days)) => {
       early = month % months_in_cycle
@@ -96,6 +95,5 @@ proof fn days_fit_in_run(gap: Gap, other: Gap, month: Int, days: Int, months: In
   early = month % months_in_cycle
   runs_repeat(month, months)
   from_first(early)
-  prove gap.fits_within(other, first_of(early))
   if other.after(first_of(early)) is some(end) { day_in_month(end) }
 }

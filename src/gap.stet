@@ -57,7 +57,6 @@ pub fn Gap.can_exceed(self, other: Gap) -> Bool {
       invariant fits_in_cycle(self, other, year * 12 + month - 1)
 
       start = Date { year, month, day: 1 }
-      prove start == first_of(year * 12 + month - 1)
       other_end = other.after(start) else continue
       end = @after(start) else return true
       if end > other_end { return true }

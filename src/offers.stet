@@ -190,7 +190,6 @@ proof fn tracker_answers(
     prove before.verdict_for(event) is :too_late(_, _) | :counts(_)
   } else {
     prove identical(advanced(tracker, today), some(before))
-    prove before.verdict_for(event) == :counts(offer.step)
   }
 }
 

@@ -29,10 +29,8 @@ pub proof fn plan_is_soonest(
   same_steps_are_excused(series, facts, counted, plan, rival, shared)
   if plan.size > shared {
     each_follows(series, facts, counted, plan, shared)
-    prove rival[..shared] == rival
   } else if rival.size > shared {
     each_follows(series, facts, counted, rival, shared)
-    prove plan[..shared] == plan
   }
 }
 
@@ -65,13 +63,9 @@ proof fn plan_keeps_ahead(
   same_steps_are_excused(series, facts, counted, plan, rival, index)
   each_follows(series, facts, counted, plan, index)
   each_follows(series, facts, counted, rival, index)
-  prove plan[index].step == rival[index].step
-  prove plan[index].kind == rival[index].kind
   if index > 0 {
     later_start_ends_later(series.steps[plan[index].step].min_gap, rival[index - 1].date)
   }
-
-  prove plan[index].date <= rival[index].date
 }
 
 proof fn same_steps_are_excused(
@@ -113,9 +107,5 @@ proof fn each_follows(
     and is_on_time(series.steps[rest[index].step], counted + rest[..index], rest[index].date)
 
   earlier = rest[..rest.size - 1]
-  prove (counted + rest)[..counted.size + earlier.size] == counted + earlier
-  if index < earlier.size {
-    each_follows(series, facts, counted, earlier, index)
-    prove earlier[..index] == rest[..index]
-  }
+  if index < earlier.size { each_follows(series, facts, counted, earlier, index) }
 }
