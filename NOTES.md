@@ -22,4 +22,5 @@
 - When a series starts over, a late event that suits its first step counts as that step. The missed deadline is still in `lapses`.
 - Events for a missed step are too late until a new attempt has its first step. If a restarted wait caused the miss, they're too early until the deadline, and restart nothing.
 - When a series ends, the events that had counted are still marked as counting.
+- With no series to assess, the result is empty, and an event after today isn't refused.
 - A series whose steps are all skipped is complete, and beats any that has a finish date.

@@ -50,6 +50,10 @@ pub fn assess(
   claim never panics except ["deep recursion"]
   claim terminates
 
+  // No series is judged on an event that's still to come.
+  claim (fails FutureEvent { .. })
+    == (not alternatives.is_empty() and history.any(event => event.date > today))
+
   // So each of judge's claims holds for each series.
   claim if succeeds {
     result.progress.size == alternatives.size and every index, alternative in alternatives {

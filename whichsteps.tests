@@ -121,3 +121,9 @@ test "the finish is that of the attempt under way, even if giving it up would be
   expect assess([series], events("webinar 0"), day(0)).progress[0].finish() == day(90)
   expect assess([series], events("webinar 0"), day(6)).progress[0].finish() == day(6)
 }
+
+test "an event after today is refused, if there's a series to judge it under" {
+  history = events("class 0, class 9")
+  expect assess([course()], history, day(8)) fails FutureEvent { event: 1, date: day(9) }
+  expect assess([], history, day(8)).progress.is_empty()
+}
