@@ -73,13 +73,35 @@ Its `progress` has an entry for each series. Steps and events are numbered from 
 
 These hold for every call of `assess` that returns an answer.
 
+**What counts**
 - An event fills at most one step of a series, and it's marked as counting exactly when it fills one.
-- The events that count are in the order of the steps and of suitable kinds. Each is no sooner than its minimum gap after the one before, and no later than its maximum.
-- A step is passed over exactly when its condition holds, and a complete series has no other step unfilled.
-- If you add an event of a suitable kind to the end of the history, dated on any day of the offered window, and assess it on that day, it counts for the offered step.
-- When an event comes before the window of the step that's due, it's judged too early, the verdict says whether it restarted the wait, and a restarted wait runs from that event. That's proved of judging one event. Copying that verdict into the result is only tested.
-- No series reports a sooner finish than the best, and there's a best unless they've all ended. That the reported finish can be met, and can't be beaten with each step's own kind, is only tested.
+- The events that count are in the order of the steps and of suitable kinds. Each is no sooner than its minimum gap after the one before, and no later than its maximum. None counts during a wait that the result says was restarted.
+- A step is passed over exactly when its condition holds, and a complete series has no other step unfilled. `skipped` lists just those steps, in order.
 
-That a window has at least one day is checked on every call.
+**The verdicts**
+- Each event is judged as things stood on its date, and the result has that verdict. The one exception is an event that counted until the series started over, which is marked as expired.
+- A suitable event that comes before the window of the step that's due is too early. Its verdict says whether it restarted the wait, and a restarted wait runs from that event.
+- A step lapses exactly when no day is left for it, and `lapses` lists each time. The series then ends or starts over, as it's defined to, and it ends for no other reason.
 
-Also only tested are the choice between too late and extra, `lapses`, `skipped`, the tie-breaks, and the failures `InvalidSeries` and `PastYear9999`. The tests compare the package with a day-by-day model, on drawn series and histories.
+**The offer**
+- `earliest` is the first day, from today on, by which the minimum gap has passed since the last event that counts and since each restart. `latest` is the day that the maximum gap ends.
+- Suppose that you add an event of a suitable kind to the end of the history, dated today or later, and assess it on that day. On any day of the offered window, it counts for the offered step. Before the window, it's too early. After the window, it's too late, unless it begins a new attempt.
+
+**The plan and the best series**
+- The plan starts with the offered step on its earliest date, and completes the series within the rules above, with each step's own kind. `finish()` is the date of the last step, done or planned.
+- No series finishes before the best, however its remaining steps are timed, if they're done with their own kinds. That doesn't cover a substitute that earns a skip, or giving up an attempt to start over.
+- There's a best unless every series has ended, and ties go as described above.
+
+It's also proved that `assess` always ends, and doesn't panic unless memory runs out or a condition is nested deeply enough to fill the stack. Given at least one series, it fails with `FutureEvent` exactly when an event is after today. A series that `Series(…)` accepts is the one that you gave it, and its minimum gaps never exceed its maximum ones, from any date.
+
+The proofs rely on the claims of Stet's own library, such as those about dates and sorting.
+
+## What's only tested
+
+- That `assess` fails with `PastYear9999` only when a wait runs off the calendar. The proofs above say nothing about a call that fails, so near the year 9999 an event in the offered window can get that failure.
+- That `Series(…)` doesn't refuse gaps that always fit.
+- Which event or step a failure names, and its message.
+- That adding the whole plan to the history, and assessing it again, gives a complete series with the same finish.
+- That listing a history's days in another order changes no verdict.
+
+The tests also compare the whole result with a day-by-day model, on drawn series and histories.
