@@ -24,9 +24,10 @@ test "any series that's accepted can be assessed on any dates" (
   series = Series("Course", steps, if_late) catch _ { return }
   history = dates.map(date => Event { kind: "class", date: min(date, today) })
   assessment = assess([series], history, today) catch PastYear9999(failure) {
-    // A wait starts today at the latest, or after the planned waits before it.
+    // The first step has no wait. Another's starts today at the latest, or after the planned waits
+    // before it.
     var end: Date? = today
-    for step in steps[..=failure.step] { end = step.min_gap.after(end else break) }
+    for step in steps[1..=failure.step] { end = step.min_gap.after(end else break) }
     expect end is none
     return
   }
@@ -43,6 +44,14 @@ test "the calendar's first and last days can each be a step's day" {
 
   history = [Event { kind: "a", date: first }, Event { kind: "b", date: last }]
   expect assess([series], history, last).progress[0].verdicts == [:counts(0), :counts(1)]
+}
+
+test "a wait that doesn't apply can't run off the calendar" {
+  endless = Step { kind: "exam", min_gap: :years(10_000) }
+  waived = Step { ..endless, skip_if: :fact("licensed") }
+  today = Date { year: 2027, month: 1, day: 8 }
+  series = Series("Course", [waived, endless, waived, Step { kind: "class" }])
+  expect assess([series], [], today, ["licensed"]).progress[0].finish() == today
 }
 
 test "a restarted wait that runs off the calendar fails the whole assessment" {
