@@ -127,3 +127,41 @@ test "an event after today is refused, if there's a series to judge it under" {
   expect assess([course()], history, day(8)) fails FutureEvent { event: 1, date: day(9) }
   expect assess([], history, day(8)).progress.is_empty()
 }
+
+// The rest of these tests are the examples in NOTES.md's open questions.
+
+test "repeating a step doesn't buy time for the next one" {
+  steps: List<Step> = [Step { kind: "class" }, Step { kind: "exam", max_gap: :days(30) }]
+  series = Series("Course", steps, each(IfLate.end, :start_over))
+  expect assess([series], events("class 25, exam 40"), day(40)).progress[0].status == :complete
+
+  found = assess([series], events("class 0, class 25, exam 40"), day(40)).progress[0]
+  expect found.verdicts[1..] == [:extra(:not_due), :too_late(1, day(30))]
+}
+
+test "a fact that skips a step which was done can undo a complete series" {
+  series = Series("Course", [
+    Step { kind: "class" },
+    Step { kind: "practice", skip_if: :fact("experienced") },
+    Step { kind: "exam", max_gap: :days(30) },
+  ])
+
+  history = events("class 0, practice 25, exam 50")
+  expect assess([series], history, day(60)).progress[0].status == :complete
+  expect assess([series], history, day(60), ["experienced"]).progress[0].status == :ended
+}
+
+test "a restarted wait doesn't carry over to a new attempt" {
+  second = Step { kind: "dose", min_gap: :days(10), max_gap: :days(15), if_early: :restart_wait }
+  series = Series("Course", [Step { kind: "dose" }, second], if_late: :start_over)
+  expect assess([series], events("dose 0, dose 6"), day(6)).progress[0].status
+    == :open(NextStep { step: 0, kinds: ["dose"], earliest: day(6), latest: none })
+  expect assess([series], events("dose 0, dose 6, dose 7"), day(7)).progress[0].verdicts
+    == [:extra(:expired), :too_early(1, day(10), restarted_wait: true), :counts(0)]
+}
+
+test "the best series doesn't foresee a skip that a substitute would earn" {
+  alternatives = [course(), repeated("Exams", "exam", 2, 12)]
+  expect best_name(alternatives, "", 0) == "Exams"
+  expect best_name(alternatives, "intensive 0", 0) == "Course"
+}
