@@ -49,13 +49,15 @@ The last day is 2027-04-04.
 | `if_early` | With `:restart_wait`, the minimum gap begins again at an event that comes too early. The deadline stays. | `:keep_wait` |
 | `skip_if` | `:fact(name)` holds if the subject has that fact, and `:counted(kind, at_least: n)` if that kind filled n earlier steps. `:all_of`, `:any_of` and `:none_of` combine a list of conditions. | Never skipped |
 
-A series ends when a step misses its deadline. With `if_late: :start_over`, it goes back to its first step instead.
+A series ends when a step misses its deadline. With `if_late: :start_over`, it goes back to its first step instead. That happens at once if a restarted wait runs past the deadline.
+
+A fact holds for the whole history, so an event for the step that it skips no longer counts. Giving a subject a new fact can therefore make a later step too late, even in a series that was complete.
 
 `Series(…)` fails with `InvalidSeries` if there are no steps, or if a minimum gap can exceed its maximum, as 30 days exceeds a month in February.
 
 ## Reading the result
 
-`assess(alternatives, history, today, facts)` takes a history in any order of dates, but the events of one day have to be listed in the order that they happened. It fails with `FutureEvent` if an event is after `today`, and with `PastYear9999` if a wait runs off the calendar.
+`assess(alternatives, history, today, facts)` takes a history in any order of dates, but the events of one day have to be listed in the order that they happened, so add a new event at the end. It fails with `FutureEvent` if an event is after `today`, and with `PastYear9999` if a wait runs off the calendar.
 
 Its `progress` has an entry for each series. Steps and events are numbered from 0.
 
@@ -75,7 +77,8 @@ These hold for every call of `assess` that returns an answer.
 
 **What counts**
 - An event fills at most one step of a series, and it's marked as counting exactly when it fills one.
-- The events that count are in the order of the steps and of suitable kinds. Each is no sooner than its minimum gap after the one before, and no later than its maximum. None counts during a wait that the result says was restarted.
+- The events that count are in the order of the steps and of suitable kinds. Each is no sooner than its minimum gap after the one before, and no later than its maximum.
+- If the result says that a step's wait was restarted, no event fills that step until the wait is over. That doesn't hold back the first step of a new attempt, even if it's of the same kind.
 - A step is passed over exactly when its condition holds, and a complete series has no other step unfilled. `skipped` lists just those steps, in order.
 
 **The verdicts**
@@ -84,7 +87,7 @@ These hold for every call of `assess` that returns an answer.
 - A step lapses exactly when no day is left for it, and `lapses` lists each time. The series then ends or starts over, as it's defined to, and it ends for no other reason.
 
 **The offer**
-- `earliest` is the first day, from today on, by which the minimum gap has passed since the last event that counts and since each restart. `latest` is the day that the maximum gap ends.
+- `earliest` is the first day, from today on, by which the minimum gap has passed since the last event that counts and since each restart of that step's wait. `latest` is the day that the maximum gap ends. An attempt's first step is offered from today, with no deadline.
 - Suppose that you add an event of a suitable kind to the end of the history, dated today or later, and assess it on that day. On any day of the offered window, it counts for the offered step. Before the window, it's too early. After the window, it's too late, unless it begins a new attempt.
 
 **The plan and the best series**

@@ -13,7 +13,8 @@ pub proof fn reported_restarts_take_effect(
 
   spec progress = judge(series, history, today, facts)
 
-  // No event counts during a wait that's said to have restarted. The first has no wait.
+  // No event fills a step during a wait for it that's said to have restarted. An attempt's first
+  // step has no wait, so it can be filled during one that an earlier attempt restarted.
   claim every index in 1..progress.counted.size {
     every position, event in history {
       respects_restart(
