@@ -1,0 +1,78 @@
+// What follows when a restarted wait passes the deadline, and the series starts over.
+
+import whichsteps { Lapse, NextStep, Progress, Series, Status, Step, Verdict, assess }
+import /src/helpers { day, events }
+
+const repeat = Step {
+  kind: "dose",
+  min_gap: :days(10),
+  max_gap: :days(15),
+  if_early: :restart_wait,
+}
+
+fn doses() -> Series {
+  Series("Doses", [Step { kind: "dose" }, repeat], :start_over)
+}
+
+fn course() -> Series {
+  Series("Course", [Step { kind: "class" }, Step { ..repeat, kind: "exam" }], :start_over)
+}
+
+// Assesses a history on the day of its latest event.
+fn judged(series: Series, history: Str) -> Progress {
+  today = events(history).map(event => event.date).max() else panic("the history is empty")
+  assess([series], events(history), today).progress[0]
+}
+
+fn first_step_from(kind: Str, earliest: Int) -> Status {
+  :open(NextStep { step: 0, kinds: [kind], earliest: day(earliest), latest: none })
+}
+
+fn second_dose_between(earliest: Int, latest: Int) -> Status {
+  :open(NextStep { step: 1, kinds: ["dose"], earliest: day(earliest), latest: day(latest) })
+}
+
+fn lapse() -> Lapse { Lapse { step: 1, earliest: day(17), latest: day(16) } }
+
+test "a new attempt waits until the restarted wait is over" {
+  found = judged(doses(), "dose 1, dose 7")
+  expect found.verdicts == [:extra(:expired), :too_early(1, day(11), restarted_wait: true)]
+  expect found.lapses == [lapse()]
+  expect found.status == first_step_from("dose", 17)
+  expect found.plan.map(planned => planned.date) == [day(17), day(27)]
+}
+
+test "the best series is chosen with that wait in mind" {
+  checked = Series("Checked", [Step { kind: "dose" }, Step { kind: "check", min_gap: :days(20) }])
+  assessment = assess([doses(), checked], events("dose 1, dose 7"), day(7))
+  best = try assessment.best()
+  expect best.series == "Checked" and best.finish() == day(21)
+}
+
+test "an event that suits both the first step and the missed one restarts the wait again" {
+  found = judged(doses(), "dose 1, dose 7, dose 8")
+  expect found.verdicts[2] == :too_early(0, day(17), restarted_wait: true)
+  expect found.lapses == [lapse()]
+  expect found.status == first_step_from("dose", 18) and found.finish() == day(28)
+}
+
+test "the new attempt can begin on the day that the wait ends" {
+  found = judged(doses(), "dose 1, dose 7, dose 17")
+  expect found.verdicts[2] == :counts(0) and found.status == second_dose_between(27, 32)
+}
+
+test "an event that suits only one of those steps restarts nothing" {
+  found = judged(course(), "class 1, exam 7, class 9, exam 10")
+  expect found.verdicts[2..] == [
+    :too_early(0, day(17), restarted_wait: false),
+    :too_early(1, day(17), restarted_wait: false),
+  ]
+
+  expect found.status == first_step_from("class", 17) and found.finish() == day(27)
+}
+
+test "a deadline that simply passes holds nothing back" {
+  found = judged(doses(), "dose 1, dose 20")
+  expect found.verdicts == [:extra(:expired), :counts(0)]
+  expect found.status == second_dose_between(30, 35)
+}
