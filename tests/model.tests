@@ -2,8 +2,8 @@
 // shares the package's types and calls none of its functions.
 
 import time { Date }
-import whichsteps { Condition, Event, Gap, Lapse, NextStep, Planned, Series, Status, Verdict }
-import ./worlds { World, later }
+import whichsteps { Condition, Event, Lapse, NextStep, Planned, Series, Status, Verdict }
+import ./worlds { World, later, plus }
 
 data Done { step: Size, position: Size, event: Event }
 
@@ -15,17 +15,6 @@ type Model {
   lapses: List<Lapse> = [],
   missed: Lapse? = none,
   verdicts: List<Verdict> = [],
-}
-
-fn plus(date: Date, gap: Gap) -> Date {
-  end = match gap {
-    :days(count) => date.plus_days(count)
-    :weeks(count) => date.plus_days(7 * count)
-    :months(count) => date.plus_months(count)
-    :years(count) => date.plus_months(12 * count)
-  }
-
-  end else panic("the worlds are far from the calendar's ends")
 }
 
 fn Model.is_true(self, condition: Condition) -> Bool {

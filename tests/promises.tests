@@ -1,8 +1,8 @@
 // What a user relies on, tried through the public calls on drawn series and histories.
 
 import random
-import whichsteps { Verdict }
-import ./worlds { World, later }
+import whichsteps { Verdict, assess }
+import ./worlds { World, later, plus }
 
 fn last_verdict(world: World, series: Size) -> Verdict {
   world.assess().progress[series].verdicts[world.history.size - 1]
@@ -37,6 +37,28 @@ test "the day on either side of the window doesn't fill the step" (seed: u64) {
         and verdict is :counts(step)
         and step < next.step
       expect verdict == :too_late(next.step, latest) or begins_again
+    }
+  }
+}
+
+test "nothing counts, or is offered, until a restarted wait is over" (seed: u64) {
+  world = World(seed)
+  for index, progress in world.assess().progress {
+    series = world.alternatives[index]
+    :open(first) = assess([series], [], world.today, world.facts).progress[0].status else continue
+
+    // The first step has no wait of its own, so it can only restart the one that's running.
+    var waiting_step = first.step
+    for position, event in world.history {
+      :too_early(step, _, true) = progress.verdicts[position] else continue
+      if step != first.step { waiting_step = step }
+      end = plus(event.date, series.steps[waiting_step].min_gap)
+      if progress.status is :open(next) { expect next.earliest >= end }
+      for other, verdict in progress.verdicts {
+        if verdict is :counts(_) | :extra(:expired) {
+          expect not (event.date < world.history[other].date < end)
+        }
+      }
     }
   }
 }

@@ -40,6 +40,17 @@ pub fn later(date: Date, days: Int) -> Date {
   date.plus_days(days) else panic("the worlds are far from the calendar's ends")
 }
 
+pub fn plus(date: Date, gap: Gap) -> Date {
+  end = match gap {
+    :days(count) => date.plus_days(count)
+    :weeks(count) => date.plus_days(7 * count)
+    :months(count) => date.plus_months(count)
+    :years(count) => date.plus_months(12 * count)
+  }
+
+  end else panic("the worlds are far from the calendar's ends")
+}
+
 fn draw_kind(edit rng: Rng) -> Text { kinds[rng.below(kinds.size)] }
 
 fn draw_series(edit rng: Rng, name: Str, is_slow: Bool) -> Series {
