@@ -5,7 +5,6 @@ The examples give each event's kind and day, so "exam 40" is an exam on day 40.
 
 - **May a later event change which earlier one fills a step?** It may not. A step goes to the first event that fits it, so repeating a step doesn't buy more time for the next one. If an exam is due within 30 days of a class, "class 25, exam 40" is complete, but in "class 0, class 25, exam 40" the exam is too late. The alternative is to count from the latest repeat.
 - **Do the facts that skip a step have dates?** They don't: a fact holds for the whole history, so a new one can undo a complete series. With the same exam, "class 0, practice 25, exam 50" is complete, but has ended once a fact skips the practice. A waiver that's granted partway is best recorded as an event, with its kind as a substitute. The alternatives are to date the facts, or to let a step that could be skipped count if it's done.
-- **Does a restarted wait carry over when a series starts over?** It doesn't, since the first step has no wait. If a second dose is due after 10 to 15 days, "dose 0, dose 6" restarts the wait, which leaves no day, and the series starts over. A first dose is then offered on day 6, and "dose 7" counts. The alternative is to hold the new attempt until the restarted wait is over, on day 16.
 - **Does a restarted wait move the deadline too?** It doesn't, since an event that didn't count would then stretch the maximum gap. So a restart can leave no day for the step, which misses the deadline at once. By default, one early event can thus end a series for good.
 - **What follows a missed deadline?** SPEC.md doesn't say. Each series chooses: it ends, which is the default, or it starts over. Once it has ended, doing every step again doesn't complete it.
 - **Does the order of one day's events matter?** It does: they happened in the order that they're listed. So an event on the offered date is extra if it's listed before the same day's earlier step, as in a history that's kept newest first. The alternative is to fit a day's events to the steps in any order.
@@ -20,12 +19,13 @@ The examples give each event's kind and day, so "exam 40" is an exam on day 40.
 4. An event never fills a step whose deadline it missed.
 5. Nobody completes a series without doing, in order, every step that they weren't excused from.
 6. No series finishes sooner than the one that's picked, if each remaining step of the attempt under way is done with its own kind.
+7. Once the result says that a wait restarted, no further event counts in that series until that wait is over, even in a new attempt.
 
 ## Other rules
 - A gap of months or years keeps the day of the month, or takes the last day of a shorter month. A month after 31 January 2027 is 28 February.
 - An event for a later step, whose earlier steps aren't done, is extra and not too early. It restarts no wait.
-- Once a series has started over, any event that suits its first step counts as that step, even the late one. The missed deadline is still in `lapses`.
-- Other events for a missed step are too late until a new attempt has its first step. If a restarted wait caused the miss, they're too early until the deadline, and restart nothing.
+- Once a series has started over and no restarted wait is running, any event that suits its first step counts as that step, even the late one. The missed deadline is still in `lapses`.
+- Other events for a missed step are too late until a new attempt has its first step. If a restarted wait caused the miss, they're too early until the deadline, and restart nothing. Their verdicts and the lapse keep the dates of the miss, even if the wait is restarted again.
 - When a series ends, the events that had counted are still marked as counting.
 - With no series to assess, the result is empty, and an event after today isn't refused.
 - A series whose steps are all skipped is complete, and beats any that has a finish date.

@@ -151,15 +151,6 @@ test "a fact that skips a step which was done can undo a complete series" {
   expect assess([series], history, day(60), ["experienced"]).progress[0].status == :ended
 }
 
-test "a restarted wait doesn't carry over to a new attempt" {
-  second = Step { kind: "dose", min_gap: :days(10), max_gap: :days(15), if_early: :restart_wait }
-  series = Series("Course", [Step { kind: "dose" }, second], if_late: :start_over)
-  expect assess([series], events("dose 0, dose 6"), day(6)).progress[0].status
-    == :open(NextStep { step: 0, kinds: ["dose"], earliest: day(6), latest: none })
-  expect assess([series], events("dose 0, dose 6, dose 7"), day(7)).progress[0].verdicts
-    == [:extra(:expired), :too_early(1, day(10), restarted_wait: true), :counts(0)]
-}
-
 test "the best series doesn't foresee a skip that a substitute would earn" {
   alternatives = [course(), repeated("Exams", "exam", 2, 12)]
   expect best_name(alternatives, "", 0) == "Exams"

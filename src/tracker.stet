@@ -109,12 +109,11 @@ pub fn Tracker.record(edit self, event: Event, position: Size) -> Verdict {
       and old @stage is :due(window)
       and not window.has_closed_by(event.date)
       and is_suitable(@series.steps[window.step], event.kind) {
-    restarts = @series.steps[window.step].if_early is :restart_wait
     result
       == if event.date >= window.earliest {
         :counts(window.step)
       } else {
-        :too_early(window.step, window.earliest, restarts)
+        :too_early(window.step, window.earliest, (old self).is_restarted_by(event))
       }
   }
 
@@ -131,9 +130,9 @@ pub fn Tracker.record(edit self, event: Event, position: Size) -> Verdict {
   }
 
   if event.date < window.earliest {
-    restarted_wait = @series.steps[window.step].if_early is :restart_wait
-    if restarted_wait { @restart_wait(window, event.date) }
-    return :too_early(window.step, window.earliest, restarted_wait)
+    restarted = @wait_to_restart(window, event)
+    if restarted is some(step) { @restart_wait(window, step, event.date) }
+    return :too_early(window.step, window.earliest, restarted_wait: restarted is not none)
   }
 
   @count(Counted { step: window.step, event: position, kind: event.kind, date: event.date })
@@ -172,13 +171,23 @@ fn Tracker.count(edit self, take entry: Counted) {
   @stage = stage_after(@series, @facts, @counted)
 }
 
-fn Tracker.restart_wait(edit self, window: Window, start: Date) {
+// The step whose minimum gap begins again at an event that's too early for `window`, if any does.
+fn Tracker.wait_to_restart(self, window: Window, event: Event) -> Size? {
+  // A new attempt's first step has no wait of its own, and is held back by the missed step's.
+  if @counted.is_empty() and @lapses.last() is some(missed) {
+    return if @series.steps[missed.step].accepts(event.kind) { missed.step } else { none }
+  }
+
+  if @series.steps[window.step].if_early is :restart_wait { window.step } else { none }
+}
+
+fn Tracker.restart_wait(edit self, window: Window, step: Size, start: Date) {
   proved require @is_sound() and @has_nothing_after(start)
-  proved require @stage == :due(window) and start < window.earliest
+  proved require @stage == :due(window) and start < window.earliest and @waiting_step() == step
 
   claim if succeeds { @is_sound() and @has_restarted(old self, start) }
 
-  earliest = end_of_wait(@series, window.step, start)
+  earliest = end_of_wait(@series, step, start)
 
   // The deadline stays, or an event that doesn't count could stretch the maximum gap.
   if window.latest is some(latest) and earliest > latest {
@@ -194,14 +203,22 @@ fn Tracker.lapse(edit self, lapse: Lapse) {
     :end => @stage = :ended
     :start_over => {
       @counted.clear()
-      @stage = stage_after(@series, @facts, [])
+
+      // The new attempt sits out what's left of the wait, which is nothing if the deadline passed.
+      @stage = stage_after(@series, @facts, [], opening: lapse.earliest)
     }
   }
 }
 
-fn stage_after(series: Series, facts: [Text], counted: [Counted]) -> Stage {
+// `opening` is the earliest date for an attempt's first step.
+fn stage_after(
+  series: Series,
+  facts: [Text],
+  counted: [Counted],
+  opening: Date = first_date,
+) -> Stage {
   step = next_required_step(series, facts, counted) else return :complete
-  last = counted.last() else return :due(Window { step, earliest: first_date, latest: none })
+  last = counted.last() else return :due(Window { step, earliest: opening, latest: none })
 
   // No date can miss a deadline that's past the year 9999, so that's as good as none.
   latest = series.steps[step].max_gap?.after(last.date)
@@ -246,7 +263,10 @@ pub spec fn Tracker.is_sound(self) -> Bool {
 spec fn Tracker.respects_gaps(self, window: Window) -> Bool {
   require window.step < @series.steps.size
 
-  last = @counted.last() else return window.earliest == first_date and window.latest is none
+  last = @counted.last() else {
+    return window.latest is none and if @lapses.is_empty() { window.earliest == first_date }
+  }
+
   step = @series.steps[window.step]
   @has_nothing_after(window.earliest)
     and (step.min_gap.after(last.date) is some(end) and window.earliest >= end)
@@ -268,7 +288,7 @@ pub spec fn Tracker.verdict_for(self, event: Event) -> Verdict {
       and @series.steps.get(window.step) is some(step)
       and is_suitable(step, event.kind) {
     if event.date >= window.earliest { return :counts(window.step) }
-    return :too_early(window.step, window.earliest, step.if_early is :restart_wait)
+    return :too_early(window.step, window.earliest, @is_restarted_by(event))
   }
 
   if (@stage is :ended or @counted.is_empty())
@@ -280,6 +300,28 @@ pub spec fn Tracker.verdict_for(self, event: Event) -> Verdict {
   }
 
   :extra(if @stage is :due(_) { :not_due } else { :series_over })
+}
+
+// The step whose minimum gap is being waited out. Between attempts, that's the missed one.
+pub spec fn Tracker.waiting_step(self) -> Size? {
+  if @stage is :due(window) and (@lapses.is_empty() or not @counted.is_empty()) {
+    return window.step
+  }
+
+  @lapses.last()?.step
+}
+
+// Whether an event that's too early for the step that's due restarts the wait.
+spec fn Tracker.is_restarted_by(self, event: Event) -> Bool {
+  waiting = @waiting_step() else return false
+  step = @series.steps.get(waiting) else return false
+  if @counted.is_empty() { is_suitable(step, event.kind) } else { step.if_early is :restart_wait }
+}
+
+// When the wait would end, if it ran from `start`.
+pub spec fn Tracker.wait_from(self, start: Date) -> Date? {
+  waiting = try @waiting_step()
+  @series.steps.get(waiting)?.min_gap.after(start)
 }
 
 pub spec fn Tracker.shows_effect(
@@ -307,7 +349,7 @@ pub spec fn Tracker.opens_after(self, window: Window, start: Date) -> Bool {
 // day.
 spec fn Tracker.has_restarted(self, before: Tracker, start: Date) -> Bool {
   :due(window) = before.stage else return false
-  earliest = @series.steps.get(window.step)?.min_gap.after(start) else return false
+  earliest = before.wait_from(start) else return false
   if window.latest is some(latest) and earliest > latest {
     return @has_lapsed(before, Lapse { step: window.step, earliest, latest })
   }
@@ -321,14 +363,16 @@ spec fn Tracker.has_restarted(self, before: Tracker, start: Date) -> Bool {
 spec fn Tracker.has_lapsed(self, before: Tracker, lapse: Lapse) -> Bool {
   @lapses == before.lapses + [lapse] and match @series.if_late {
     :end => @stage is :ended and @counted == before.counted
-    :start_over => @stage is not :ended and @counted.is_empty()
+    :start_over =>
+      @counted.is_empty() and @stage is :due(window) and window.earliest == lapse.earliest
   }
 }
 
 // Whether the wait for `step` runs from `start`, even if that has made it lapse.
 spec fn Tracker.has_wait_from(self, step: Size, start: Date) -> Bool {
-  end = @series.steps.get(step)?.min_gap.after(start) else return false
-  (@stage is :due(window) and window.step == step and window.earliest == end)
+  end = @wait_from(start) else return false
+  if @stage is :due(window) and window.earliest != end { return false }
+  (@stage is :due(window) and window.step == step)
     or (@lapses.last() is some(lapse)
       and lapse.step == step
       and lapse.latest < lapse.earliest

@@ -89,5 +89,6 @@ test "a wait that's restarted past the deadline misses it at once" {
     :too_late(1, day(15)),
   ]
 
-  expect verdicts(Series("Course", steps, :start_over), "class 0, exam 6, class 7")[2] == :counts(0)
+  expect verdicts(Series("Course", steps, :start_over), "class 0, exam 6, class 15, class 16")[2..]
+    == [:too_early(0, day(16), restarted_wait: false), :counts(0)]
 }

@@ -24,9 +24,16 @@ test "any series that's accepted can be assessed on any dates" (
   series = Series("Course", steps, if_late) catch _ { return }
   history = dates.map(date => Event { kind: "class", date: min(date, today) })
   assessment = assess([series], history, today) catch PastYear9999(failure) {
-    // The first step has no wait. Another's starts today at the latest, or after the planned waits
-    // before it.
+    // The first step has no wait of its own, but a new attempt can be held back by one that an
+    // event restarted. Another step's wait starts after the planned waits before it, at the latest.
     var end: Date? = today
+    if if_late is :start_over and history.size >= 2 {
+      for step in steps[1..] {
+        if step.if_early is :keep_wait or step.max_gap is none { continue }
+        if step.min_gap.after(today) is some(held) { end = max(held, end else held) }
+      }
+    }
+
     for step in steps[1..=failure.step] { end = step.min_gap.after(end else break) }
     expect end is none
     return
@@ -60,6 +67,16 @@ test "a restarted wait that runs off the calendar fails the whole assessment" {
   today = Date { year: 9999, month: 12, day: 22 }
   history = [Event { kind: "class", date: today.with_day(20) }, Event { kind: "exam", date: today }]
   expect assess(alternatives, history, today) fails PastYear9999 { series: "Long", step: 1 }
+}
+
+test "the wait that holds back a new attempt can take its plan off the calendar" {
+  dose = Step { kind: "dose", min_gap: :days(10), max_gap: :days(10), if_early: :restart_wait }
+  series = Series("Doses", [dose, dose], :start_over)
+  december = Date { year: 9999, month: 12, day: 1 }
+  history = [10, 11, 12].map(day => Event { kind: "dose", date: december.with_day(day) })
+  expect assess([series], history[..2], history[1].date).progress[0].finish()
+    == december.with_day(31)
+  expect assess([series], history, history[2].date) fails PastYear9999 { series: "Doses", step: 1 }
 }
 
 test "each failure says what's wrong, and where" {

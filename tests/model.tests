@@ -14,6 +14,7 @@ type Model {
   waiting_since: Date? = none,
   lapses: List<Lapse> = [],
   missed: Lapse? = none,
+  held_until: Date? = none,
   verdicts: List<Verdict> = [],
 }
 
@@ -40,6 +41,7 @@ fn Model.next(self, today: Date) -> NextStep? {
 
     var next = NextStep { step: index, kinds: @kinds(index), earliest: today, latest: none }
     if @waiting_since is some(start) { next.earliest = plus(start, step.min_gap) }
+    if @held_until is some(end) { next.earliest = end }
     if @done.last() is some(last) and step.max_gap is some(gap) {
       next.latest = plus(last.event.date, gap)
     }
@@ -62,12 +64,22 @@ fn Model.give_up_if_no_day_is_left(edit self, today: Date) {
     for done in @done { @verdicts[done.position] = :extra(:expired) }
     @done.clear()
     @waiting_since = none
+    if next.earliest > latest { @held_until = next.earliest }
   }
 }
 
 fn Model.judge(edit self, event: Event) -> Verdict {
   due = @next(event.date)
   if due is some(next) and next.kinds.has(event.kind) {
+    if event.date < next.earliest and @missed is some(missed) {
+      restarts = @kinds(missed.step).has(event.kind)
+      if restarts {
+        @held_until = plus(event.date, @series.steps[missed.step].min_gap)
+      }
+
+      return :too_early(next.step, next.earliest, restarts)
+    }
+
     if event.date < next.earliest {
       restarts = @series.steps[next.step].if_early is :restart_wait
       if restarts { @waiting_since = event.date }
@@ -77,6 +89,7 @@ fn Model.judge(edit self, event: Event) -> Verdict {
     @done.push(Done { step: next.step, position: @verdicts.size, event })
     @waiting_since = event.date
     @missed = none
+    @held_until = none
     return :counts(next.step)
   }
 
@@ -186,6 +199,19 @@ test "the worlds reach every verdict and every status" {
   }
 
   expect seen.size == 10 and seen.all((_, count) => count >= 10)
+}
+
+test "the worlds hold back a new attempt, with and without another restart" {
+  var seen = Map<Bool, Int>()
+  for seed in 0..500 {
+    for progress in World(u64(seed)).assess().progress {
+      for verdict in progress.verdicts {
+        if verdict is :too_early(0, _, restarted_wait) { seen.increment(restarted_wait) }
+      }
+    }
+  }
+
+  expect seen.size == 2 and seen.all((_, count) => count >= 10)
 }
 
 test "the worlds skip steps under every status" {

@@ -26,7 +26,14 @@ test "the day on either side of the window doesn't fill the step" (seed: u64) {
   for series, progress in world.assess().progress {
     :open(next) = progress.status else continue
     if next.earliest > world.today {
-      restarts = world.alternatives[series].steps[next.step].if_early is :restart_wait
+      steps = world.alternatives[series].steps
+      restarts = if progress.counted.is_empty() {
+        missed = steps[(try progress.lapses.last()).step]
+        missed.kind == next.kinds[0] or missed.substitutes.has(next.kinds[0])
+      } else {
+        steps[next.step].if_early is :restart_wait
+      }
+
       expect last_verdict(world.after(next.kinds[0], later(next.earliest, -1)), series)
         == :too_early(next.step, next.earliest, restarts)
     }

@@ -71,6 +71,31 @@ test "an event that suits only one of those steps restarts nothing" {
   expect found.status == first_step_from("class", 17) and found.finish() == day(27)
 }
 
+test "another restart goes by the missed step's gap and kinds, and leaves the lapse's dates alone" {
+  class = Step { kind: "class", substitutes: ["mock"], min_gap: :days(99), if_early: :restart_wait }
+  exam = Step { ..repeat, kind: "exam", substitutes: ["mock"] }
+  series = Series("Course", [class, exam], :start_over)
+  found = judged(series, "class 1, exam 7, mock 8, class 9, exam 10, exam 17, mock 17")
+  expect found.verdicts[2..] == [
+    :too_early(0, day(17), restarted_wait: true),
+    :too_early(0, day(18), restarted_wait: false),
+    :too_early(1, day(17), restarted_wait: false),
+    :too_late(1, day(16)),
+    :too_early(0, day(18), restarted_wait: true),
+  ]
+
+  expect found.lapses == [lapse()] and found.status is :open(next) and next.earliest == day(27)
+}
+
+test "the step that waits is the first that isn't skipped" {
+  waived = Step { kind: "briefing", skip_if: :fact("briefed") }
+  series = Series("Doses", [waived, Step { kind: "dose" }, repeat], :start_over)
+  found = assess([series], events("dose 1, dose 7, dose 8"), day(8), ["briefed"]).progress[0]
+  expect found.verdicts[2] == :too_early(1, day(17), restarted_wait: true)
+  expect found.status
+    == :open(NextStep { step: 1, kinds: ["dose"], earliest: day(18), latest: none })
+}
+
 test "a deadline that simply passes holds nothing back" {
   found = judged(doses(), "dose 1, dose 20")
   expect found.verdicts == [:extra(:expired), :counts(0)]
