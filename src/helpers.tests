@@ -1,4 +1,6 @@
 import time { Date }
+import ./progress { Progress, judge }
+import ./series { Series }
 import ./tracker { Event }
 
 pub fn date(text: Str) -> Date { Date.read(text) else panic("that isn't a date") }
@@ -16,4 +18,10 @@ pub fn events(history: Str) -> List<Event> {
     (kind, number) = entry.trim().cut(' ')
     Event { kind, date: day(number?.to_int() else panic("an event needs a day")) }
   })
+}
+
+// Judges a history on the day of its latest event.
+pub fn judged(series: Series, history: Str) -> Progress {
+  today = events(history).map(event => event.date).max() else panic("the history is empty")
+  judge(series, events(history), today)
 }

@@ -1,7 +1,7 @@
 // What follows when a restarted wait passes the deadline, and the series starts over.
 
-import whichsteps { Lapse, NextStep, Progress, Series, Status, Step, Verdict, assess }
-import /src/helpers { day, events }
+import whichsteps { Lapse, NextStep, Series, Status, Step, Verdict, assess }
+import /src/helpers { day, events, judged }
 
 const repeat = Step {
   kind: "dose",
@@ -16,12 +16,6 @@ fn doses() -> Series {
 
 fn course() -> Series {
   Series("Course", [Step { kind: "class" }, Step { ..repeat, kind: "exam" }], :start_over)
-}
-
-// Assesses a history on the day of its latest event.
-fn judged(series: Series, history: Str) -> Progress {
-  today = events(history).map(event => event.date).max() else panic("the history is empty")
-  assess([series], events(history), today).progress[0]
 }
 
 fn first_step_from(kind: Str, earliest: Int) -> Status {

@@ -1,0 +1,30 @@
+// How the events of one day are fitted to the steps.
+
+import whichsteps { NextStep, Series, Step }
+import /src/helpers { day, judged }
+
+test "a day's events count even if they're listed newest first" {
+  series = Series("Course", [Step { kind: "theory" }, Step { kind: "practice" }])
+  found = judged(series, "practice 1, theory 1")
+  expect found.verdicts == [:counts(1), :counts(0)]
+  expect found.status == :complete and found.finish() == day(1)
+}
+
+test "the events that can't count are judged after those that can" {
+  exam = Step { kind: "exam", min_gap: :days(10), max_gap: :days(15), if_early: :restart_wait }
+  found = judged(Series("Course", [Step { kind: "class" }, exam], :start_over), "exam 1, class 1")
+  expect found.verdicts == [:too_early(1, day(11), restarted_wait: true), :counts(0)]
+  expect found.status
+    == :open(NextStep { step: 1, kinds: ["exam"], earliest: day(11), latest: day(16) })
+}
+
+test "the first listed takes a step, even if the other choice would get further" {
+  class = Step { kind: "class", substitutes: ["webinar"] }
+  series = Series("Course", [class, Step { kind: "webinar" }])
+  expect judged(series, "class 1, webinar 1").status == :complete
+
+  found = judged(series, "webinar 1, class 1")
+  expect found.verdicts == [:counts(0), :extra(:not_due)]
+  expect found.status
+    == :open(NextStep { step: 1, kinds: ["webinar"], earliest: day(1), latest: none })
+}
