@@ -1,7 +1,7 @@
 // What a user relies on, tried through the public calls on drawn series and histories.
 
 import random
-import whichsteps { Verdict, assess }
+import whichsteps { Event, Verdict, assess }
 import ./worlds { World, later, plus }
 
 fn last_verdict(world: World, series: Size) -> Verdict {
@@ -16,6 +16,23 @@ test "any offered kind counts at either end of the offered window" (seed: u64) {
     for kind in next.kinds {
       for date in [next.earliest, next.latest else later(next.earliest, 9999)] {
         expect last_verdict(world.after(kind, date), series) == :counts(next.step)
+      }
+    }
+  }
+}
+
+test "an offered event counts wherever it's listed" (seed: u64) {
+  world = World(seed)
+  for series, progress in world.assess().progress {
+    :open(next) = progress.status else continue
+    for kind in next.kinds {
+      for date in [next.earliest, next.latest else later(next.earliest, 9999)] {
+        for position in 0..=world.history.size {
+          var history = copy world.history
+          history.insert(position, Event { kind, date })
+          outcome = assess([world.alternatives[series]], history, date, world.facts).progress[0]
+          expect outcome.verdicts[position] is :counts(_)
+        }
       }
     }
   }

@@ -12,18 +12,24 @@ const kinds: List<Text> = ["a", "a", "b", "c"]
 // Most steps have few substitutes, or hardly any event would be of the wrong kind.
 const substitute_counts = [0, 0, 1, 2, 3]
 
+// Moving by the week lets gaps of months come into play. In a crowded world, most events share a
+// day and most steps have no wait.
+type Pace = crowded | daily | weekly
+
 pub fn World.new(seed: u64) -> World {
   var rng = random.new(seed)
-
-  // Half of the worlds move by the week, which lets gaps of months come into play.
-  is_slow = rng.below(2) == 0
-  alternatives = List.filled_by(3, number => draw_series(edit rng, "Series {number}", is_slow))
+  pace = Pace.all[rng.below(Pace.all.size)]
+  alternatives = List.filled_by(3, number => draw_series(edit rng, "Series {number}", pace))
 
   var history = List<Event>()
   var today = later(Date { year: 2027, month: 12, day: 1 }, rng.below(90))
   for _ in 0..rng.below(12) {
     history.push(Event { kind: draw_kind(edit rng), date: today })
-    today = later(today, rng.below(4) + if is_slow { rng.below(5) * 7 } else { 0 })
+    today = later(today, match pace {
+      :crowded => if rng.below(5) == 0 { 1 } else { 0 }
+      :daily => rng.below(4)
+      :weekly => rng.below(4) + rng.below(5) * 7
+    })
   }
 
   World { alternatives, history, today, facts: List.filled(rng.below(2), "exempt") }
@@ -53,18 +59,19 @@ pub fn plus(date: Date, gap: Gap) -> Date {
 
 fn draw_kind(edit rng: Rng) -> Text { kinds[rng.below(kinds.size)] }
 
-fn draw_series(edit rng: Rng, name: Str, is_slow: Bool) -> Series {
-  steps = List.filled_by(1 + rng.below(5), _ => draw_step(edit rng, is_slow))
+fn draw_series(edit rng: Rng, name: Str, pace: Pace) -> Series {
+  steps = List.filled_by(1 + rng.below(5), _ => draw_step(edit rng, pace))
   Series(name, steps, if rng.below(2) == 0 { :end } else { :start_over })
 }
 
-fn draw_step(edit rng: Rng, is_slow: Bool) -> Step {
+fn draw_step(edit rng: Rng, pace: Pace) -> Step {
   shortest = rng.below(3)
   longest = shortest + rng.below(3)
-  (min_gap, max_gap) = match (is_slow, rng.below(2)) {
-    (false, _) => (Gap.days(shortest * 2), Gap.days(shortest + longest))
-    (true, 0) => (Gap.weeks(shortest * 4), Gap.months(longest))
-    (true, _) => (Gap.months(shortest), Gap.days(longest * 31))
+  (min_gap, max_gap) = match (pace, rng.below(2)) {
+    (:crowded, _) => (Gap.days(if shortest == 2 { 2 } else { 0 }), Gap.days(longest))
+    (:daily, _) => (Gap.days(shortest * 2), Gap.days(shortest + longest))
+    (:weekly, 0) => (Gap.weeks(shortest * 4), Gap.months(longest))
+    (:weekly, _) => (Gap.months(shortest), Gap.days(longest * 31))
   }
 
   Step {
