@@ -7,7 +7,7 @@ The examples give each event's kind and day, so "exam 40" is an exam on day 40.
 - **Do the facts that skip a step have dates?** They don't: a fact holds for the whole history, so a new one can undo a complete series. With the same exam, "class 0, practice 25, exam 50" is complete, but has ended once a fact skips the practice. A waiver that's granted partway is best recorded as an event, with its kind as a substitute. The alternatives are to date the facts, or to let a step that could be skipped count if it's done.
 - **Does a restarted wait move the deadline too?** It doesn't, since an event that didn't count would then stretch the maximum gap. So a restart can leave no day for the step, which misses the deadline at once. By default, one early event can thus end a series for good.
 - **What follows a missed deadline?** SPEC.md doesn't say. Each series chooses: it ends, which is the default, or it starts over. Once it has ended, doing every step again doesn't complete it.
-- **Does the order of one day's events matter?** It does: they happened in the order that they're listed. So an event on the offered date is extra if it's listed before the same day's earlier step, as in a history that's kept newest first. The alternative is to fit a day's events to the steps in any order.
+- **Should the plan foresee that one of today's uncounted events will take a step?** It doesn't, since "soonest" goes by each step's own kind. That only moves the finish if a substitute changes a `:counted` skip. Say that theory and practice have no gap, and an exam 10 days later is skipped after real practice but not after a simulator. With "simulator 1", the plan finishes on day 1. But in "simulator 1, theory 1, practice 1" the simulator takes the step, and the exam is due on day 11. Listing the simulator last avoids that. The alternative is to plan with today's uncounted events.
 - **Should "soonest" assume a substitute that would skip a later step?** It doesn't, since that substitute may not be on offer. So an offered substitute can make the finish sooner or later than the plan says. To have such a shortcut compete, define it as a series of its own.
 - **Should "soonest" consider giving up an attempt?** It doesn't. If a substitute has lost the subject a skip, then missing a deadline on purpose and starting over with the step's own kind can finish sooner than the plan, and than the best series.
 - **Should a wait that runs past the year 9999 fail only its own series?** It fails the whole assessment, even if another series is complete. The alternative is a status for that series alone.
@@ -15,7 +15,7 @@ The examples give each event's kind and day, so "exam 40" is an exam on day 40.
 ## Rules that must always hold
 1. An event fills at most one step of a series.
 2. A step that came too early never counts, and the result says whether it restarted the wait.
-3. A suitable event on the offered earliest date is always accepted, as it is on any day through the latest, if it's listed after that day's other events.
+3. A suitable event on the offered earliest date is always accepted, as it is on any day through the latest, wherever it's listed in the history.
 4. An event never fills a step whose deadline it missed.
 5. Nobody completes a series without doing, in order, every step that they weren't excused from.
 6. No series finishes sooner than the one that's picked, if each remaining step of the attempt under way is done with its own kind.
@@ -23,7 +23,7 @@ The examples give each event's kind and day, so "exam 40" is an exam on day 40.
 
 ## Other rules
 - A gap of months or years keeps the day of the month, or takes the last day of a shorter month. A month after 31 January 2027 is 28 February.
-- An event for a later step, whose earlier steps aren't done, is extra and not too early. It restarts no wait.
+- An event for a later step, whose earlier steps aren't done by the end of its day, is extra and not too early. It restarts no wait.
 - Once a series has started over and no restarted wait is running, any event that suits its first step counts as that step, even the late one. The missed deadline is still in `lapses`.
 - Other events for a missed step are too late until a new attempt has its first step. If a restarted wait caused the miss, they're too early until the deadline, and restart nothing. Their verdicts and the lapse keep the dates of the miss, even if the wait is restarted again.
 - When a series ends, the events that had counted are still marked as counting.

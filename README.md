@@ -59,16 +59,20 @@ A fact holds for the whole history, so an event for the step that it skips no lo
 
 ## Reading the result
 
-`assess(alternatives, history, today, facts)` takes a history in any order of dates, but the events of one day have to be listed in the order that they happened, so add a new event at the end. It fails with `FutureEvent` if an event is after `today`, and with `PastYear9999` if a wait runs off the calendar.
+`assess(alternatives, history, today, facts)` takes a history in any order. It fails with `FutureEvent` if an event is after `today`, and with `PastYear9999` if a wait runs off the calendar.
 
-Its `progress` has an entry for each series. Steps and events are numbered from 0.
+A date doesn't say what came first within a day. So each series takes the first listed of a day's events that would count, and repeats that with those that are left until none would. It then judges the rest in their listed order. That has two limits:
+- Where two of a day's events suit one step, the first listed takes it, even if the other choice would get further. A new event in the offered window counts wherever you list it, but only at the end is it sure to fill the offered step, and not an earlier one of that day.
+- Only a minimum gap of a day or more makes a step follow another in time. With no gap, a day's practice counts after its theory, whichever really came first.
+
+The result's `progress` has an entry for each series. Steps and events are numbered from 0.
 
 | In a `Progress` | What it holds |
 |-|-|
-| `verdicts` | For each event, `:counts(step)`, `:too_early(step, earliest, restarted_wait)`, `:too_late(step, latest)` or `:extra(reason)`. The reason is `:not_due`, `:series_over`, or `:expired` if the event counted until the series started over. |
+| `verdicts` | For each event, in the history's order, `:counts(step)`, `:too_early(step, earliest, restarted_wait)`, `:too_late(step, latest)` or `:extra(reason)`. The reason is `:not_due`, `:series_over`, or `:expired` if the event counted until the series started over. |
 | `status` | `:complete`, `:ended`, or `:open(next)` with the next step's `step`, `kinds`, `earliest` and `latest`. `earliest` is never before today. |
 | `counted`, `skipped`, `lapses` | The steps that were filled, were passed over, and missed their deadlines. |
-| `plan` | Each remaining step on its earliest date. It uses each step's own kind, so it doesn't foresee a skip that only a substitute would earn. |
+| `plan` | Each remaining step on its earliest date. It uses each step's own kind, so it doesn't foresee a skip that a substitute would earn or lose. That includes one of today's events that doesn't count yet, but will once the step before it is done today. |
 | `finish()` | The date of the last step, done or planned. It's none if the series ended or every step was skipped. |
 
 `best()` returns the `Progress` with the soonest finish, or none if every series has ended. A tie goes to the fewest steps left, and then to the series that was given first.

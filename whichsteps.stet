@@ -37,8 +37,8 @@ pub type PastYear9999 = tracker.PastYear9999
 // `progress` has an entry for each series, in the order that they were given.
 pub data Assessment { progress: List<Progress> }
 
-// Judges a history under each series, as of `today`. The history needn't be sorted, but the events
-// of one day have to be listed in the order that they happened. `facts` says what's true of the
+// Judges a history under each series, as of `today`. The history can be in any order, but where two
+// of a day's events suit one step, the first listed takes it. `facts` says what's true of the
 // subject, for the conditions that skip steps.
 pub fn assess(
   alternatives: [Series],

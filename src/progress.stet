@@ -3,6 +3,7 @@
 part offers, replay, waits
 
 import time { Date }
+import ./backlog { Backlog, comes_before, in_date_order, is_date_order }
 import ./gap { later_start_ends_later }
 import ./rules {
   are_separate_events, deadline, follows_series, is_completion, is_finished, is_next_step,
@@ -64,8 +65,8 @@ pub fn judge(series: Series, history: [Event], today: Date, facts: [Text] = []) 
 
   // Every other verdict reaches the result too, with its dates and whether it restarted the wait.
   claim if succeeds {
-    verdicts_due(series, facts, history, in_date_order(history)) is some(due)
-      and reports_each(result.verdicts, in_date_order(history), due)
+    replay(series, history, facts) returns run
+      and reports_each(result.verdicts, run.order, run.judged)
   }
 
   // An offer is for the next step, names all of its kinds, and has a day that's still to come.
@@ -109,11 +110,9 @@ pub fn judge(series: Series, history: [Event], today: Date, facts: [Text] = []) 
 
   // The rest of the result is where the history has led. The proofs in offers.stet build on this.
   claim if succeeds {
-    replayed(series, facts, history, in_date_order(history)) is some(reached)
-      and identical(reached.series, series)
-      and reached.facts == facts
-      and advanced(reached, today) returns _
-      and result.reports(reached, today)
+    replay(series, history, facts) returns run
+      and advanced(run.tracker, today) returns _
+      and result.reports(run.tracker, today)
   }
 
   // A mistyped year would otherwise complete a series with a step that nobody has done.
@@ -121,38 +120,16 @@ pub fn judge(series: Series, history: [Event], today: Date, facts: [Text] = []) 
     fail FutureEvent { event, date: history[event].date }
   }
 
-  var tracker = Tracker(series, facts)
+  Replay { order, judged, tracker: reached } = replay(series, history, facts)
+
+  // No event is marked as counting until it's known not to have expired.
   var verdicts = List.filled(history.size, Verdict.extra(:expired))
-  order = in_date_order(history)
-  spec var judged: [Verdict] = []
   for turn, position in order {
-    invariant tracker.is_sound() and tracker.has_nothing_after(today)
-    invariant tracker.has_no_lapse_after(today)
-    invariant identical(replayed(series, facts, history, order[..turn]), some(tracker))
-    invariant if turn < order.size { tracker.has_nothing_after(history[order[turn]].date) }
-    invariant are_separate_events(tracker.counted, history)
-    invariant every entry in tracker.counted {
-      every later in turn..order.size { order[later] != entry.event }
-    }
-
-    // No event is marked as counting until it's known not to have expired.
-    invariant every verdict in verdicts { verdict is not :counts(_) }
-    invariant verdicts_due(series, facts, history, order[..turn]) == some(judged)
-    invariant judged.size == turn and verdicts.size == history.size
-    invariant reports_each(verdicts, order[..turn], judged)
-    invariant every later in turn..order.size { verdicts[order[later]] is :extra(:expired) }
-    invariant every entry in tracker.counted {
-      every earlier in 0..turn {
-        if order[earlier] == entry.event { judged[earlier] == :counts(entry.step) }
-      }
-    }
-
-    verdict = tracker.record(history[position], position)
-    if verdict is not :counts(_) { verdicts[position] = verdict }
-    spec judged += [verdict]
+    if judged[turn] is not :counts(_) { verdicts[position] = judged[turn] }
   }
 
   // Of the events that filled a step, those that a fresh start has dropped stay expired.
+  var tracker = reached
   tracker.advance_to(today)
   for done, entry in tracker.counted {
     invariant marks_exactly(verdicts, tracker.counted[..done])
@@ -172,19 +149,30 @@ pub fn judge(series: Series, history: [Event], today: Date, facts: [Text] = []) 
   }
 }
 
-// The events' positions, earliest first. Those of one day stay in the history's order.
-fn in_date_order(history: [Event]) -> List<Size> {
-  claim is_date_order(result, history) and result.size == history.size
-  claim result.all_distinct(position => position)
-  claim every position in result { position < history.size }
-  claim every turn in 1..result.size {
-    history[result[turn - 1]].date <= history[result[turn]].date
+// The events' positions in the order that they were judged, each one's verdict at the time, and
+// where they led.
+type Replay { order: List<Size>, judged: List<Verdict>, tracker: Tracker }
+
+// A date doesn't say what came first within a day. So each turn goes to the first listed of the
+// day's events that would count, and only if none would, to the first listed that's left.
+fn replay(series: Series, history: [Event], facts: [Text]) -> Replay {
+  var tracker = Tracker(series, facts), backlog = Backlog(history)
+  var order = List<Size>(), judged = List<Verdict>()
+  while backlog.first() is some(first) {
+    date = history[first].date
+    tracker.advance_to(date)
+    position = if tracker.stage is :due(window) and date >= window.earliest {
+      backlog.first_for(series.steps[window.step]) else first
+    } else {
+      first
+    }
+
+    backlog.remove(position)
+    order.push(position)
+    judged.push(tracker.record(history[position], position))
   }
 
-  days = history.map(event => event.date.day_number())
-  var positions = List<Size>.filled_by(history.size, position => position)
-  positions.sort_by_int(position => days[position])
-  positions
+  Replay { order, judged, tracker }
 }
 
 fn status_of(tracker: Tracker, today: Date) -> Status {

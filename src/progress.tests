@@ -72,13 +72,6 @@ test "verdicts line up with a history that isn't sorted" {
   expect progress.status == :complete and progress.finish() == day(17)
 }
 
-test "the events of one day happened in the order that they're listed" {
-  series = Series("Paint", [Step { kind: "primer" }, Step { kind: "topcoat" }])
-  expect judge(series, events("primer 0, topcoat 0"), day(0)).status == :complete
-  expect judge(series, events("topcoat 0, primer 0"), day(0)).verdicts
-    == [:extra(:not_due), :counts(0)]
-}
-
 test "an event after today is refused" {
   expect judge(course(), events("class 0, practice 10"), day(9)) fails FutureEvent { event: 1, .. }
 }

@@ -22,21 +22,6 @@ fn recorded(take tracker: Tracker, event: Event, position: Size) -> Tracker? {
   tracker
 }
 
-// Whether `order` has every position of the history, by date and then by position.
-spec fn is_date_order(order: [Size], history: [Event]) -> Bool {
-  (every position in order { position < history.size })
-    and (every position in 0..history.size { order.has(position) })
-    and order.strictly_sorted((a, b) => comes_before(history, a, b))
-}
-
-spec fn comes_before(history: [Event], a: Int, b: Int) -> Bool {
-  (day_of(history, a), a) < (day_of(history, b), b)
-}
-
-spec fn day_of(history: [Event], position: Int) -> Int {
-  if history.get(position) is some(event) { time.epoch_day(event.date) } else { 0 }
-}
-
 // The verdict that each event of `order` was due, after the events before it.
 spec fn verdicts_due(series: Series, facts: [Text], history: [Event], order: [Size]) -> [Verdict]? {
   position = order.last() else return []

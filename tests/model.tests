@@ -68,7 +68,11 @@ fn Model.give_up_if_no_day_is_left(edit self, today: Date) {
   }
 }
 
-fn Model.judge(edit self, event: Event) -> Verdict {
+fn Model.would_count(self, event: Event) -> Bool {
+  @next(event.date) is some(next) and next.kinds.has(event.kind) and event.date >= next.earliest
+}
+
+fn Model.judge(edit self, event: Event, position: Size) -> Verdict {
   due = @next(event.date)
   if due is some(next) and next.kinds.has(event.kind) {
     if event.date < next.earliest and @missed is some(missed) {
@@ -86,7 +90,7 @@ fn Model.judge(edit self, event: Event) -> Verdict {
       return :too_early(next.step, next.earliest, restarts)
     }
 
-    @done.push(Done { step: next.step, position: @verdicts.size, event })
+    @done.push(Done { step: next.step, position, event })
     @waiting_since = event.date
     @missed = none
     @held_until = none
@@ -129,7 +133,7 @@ fn Model.plan(take self, today: Date) -> List<Planned> {
     }
 
     kind = @series.steps[next.step].kind
-    _ = @judge(Event { kind, date })
+    _ = @judge(Event { kind, date }, position: 0)
     plan.push(Planned { step: next.step, kind, date })
   }
 
@@ -141,16 +145,30 @@ fn Model.finish(self, today: Date) -> Date? {
   (@done.map(done => done.event.date) + @plan(today).map(planned => planned.date)).max()
 }
 
+fn Model.live(edit self, event: Event, position: Size) {
+  verdict = @judge(event, position)
+  @verdicts[position] = verdict
+  @give_up_if_no_day_is_left(event.date)
+}
+
 fn lived_through(world: World, series: Series) -> Model {
-  var model = Model { series, facts: world.facts }
-  for date in (world.history.first()?.date else world.today).through(world.today) {
+  history = world.history
+  var model = Model {
+    series,
+    facts: world.facts,
+    verdicts: history.map(_ => Verdict.extra(:not_due)),
+  }
+
+  for date in (history.first()?.date else world.today).through(world.today) {
     model.give_up_if_no_day_is_left(date)
-    for event in world.history {
-      if event.date != date { continue }
-      verdict = model.judge(event)
-      model.verdicts.push(verdict)
-      model.give_up_if_no_day_is_left(date)
+    var left = List<Size>.filled_by(history.size, position => position)
+    left.retain(position => history[position].date == date)
+    while left.find_where(position => model.would_count(history[position])) is some(index) {
+      position = left.remove(index)
+      model.live(history[position], position)
     }
+
+    for position in left { model.live(history[position], position) }
   }
 
   model
@@ -212,6 +230,17 @@ test "the worlds hold back a new attempt, with and without another restart" {
   }
 
   expect seen.size == 2 and seen.all((_, count) => count >= 10)
+}
+
+test "the worlds fill steps against the order that a day's events are listed in" {
+  var found = 0
+  for seed in 0..200 {
+    found += World(u64(seed))
+      .assess().progress
+      .count(progress => { not progress.counted.map(entry => entry.event).is_sorted() })
+  }
+
+  expect found >= 10
 }
 
 test "the worlds skip steps under every status" {

@@ -28,3 +28,36 @@ test "the first listed takes a step, even if the other choice would get further"
   expect found.status
     == :open(NextStep { step: 1, kinds: ["webinar"], earliest: day(1), latest: none })
 }
+
+test "the first listed takes a step, whichever of its kinds that is" {
+  exam = Step { kind: "exam", substitutes: ["oral", "essay"] }
+  series = Series("Course", [Step { kind: "class" }, exam])
+  kinds =
+    each(["exam", "oral"], ["oral", "exam"], ["oral", "essay"], ["essay", "oral"], ["oral", "oral"])
+  expect judged(series, "tour 1, {kinds[0]} 1, {kinds[1]} 1, class 1").verdicts
+    == [:extra(:series_over), :counts(1), :extra(:series_over), :counts(0)]
+}
+
+test "a minimum gap of a day makes a step follow another" {
+  series = Series("Course", [Step { kind: "theory" }, Step { kind: "practice", min_gap: :days(1) }])
+  expect judged(series, "practice 1, theory 1").verdicts
+    == [:too_early(1, day(2), restarted_wait: false), :counts(0)]
+}
+
+test "a day's events are fitted to a new attempt if the deadline has passed" {
+  steps: List<Step> = [Step { kind: "theory" }, Step { kind: "practice", max_gap: :days(3) }]
+  expect judged(Series("Course", steps, :start_over), "practice 9, theory 9, theory 1").verdicts
+    == [:counts(1), :counts(0), :extra(:expired)]
+}
+
+test "the plan doesn't foresee that one of today's substitutes will take a step" {
+  series = Series("Course", [
+    Step { kind: "theory" },
+    Step { kind: "practice", substitutes: ["simulator"] },
+    Step { kind: "exam", min_gap: :days(10), skip_if: :counted("practice", at_least: 1) },
+  ])
+
+  expect judged(series, "simulator 1").finish() == day(1)
+  expect judged(series, "simulator 1, theory 1, practice 1").finish() == day(11)
+  expect judged(series, "theory 1, practice 1, simulator 1").status == :complete
+}
