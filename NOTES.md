@@ -1,16 +1,9 @@
 # Notes
 
 ## Open questions
-The examples give each event's kind and day, so "exam 40" is an exam on day 40.
+The examples give each event's kind and day, so "theory 1" is theory on day 1.
 
-- **May a later event change which earlier one fills a step?** It may not. A step goes to the first event that fits it, so repeating a step doesn't buy more time for the next one. If an exam is due within 30 days of a class, "class 25, exam 40" is complete, but in "class 0, class 25, exam 40" the exam is too late. The alternative is to count from the latest repeat.
-- **Do the facts that skip a step have dates?** They don't: a fact holds for the whole history, so a new one can undo a complete series. With the same exam, "class 0, practice 25, exam 50" is complete, but has ended once a fact skips the practice. A waiver that's granted partway is best recorded as an event, with its kind as a substitute. The alternatives are to date the facts, or to let a step that could be skipped count if it's done.
-- **Does a restarted wait move the deadline too?** It doesn't, since an event that didn't count would then stretch the maximum gap. So a restart can leave no day for the step, which misses the deadline at once. By default, one early event can thus end a series for good.
-- **What follows a missed deadline?** SPEC.md doesn't say. Each series chooses: it ends, which is the default, or it starts over. Once it has ended, doing every step again doesn't complete it.
 - **Should the plan foresee that one of today's uncounted events will take a step?** It doesn't, since "soonest" goes by each step's own kind. That only moves the finish if a substitute changes a `:counted` skip. Say that theory and practice have no gap, and an exam 10 days later is skipped after real practice but not after a simulator. With "simulator 1", the plan finishes on day 1. But in "simulator 1, theory 1, practice 1" the simulator takes the step, and the exam is due on day 11. Listing the simulator last avoids that. The alternative is to plan with today's uncounted events.
-- **Should "soonest" assume a substitute that would skip a later step?** It doesn't, since that substitute may not be on offer. So an offered substitute can make the finish sooner or later than the plan says. To have such a shortcut compete, define it as a series of its own.
-- **Should "soonest" consider giving up an attempt?** It doesn't. If a substitute has lost the subject a skip, then missing a deadline on purpose and starting over with the step's own kind can finish sooner than the plan, and than the best series.
-- **Should a wait that runs past the year 9999 fail only its own series?** It fails the whole assessment, even if another series is complete. The alternative is a status for that series alone.
 
 ## Rules that must always hold
 1. An event fills at most one step of a series.
@@ -22,6 +15,11 @@ The examples give each event's kind and day, so "exam 40" is an exam on day 40.
 7. Once the result says that a wait restarted, no further event counts in that series until that wait is over, even in a new attempt.
 
 ## Other rules
+- A step goes to the first event that fits it, and a repeat buys no time for the next step. Counting from the repeat could make that step too early.
+- A fact has no date, and holds for the whole history.
+- A restart never moves a deadline. A missed deadline ends a series for good, unless it starts over.
+- "Soonest" means the attempt under way, with each step's own kind.
+- A wait past the year 9999 fails the whole assessment, even if another series is complete.
 - A gap of months or years keeps the day of the month, or takes the last day of a shorter month. A month after 31 January 2027 is 28 February.
 - An event for a later step, whose earlier steps aren't done by the end of its day, is extra and not too early. It restarts no wait.
 - Once a series has started over and no restarted wait is running, any event that suits its first step counts as that step, even the late one. The missed deadline is still in `lapses`.

@@ -53,7 +53,7 @@ A series ends when a step misses its deadline. With `if_late: :start_over`, it g
 
 The new attempt's first step then waits until that restarted wait is over, whatever its kind, and has no deadline. Until then, an event that suits it is too early. If the event also suits the missed step, that step's minimum gap begins again from it, and the verdict says that the wait restarted. A deadline that simply passes holds nothing back.
 
-A fact holds for the whole history, so an event for the step that it skips no longer counts. Giving a subject a new fact can therefore make a later step too late, even in a series that was complete.
+A fact holds for the whole history, so an event for the step that it skips no longer counts. Giving a subject a new fact can therefore make a later step too late, even in a series that was complete. To have a later waiver leave a completion standing, also give the series without the skip, as an alternative.
 
 `Series(…)` fails with `InvalidSeries` if there are no steps, or if a minimum gap can exceed its maximum, as 30 days exceeds a month in February.
 

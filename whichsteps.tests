@@ -128,8 +128,6 @@ test "an event after today is refused, if there's a series to judge it under" {
   expect assess([], history, day(8)).progress.is_empty()
 }
 
-// The rest of these tests are the examples in NOTES.md's open questions.
-
 test "repeating a step doesn't buy time for the next one" {
   steps: List<Step> = [Step { kind: "class" }, Step { kind: "exam", max_gap: :days(30) }]
   series = Series("Course", steps, each(IfLate.end, :start_over))
@@ -149,6 +147,21 @@ test "a fact that skips a step which was done can undo a complete series" {
   history = events("class 0, practice 25, exam 50")
   expect assess([series], history, day(60)).progress[0].status == :complete
   expect assess([series], history, day(60), ["experienced"]).progress[0].status == :ended
+}
+
+test "a later waiver leaves a completion standing if the series is also given without the skip" {
+  practice = Step { kind: "practice" }
+  waivable = Step { ..practice, skip_if: :fact("experienced") }
+  exam = Step { kind: "exam", max_gap: :days(30) }
+  alternatives = [
+    Series("Waivable", [Step { kind: "class" }, waivable, exam]),
+    Series("Full", [Step { kind: "class" }, practice, exam]),
+  ]
+
+  assessment =
+    assess(alternatives, events("class 0, practice 25, exam 50"), day(60), ["experienced"])
+  best = try assessment.best()
+  expect best.series == "Full" and best.status == :complete
 }
 
 test "the best series doesn't foresee a skip that a substitute would earn" {
