@@ -146,6 +146,14 @@ test "no timing of any series' own kinds finishes before the best" (seed: u64, d
 
     outcome = world.assess().progress[series]
     if spare_event_led_to_substitute(start, series, outcome) { continue }
+
+    // Giving up the attempt can be quicker, if a substitute changes a skip in it or in the new one.
+    before = assessment.progress[series]
+    has_substitute = (before.counted + outcome.counted).any(entry => {
+      entry.kind != start.alternatives[series].steps[entry.step].kind
+    })
+
+    if has_substitute and outcome.lapses.size > before.lapses.size { continue }
     if outcome.finish() is some(finish) { expect finish >= soonest }
   }
 }
