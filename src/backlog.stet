@@ -2,6 +2,7 @@
 // isn't searched again for each step.
 
 import time { Date }
+import ./rules { is_suitable }
 import ./series { Step }
 import ./tracker { Event }
 
@@ -14,8 +15,21 @@ pub type Backlog {
   all: List<Size>,
   by_kind: Map<Str, List<Size>>,
 }
+  claim @is_removed.size == @history.size and is_stack(@all, @history, @is_removed)
+  claim every kind, stack in @by_kind {
+    is_stack(stack, @history, @is_removed)
+      and every position in stack { @history[position].kind == kind }
+  }
+
+  claim every position, event in @history {
+    @by_kind.get(event.kind) is some(stack)
+      and if not @is_removed[position] { @all.has(position) and stack.has(position) }
+  }
 
 pub fn Backlog.new(history: [Event]) -> Backlog {
+  claim identical(result.history, history) and result.size() == history.size
+  claim every position in 0..history.size { result.has(position) }
+
   var all = in_date_order(history)
   all.reverse()
   by_kind = all.group_by(position => history[position].kind[..])
@@ -23,10 +37,26 @@ pub fn Backlog.new(history: [Event]) -> Backlog {
 }
 
 // The position of the first listed event on the earliest day that's left.
-pub fn Backlog.first(self) -> Size? { @all.last() }
+pub fn Backlog.first(self) -> Size? {
+  claim if result is some(first) { @has(first) }
+  claim every other, event in @history {
+    if @has(other) {
+      result is some(first) and (@history[first].date, first) <= (event.date, other)
+    }
+  }
+
+  @all.last()
+}
 
 // The position of that day's first listed event that suits `step`.
 pub fn Backlog.first_for(self, step: Step) -> Size? {
+  claim if result is some(found) { @has_next(found) and is_suitable(step, @history[found].kind) }
+  claim every other, event in @history {
+    if @has_next(other) and is_suitable(step, event.kind) {
+      result is some(found) and found <= other
+    }
+  }
+
   first = try @first()
   date = @history[first].date
   if step.accepts(@history[first].kind) { return first }
@@ -43,33 +73,66 @@ pub fn Backlog.first_for(self, step: Step) -> Size? {
 }
 
 pub fn Backlog.remove(edit self, position: Size) {
+  proved require @has(position)
+
+  claim identical(@history, old @history) and @size() == (old self).size() - 1
+  claim every other in 0..@history.size {
+    @has(other) == ((old self).has(other) and other != position)
+  }
+
   @is_removed[position] = true
   drop_removed(edit @all, @is_removed)
   drop_removed(edit @by_kind[@history[position].kind], @is_removed)
 }
 
 fn Backlog.first_of(self, kind: Str, date: Date) -> Size? {
+  proved require @first() is some(first) and @history[first].date == date
+
+  claim if result is some(found) { @has_next(found) and @history[found].kind == kind }
+  claim every other, event in @history {
+    if @has_next(other) and event.kind == kind { result is some(found) and found <= other }
+  }
+
   position = try @by_kind.get(kind)?.last()
   if @history[position].date == date { position } else { none }
 }
 
 fn drop_removed(edit stack: List<Size>, is_removed: [Bool]) {
+  proved require every position in stack { position < is_removed.size }
+
+  claim stack.size <= (old stack).size and stack == (old stack)[..stack.size]
+  claim every index in stack.size..(old stack).size { is_removed[(old stack)[index]] }
+  claim if stack.last() is some(top) { not is_removed[top] }
+
   while stack.last() is some(top) and is_removed[top] { _ = stack.pop() }
 }
 
 // The events' positions, earliest first. Those of one day stay in the history's order.
 pub fn in_date_order(history: [Event]) -> List<Size> {
   claim is_date_order(result, history) and result.size == history.size
-  claim result.all_distinct(position => position)
-  claim every position in result { position < history.size }
-  claim every turn in 1..result.size {
-    history[result[turn - 1]].date <= history[result[turn]].date
-  }
 
   days = history.map(event => event.date.day_number())
   var positions = List<Size>.filled_by(history.size, position => position)
   positions.sort_by_int(position => days[position])
   positions
+}
+
+pub spec fn Backlog.size(self) -> Int { @is_removed.count(is_removed => not is_removed) }
+
+pub spec fn Backlog.has(self, position: Int) -> Bool { @is_removed.get(position) == false }
+
+// Whether the event is left, and is on the earliest day that's left.
+pub spec fn Backlog.has_next(self, position: Int) -> Bool {
+  @has(position)
+    and @history.get(position) is some(event)
+    and @first() is some(first)
+    and @history.get(first)?.date == event.date
+}
+
+spec fn is_stack(stack: [Size], history: [Event], is_removed: [Bool]) -> Bool {
+  (every position in stack { position < history.size })
+    and stack.strictly_sorted((a, b) => comes_before(history, b, a))
+    and if stack.last() is some(top) { is_removed.get(top) == false }
 }
 
 // Whether `order` has every position of the history, by date and then by position.

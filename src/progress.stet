@@ -6,8 +6,8 @@ import time { Date }
 import ./backlog { Backlog, comes_before, in_date_order, is_date_order }
 import ./gap { later_start_ends_later }
 import ./rules {
-  are_separate_events, deadline, follows_series, is_completion, is_finished, is_next_step,
-  lists_skipped, marks_exactly, steps_rise, wastes_no_day,
+  are_separate_events, deadline, first_step_is_behind, follows_series, is_completion, is_finished,
+  is_next_step, lists_skipped, marks_exactly, steps_rise, wastes_no_day,
 }
 import ./series { Series }
 import ./tracker { Counted, Event, Lapse, PastYear9999, Tracker, Verdict, advanced }
@@ -65,7 +65,8 @@ pub fn judge(series: Series, history: [Event], today: Date, facts: [Text] = []) 
 
   // Every other verdict reaches the result too, with its dates and whether it restarted the wait.
   claim if succeeds {
-    replay(series, history, facts) returns run
+    replay_of(series, history, facts) is some(run)
+      and run.is_replay_of(series, facts, history)
       and reports_each(result.verdicts, run.order, run.judged)
   }
 
@@ -110,7 +111,9 @@ pub fn judge(series: Series, history: [Event], today: Date, facts: [Text] = []) 
 
   // The rest of the result is where the history has led. The proofs in offers.stet build on this.
   claim if succeeds {
-    replay(series, history, facts) returns run
+    replay_of(series, history, facts) is some(run)
+      and identical(run.tracker.series, series)
+      and run.tracker.facts == facts
       and advanced(run.tracker, today) returns _
       and result.reports(run.tracker, today)
   }
@@ -125,6 +128,11 @@ pub fn judge(series: Series, history: [Event], today: Date, facts: [Text] = []) 
   // No event is marked as counting until it's known not to have expired.
   var verdicts = List.filled(history.size, Verdict.extra(:expired))
   for turn, position in order {
+    invariant verdicts.size == history.size
+    invariant every verdict in verdicts { verdict is not :counts(_) }
+    invariant reports_each(verdicts, order[..turn], judged[..turn])
+    invariant every later in turn..order.size { verdicts[order[later]] is :extra(:expired) }
+
     if judged[turn] is not :counts(_) { verdicts[position] = judged[turn] }
   }
 
@@ -156,9 +164,40 @@ type Replay { order: List<Size>, judged: List<Verdict>, tracker: Tracker }
 // A date doesn't say what came first within a day. So each turn goes to the first listed of the
 // day's events that would count, and only if none would, to the first listed that's left.
 fn replay(series: Series, history: [Event], facts: [Text]) -> Replay {
+  // Each event is judged once, in its turn, as things stood then.
+  claim if succeeds { result.is_replay_of(series, facts, history) }
+
+  claim if succeeds {
+    identical(result.tracker.series, series)
+      and result.tracker.facts == facts
+      and result.tracker.is_sound()
+      and are_separate_events(result.tracker.counted, history)
+      and is_up_to_date(result.tracker, history, result.order)
+      and agrees_with(result.tracker.counted, result.order, result.judged)
+  }
+
   var tracker = Tracker(series, facts), backlog = Backlog(history)
   var order = List<Size>(), judged = List<Verdict>()
   while backlog.first() is some(first) {
+    decreases backlog.size()
+    invariant identical(backlog.history, history) and judged.size == order.size
+    invariant identical(tracker.series, series) and tracker.facts == facts and tracker.is_sound()
+    invariant is_ordering(order, history) and order.size + backlog.size() == history.size
+    invariant every position in 0..history.size { backlog.has(position) != order.has(position) }
+    invariant every position, event in history {
+      if backlog.has(position) {
+        every earlier in order { history[earlier].date <= event.date }
+      }
+    }
+
+    invariant are_separate_events(tracker.counted, history)
+    invariant every entry in tracker.counted { order.has(entry.event) }
+    invariant is_up_to_date(tracker, history, order)
+    invariant agrees_with(tracker.counted, order, judged)
+    invariant identical(replayed(series, facts, history, order), some(tracker))
+    invariant verdicts_due(series, facts, history, order) == some(judged[..])
+    invariant takes_turns(series, facts, history, order)
+
     date = history[first].date
     tracker.advance_to(date)
     position = if tracker.stage is :due(window) and date >= window.earliest {
@@ -167,6 +206,8 @@ fn replay(series: Series, history: [Event], facts: [Text]) -> Replay {
       first
     }
 
+    prove history[position].date == date
+    prove is_next_event(tracker, history, order, position)
     backlog.remove(position)
     order.push(position)
     judged.push(tracker.record(history[position], position))

@@ -3,10 +3,30 @@
 
 part of progress
 
+spec fn replay_of(series: Series, history: [Event], facts: [Text]) -> Replay? {
+  opaque
+
+  tried_replay(series, history, facts)
+}
+
+fn tried_replay(series: Series, history: [Event], facts: [Text]) -> Replay? {
+  replay(series, history, facts) catch _ { none }
+}
+
+spec fn Replay.is_replay_of(self, series: Series, facts: [Text], history: [Event]) -> Bool {
+  @order.size == history.size
+    and @judged.size == history.size
+    and is_ordering(@order, history)
+    and (every position in 0..history.size { @order.has(position) })
+    and takes_turns(series, facts, history, @order)
+    and verdicts_due(series, facts, history, @order) == some(@judged[..])
+    and identical(replayed(series, facts, history, @order), some(@tracker))
+}
+
 spec fn replayed(series: Series, facts: [Text], history: [Event], order: [Size]) -> Tracker? {
   position = order.last() else return started(series, facts)
-  tracker = try replayed(series, facts, history, order[..order.size - 1])
   event = try history.get(position)
+  tracker = try advanced(try replayed(series, facts, history, order[..order.size - 1]), event.date)
   if not (tracker.is_sound() and tracker.has_nothing_after(event.date)) { return none }
   recorded(tracker, event, position)
 }
@@ -20,6 +40,59 @@ fn recorded(take tracker: Tracker, event: Event, position: Size) -> Tracker? {
 
   _ = tracker.record(event, position) catch _ { return none }
   tracker
+}
+
+// Whether `order` has separate events of the history, by date.
+spec fn is_ordering(order: [Size], history: [Event]) -> Bool {
+  (every position in order { position < history.size })
+    and order.all_distinct(position => position)
+    and every turn in 0..order.size {
+      every earlier in 0..turn { history[order[earlier]].date <= history[order[turn]].date }
+    }
+}
+
+// Whether each event of `order` was the one to judge after those before it.
+spec fn takes_turns(series: Series, facts: [Text], history: [Event], order: [Size]) -> Bool {
+  position = order.last() else return true
+  earlier = order[..order.size - 1]
+  takes_turns(series, facts, history, earlier)
+    and history.get(position) is some(event)
+    and replayed(series, facts, history, earlier) is some(tracker)
+    and advanced(tracker, event.date) is some(now)
+    and is_next_event(now, history, earlier, position)
+}
+
+// Of the events that are left, none is on an earlier day. Within the day, it's the first listed
+// that would count, or the first listed if none would.
+spec fn is_next_event(tracker: Tracker, history: [Event], earlier: [Size], position: Size) -> Bool {
+  event = history.get(position) else return false
+  not earlier.has(position) and every other, rival in history {
+    if not earlier.has(other) {
+      event.date <= rival.date
+        and if event.date == rival.date {
+          if tracker.would_count(rival) {
+            tracker.would_count(event) and position <= other
+          } else {
+            tracker.would_count(event) or position <= other
+          }
+        }
+    }
+  }
+}
+
+// Whether the tracker has no lapse that's later than the last event of `order`.
+spec fn is_up_to_date(tracker: Tracker, history: [Event], order: [Size]) -> Bool {
+  position = order.last() else return tracker.lapses.is_empty()
+  history.get(position) is some(event) and tracker.has_no_lapse_after(event.date)
+}
+
+// Whether each entry's event was judged to count for its step.
+spec fn agrees_with(counted: [Counted], order: [Size], judged: [Verdict]) -> Bool {
+  every entry in counted {
+    every turn, position in order {
+      if position == entry.event { judged.get(turn) == :counts(entry.step) }
+    }
+  }
 }
 
 // The verdict that each event of `order` was due, after the events before it.
@@ -63,4 +136,45 @@ spec fn NextStep.is_open_in(self, tracker: Tracker, today: Date) -> Bool {
     and @earliest == max(window.earliest, today)
     and @latest == window.latest
     and @kinds == [step.kind] + step.substitutes
+}
+
+// Whether `after` is what recording the event made of `before`, which had advanced to its date.
+spec fn is_recording(before: Tracker, event: Event, position: Size, after: Tracker) -> Bool {
+  before.is_sound()
+    and before.has_nothing_after(event.date)
+    and (if before.stage is :due(window) { not window.has_closed_by(event.date) })
+    and after.is_sound()
+    and identical(after.series, before.series)
+    and identical(after.facts, before.facts)
+    and after.shows_effect(before, event, position, before.verdict_for(event))
+}
+
+// What happened on one turn of a replay.
+proof fn turn_is_taken(
+  series: Series,
+  facts: [Text],
+  history: [Event],
+  order: [Size],
+  judged: [Verdict],
+  turn: Size,
+) {
+  require turn < order.size, takes_turns(series, facts, history, order)
+  require replayed(series, facts, history, order) is not none
+  require verdicts_due(series, facts, history, order) == some(judged), judged.size == order.size
+
+  claim history.get(order[turn]) is some(event)
+    and replayed(series, facts, history, order[..turn]) is some(tracker)
+    and advanced(tracker, event.date) is some(before)
+    and replayed(series, facts, history, order[..turn + 1]) is some(after)
+    and is_next_event(before, history, order[..turn], order[turn])
+    and is_recording(before, event, order[turn], after)
+    and judged[turn] == before.verdict_for(event)
+
+  last = order.size - 1
+  if turn < last {
+    turn_is_taken(series, facts, history, order[..last], judged[..last], turn)
+    prove order[..last][..turn] == order[..turn] and order[..last][..turn + 1] == order[..turn + 1]
+  } else {
+    prove order[..turn + 1] == order
+  }
 }

@@ -118,3 +118,14 @@ pub proof fn steps_rise(series: Series, facts: [Text], counted: [Counted]) {
 
   claim every entry in counted { entry.step < first_unfilled(counted) }
 }
+
+pub proof fn first_step_is_behind(series: Series, facts: [Text], counted: [Counted], step: Int) {
+  require follows_series(series, facts, counted), not counted.is_empty()
+  require step >= first_unfilled(counted)
+
+  claim not is_next_step(series, facts, [], step)
+
+  if counted.size > 1 {
+    first_step_is_behind(series, facts, counted[..counted.size - 1], step)
+  }
+}

@@ -302,6 +302,13 @@ pub spec fn Tracker.verdict_for(self, event: Event) -> Verdict {
   :extra(if @stage is :due(_) { :not_due } else { :series_over })
 }
 
+pub spec fn Tracker.would_count(self, event: Event) -> Bool {
+  @stage is :due(window)
+    and @series.steps.get(window.step) is some(step)
+    and is_suitable(step, event.kind)
+    and event.date >= window.earliest
+}
+
 // The step whose minimum gap is being waited out. Between attempts, that's the missed one.
 pub spec fn Tracker.waiting_step(self) -> Size? {
   if @stage is :due(window) and (@lapses.is_empty() or not @counted.is_empty()) {
@@ -363,8 +370,9 @@ spec fn Tracker.has_restarted(self, before: Tracker, start: Date) -> Bool {
 spec fn Tracker.has_lapsed(self, before: Tracker, lapse: Lapse) -> Bool {
   @lapses == before.lapses + [lapse] and match @series.if_late {
     :end => @stage is :ended and @counted == before.counted
-    :start_over =>
-      @counted.is_empty() and @stage is :due(window) and window.earliest == lapse.earliest
+    :start_over => @stage is not :ended
+      and @counted.is_empty()
+      and if @stage is :due(window) { window.earliest == lapse.earliest }
   }
 }
 

@@ -13,17 +13,16 @@ pub proof fn reported_restarts_take_effect(
 
   spec progress = judge(series, history, today, facts)
 
-  // No event fills a step during a wait for it that's said to have restarted. An attempt's first
-  // step has no wait, so it can be filled during one that an earlier attempt restarted.
-  claim every index in 1..progress.counted.size {
-    every position, event in history {
-      respects_restart(
-        series,
-        progress.counted[index].step,
-        progress.counted[index].date,
-        event,
-        progress.verdicts[position],
-      )
+  // Once a wait is said to have restarted, no further event counts until it's over, in any attempt.
+  claim every position, event in history {
+    if progress.verdicts[position] is :too_early(step, earliest, true) {
+      end_of_restart(series, facts, progress.lapses, step, earliest, event.date) is some(end)
+        and (every entry in progress.counted {
+          entry.date >= end or (entry.date <= event.date and entry.step < step)
+        })
+        and every other, verdict in progress.verdicts {
+          if has_counted(verdict) { not (event.date < history[other].date < end) }
+        }
     }
   }
 
@@ -32,126 +31,272 @@ pub proof fn reported_restarts_take_effect(
     every date: Date {
       (date >= next.earliest)
         == (date >= today
-          and if progress.counted.last() is some(last) {
+          and (if progress.counted.last() is some(last) {
             series.steps[next.step].min_gap.has_passed(last.date, date)
-              and every position, event in history {
-                respects_restart(series, next.step, date, event, progress.verdicts[position])
-              }
+          })
+          and every position, event in history {
+            respects_restart(
+              series,
+              facts,
+              progress.lapses,
+              event,
+              progress.verdicts[position],
+              date,
+            )
           })
     }
   }
 
-  judge_keeps_waits(series, history, today, facts)
-
-  // This step makes the proof much quicker.
-  prove every step: Size {
-    every date: Date {
-      respects_restarts(series, step, date, history, in_date_order(history), progress.verdicts)
-        == every position, event in history {
-          respects_restart(series, step, date, event, progress.verdicts[position])
-        }
-    }
-  } by {
-    covers_history(series, step, date, history, in_date_order(history), progress.verdicts)
+  run = replay_of(series, history, facts) else return
+  prove progress.reports(run.tracker, today)
+  prove advanced(run.tracker, today) is not none
+  now = advanced(run.tracker, today) else return
+  prove run.order[..history.size] == run.order
+  replay_keeps_waits(series, facts, history, run, progress.verdicts, history.size, today)
+  prove every position in 0..history.size { run.order.has(position) }
+  prove every position in 0..history.size {
+    honors_restart(now, history, run.order, progress.verdicts, position)
   }
 }
 
-proof fn judge_keeps_waits(series: Series, history: [Event], today: Date, facts: [Text]) {
-  require judge(series, history, today, facts) returns _
+// When the wait ends that an event on `start` restarted, by being too early for `step`. An
+// attempt's first step has no wait of its own, so there it's that of the step which was missed.
+spec fn end_of_restart(
+  series: Series,
+  facts: [Text],
+  lapses: [Lapse],
+  step: Size,
+  earliest: Date,
+  start: Date,
+) -> Date? {
+  if not is_next_step(series, facts, [], step) {
+    return series.steps.get(step)?.min_gap.after(start)
+  }
 
-  spec progress = judge(series, history, today, facts)
-  spec order = in_date_order(history)
-
-  claim replayed(series, facts, history, order) is some(reached)
-    and advanced(reached, today) is some(now)
-    and keeps_waits(now, history, order, progress.verdicts)
-
-  replay_keeps_waits(series, facts, history, order, progress.verdicts)
+  missed = try last_missed_before(lapses, earliest)
+  series.steps.get(missed)?.min_gap.after(start)
 }
 
-// If the verdict says that `event` restarted the wait for `step`, whether that's over by `date`.
+spec fn last_missed_before(lapses: [Lapse], date: Date) -> Size? {
+  last = try lapses.last()
+  if last.latest < date { last.step } else { last_missed_before(lapses[..lapses.size - 1], date) }
+}
+
+// If the verdict says that `event` restarted a wait, whether that's over by `date`.
 spec fn respects_restart(
   series: Series,
-  step: Int,
-  date: Date,
+  facts: [Text],
+  lapses: [Lapse],
   event: Event,
   verdict: Verdict,
+  date: Date,
 ) -> Bool {
-  if verdict is :too_early(restarted, _, true) and restarted == step {
-    series.steps.get(step) is some(rule) and rule.min_gap.has_passed(event.date, date)
+  if verdict is :too_early(step, earliest, true) {
+    end_of_restart(series, facts, lapses, step, earliest, event.date) is some(end) and date >= end
   }
 }
 
-spec fn respects_restarts(
-  series: Series,
-  step: Int,
-  date: Date,
+spec fn has_counted(verdict: Verdict) -> Bool { verdict is :counts(_) | :extra(:expired) }
+
+// The first claim, for one event of a tracker that has recorded those in `order`.
+spec fn honors_restart(
+  tracker: Tracker,
   history: [Event],
   order: [Size],
   verdicts: [Verdict],
+  position: Int,
 ) -> Bool {
-  every position in order {
-    history.get(position) is some(event)
-      and verdicts.get(position) is some(verdict)
-      and respects_restart(series, step, date, event, verdict)
-  }
+  event = history.get(position) else return false
+  verdict = verdicts.get(position) else return false
+  :too_early(step, earliest, true) = verdict else return true
+  end = restart_end(tracker, history, verdicts, position) else return false
+  (if tracker.stage is :due(window) { earliest <= window.earliest and end <= window.earliest })
+    and (every entry in tracker.counted {
+      entry.date >= end or (entry.date <= event.date and entry.step < step)
+    })
+    and every other in order {
+      if verdicts.get(other) is some(own)
+          and has_counted(own)
+          and history.get(other) is some(done) {
+        not (event.date < done.date < end)
+      }
+    }
 }
 
-// The same claims, of a tracker that has recorded the events in `order`.
+spec fn restart_end(
+  tracker: Tracker,
+  history: [Event],
+  verdicts: [Verdict],
+  position: Int,
+) -> Date? {
+  event = try history.get(position)
+  verdict = try verdicts.get(position)
+  :too_early(step, earliest, true) = verdict else return none
+  end_of_restart(tracker.series, tracker.facts, tracker.lapses, step, earliest, event.date)
+}
+
+// Both claims, of a tracker that has recorded the events in `order` and advanced to `now`.
 spec fn keeps_waits(
   tracker: Tracker,
   history: [Event],
   order: [Size],
   verdicts: [Verdict],
+  now: Date,
 ) -> Bool {
-  (every index in 1..tracker.counted.size {
-    respects_restarts(
-      tracker.series,
-      tracker.counted[index].step,
-      tracker.counted[index].date,
-      history,
-      order,
-      verdicts,
-    )
-  })
-    and if tracker.stage is :due(window) and tracker.counted.last() is some(last) {
-      tracker.series.steps.get(window.step) is some(step) and every date: Date {
-        (date >= window.earliest)
-          == (step.min_gap.has_passed(last.date, date)
-            and respects_restarts(tracker.series, window.step, date, history, order, verdicts))
-      }
+  (every position in order { honors_restart(tracker, history, order, verdicts, position) })
+    and if tracker.stage is :due(window) {
+      window.earliest <= now
+        or (tracker.counted.last() is some(last) and tracker.opens_after(window, last.date))
+        or any position in order {
+          restart_end(tracker, history, verdicts, position) == window.earliest
+        }
     }
+}
+
+// Whether a wait that's still running began by `now`, so that a restart can't shorten it. Between
+// attempts, it has to be one that passed the last deadline.
+spec fn has_begun_waiting(tracker: Tracker, now: Date) -> Bool {
+  if tracker.stage is :due(window) and now < window.earliest {
+    (if tracker.counted.is_empty() {
+      tracker.lapses.last() is some(lapse) and lapse.latest < window.earliest
+    })
+      and tracker.waiting_step() is some(waiting)
+      and tracker.series.steps.get(waiting) is some(step)
+      and every date: Date {
+        if step.min_gap.has_passed(now, date) { date >= window.earliest }
+      }
+  }
+}
+
+proof fn replay_has_begun_waiting(
+  series: Series,
+  facts: [Text],
+  history: [Event],
+  run: Replay,
+  turns: Size,
+  date: Date,
+) {
+  require run.is_replay_of(series, facts, history), turns <= history.size
+  require if turns > 0 { history[run.order[turns - 1]].date <= date }
+  require replayed(series, facts, history, run.order[..turns]) is some(reached)
+    and advanced(reached, date) is not none
+
+  claim replayed(series, facts, history, run.order[..turns]) is some(tracker)
+    and advanced(tracker, date) is some(now)
+    and has_begun_waiting(now, date)
+
+  if turns == 0 { return }
+  turn = turns - 1
+  event = history[run.order[turn]]
+  turn_is_taken(series, facts, history, run.order, run.judged, turn)
+  replay_has_begun_waiting(series, facts, history, run, turn, event.date)
+  previous = replayed(series, facts, history, run.order[..turn]) else return
+  before = advanced(previous, event.date) else return
+  after = replayed(series, facts, history, run.order[..turns]) else return
+  recording_begins_waiting(before, event, run.order[turn], after)
+  advance_has_begun_waiting(after, event.date, date)
+}
+
+proof fn recording_begins_waiting(before: Tracker, event: Event, position: Size, after: Tracker) {
+  require is_recording(before, event, position, after), has_begun_waiting(before, event.date)
+
+  claim has_begun_waiting(after, event.date)
+
+  // The window only ever moves later.
+  claim if after.stage is :due(next) {
+    before.stage is :due(window) and window.earliest <= next.earliest
+  }
+}
+
+proof fn advance_has_begun_waiting(tracker: Tracker, then: Date, date: Date) {
+  require tracker.is_sound(), has_begun_waiting(tracker, then), then <= date
+
+  claim if advanced(tracker, date) is some(now) { has_begun_waiting(now, date) }
+
+  if tracker.waiting_step() is some(waiting) and tracker.series.steps.get(waiting) is some(step) {
+    later_start_ends_later(step.min_gap, date)
+  }
 }
 
 proof fn replay_keeps_waits(
   series: Series,
   facts: [Text],
   history: [Event],
-  order: [Size],
+  run: Replay,
   verdicts: [Verdict],
+  turns: Size,
+  date: Date,
 ) {
-  require every position in order { position < history.size }
-  require order.strictly_sorted((a, b) => comes_before(history, a, b))
-  require verdicts_due(series, facts, history, order) is some(due)
-    and reports_each(verdicts, order, due)
+  require run.is_replay_of(series, facts, history), turns <= history.size
+  require reports_each(verdicts, run.order, run.judged), verdicts.size == history.size
+  require if turns > 0 { history[run.order[turns - 1]].date <= date }
+  require replayed(series, facts, history, run.order[..turns]) is some(reached)
+    and advanced(reached, date) is not none
 
-  claim if replayed(series, facts, history, order) is some(reached) {
-    keeps_waits(reached, history, order, verdicts)
-  }
+  claim replayed(series, facts, history, run.order[..turns]) is some(tracker)
+    and advanced(tracker, date) is some(now)
+    and keeps_waits(now, history, run.order[..turns], verdicts, date)
 
-  position = order.last() else return
-  earlier = order[..order.size - 1]
-  replay_keeps_waits(series, facts, history, earlier, verdicts)
-  tracker = replayed(series, facts, history, earlier) else return
-  after = replayed(series, facts, history, order) else return
-  before = advanced(tracker, history[position].date) else return
-  prove keeps_waits(before, history, earlier, verdicts)
-  prove order == earlier + [position]
-  prove is_report_of(verdicts[position], before.verdict_for(history[position]))
-  effect_keeps_waits(before, after, history, earlier, position, verdicts)
+  if turns == 0 { return }
+  turn = turns - 1
+  position = run.order[turn]
+  event = history[position]
+  turn_is_taken(series, facts, history, run.order, run.judged, turn)
+  replay_has_begun_waiting(series, facts, history, run, turn, event.date)
+  replay_keeps_waits(series, facts, history, run, verdicts, turn, event.date)
+  previous = replayed(series, facts, history, run.order[..turn]) else return
+  before = advanced(previous, event.date) else return
+  after = replayed(series, facts, history, run.order[..turns]) else return
+  prove run.order[..turns] == run.order[..turn] + [position]
+  recording_keeps_waits(before, after, history, run.order[..turn], position, verdicts)
+  advance_keeps_waits(after, history, run.order[..turns], verdicts, event.date, date)
 }
 
-proof fn effect_keeps_waits(
+proof fn advance_keeps_waits(
+  tracker: Tracker,
+  history: [Event],
+  order: [Size],
+  verdicts: [Verdict],
+  then: Date,
+  date: Date,
+) {
+  require tracker.is_sound(), keeps_waits(tracker, history, order, verdicts, then), then <= date
+
+  claim if advanced(tracker, date) is some(now) { keeps_waits(now, history, order, verdicts, date) }
+
+  now = advanced(tracker, date) else return
+  prove every position in order {
+    restart_end(now, history, verdicts, position)
+      == restart_end(tracker, history, verdicts, position)
+  } by {
+    restart_end_stays(tracker, now, history, order, verdicts, position)
+  }
+}
+
+// A lapse that comes later doesn't change which wait a verdict was about.
+proof fn restart_end_stays(
+  before: Tracker,
+  after: Tracker,
+  history: [Event],
+  order: [Size],
+  verdicts: [Verdict],
+  position: Size,
+) {
+  require honors_restart(before, history, order, verdicts, position)
+  require identical(after.series, before.series), identical(after.facts, before.facts)
+  require after.lapses == before.lapses
+    or (before.stage is :due(window)
+      and after.lapses.last() is some(lapse)
+      and window.latest == lapse.latest
+      and after.lapses == before.lapses + [lapse])
+
+  claim restart_end(after, history, verdicts, position)
+    == restart_end(before, history, verdicts, position)
+
+  if after.lapses != before.lapses { prove after.lapses[..after.lapses.size - 1] == before.lapses }
+}
+
+proof fn recording_keeps_waits(
   before: Tracker,
   after: Tracker,
   history: [Event],
@@ -159,45 +304,40 @@ proof fn effect_keeps_waits(
   position: Size,
   verdicts: [Verdict],
 ) {
-  require position < history.size and position < verdicts.size
+  require position < history.size, verdicts.size == history.size
   require every other in earlier {
-    other < history.size and other < verdicts.size and history[other].date <= history[position].date
+    other < history.size and history[other].date <= history[position].date
   }
 
-  require before.is_sound(),
-    before.has_nothing_after(history[position].date),
-    identical(after.series, before.series)
-  require after.is_sound()
+  require is_recording(before, history[position], position, after)
   require is_report_of(verdicts[position], before.verdict_for(history[position]))
-  require after.shows_effect(
-    before,
-    history[position],
-    position,
-    before.verdict_for(history[position]),
-  )
-  require keeps_waits(before, history, earlier, verdicts)
+  require has_begun_waiting(before, history[position].date)
+  require keeps_waits(before, history, earlier, verdicts, history[position].date)
 
-  claim keeps_waits(after, history, earlier + [position], verdicts)
+  claim keeps_waits(after, history, earlier + [position], verdicts, history[position].date)
 
   event = history[position]
-  steps_rise(before.series, before.facts, before.counted)
-  if after.stage is :due(window) {
-    later_start_ends_later(after.series.steps[window.step].min_gap, event.date)
+  recording_begins_waiting(before, event, position, after)
+  prove every other in earlier {
+    restart_end(after, history, verdicts, other) == restart_end(before, history, verdicts, other)
+  } by {
+    restart_end_stays(before, after, history, earlier, verdicts, other)
   }
-}
 
-proof fn covers_history(
-  series: Series,
-  step: Int,
-  date: Date,
-  history: [Event],
-  order: [Size],
-  verdicts: [Verdict],
-) {
-  require is_date_order(order, history), verdicts.size == history.size
+  prove every other in earlier {
+    honors_restart(after, history, earlier + [position], verdicts, other)
+  } by {
+    prove honors_restart(before, history, earlier, verdicts, other)
+  }
 
-  claim respects_restarts(series, step, date, history, order, verdicts)
-    == every position, event in history {
-      respects_restart(series, step, date, event, verdicts[position])
+  if verdicts[position] is :too_early(step, _, true) {
+    steps_rise(before.series, before.facts, before.counted)
+    if not before.counted.is_empty() {
+      first_step_is_behind(before.series, before.facts, before.counted, step)
     }
+
+    prove restart_end(after, history, verdicts, position) == before.wait_from(event.date)
+  }
+
+  prove honors_restart(after, history, earlier + [position], verdicts, position)
 }
