@@ -108,7 +108,7 @@ fn drop_removed(edit stack: List<Size>, is_removed: [Bool]) {
 }
 
 // The events' positions, earliest first. Those of one day stay in the history's order.
-pub fn in_date_order(history: [Event]) -> List<Size> {
+fn in_date_order(history: [Event]) -> List<Size> {
   claim is_date_order(result, history) and result.size == history.size
 
   days = history.map(event => event.date.day_number())
@@ -136,13 +136,13 @@ spec fn is_stack(stack: [Size], history: [Event], is_removed: [Bool]) -> Bool {
 }
 
 // Whether `order` has every position of the history, by date and then by position.
-pub spec fn is_date_order(order: [Size], history: [Event]) -> Bool {
+spec fn is_date_order(order: [Size], history: [Event]) -> Bool {
   (every position in order { position < history.size })
     and (every position in 0..history.size { order.has(position) })
     and order.strictly_sorted((a, b) => comes_before(history, a, b))
 }
 
-pub spec fn comes_before(history: [Event], a: Int, b: Int) -> Bool {
+spec fn comes_before(history: [Event], a: Int, b: Int) -> Bool {
   (day_of(history, a), a) < (day_of(history, b), b)
 }
 

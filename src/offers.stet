@@ -2,25 +2,46 @@
 
 part of progress
 
-// If a suitable event is added to the history on a day of the offered window, it counts.
+// A suitable event on a day of the offered window counts, wherever it's listed in the history.
 pub proof fn offer_is_honored(
   series: Series,
   history: [Event],
   today: Date,
   facts: [Text],
   event: Event,
+  at: Size,
   extended: [Event],
 ) {
-  require extended == history + [event]
+  require at <= history.size, extended == history[..at] + [event] + history[at..]
   require judge(series, history, today, facts) returns before
     and before.status is :open(next)
     and next.invites(event)
   require judge(series, extended, event.date, facts) returns _
 
-  claim judge(series, history, today, facts).status is :open(offer)
-    and judge(series, extended, event.date, facts).verdicts[history.size] == :counts(offer.step)
+  spec earlier = judge(series, history, today, facts)
+  spec later = judge(series, extended, event.date, facts)
 
-  added_event_is_judged_last(series, history, today, facts, event, extended)
+  claim later.verdicts[at] is :counts(_)
+
+  // If it's listed last, it fills the offered step, and not an earlier one of the same day.
+  claim if at == history.size {
+    earlier.status is :open(offer) and later.verdicts[at] == :counts(offer.step)
+  }
+
+  short = replay_of(series, history, facts) else return
+  long = replay_of(series, extended, facts) else return
+  :open(offered) = earlier.status else return
+  prove is_insertion(history, at, extended) and extended[at] == event
+  prove every other in history { other.date <= today }
+  prove every other in extended { other.date <= event.date }
+  prove earlier.reports(short.tracker, today) and later.reports(long.tracker, event.date)
+  prove advanced(short.tracker, today) is not none
+  prove advanced(long.tracker, event.date) is not none
+  prove long.order.has(at)
+  turn = long.order.find(at) else return
+  invited_event_counts(series, facts, history, extended, at, short, long, turn, today, offered)
+  count_stands_for_the_day(series, facts, extended, long, turn, extended.size, event.date)
+  prove long.order[..extended.size] == long.order
 }
 
 // No day before the offered window would count. The event is too early, and its verdict says
@@ -47,9 +68,9 @@ pub proof fn early_event_is_reported(
     and later.verdicts[history.size] is :too_early(step, earliest, restarted_wait)
     and step == offer.step
     and earliest == offer.earliest
-    and restarted_wait == (series.steps[step].if_early is :restart_wait)
+    and restarted_wait == earlier.is_restarted_by(event, series, offer)
     and if restarted_wait {
-      later.waits_from(event.date, series, offer)
+      later.waits_from(event.date, series, earlier, offer)
     } else {
       later.status == earlier.status
     }
@@ -57,14 +78,32 @@ pub proof fn early_event_is_reported(
   added_event_is_judged_last(series, history, today, facts, event, extended)
 }
 
-// Whether the offer's wait now runs from `start`, or has lapsed if that leaves it no day.
-spec fn Progress.waits_from(self, start: Date, series: Series, offer: NextStep) -> Bool {
-  earliest = series.steps.get(offer.step)?.min_gap.after(start) else return false
+// The step whose minimum gap holds back the offer. For a new attempt, that's the missed one.
+spec fn Progress.waiting_step(self, offer: NextStep) -> Size {
+  if @counted.is_empty() and @lapses.last() is some(missed) { missed.step } else { offer.step }
+}
+
+spec fn Progress.is_restarted_by(self, event: Event, series: Series, offer: NextStep) -> Bool {
+  step = series.steps.get(@waiting_step(offer)) else return false
+  if @counted.is_empty() { is_suitable(step, event.kind) } else { step.if_early is :restart_wait }
+}
+
+// Whether the wait for `earlier`'s offer now runs from `start`. If that leaves it no day, it has
+// lapsed, and any new attempt waits for it.
+spec fn Progress.waits_from(
+  self,
+  start: Date,
+  series: Series,
+  earlier: Progress,
+  offer: NextStep,
+) -> Bool {
+  earliest = series.steps.get(earlier.waiting_step(offer))?.min_gap.after(start) else return false
   if offer.latest is some(latest) and earliest > latest {
-    return @lapses.last() == Lapse { step: offer.step, earliest, latest }
+    return @lapses == earlier.lapses + [Lapse { step: offer.step, earliest, latest }]
+      and if @status is :open(next) { next.earliest == earliest and next.latest is none }
   }
 
-  @status == :open(NextStep { ..offer, earliest })
+  @status == :open(NextStep { ..offer, earliest }) and @lapses == earlier.lapses
 }
 
 // After the offered window, the event is too late. It can only count by beginning a new attempt.
@@ -95,7 +134,8 @@ pub proof fn late_event_is_reported(
   added_event_is_judged_last(series, history, today, facts, event, extended)
 }
 
-// The second call reaches the first call's tracker, and then records one more event.
+// If the event isn't invited, the second call reaches the first call's tracker, and then records
+// it.
 proof fn added_event_is_judged_last(
   series: Series,
   history: [Event],
@@ -111,85 +151,97 @@ proof fn added_event_is_judged_last(
   spec earlier = judge(series, history, today, facts)
   spec later = judge(series, extended, event.date, facts)
 
-  claim if earlier.status is :open(offer) and offer.kinds.has(event.kind) {
-    later.answers(series, offer, event, history.size)
+  claim if earlier.status is :open(offer)
+      and offer.kinds.has(event.kind)
+      and not offer.invites(event) {
+    later.turns_away(event, history.size, series, earlier, offer)
   }
 
-  order = in_date_order(history)
-  latest_event_is_last(history, event, extended, order, in_date_order(extended))
-  replay_ignores_unused_event(series, facts, history, event, order)
-  prove in_date_order(extended)[..order.size] == order
-  tracker = replayed(series, facts, history, order) else return
-  prove identical(replayed(series, facts, extended, order), some(tracker))
-  prove identical(
-    replayed(series, facts, extended, in_date_order(extended)),
-    recorded(tracker, event, history.size),
-  )
-  prove in_date_order(extended)[order.size] == history.size
   :open(offered) = earlier.status else return
-  if not offered.kinds.has(event.kind) { return }
-  after = recorded(tracker, event, history.size) else return
-  prove later.reports(after, event.date)
-  prove advanced(after, event.date) is not none
-  prove advanced(tracker, event.date) is some(now)
-    and is_report_of(later.verdicts[history.size], now.verdict_for(event))
-  tracker_answers(tracker, today, offered, event, history.size, later)
+  if not offered.kinds.has(event.kind) or offered.invites(event) { return }
+  short = replay_of(series, history, facts) else return
+  long = replay_of(series, extended, facts) else return
+  at = history.size
+  prove is_insertion(history, at, extended) and extended[at] == event
+  prove every other in history { other.date <= today }
+  prove earlier.reports(short.tracker, today) and later.reports(long.tracker, event.date)
+  prove advanced(short.tracker, today) is not none
+  prove advanced(long.tracker, event.date) is not none
+  prove long.order.has(at)
+  turn = long.order.find(at) else return
+  uninvited_event_is_last(series, facts, history, extended, short, long, turn, today, offered)
+  turn_is_taken(series, facts, extended, long.order, long.judged, at)
+  replays_keep_in_step(series, facts, history, extended, at, short, long, at)
+  prove short.order[..at] == short.order and long.order[..at + 1] == long.order
+  reached = replayed(series, facts, extended, long.order[..at]) else return
+  before = advanced(reached, event.date) else return
+  prove is_report_of(later.verdicts[at], before.verdict_for(event))
+  tracker_turns_away(
+    short.tracker, reached, before, long.tracker, today, offered, event, at, earlier, later,
+  )
 }
 
-// The three public claims together, for the event at `position`.
-spec fn Progress.answers(
+// The claims about an early and a late event together, for the one at `position`.
+spec fn Progress.turns_away(
   self,
-  series: Series,
-  offer: NextStep,
   event: Event,
   position: Int,
+  series: Series,
+  earlier: Progress,
+  offer: NextStep,
 ) -> Bool {
   verdict = @verdicts.get(position) else return false
-  step = series.steps.get(offer.step) else return false
   if event.date < offer.earliest {
-    restarts = step.if_early is :restart_wait
-    verdict == :too_early(offer.step, offer.earliest, restarts)
-      and if restarts { @waits_from(event.date, series, offer) } else { @status == :open(offer) }
-  } else if offer.latest is some(latest) and event.date > latest {
-    verdict == :too_late(offer.step, latest)
-      or (verdict is :counts(_) and series.if_late is :start_over and @counted.size == 1)
-  } else {
-    verdict == :counts(offer.step)
+    restarts = earlier.is_restarted_by(event, series, offer)
+    return verdict == :too_early(offer.step, offer.earliest, restarts)
+      and if restarts {
+        @waits_from(event.date, series, earlier, offer)
+      } else {
+        @status == :open(offer)
+      }
   }
+
+  latest = offer.latest else return false
+  verdict == :too_late(offer.step, latest)
+    or (verdict is :counts(_) and series.if_late is :start_over and @counted.size == 1)
 }
 
-proof fn tracker_answers(
+// `tracker` is where the first call ended. The second call had `reached` the same, advanced to
+// `before`, and recorded the event.
+proof fn tracker_turns_away(
   tracker: Tracker,
+  reached: Tracker,
+  before: Tracker,
+  after: Tracker,
   today: Date,
   offer: NextStep,
   event: Event,
   position: Size,
+  earlier: Progress,
   later: Progress,
 ) {
-  require tracker.is_sound(), tracker.has_nothing_after(today), today <= event.date
-  require advanced(tracker, today) is some(offering) and offer.is_open_in(offering, today)
-  require offer.kinds.has(event.kind), position < later.verdicts.size
-  require advanced(tracker, event.date) is some(now)
-    and is_report_of(later.verdicts[position], now.verdict_for(event))
-  require recorded(tracker, event, position) is some(after)
-    and advanced(after, event.date) is not none
-    and later.reports(after, event.date)
+  require earlier.reports(tracker, today), advanced(tracker, today) is not none
+  require earlier.status == :open(offer), today <= event.date
+  require offer.kinds.has(event.kind), not offer.invites(event), position < later.verdicts.size
+  require reached.is_sound(), are_alike(tracker, reached, position)
+  require identical(advanced(reached, event.date), some(before))
+  require is_recording(before, event, position, after)
+  require is_report_of(later.verdicts[position], before.verdict_for(event))
+  require advanced(after, event.date) is not none, later.reports(after, event.date)
   require marks_exactly(later.verdicts, later.counted)
 
-  claim later.answers(tracker.series, offer, event, position)
+  claim later.turns_away(event, position, tracker.series, earlier, offer)
 
-  // These steps make the proof much quicker.
-  before = advanced(tracker, event.date) else return
-  reached = recorded(tracker, event, position) else return
-  prove reached.shows_effect(before, event, position, before.verdict_for(event))
-  prove identical(advanced(reached, event.date), some(reached))
+  offering = advanced(tracker, today) else return
+  prove identical(advanced(after, event.date), some(after))
   if event.date < offer.earliest {
-    prove identical(advanced(tracker, today), some(before))
+    advance_keeps_alike(tracker, reached, position, today, event.date)
+    prove are_alike(offering, before, position)
+    prove before.waiting_step() == earlier.waiting_step(offer)
     prove before.verdict_for(event) is :too_early(_, _, _)
-  } else if event.date > (offer.latest else event.date) {
-    prove before.verdict_for(event) is :too_late(_, _) | :counts(_)
   } else {
-    prove identical(advanced(tracker, today), some(before))
+    prove identical(offering, tracker)
+    prove before.verdict_for(event) is :too_late(_, _) | :counts(_)
   }
 }
 
@@ -197,43 +249,247 @@ spec fn NextStep.invites(self, event: Event) -> Bool {
   @kinds.has(event.kind) and @earliest <= event.date and event.date <= (@latest else event.date)
 }
 
-proof fn latest_event_is_last(
-  history: [Event],
-  event: Event,
-  extended: [Event],
-  order: [Size],
-  extended_order: [Size],
-) {
-  require extended == history + [event], every earlier in history { earlier.date <= event.date }
-  require is_date_order(order, history), is_date_order(extended_order, extended)
-
-  claim extended_order == order + [history.size]
-
-  prove every position in extended_order { position == history.size or order.has(position) }
-  prove every position in order + [history.size] { extended_order.has(position) }
-
-  same_members_sorted(
-    extended_order,
-    order + [history.size],
-    (a, b) => comes_before(extended, a, b),
-  )
-}
-
-proof fn replay_ignores_unused_event(
+// What the proofs below know of the two calls. The added event's turn is `turn`.
+spec fn answers_offer(
   series: Series,
   facts: [Text],
   history: [Event],
-  event: Event,
-  order: [Size],
+  extended: [Event],
+  at: Size,
+  short: Replay,
+  long: Replay,
+  turn: Size,
+  today: Date,
+  offer: NextStep,
+) -> Bool {
+  is_insertion(history, at, extended)
+    and short.is_replay_of(series, facts, history)
+    and long.is_replay_of(series, facts, extended)
+    and long.order.get(turn) == at
+    and (every event in history { event.date <= today })
+    and today <= extended[at].date
+    and offer.kinds.has(extended[at].kind)
+}
+
+proof fn invited_event_counts(
+  series: Series,
+  facts: [Text],
+  history: [Event],
+  extended: [Event],
+  at: Size,
+  short: Replay,
+  long: Replay,
+  turn: Size,
+  today: Date,
+  offer: NextStep,
 ) {
-  require every position in order { position < history.size }
+  require answers_offer(series, facts, history, extended, at, short, long, turn, today, offer)
+  require advanced(short.tracker, today) is some(offering) and offer.is_open_in(offering, today)
+  require offer.invites(extended[at])
 
-  claim identical(
-    replayed(series, facts, history + [event], order),
-    replayed(series, facts, history, order),
-  )
+  claim long.judged[turn] is :counts(step) and if at == history.size { step == offer.step }
 
-  if not order.is_empty() {
-    replay_ignores_unused_event(series, facts, history, event, order[..order.size - 1])
+  event = extended[at]
+  turn_is_taken(series, facts, extended, long.order, long.judged, turn)
+  replays_keep_in_step(series, facts, history, extended, at, short, long, turn)
+  a = replayed(series, facts, history, short.order[..turn]) else return
+  b = replayed(series, facts, extended, long.order[..turn]) else return
+  before = advanced(b, event.date) else return
+  if turn == history.size {
+    prove short.order[..turn] == short.order
+    advance_keeps_alike(a, b, at, today, event.date)
+    return
   }
+
+  // If the event comes before some that are left, either it counts or none of them does.
+  if before.would_count(event) and at < history.size { return }
+  rest_changes_no_offer(series, facts, history, extended, at, short, long, turn, today, offer)
+}
+
+proof fn uninvited_event_is_last(
+  series: Series,
+  facts: [Text],
+  history: [Event],
+  extended: [Event],
+  short: Replay,
+  long: Replay,
+  turn: Size,
+  today: Date,
+  offer: NextStep,
+) {
+  require answers_offer(
+    series, facts, history, extended, history.size, short, long, turn, today, offer,
+  )
+  require advanced(short.tracker, today) is some(offering) and offer.is_open_in(offering, today)
+  require not offer.invites(extended[history.size])
+
+  claim turn == history.size
+
+  if turn == history.size { return }
+  turn_is_taken(series, facts, extended, long.order, long.judged, turn)
+  reached = replayed(series, facts, extended, long.order[..turn]) else return
+  before = advanced(reached, extended[history.size].date) else return
+  rest_changes_no_offer(
+    series, facts, history, extended, history.size, short, long, turn, today, offer,
+  )
+  last = long.order[history.size]
+  prove last < history.size and not long.order[..turn].has(last)
+  prove extended[shifted(last, history.size)] == history[last]
+  prove extended[last].date <= today
+  prove before.would_count(extended[history.size])
+}
+
+// If the added event's turn comes before those of other events, they're all from today. If none of
+// them would count, the offer is open today just if the window was at that turn.
+proof fn rest_changes_no_offer(
+  series: Series,
+  facts: [Text],
+  history: [Event],
+  extended: [Event],
+  at: Size,
+  short: Replay,
+  long: Replay,
+  turn: Size,
+  today: Date,
+  offer: NextStep,
+) {
+  require answers_offer(series, facts, history, extended, at, short, long, turn, today, offer)
+  require advanced(short.tracker, today) is not none, turn < history.size
+
+  claim extended[at].date == today
+  claim if replayed(series, facts, extended, long.order[..turn]) is some(reached)
+      and advanced(reached, today) is some(before)
+      and advanced(short.tracker, today) is some(offering)
+      and (at == history.size or not before.would_count(extended[at])) {
+    if is_open_on(before, today) {
+      are_alike(offering, before, at)
+    } else {
+      not is_open_on(offering, today)
+    }
+  }
+
+  turn_is_taken(series, facts, extended, long.order, long.judged, turn)
+  turn_is_taken(series, facts, history, short.order, short.judged, turn)
+  replays_keep_in_step(series, facts, history, extended, at, short, long, turn)
+  a = replayed(series, facts, history, short.order[..turn]) else return
+  b = replayed(series, facts, extended, long.order[..turn]) else return
+  b_now = advanced(b, extended[at].date) else return
+  prove every later in turn..history.size {
+    history[short.order[later]].date == extended[at].date
+      and if at == history.size or not b_now.would_count(extended[at]) {
+        not b_now.would_count(history[short.order[later]])
+      }
+  } by {
+    spec position = short.order[later]
+    prove not long.order[..turn].has(position + if position < at { 0 } else { 1 })
+    prove extended[shifted(position, at)] == history[position]
+  }
+
+  prove history[short.order[turn]].date == today and extended[at].date == today
+  if at < history.size and b_now.would_count(extended[at]) { return }
+  a_now = advanced(a, today) else return
+  advance_keeps_alike(a, b, at, today, today)
+  prove short.order[..history.size] == short.order
+  idle_turns_open_nothing(series, facts, history, short, turn, history.size, a_now, today)
+}
+
+spec fn is_open_on(tracker: Tracker, date: Date) -> Bool {
+  tracker.stage is :due(window) and window.earliest <= date
+}
+
+// Once none of a day's events would count, judging them can't open or close a window that day.
+proof fn idle_turns_open_nothing(
+  series: Series,
+  facts: [Text],
+  history: [Event],
+  run: Replay,
+  start: Size,
+  end: Size,
+  idle: Tracker,
+  date: Date,
+) {
+  require run.is_replay_of(series, facts, history), start <= end <= history.size
+  require replayed(series, facts, history, run.order[..start]) is some(tracker)
+    and identical(advanced(tracker, date), some(idle))
+  require every turn in start..end {
+    history[run.order[turn]].date == date and not idle.would_count(history[run.order[turn]])
+  }
+
+  claim if replayed(series, facts, history, run.order[..end]) is some(reached)
+      and advanced(reached, date) is some(now) {
+    if is_open_on(idle, date) { identical(now, idle) } else { not is_open_on(now, date) }
+  }
+
+  if end == start { return }
+  turn = end - 1
+  idle_turns_open_nothing(series, facts, history, run, start, turn, idle, date)
+  turn_is_taken(series, facts, history, run.order, run.judged, turn)
+  replay_has_begun_waiting(series, facts, history, run, turn, date)
+  previous = replayed(series, facts, history, run.order[..turn]) else return
+  before = advanced(previous, date) else return
+  after = replayed(series, facts, history, run.order[..end]) else return
+  recording_begins_waiting(before, history[run.order[turn]], run.order[turn], after)
+  prove if is_open_on(idle, date) { identical(after, idle) } else { not is_open_on(after, date) }
+}
+
+// Nothing that's judged later on the same day can make an event that counts expire.
+proof fn count_stands_for_the_day(
+  series: Series,
+  facts: [Text],
+  history: [Event],
+  run: Replay,
+  counting: Size,
+  end: Size,
+  date: Date,
+) {
+  require run.is_replay_of(series, facts, history), counting < end <= history.size
+  require run.judged[counting] is :counts(_), history[run.order[counting]].date == date
+  require every event in history { event.date <= date }
+
+  claim replayed(series, facts, history, run.order[..end]) is some(reached)
+    and run.judged[counting] is :counts(step)
+    and has_just_counted(reached, run.order[counting], step, date)
+
+  turn = end - 1
+  turn_is_taken(series, facts, history, run.order, run.judged, turn)
+  if turn == counting { return }
+  count_stands_for_the_day(series, facts, history, run, counting, turn, date)
+  prove history[run.order[turn]].date == date
+  previous = replayed(series, facts, history, run.order[..turn]) else return
+  before = advanced(previous, date) else return
+  after = replayed(series, facts, history, run.order[..end]) else return
+  :counts(filled) = run.judged[counting] else return
+  recording_keeps_count(
+    previous,
+    before,
+    after,
+    history[run.order[turn]],
+    run.order[turn],
+    run.order[counting],
+    filled,
+  )
+}
+
+proof fn recording_keeps_count(
+  previous: Tracker,
+  before: Tracker,
+  after: Tracker,
+  event: Event,
+  position: Size,
+  counting: Size,
+  step: Size,
+) {
+  require has_just_counted(previous, counting, step, event.date)
+  require identical(advanced(previous, event.date), some(before))
+  require is_recording(before, event, position, after)
+
+  claim has_just_counted(after, counting, step, event.date)
+
+  prove identical(before, previous)
+}
+
+// Whether the event counts, and the next step's wait runs from its date.
+spec fn has_just_counted(tracker: Tracker, position: Size, step: Size, date: Date) -> Bool {
+  (any entry in tracker.counted { entry.event == position and entry.step == step })
+    and if tracker.stage is :due(window) { tracker.opens_after(window, date) }
 }

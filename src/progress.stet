@@ -1,13 +1,15 @@
 // Judges a whole history under one series, and looks ahead to its finish.
 
-part offers, replay, waits
+part insertion, offers, replay, waits
 
 import time { Date }
-import ./backlog { Backlog, comes_before, in_date_order, is_date_order }
+import ./backlog { Backlog }
+import ./condition { only_kinds_matter }
 import ./gap { later_start_ends_later }
 import ./rules {
-  are_separate_events, deadline, first_step_is_behind, follows_series, is_completion, is_finished,
-  is_next_step, lists_skipped, marks_exactly, steps_rise, wastes_no_day,
+  are_separate_events, deadline, first_step_is_behind, first_unfilled, is_excused, is_suitable,
+  follows_series, is_completion, is_finished, is_next_step, lists_skipped, marks_exactly,
+  steps_rise, wastes_no_day,
 }
 import ./series { Series }
 import ./tracker { Counted, Event, Lapse, PastYear9999, Tracker, Verdict, advanced }

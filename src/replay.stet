@@ -164,6 +164,7 @@ proof fn turn_is_taken(
 
   claim history.get(order[turn]) is some(event)
     and replayed(series, facts, history, order[..turn]) is some(tracker)
+    and advanced(tracker, event.date) returns _
     and advanced(tracker, event.date) is some(before)
     and replayed(series, facts, history, order[..turn + 1]) is some(after)
     and is_next_event(before, history, order[..turn], order[turn])

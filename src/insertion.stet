@@ -1,0 +1,190 @@
+// Compares the replay of a history with that of one which has another event inserted at `at`. They
+// keep in step until that event's turn.
+
+part of progress
+
+// Where an event of the shorter history is in the longer.
+spec fn shifted(position: Int, at: Int) -> Int {
+  if position < at { position } else { position + 1 }
+}
+
+spec fn is_insertion(history: [Event], at: Int, extended: [Event]) -> Bool {
+  0 <= at <= history.size
+    and extended.size == history.size + 1
+    and every position, event in history { extended[shifted(position, at)] == event }
+}
+
+// Whether the trackers differ only in the positions of their events.
+spec fn are_alike(a: Tracker, b: Tracker, at: Int) -> Bool {
+  identical(a.series, b.series)
+    and identical(a.facts, b.facts)
+    and a.stage == b.stage
+    and a.lapses == b.lapses
+    and have_same_entries(a.counted, b.counted, at)
+}
+
+spec fn have_same_entries(a: [Counted], b: [Counted], at: Int) -> Bool {
+  a.size == b.size and every index, entry in a {
+    b[index].step == entry.step
+      and b[index].kind == entry.kind
+      and b[index].date == entry.date
+      and b[index].event == shifted(entry.event, at)
+  }
+}
+
+proof fn replays_keep_in_step(
+  series: Series,
+  facts: [Text],
+  history: [Event],
+  extended: [Event],
+  at: Size,
+  short: Replay,
+  long: Replay,
+  turns: Size,
+) {
+  require is_insertion(history, at, extended), turns <= history.size
+  require short.is_replay_of(series, facts, history), long.is_replay_of(series, facts, extended)
+  require every turn in 0..turns { long.order[turn] != at }
+
+  claim every turn in 0..turns { long.order[turn] == shifted(short.order[turn], at) }
+  claim replayed(series, facts, history, short.order[..turns]) is some(a)
+    and replayed(series, facts, extended, long.order[..turns]) is some(b)
+    and a.is_sound()
+    and b.is_sound()
+    and are_alike(a, b, at)
+
+  if turns == 0 {
+    turn_is_taken(series, facts, extended, long.order, long.judged, 0)
+    return
+  }
+
+  turn = turns - 1
+  replays_keep_in_step(series, facts, history, extended, at, short, long, turn)
+  turn_is_taken(series, facts, history, short.order, short.judged, turn)
+  turn_is_taken(series, facts, extended, long.order, long.judged, turn)
+  own = short.order[turn]
+  other = long.order[turn]
+  a = replayed(series, facts, history, short.order[..turn]) else return
+  b = replayed(series, facts, extended, long.order[..turn]) else return
+  a_now = advanced(a, history[own].date) else return
+  b_now = advanced(b, extended[other].date) else return
+  prove is_next_event(a_now, history, short.order[..turn], own)
+  prove is_next_event(b_now, extended, long.order[..turn], other)
+  next_events_share_date(
+    history,
+    extended,
+    at,
+    a_now,
+    b_now,
+    short.order[..turn],
+    long.order[..turn],
+    own,
+    other,
+  )
+  advance_keeps_alike(a, b, at, history[own].date, history[own].date)
+  prove are_alike(a_now, b_now, at)
+  next_events_match(
+    history,
+    extended,
+    at,
+    a_now,
+    b_now,
+    short.order[..turn],
+    long.order[..turn],
+    own,
+    other,
+  )
+  a_after = replayed(series, facts, history, short.order[..turns]) else return
+  b_after = replayed(series, facts, extended, long.order[..turns]) else return
+  prove extended[other] == history[own]
+  prove is_recording(a_now, history[own], own, a_after)
+  prove is_recording(b_now, history[own], other, b_after)
+  recording_keeps_alike(a_now, b_now, a_after, b_after, history[own], own, other, at)
+  prove long.order[turn] == shifted(short.order[turn], at)
+}
+
+proof fn next_events_share_date(
+  history: [Event],
+  extended: [Event],
+  at: Size,
+  a: Tracker,
+  b: Tracker,
+  short: [Size],
+  long: [Size],
+  own: Size,
+  other: Size,
+) {
+  require is_insertion(history, at, extended), other != at, short.size == long.size
+  require every turn in 0..short.size { long[turn] == shifted(short[turn], at) }
+  require is_next_event(a, history, short, own), is_next_event(b, extended, long, other)
+
+  claim history[own].date == extended[other].date
+
+  spec source = if other < at { other } else { other - 1 }
+  prove history[source] == extended[other] and not short.has(source)
+  prove extended[shifted(own, at)] == history[own]
+    and not long.has(own + if own < at { 0 } else { 1 })
+}
+
+proof fn next_events_match(
+  history: [Event],
+  extended: [Event],
+  at: Size,
+  a: Tracker,
+  b: Tracker,
+  short: [Size],
+  long: [Size],
+  own: Size,
+  other: Size,
+) {
+  require is_insertion(history, at, extended), other != at, short.size == long.size
+  require every turn in 0..short.size { long[turn] == shifted(short[turn], at) }
+  require is_next_event(a, history, short, own), is_next_event(b, extended, long, other)
+  require are_alike(a, b, at)
+
+  claim other == shifted(own, at)
+
+  spec source = if other < at { other } else { other - 1 }
+  prove history[source] == extended[other] and not short.has(source)
+  prove extended[shifted(own, at)] == history[own]
+    and not long.has(own + if own < at { 0 } else { 1 })
+}
+
+// Waiting longer changes nothing more, unless it passes a deadline.
+proof fn advance_keeps_alike(a: Tracker, b: Tracker, at: Size, date: Date, later: Date) {
+  require a.is_sound(), b.is_sound(), are_alike(a, b, at), date <= later
+
+  claim if advanced(a, date) is some(a_now)
+      and advanced(b, later) is some(b_now)
+      and (date == later or if a_now.stage is :due(window) { not window.has_closed_by(later) }) {
+    are_alike(a_now, b_now, at)
+  }
+}
+
+proof fn recording_keeps_alike(
+  a: Tracker,
+  b: Tracker,
+  a_after: Tracker,
+  b_after: Tracker,
+  event: Event,
+  own: Size,
+  other: Size,
+  at: Size,
+) {
+  require are_alike(a, b, at), other == shifted(own, at)
+  require is_recording(a, event, own, a_after), is_recording(b, event, other, b_after)
+
+  claim are_alike(a_after, b_after, at)
+
+  prove a.verdict_for(event) == b.verdict_for(event)
+  prove have_same_entries(a_after.counted, b_after.counted, at)
+  prove every step in a.series.steps {
+    is_excused(step, a.facts, a_after.counted) == is_excused(step, a.facts, b_after.counted)
+  } by {
+    if step.skip_if is some(condition) {
+      only_kinds_matter(condition, a.facts, a_after.counted, b_after.counted)
+    }
+  }
+
+  prove first_unfilled(a_after.counted) == first_unfilled(b_after.counted)
+}
