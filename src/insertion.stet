@@ -53,10 +53,7 @@ proof fn replays_keep_in_step(
     and b.is_sound()
     and are_alike(a, b, at)
 
-  if turns == 0 {
-    turn_is_taken(series, facts, extended, long.order, long.judged, 0)
-    return
-  }
+  if turns == 0 { return }
 
   turn = turns - 1
   replays_keep_in_step(series, facts, history, extended, at, short, long, turn)
@@ -68,21 +65,6 @@ proof fn replays_keep_in_step(
   b = replayed(series, facts, extended, long.order[..turn]) else return
   a_now = advanced(a, history[own].date) else return
   b_now = advanced(b, extended[other].date) else return
-  prove is_next_event(a_now, history, short.order[..turn], own)
-  prove is_next_event(b_now, extended, long.order[..turn], other)
-  next_events_share_date(
-    history,
-    extended,
-    at,
-    a_now,
-    b_now,
-    short.order[..turn],
-    long.order[..turn],
-    own,
-    other,
-  )
-  advance_keeps_alike(a, b, at, history[own].date, history[own].date)
-  prove are_alike(a_now, b_now, at)
   next_events_match(
     history,
     extended,
@@ -94,36 +76,11 @@ proof fn replays_keep_in_step(
     own,
     other,
   )
+  advance_keeps_alike(a, b, at, history[own].date, history[own].date)
   a_after = replayed(series, facts, history, short.order[..turns]) else return
   b_after = replayed(series, facts, extended, long.order[..turns]) else return
   prove extended[other] == history[own]
-  prove is_recording(a_now, history[own], own, a_after)
-  prove is_recording(b_now, history[own], other, b_after)
   recording_keeps_alike(a_now, b_now, a_after, b_after, history[own], own, other, at)
-  prove long.order[turn] == shifted(short.order[turn], at)
-}
-
-proof fn next_events_share_date(
-  history: [Event],
-  extended: [Event],
-  at: Size,
-  a: Tracker,
-  b: Tracker,
-  short: [Size],
-  long: [Size],
-  own: Size,
-  other: Size,
-) {
-  require is_insertion(history, at, extended), other != at, short.size == long.size
-  require every turn in 0..short.size { long[turn] == shifted(short[turn], at) }
-  require is_next_event(a, history, short, own), is_next_event(b, extended, long, other)
-
-  claim history[own].date == extended[other].date
-
-  spec source = if other < at { other } else { other - 1 }
-  prove history[source] == extended[other] and not short.has(source)
-  prove extended[shifted(own, at)] == history[own]
-    and not long.has(own + if own < at { 0 } else { 1 })
 }
 
 proof fn next_events_match(
@@ -140,14 +97,12 @@ proof fn next_events_match(
   require is_insertion(history, at, extended), other != at, short.size == long.size
   require every turn in 0..short.size { long[turn] == shifted(short[turn], at) }
   require is_next_event(a, history, short, own), is_next_event(b, extended, long, other)
-  require are_alike(a, b, at)
 
-  claim other == shifted(own, at)
+  claim history[own].date == extended[other].date
+  claim if are_alike(a, b, at) { other == shifted(own, at) }
 
   spec source = if other < at { other } else { other - 1 }
   prove history[source] == extended[other] and not short.has(source)
-  prove extended[shifted(own, at)] == history[own]
-    and not long.has(own + if own < at { 0 } else { 1 })
 }
 
 // Waiting longer changes nothing more, unless it passes a deadline.

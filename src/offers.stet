@@ -32,10 +32,7 @@ pub proof fn offer_is_honored(
   long = replay_of(series, extended, facts) else return
   :open(offered) = earlier.status else return
   prove is_insertion(history, at, extended) and extended[at] == event
-  prove every other in history { other.date <= today }
-  prove every other in extended { other.date <= event.date }
   prove earlier.reports(short.tracker, today) and later.reports(long.tracker, event.date)
-  prove advanced(short.tracker, today) is not none
   prove advanced(long.tracker, event.date) is not none
   prove long.order.has(at)
   turn = long.order.find(at) else return
@@ -163,10 +160,6 @@ proof fn added_event_is_judged_last(
   long = replay_of(series, extended, facts) else return
   at = history.size
   prove is_insertion(history, at, extended) and extended[at] == event
-  prove every other in history { other.date <= today }
-  prove earlier.reports(short.tracker, today) and later.reports(long.tracker, event.date)
-  prove advanced(short.tracker, today) is not none
-  prove advanced(long.tracker, event.date) is not none
   prove long.order.has(at)
   turn = long.order.find(at) else return
   uninvited_event_is_last(series, facts, history, extended, short, long, turn, today, offered)
@@ -327,16 +320,12 @@ proof fn uninvited_event_is_last(
 
   if turn == history.size { return }
   turn_is_taken(series, facts, extended, long.order, long.judged, turn)
-  reached = replayed(series, facts, extended, long.order[..turn]) else return
-  before = advanced(reached, extended[history.size].date) else return
   rest_changes_no_offer(
     series, facts, history, extended, history.size, short, long, turn, today, offer,
   )
   last = long.order[history.size]
   prove last < history.size and not long.order[..turn].has(last)
   prove extended[shifted(last, history.size)] == history[last]
-  prove extended[last].date <= today
-  prove before.would_count(extended[history.size])
 }
 
 // If the added event's turn comes before those of other events, they're all from today. If none of

@@ -130,8 +130,6 @@ pub fn judge(series: Series, history: [Event], today: Date, facts: [Text] = []) 
   // No event is marked as counting until it's known not to have expired.
   var verdicts = List.filled(history.size, Verdict.extra(:expired))
   for turn, position in order {
-    invariant verdicts.size == history.size
-    invariant every verdict in verdicts { verdict is not :counts(_) }
     invariant reports_each(verdicts, order[..turn], judged[..turn])
     invariant every later in turn..order.size { verdicts[order[later]] is :extra(:expired) }
 

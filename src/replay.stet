@@ -3,6 +3,8 @@
 
 part of progress
 
+// This is `replay` in a form that a claim can call. It's opaque so that a claim which says that it
+// has a result tells other proofs that the call returns.
 spec fn replay_of(series: Series, history: [Event], facts: [Text]) -> Replay? {
   opaque
 

@@ -49,7 +49,6 @@ pub proof fn reported_restarts_take_effect(
 
   run = replay_of(series, history, facts) else return
   prove progress.reports(run.tracker, today)
-  prove advanced(run.tracker, today) is not none
   now = advanced(run.tracker, today) else return
   prove run.order[..history.size] == run.order
   replay_keeps_waits(series, facts, history, run, progress.verdicts, history.size, today)
@@ -212,10 +211,6 @@ proof fn advance_has_begun_waiting(tracker: Tracker, then: Date, date: Date) {
   require tracker.is_sound(), has_begun_waiting(tracker, then), then <= date
 
   claim if advanced(tracker, date) is some(now) { has_begun_waiting(now, date) }
-
-  if tracker.waiting_step() is some(waiting) and tracker.series.steps.get(waiting) is some(step) {
-    later_start_ends_later(step.min_gap, date)
-  }
 }
 
 proof fn replay_keeps_waits(
@@ -247,7 +242,6 @@ proof fn replay_keeps_waits(
   previous = replayed(series, facts, history, run.order[..turn]) else return
   before = advanced(previous, event.date) else return
   after = replayed(series, facts, history, run.order[..turns]) else return
-  prove run.order[..turns] == run.order[..turn] + [position]
   recording_keeps_waits(before, after, history, run.order[..turn], position, verdicts)
   advance_keeps_waits(after, history, run.order[..turns], verdicts, event.date, date)
 }
@@ -292,8 +286,6 @@ proof fn restart_end_stays(
 
   claim restart_end(after, history, verdicts, position)
     == restart_end(before, history, verdicts, position)
-
-  if after.lapses != before.lapses { prove after.lapses[..after.lapses.size - 1] == before.lapses }
 }
 
 proof fn recording_keeps_waits(
