@@ -84,21 +84,23 @@ These hold for every call of `assess` that returns an answer.
 **What counts**
 - An event fills at most one step of a series, and it's marked as counting exactly when it fills one.
 - The events that count are in the order of the steps and of suitable kinds. Each is no sooner than its minimum gap after the one before, and no later than its maximum.
-- If the result says that a step's wait was restarted, no event fills that step until the wait is over. That doesn't hold back the first step of a new attempt, even if it's of the same kind.
+- Once the result says that a wait restarted, no event on a later day counts until that wait is over, even in a new attempt, and even one that has expired since. An event that counts on the day of the restart is for an earlier step.
 - A step is passed over exactly when its condition holds, and a complete series has no other step unfilled. `skipped` lists just those steps, in order.
 
 **The verdicts**
-- Each event is judged as things stood on its date, and the result has that verdict. The one exception is an event that counted until the series started over, which is marked as expired.
-- A suitable event that comes before the window of the step that's due is too early. Its verdict says whether it restarted the wait, and a restarted wait runs from that event.
+- Events are judged in order of date. Within a day, the next is the first listed of those left that would count, or the first listed if none would.
+- Each event is judged as things stood on its turn, and the result has that verdict. The one exception is an event that counted until the series started over, which is marked as expired.
+- A suitable event that comes before the window of the step that's due is too early. Its verdict says whether it restarted the wait, and a restarted wait runs from that event. For a new attempt's first step, it restarts the missed step's wait exactly when the event suits that step too.
 - A step lapses exactly when no day is left for it, and `lapses` lists each time. The series then ends or starts over, as it's defined to, and it ends for no other reason.
 
 **The offer**
-- `earliest` is the first day, from today on, by which the minimum gap has passed since the last event that counts and since each restart of that step's wait. `latest` is the day that the maximum gap ends. An attempt's first step is offered from today, with no deadline.
-- Suppose that you add an event of a suitable kind to the end of the history, dated today or later, and assess it on that day. On any day of the offered window, it counts for the offered step. Before the window, it's too early. After the window, it's too late, unless it begins a new attempt.
+- `earliest` is the first day, from today on, by which the minimum gap has passed since the last event that counts, and every restarted wait is over. `latest` is the day that the maximum gap ends. An attempt's first step has no deadline.
+- Suppose that you add an event of a suitable kind to the history, dated today or later, and assess it on that day. On any day of the offered window, it counts, wherever it's listed.
+- If it's listed last, it then counts for the offered step. Listed last and before the window, it's too early. After the window, it's too late, unless it begins a new attempt.
 
 **The plan and the best series**
 - The plan starts with the offered step on its earliest date, and completes the series within the rules above, with each step's own kind. `finish()` is the date of the last step, done or planned.
-- No series finishes before the best, however its remaining steps are timed, if they're done with their own kinds. That doesn't cover a substitute that earns a skip, or giving up an attempt to start over.
+- No series finishes before the best, however its remaining steps are timed, if they're done with their own kinds. That doesn't cover a substitute that changes a skip, even one that's already in today's history, or giving up an attempt to start over.
 - There's a best unless every series has ended, and ties go as described above.
 
 It's also proved that `assess` always ends, and doesn't panic unless memory runs out or a condition is nested deeply enough to fill the stack. Given at least one series, it fails with `FutureEvent` exactly when an event is after today. A series that `Series(…)` accepts is the one that you gave it, and its minimum gaps never exceed its maximum ones, from any date.
@@ -110,7 +112,8 @@ The proofs rely on the claims of Stet's own library, such as those about dates a
 - That `assess` fails with `PastYear9999` only when a wait runs off the calendar. The proofs above say nothing about a call that fails, so near the year 9999 an event in the offered window can get that failure.
 - That `Series(…)` doesn't refuse gaps that always fit.
 - Which event or step a failure names, and its message.
-- That adding the whole plan to the history, and assessing it again, gives a complete series with the same finish.
+- That adding the whole plan to the history, and assessing it again, gives a complete series with the same finish. The exception is when one of today's uncounted events then takes a step, and a substitute changes a skip. Listing those events after the plan avoids it.
 - That listing a history's days in another order changes no verdict.
+- How long it takes. 200,000 events under ten series of 50 steps take under a second, even all on one day. The test only fails if that's many times slower.
 
 The tests also compare the whole result with a day-by-day model, on drawn series and histories.
