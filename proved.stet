@@ -4,6 +4,7 @@ import time { Date }
 import ./src/progress { as_counted }
 import ./src/rules { is_completion }
 import ./src/soonest { plan_is_soonest }
+import ./src/subject { Subject }
 import ./whichsteps { Counted, Event, Series, assess }
 
 // No series can finish before the one that's picked, however its remaining steps are timed, if
@@ -19,7 +20,7 @@ pub proof fn best_cannot_be_beaten(
   require other < alternatives.size
   require assess(alternatives, history, today, facts) returns found
     and found.progress[other].status is :open(next)
-    and is_completion(alternatives[other], facts, found.progress[other].counted, rest)
+    and is_completion(alternatives[other], Subject { facts }, found.progress[other].counted, rest)
     and every entry in rest { entry.date >= next.earliest }
 
   claim assess(alternatives, history, today, facts).best() is some(best)
@@ -34,7 +35,7 @@ pub proof fn best_cannot_be_beaten(
   :open(offer) = progress.status else return
   plan_is_soonest(
     alternatives[other],
-    facts,
+    Subject { facts },
     progress.counted,
     offer.earliest,
     as_counted(progress.plan),

@@ -8,6 +8,7 @@ import ./src/condition
 import ./src/gap
 import ./src/progress { judge }
 import ./src/series
+import ./src/subject { Subject }
 import ./src/tracker
 
 // What the user defines.
@@ -57,12 +58,13 @@ pub fn assess(
   // So each of judge's claims holds for each series.
   claim if succeeds {
     result.progress.size == alternatives.size and every index, alternative in alternatives {
-      result.progress[index] == judge(alternative, history, today, facts)
+      result.progress[index] == judge(alternative, history, today, Subject { facts })
     }
   }
 
+  subject = Subject { facts }
   Assessment {
-    progress: alternatives.map(alternative => judge(alternative, history, today, facts)),
+    progress: alternatives.map(alternative => judge(alternative, history, today, subject)),
   }
 }
 

@@ -17,7 +17,7 @@ spec fn is_insertion(history: [Event], at: Int, extended: [Event]) -> Bool {
 // Whether the trackers differ only in the positions of their events.
 spec fn are_alike(a: Tracker, b: Tracker, at: Int) -> Bool {
   identical(a.series, b.series)
-    and identical(a.facts, b.facts)
+    and identical(a.subject, b.subject)
     and a.stage == b.stage
     and a.lapses == b.lapses
     and have_same_entries(a.counted, b.counted, at)
@@ -34,7 +34,7 @@ spec fn have_same_entries(a: [Counted], b: [Counted], at: Int) -> Bool {
 
 proof fn replays_keep_in_step(
   series: Series,
-  facts: [Text],
+  subject: Subject,
   history: [Event],
   extended: [Event],
   at: Size,
@@ -43,12 +43,12 @@ proof fn replays_keep_in_step(
   turns: Size,
 ) {
   require is_insertion(history, at, extended), turns <= history.size
-  require short.is_replay_of(series, facts, history), long.is_replay_of(series, facts, extended)
+  require short.is_replay_of(series, subject, history), long.is_replay_of(series, subject, extended)
   require every turn in 0..turns { long.order[turn] != at }
 
   claim every turn in 0..turns { long.order[turn] == shifted(short.order[turn], at) }
-  claim replayed(series, facts, history, short.order[..turns]) is some(a)
-    and replayed(series, facts, extended, long.order[..turns]) is some(b)
+  claim replayed(series, subject, history, short.order[..turns]) is some(a)
+    and replayed(series, subject, extended, long.order[..turns]) is some(b)
     and a.is_sound()
     and b.is_sound()
     and are_alike(a, b, at)
@@ -56,13 +56,13 @@ proof fn replays_keep_in_step(
   if turns == 0 { return }
 
   turn = turns - 1
-  replays_keep_in_step(series, facts, history, extended, at, short, long, turn)
-  turn_is_taken(series, facts, history, short.order, short.judged, turn)
-  turn_is_taken(series, facts, extended, long.order, long.judged, turn)
+  replays_keep_in_step(series, subject, history, extended, at, short, long, turn)
+  turn_is_taken(series, subject, history, short.order, short.judged, turn)
+  turn_is_taken(series, subject, extended, long.order, long.judged, turn)
   own = short.order[turn]
   other = long.order[turn]
-  a = replayed(series, facts, history, short.order[..turn]) else return
-  b = replayed(series, facts, extended, long.order[..turn]) else return
+  a = replayed(series, subject, history, short.order[..turn]) else return
+  b = replayed(series, subject, extended, long.order[..turn]) else return
   a_now = advanced(a, history[own].date) else return
   b_now = advanced(b, extended[other].date) else return
   next_events_match(
@@ -77,8 +77,8 @@ proof fn replays_keep_in_step(
     other,
   )
   advance_keeps_alike(a, b, at, history[own].date, history[own].date)
-  a_after = replayed(series, facts, history, short.order[..turns]) else return
-  b_after = replayed(series, facts, extended, long.order[..turns]) else return
+  a_after = replayed(series, subject, history, short.order[..turns]) else return
+  b_after = replayed(series, subject, extended, long.order[..turns]) else return
   prove extended[other] == history[own]
   recording_keeps_alike(a_now, b_now, a_after, b_after, history[own], own, other, at)
 }
@@ -134,10 +134,10 @@ proof fn recording_keeps_alike(
   prove a.verdict_for(event) == b.verdict_for(event)
   prove have_same_entries(a_after.counted, b_after.counted, at)
   prove every step in a.series.steps {
-    is_excused(step, a.facts, a_after.counted) == is_excused(step, a.facts, b_after.counted)
+    is_excused(step, a.subject, a_after.counted) == is_excused(step, a.subject, b_after.counted)
   } by {
     if step.skip_if is some(condition) {
-      only_kinds_matter(condition, a.facts, a_after.counted, b_after.counted)
+      only_kinds_matter(condition, a.subject.facts, a_after.counted, b_after.counted)
     }
   }
 

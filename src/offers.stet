@@ -7,19 +7,19 @@ pub proof fn offer_is_honored(
   series: Series,
   history: [Event],
   today: Date,
-  facts: [Text],
+  subject: Subject,
   event: Event,
   at: Size,
   extended: [Event],
 ) {
   require at <= history.size, extended == history[..at] + [event] + history[at..]
-  require judge(series, history, today, facts) returns before
+  require judge(series, history, today, subject) returns before
     and before.status is :open(next)
     and next.invites(event)
-  require judge(series, extended, event.date, facts) returns _
+  require judge(series, extended, event.date, subject) returns _
 
-  spec earlier = judge(series, history, today, facts)
-  spec later = judge(series, extended, event.date, facts)
+  spec earlier = judge(series, history, today, subject)
+  spec later = judge(series, extended, event.date, subject)
 
   claim later.verdicts[at] is :counts(_)
 
@@ -28,16 +28,16 @@ pub proof fn offer_is_honored(
     earlier.status is :open(offer) and later.verdicts[at] == :counts(offer.step)
   }
 
-  short = replay_of(series, history, facts) else return
-  long = replay_of(series, extended, facts) else return
+  short = replay_of(series, history, subject) else return
+  long = replay_of(series, extended, subject) else return
   :open(offered) = earlier.status else return
   prove is_insertion(history, at, extended) and extended[at] == event
   prove earlier.reports(short.tracker, today) and later.reports(long.tracker, event.date)
   prove advanced(long.tracker, event.date) is not none
   prove long.order.has(at)
   turn = long.order.find(at) else return
-  invited_event_counts(series, facts, history, extended, at, short, long, turn, today, offered)
-  count_stands_for_the_day(series, facts, extended, long, turn, extended.size, event.date)
+  invited_event_counts(series, subject, history, extended, at, short, long, turn, today, offered)
+  count_stands_for_the_day(series, subject, extended, long, turn, extended.size, event.date)
   prove long.order[..extended.size] == long.order
 }
 
@@ -47,19 +47,19 @@ pub proof fn early_event_is_reported(
   series: Series,
   history: [Event],
   today: Date,
-  facts: [Text],
+  subject: Subject,
   event: Event,
   extended: [Event],
 ) {
   require extended == history + [event]
-  require judge(series, history, today, facts) returns before
+  require judge(series, history, today, subject) returns before
     and before.status is :open(next)
     and next.kinds.has(event.kind)
     and today <= event.date < next.earliest
-  require judge(series, extended, event.date, facts) returns _
+  require judge(series, extended, event.date, subject) returns _
 
-  spec earlier = judge(series, history, today, facts)
-  spec later = judge(series, extended, event.date, facts)
+  spec earlier = judge(series, history, today, subject)
+  spec later = judge(series, extended, event.date, subject)
 
   claim earlier.status is :open(offer)
     and later.verdicts[history.size] is :too_early(step, earliest, restarted_wait)
@@ -72,7 +72,7 @@ pub proof fn early_event_is_reported(
       later.status == earlier.status
     }
 
-  added_event_is_judged_last(series, history, today, facts, event, extended)
+  added_event_is_judged_last(series, history, today, subject, event, extended)
 }
 
 // The step whose minimum gap holds back the offer. For a new attempt, that's the missed one.
@@ -108,27 +108,27 @@ pub proof fn late_event_is_reported(
   series: Series,
   history: [Event],
   today: Date,
-  facts: [Text],
+  subject: Subject,
   event: Event,
   extended: [Event],
 ) {
   require extended == history + [event]
-  require judge(series, history, today, facts) returns before
+  require judge(series, history, today, subject) returns before
     and before.status is :open(next)
     and next.kinds.has(event.kind)
     and event.date > (next.latest else event.date)
-  require judge(series, extended, event.date, facts) returns _
+  require judge(series, extended, event.date, subject) returns _
 
-  spec later = judge(series, extended, event.date, facts)
+  spec later = judge(series, extended, event.date, subject)
 
-  claim judge(series, history, today, facts).status is :open(offer)
+  claim judge(series, history, today, subject).status is :open(offer)
     and offer.latest is some(latest)
     and match later.verdicts[history.size] {
       :counts(_) => series.if_late is :start_over and later.counted.size == 1
       else => later.verdicts[history.size] == :too_late(offer.step, latest)
     }
 
-  added_event_is_judged_last(series, history, today, facts, event, extended)
+  added_event_is_judged_last(series, history, today, subject, event, extended)
 }
 
 // If the event isn't invited, the second call reaches the first call's tracker, and then records
@@ -137,16 +137,16 @@ proof fn added_event_is_judged_last(
   series: Series,
   history: [Event],
   today: Date,
-  facts: [Text],
+  subject: Subject,
   event: Event,
   extended: [Event],
 ) {
   require extended == history + [event], today <= event.date
-  require judge(series, history, today, facts) returns _
-  require judge(series, extended, event.date, facts) returns _
+  require judge(series, history, today, subject) returns _
+  require judge(series, extended, event.date, subject) returns _
 
-  spec earlier = judge(series, history, today, facts)
-  spec later = judge(series, extended, event.date, facts)
+  spec earlier = judge(series, history, today, subject)
+  spec later = judge(series, extended, event.date, subject)
 
   claim if earlier.status is :open(offer)
       and offer.kinds.has(event.kind)
@@ -156,17 +156,17 @@ proof fn added_event_is_judged_last(
 
   :open(offered) = earlier.status else return
   if not offered.kinds.has(event.kind) or offered.invites(event) { return }
-  short = replay_of(series, history, facts) else return
-  long = replay_of(series, extended, facts) else return
+  short = replay_of(series, history, subject) else return
+  long = replay_of(series, extended, subject) else return
   at = history.size
   prove is_insertion(history, at, extended) and extended[at] == event
   prove long.order.has(at)
   turn = long.order.find(at) else return
-  uninvited_event_is_last(series, facts, history, extended, short, long, turn, today, offered)
-  turn_is_taken(series, facts, extended, long.order, long.judged, at)
-  replays_keep_in_step(series, facts, history, extended, at, short, long, at)
+  uninvited_event_is_last(series, subject, history, extended, short, long, turn, today, offered)
+  turn_is_taken(series, subject, extended, long.order, long.judged, at)
+  replays_keep_in_step(series, subject, history, extended, at, short, long, at)
   prove short.order[..at] == short.order and long.order[..at + 1] == long.order
-  reached = replayed(series, facts, extended, long.order[..at]) else return
+  reached = replayed(series, subject, extended, long.order[..at]) else return
   before = advanced(reached, event.date) else return
   prove is_report_of(later.verdicts[at], before.verdict_for(event))
   tracker_turns_away(
@@ -245,7 +245,7 @@ spec fn NextStep.invites(self, event: Event) -> Bool {
 // What the proofs below know of the two calls. The added event's turn is `turn`.
 spec fn answers_offer(
   series: Series,
-  facts: [Text],
+  subject: Subject,
   history: [Event],
   extended: [Event],
   at: Size,
@@ -256,8 +256,8 @@ spec fn answers_offer(
   offer: NextStep,
 ) -> Bool {
   is_insertion(history, at, extended)
-    and short.is_replay_of(series, facts, history)
-    and long.is_replay_of(series, facts, extended)
+    and short.is_replay_of(series, subject, history)
+    and long.is_replay_of(series, subject, extended)
     and long.order.get(turn) == at
     and (every event in history { event.date <= today })
     and today <= extended[at].date
@@ -266,7 +266,7 @@ spec fn answers_offer(
 
 proof fn invited_event_counts(
   series: Series,
-  facts: [Text],
+  subject: Subject,
   history: [Event],
   extended: [Event],
   at: Size,
@@ -276,17 +276,17 @@ proof fn invited_event_counts(
   today: Date,
   offer: NextStep,
 ) {
-  require answers_offer(series, facts, history, extended, at, short, long, turn, today, offer)
+  require answers_offer(series, subject, history, extended, at, short, long, turn, today, offer)
   require advanced(short.tracker, today) is some(offering) and offer.is_open_in(offering, today)
   require offer.invites(extended[at])
 
   claim long.judged[turn] is :counts(step) and if at == history.size { step == offer.step }
 
   event = extended[at]
-  turn_is_taken(series, facts, extended, long.order, long.judged, turn)
-  replays_keep_in_step(series, facts, history, extended, at, short, long, turn)
-  a = replayed(series, facts, history, short.order[..turn]) else return
-  b = replayed(series, facts, extended, long.order[..turn]) else return
+  turn_is_taken(series, subject, extended, long.order, long.judged, turn)
+  replays_keep_in_step(series, subject, history, extended, at, short, long, turn)
+  a = replayed(series, subject, history, short.order[..turn]) else return
+  b = replayed(series, subject, extended, long.order[..turn]) else return
   before = advanced(b, event.date) else return
   if turn == history.size {
     prove short.order[..turn] == short.order
@@ -296,12 +296,12 @@ proof fn invited_event_counts(
 
   // If the event comes before some that are left, either it counts or none of them does.
   if before.would_count(event) and at < history.size { return }
-  rest_changes_no_offer(series, facts, history, extended, at, short, long, turn, today, offer)
+  rest_changes_no_offer(series, subject, history, extended, at, short, long, turn, today, offer)
 }
 
 proof fn uninvited_event_is_last(
   series: Series,
-  facts: [Text],
+  subject: Subject,
   history: [Event],
   extended: [Event],
   short: Replay,
@@ -311,7 +311,7 @@ proof fn uninvited_event_is_last(
   offer: NextStep,
 ) {
   require answers_offer(
-    series, facts, history, extended, history.size, short, long, turn, today, offer,
+    series, subject, history, extended, history.size, short, long, turn, today, offer,
   )
   require advanced(short.tracker, today) is some(offering) and offer.is_open_in(offering, today)
   require not offer.invites(extended[history.size])
@@ -319,9 +319,9 @@ proof fn uninvited_event_is_last(
   claim turn == history.size
 
   if turn == history.size { return }
-  turn_is_taken(series, facts, extended, long.order, long.judged, turn)
+  turn_is_taken(series, subject, extended, long.order, long.judged, turn)
   rest_changes_no_offer(
-    series, facts, history, extended, history.size, short, long, turn, today, offer,
+    series, subject, history, extended, history.size, short, long, turn, today, offer,
   )
   last = long.order[history.size]
   prove last < history.size and not long.order[..turn].has(last)
@@ -332,7 +332,7 @@ proof fn uninvited_event_is_last(
 // them would count, the offer is open today just if the window was at that turn.
 proof fn rest_changes_no_offer(
   series: Series,
-  facts: [Text],
+  subject: Subject,
   history: [Event],
   extended: [Event],
   at: Size,
@@ -342,11 +342,11 @@ proof fn rest_changes_no_offer(
   today: Date,
   offer: NextStep,
 ) {
-  require answers_offer(series, facts, history, extended, at, short, long, turn, today, offer)
+  require answers_offer(series, subject, history, extended, at, short, long, turn, today, offer)
   require advanced(short.tracker, today) is not none, turn < history.size
 
   claim extended[at].date == today
-  claim if replayed(series, facts, extended, long.order[..turn]) is some(reached)
+  claim if replayed(series, subject, extended, long.order[..turn]) is some(reached)
       and advanced(reached, today) is some(before)
       and advanced(short.tracker, today) is some(offering)
       and (at == history.size or not before.would_count(extended[at])) {
@@ -357,11 +357,11 @@ proof fn rest_changes_no_offer(
     }
   }
 
-  turn_is_taken(series, facts, extended, long.order, long.judged, turn)
-  turn_is_taken(series, facts, history, short.order, short.judged, turn)
-  replays_keep_in_step(series, facts, history, extended, at, short, long, turn)
-  a = replayed(series, facts, history, short.order[..turn]) else return
-  b = replayed(series, facts, extended, long.order[..turn]) else return
+  turn_is_taken(series, subject, extended, long.order, long.judged, turn)
+  turn_is_taken(series, subject, history, short.order, short.judged, turn)
+  replays_keep_in_step(series, subject, history, extended, at, short, long, turn)
+  a = replayed(series, subject, history, short.order[..turn]) else return
+  b = replayed(series, subject, extended, long.order[..turn]) else return
   b_now = advanced(b, extended[at].date) else return
   prove every later in turn..history.size {
     history[short.order[later]].date == extended[at].date
@@ -379,7 +379,7 @@ proof fn rest_changes_no_offer(
   a_now = advanced(a, today) else return
   advance_keeps_alike(a, b, at, today, today)
   prove short.order[..history.size] == short.order
-  idle_turns_open_nothing(series, facts, history, short, turn, history.size, a_now, today)
+  idle_turns_open_nothing(series, subject, history, short, turn, history.size, a_now, today)
 }
 
 spec fn is_open_on(tracker: Tracker, date: Date) -> Bool {
@@ -389,7 +389,7 @@ spec fn is_open_on(tracker: Tracker, date: Date) -> Bool {
 // Once none of a day's events would count, judging them can't open or close a window that day.
 proof fn idle_turns_open_nothing(
   series: Series,
-  facts: [Text],
+  subject: Subject,
   history: [Event],
   run: Replay,
   start: Size,
@@ -397,26 +397,26 @@ proof fn idle_turns_open_nothing(
   idle: Tracker,
   date: Date,
 ) {
-  require run.is_replay_of(series, facts, history), start <= end <= history.size
-  require replayed(series, facts, history, run.order[..start]) is some(tracker)
+  require run.is_replay_of(series, subject, history), start <= end <= history.size
+  require replayed(series, subject, history, run.order[..start]) is some(tracker)
     and identical(advanced(tracker, date), some(idle))
   require every turn in start..end {
     history[run.order[turn]].date == date and not idle.would_count(history[run.order[turn]])
   }
 
-  claim if replayed(series, facts, history, run.order[..end]) is some(reached)
+  claim if replayed(series, subject, history, run.order[..end]) is some(reached)
       and advanced(reached, date) is some(now) {
     if is_open_on(idle, date) { identical(now, idle) } else { not is_open_on(now, date) }
   }
 
   if end == start { return }
   turn = end - 1
-  idle_turns_open_nothing(series, facts, history, run, start, turn, idle, date)
-  turn_is_taken(series, facts, history, run.order, run.judged, turn)
-  replay_has_begun_waiting(series, facts, history, run, turn, date)
-  previous = replayed(series, facts, history, run.order[..turn]) else return
+  idle_turns_open_nothing(series, subject, history, run, start, turn, idle, date)
+  turn_is_taken(series, subject, history, run.order, run.judged, turn)
+  replay_has_begun_waiting(series, subject, history, run, turn, date)
+  previous = replayed(series, subject, history, run.order[..turn]) else return
   before = advanced(previous, date) else return
-  after = replayed(series, facts, history, run.order[..end]) else return
+  after = replayed(series, subject, history, run.order[..end]) else return
   recording_begins_waiting(before, history[run.order[turn]], run.order[turn], after)
   prove if is_open_on(idle, date) { identical(after, idle) } else { not is_open_on(after, date) }
 }
@@ -424,29 +424,29 @@ proof fn idle_turns_open_nothing(
 // Nothing that's judged later on the same day can make an event that counts expire.
 proof fn count_stands_for_the_day(
   series: Series,
-  facts: [Text],
+  subject: Subject,
   history: [Event],
   run: Replay,
   counting: Size,
   end: Size,
   date: Date,
 ) {
-  require run.is_replay_of(series, facts, history), counting < end <= history.size
+  require run.is_replay_of(series, subject, history), counting < end <= history.size
   require run.judged[counting] is :counts(_), history[run.order[counting]].date == date
   require every event in history { event.date <= date }
 
-  claim replayed(series, facts, history, run.order[..end]) is some(reached)
+  claim replayed(series, subject, history, run.order[..end]) is some(reached)
     and run.judged[counting] is :counts(step)
     and has_just_counted(reached, run.order[counting], step, date)
 
   turn = end - 1
-  turn_is_taken(series, facts, history, run.order, run.judged, turn)
+  turn_is_taken(series, subject, history, run.order, run.judged, turn)
   if turn == counting { return }
-  count_stands_for_the_day(series, facts, history, run, counting, turn, date)
+  count_stands_for_the_day(series, subject, history, run, counting, turn, date)
   prove history[run.order[turn]].date == date
-  previous = replayed(series, facts, history, run.order[..turn]) else return
+  previous = replayed(series, subject, history, run.order[..turn]) else return
   before = advanced(previous, date) else return
-  after = replayed(series, facts, history, run.order[..end]) else return
+  after = replayed(series, subject, history, run.order[..end]) else return
   :counts(filled) = run.judged[counting] else return
   recording_keeps_count(
     previous,

@@ -12,6 +12,7 @@ import ./rules {
   steps_rise, wastes_no_day,
 }
 import ./series { Series }
+import ./subject { Subject }
 import ./tracker { Counted, Event, Lapse, PastYear9999, Tracker, Verdict, advanced }
 
 // Where a subject stands in one series.
@@ -48,16 +49,22 @@ pub fn Progress.finish(self) -> Date? {
   }
 }
 
-pub fn judge(series: Series, history: [Event], today: Date, facts: [Text] = []) -> Progress
-    fails FutureEvent | PastYear9999 {
+pub fn judge(
+  series: Series,
+  history: [Event],
+  today: Date,
+  subject: Subject = Subject {},
+) -> Progress fails FutureEvent | PastYear9999 {
   claim (fails FutureEvent { .. }) == history.any(event => event.date > today)
   claim never panics except ["deep recursion"]
   claim if succeeds { result.series == series.name }
 
   // What counts is in order, of a suitable kind, and neither early nor late.
-  claim if succeeds { follows_series(series, facts, result.counted) }
-  claim if succeeds and result.status is :complete { is_finished(series, facts, result.counted) }
-  claim if succeeds { lists_skipped(series, facts, result.counted, result.skipped) }
+  claim if succeeds { follows_series(series, subject, result.counted) }
+  claim if succeeds and result.status is :complete { is_finished(series, subject, result.counted) }
+  claim if succeeds {
+    lists_skipped(series, subject, result.counted, result.skipped)
+  }
 
   // An event fills at most one step, and its verdict says which.
   claim if succeeds { are_separate_events(result.counted, history) }
@@ -67,14 +74,14 @@ pub fn judge(series: Series, history: [Event], today: Date, facts: [Text] = []) 
 
   // Every other verdict reaches the result too, with its dates and whether it restarted the wait.
   claim if succeeds {
-    replay_of(series, history, facts) is some(run)
-      and run.is_replay_of(series, facts, history)
+    replay_of(series, history, subject) is some(run)
+      and run.is_replay_of(series, subject, history)
       and reports_each(result.verdicts, run.order, run.judged)
   }
 
   // An offer is for the next step, names all of its kinds, and has a day that's still to come.
   claim if succeeds and result.status is :open(next) {
-    is_next_step(series, facts, result.counted, next.step)
+    is_next_step(series, subject, result.counted, next.step)
       and next.kinds == [series.steps[next.step].kind] + series.steps[next.step].substitutes
       and today <= next.earliest <= (next.latest else next.earliest)
       and next.latest == deadline(series, result.counted, next.step)
@@ -84,7 +91,7 @@ pub fn judge(series: Series, history: [Event], today: Date, facts: [Text] = []) 
   claim if succeeds and result.status is :ended {
     series.if_late is :end
       and result.lapses.last() is some(lapse)
-      and is_next_step(series, facts, result.counted, lapse.step)
+      and is_next_step(series, subject, result.counted, lapse.step)
       and deadline(series, result.counted, lapse.step) == lapse.latest
       and max(today, lapse.earliest) > lapse.latest
   }
@@ -93,7 +100,7 @@ pub fn judge(series: Series, history: [Event], today: Date, facts: [Text] = []) 
   // day.
   claim if succeeds {
     if result.status is :open(next) {
-      is_completion(series, facts, result.counted, as_counted(result.plan))
+      is_completion(series, subject, result.counted, as_counted(result.plan))
         and wastes_no_day(series, next.earliest, as_counted(result.plan))
         and result.plan[0].step == next.step
     } else {
@@ -113,9 +120,9 @@ pub fn judge(series: Series, history: [Event], today: Date, facts: [Text] = []) 
 
   // The rest of the result is where the history has led. The proofs in offers.stet build on this.
   claim if succeeds {
-    replay_of(series, history, facts) is some(run)
+    replay_of(series, history, subject) is some(run)
       and identical(run.tracker.series, series)
-      and run.tracker.facts == facts
+      and identical(run.tracker.subject, subject)
       and advanced(run.tracker, today) returns _
       and result.reports(run.tracker, today)
   }
@@ -125,7 +132,7 @@ pub fn judge(series: Series, history: [Event], today: Date, facts: [Text] = []) 
     fail FutureEvent { event, date: history[event].date }
   }
 
-  Replay { order, judged, tracker: reached } = replay(series, history, facts)
+  Replay { order, judged, tracker: reached } = replay(series, history, subject)
 
   // No event is marked as counting until it's known not to have expired.
   var verdicts = List.filled(history.size, Verdict.extra(:expired))
@@ -163,25 +170,27 @@ type Replay { order: List<Size>, judged: List<Verdict>, tracker: Tracker }
 
 // A date doesn't say what came first within a day. So each turn goes to the first listed of the
 // day's events that would count, and only if none would, to the first listed that's left.
-fn replay(series: Series, history: [Event], facts: [Text]) -> Replay {
+fn replay(series: Series, history: [Event], subject: Subject) -> Replay {
   // Each event is judged once, in its turn, as things stood then.
-  claim if succeeds { result.is_replay_of(series, facts, history) }
+  claim if succeeds { result.is_replay_of(series, subject, history) }
 
   claim if succeeds {
     identical(result.tracker.series, series)
-      and result.tracker.facts == facts
+      and identical(result.tracker.subject, subject)
       and result.tracker.is_sound()
       and are_separate_events(result.tracker.counted, history)
       and is_up_to_date(result.tracker, history, result.order)
       and agrees_with(result.tracker.counted, result.order, result.judged)
   }
 
-  var tracker = Tracker(series, facts), backlog = Backlog(history)
+  var tracker = Tracker(series, subject), backlog = Backlog(history)
   var order = List<Size>(), judged = List<Verdict>()
   while backlog.first() is some(first) {
     decreases backlog.size()
     invariant identical(backlog.history, history) and judged.size == order.size
-    invariant identical(tracker.series, series) and tracker.facts == facts and tracker.is_sound()
+    invariant identical(tracker.series, series)
+      and identical(tracker.subject, subject)
+      and tracker.is_sound()
     invariant is_ordering(order, history) and order.size + backlog.size() == history.size
     invariant every position in 0..history.size { backlog.has(position) != order.has(position) }
     invariant every position, event in history {
@@ -194,9 +203,9 @@ fn replay(series: Series, history: [Event], facts: [Text]) -> Replay {
     invariant every entry in tracker.counted { order.has(entry.event) }
     invariant is_up_to_date(tracker, history, order)
     invariant agrees_with(tracker.counted, order, judged)
-    invariant identical(replayed(series, facts, history, order), some(tracker))
-    invariant verdicts_due(series, facts, history, order) == some(judged[..])
-    invariant takes_turns(series, facts, history, order)
+    invariant identical(replayed(series, subject, history, order), some(tracker))
+    invariant verdicts_due(series, subject, history, order) == some(judged[..])
+    invariant takes_turns(series, subject, history, order)
 
     date = history[first].date
     tracker.advance_to(date)
@@ -238,7 +247,7 @@ fn plan_from(take tracker: Tracker, today: Date) -> List<Planned> {
 
   claim if succeeds {
     if start.stage is :due(window) {
-      is_completion(start.series, start.facts, start.counted, as_counted(result))
+      is_completion(start.series, start.subject, start.counted, as_counted(result))
         and wastes_no_day(start.series, max(window.earliest, today), as_counted(result))
         and result[0].step == window.step
     } else {
@@ -250,7 +259,7 @@ fn plan_from(take tracker: Tracker, today: Date) -> List<Planned> {
   while tracker.stage is :due(window) {
     decreases tracker.series.steps.size - (tracker.counted.last()?.step else -1)
     invariant tracker.is_sound() and tracker.counted == start.counted + as_counted(plan)
-    invariant identical(tracker.series, start.series) and tracker.facts == start.facts
+    invariant identical(tracker.series, start.series) and identical(tracker.subject, start.subject)
     invariant every entry in as_counted(plan) {
       start.series.steps.get(entry.step)?.kind == entry.kind
     }

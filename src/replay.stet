@@ -5,36 +5,37 @@ part of progress
 
 // This is `replay` in a form that a claim can call. It's opaque so that a claim which says that it
 // has a result tells other proofs that the call returns.
-spec fn replay_of(series: Series, history: [Event], facts: [Text]) -> Replay? {
+spec fn replay_of(series: Series, history: [Event], subject: Subject) -> Replay? {
   opaque
 
-  tried_replay(series, history, facts)
+  tried_replay(series, history, subject)
 }
 
-fn tried_replay(series: Series, history: [Event], facts: [Text]) -> Replay? {
-  replay(series, history, facts) catch _ { none }
+fn tried_replay(series: Series, history: [Event], subject: Subject) -> Replay? {
+  replay(series, history, subject) catch _ { none }
 }
 
-spec fn Replay.is_replay_of(self, series: Series, facts: [Text], history: [Event]) -> Bool {
+spec fn Replay.is_replay_of(self, series: Series, subject: Subject, history: [Event]) -> Bool {
   @order.size == history.size
     and @judged.size == history.size
     and is_ordering(@order, history)
     and (every position in 0..history.size { @order.has(position) })
-    and takes_turns(series, facts, history, @order)
-    and verdicts_due(series, facts, history, @order) == some(@judged[..])
-    and identical(replayed(series, facts, history, @order), some(@tracker))
+    and takes_turns(series, subject, history, @order)
+    and verdicts_due(series, subject, history, @order) == some(@judged[..])
+    and identical(replayed(series, subject, history, @order), some(@tracker))
 }
 
-spec fn replayed(series: Series, facts: [Text], history: [Event], order: [Size]) -> Tracker? {
-  position = order.last() else return started(series, facts)
+spec fn replayed(series: Series, subject: Subject, history: [Event], order: [Size]) -> Tracker? {
+  position = order.last() else return started(series, subject)
   event = try history.get(position)
-  tracker = try advanced(try replayed(series, facts, history, order[..order.size - 1]), event.date)
+  tracker =
+    try advanced(try replayed(series, subject, history, order[..order.size - 1]), event.date)
   if not (tracker.is_sound() and tracker.has_nothing_after(event.date)) { return none }
   recorded(tracker, event, position)
 }
 
-fn started(series: Series, facts: [Text]) -> Tracker? {
-  Tracker(series, facts) catch _ { none }
+fn started(series: Series, subject: Subject) -> Tracker? {
+  Tracker(series, subject) catch _ { none }
 }
 
 fn recorded(take tracker: Tracker, event: Event, position: Size) -> Tracker? {
@@ -54,12 +55,12 @@ spec fn is_ordering(order: [Size], history: [Event]) -> Bool {
 }
 
 // Whether each event of `order` was the one to judge after those before it.
-spec fn takes_turns(series: Series, facts: [Text], history: [Event], order: [Size]) -> Bool {
+spec fn takes_turns(series: Series, subject: Subject, history: [Event], order: [Size]) -> Bool {
   position = order.last() else return true
   earlier = order[..order.size - 1]
-  takes_turns(series, facts, history, earlier)
+  takes_turns(series, subject, history, earlier)
     and history.get(position) is some(event)
-    and replayed(series, facts, history, earlier) is some(tracker)
+    and replayed(series, subject, history, earlier) is some(tracker)
     and advanced(tracker, event.date) is some(now)
     and is_next_event(now, history, earlier, position)
 }
@@ -98,12 +99,17 @@ spec fn agrees_with(counted: [Counted], order: [Size], judged: [Verdict]) -> Boo
 }
 
 // The verdict that each event of `order` was due, after the events before it.
-spec fn verdicts_due(series: Series, facts: [Text], history: [Event], order: [Size]) -> [Verdict]? {
+spec fn verdicts_due(
+  series: Series,
+  subject: Subject,
+  history: [Event],
+  order: [Size],
+) -> [Verdict]? {
   position = order.last() else return []
   earlier = order[..order.size - 1]
   event = try history.get(position)
-  tracker = try advanced(try replayed(series, facts, history, earlier), event.date)
-  (try verdicts_due(series, facts, history, earlier)) + [tracker.verdict_for(event)]
+  tracker = try advanced(try replayed(series, subject, history, earlier), event.date)
+  (try verdicts_due(series, subject, history, earlier)) + [tracker.verdict_for(event)]
 }
 
 // Whether each event has the verdict that it was due. If that was to count, it may have expired.
@@ -147,35 +153,35 @@ spec fn is_recording(before: Tracker, event: Event, position: Size, after: Track
     and (if before.stage is :due(window) { not window.has_closed_by(event.date) })
     and after.is_sound()
     and identical(after.series, before.series)
-    and identical(after.facts, before.facts)
+    and identical(after.subject, before.subject)
     and after.shows_effect(before, event, position, before.verdict_for(event))
 }
 
 // What happened on one turn of a replay.
 proof fn turn_is_taken(
   series: Series,
-  facts: [Text],
+  subject: Subject,
   history: [Event],
   order: [Size],
   judged: [Verdict],
   turn: Size,
 ) {
-  require turn < order.size, takes_turns(series, facts, history, order)
-  require replayed(series, facts, history, order) is not none
-  require verdicts_due(series, facts, history, order) == some(judged), judged.size == order.size
+  require turn < order.size, takes_turns(series, subject, history, order)
+  require replayed(series, subject, history, order) is not none
+  require verdicts_due(series, subject, history, order) == some(judged), judged.size == order.size
 
   claim history.get(order[turn]) is some(event)
-    and replayed(series, facts, history, order[..turn]) is some(tracker)
+    and replayed(series, subject, history, order[..turn]) is some(tracker)
     and advanced(tracker, event.date) returns _
     and advanced(tracker, event.date) is some(before)
-    and replayed(series, facts, history, order[..turn + 1]) is some(after)
+    and replayed(series, subject, history, order[..turn + 1]) is some(after)
     and is_next_event(before, history, order[..turn], order[turn])
     and is_recording(before, event, order[turn], after)
     and judged[turn] == before.verdict_for(event)
 
   last = order.size - 1
   if turn < last {
-    turn_is_taken(series, facts, history, order[..last], judged[..last], turn)
+    turn_is_taken(series, subject, history, order[..last], judged[..last], turn)
     prove order[..last][..turn] == order[..turn] and order[..last][..turn + 1] == order[..turn + 1]
   } else {
     prove order[..turn + 1] == order

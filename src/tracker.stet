@@ -3,6 +3,7 @@
 import time { Date }
 import ./rules { deadline, follows_series, is_finished, is_next_step, is_suitable, lists_skipped }
 import ./series { Series }
+import ./subject { Subject }
 
 pub data Event { kind: Text, date: Date }
 
@@ -46,16 +47,16 @@ const first_date = Date { year: 0, month: 1, day: 1 }
 
 pub type Tracker {
   pub readonly series: read Series,
-  pub readonly facts: [Text],
+  pub readonly subject: Subject,
   pub readonly counted: List<Counted> = [],
   pub readonly lapses: List<Lapse> = [],
   pub readonly stage: Stage,
 }
 
-pub fn Tracker.new(series: Series, facts: [Text] = []) -> Tracker {
+pub fn Tracker.new(series: Series, subject: Subject = Subject {}) -> Tracker {
   claim succeeds and result.counted.is_empty() and result.lapses.is_empty() and result.is_sound()
 
-  Tracker { series, facts, stage: stage_after(series, facts, []) }
+  Tracker { series, subject, stage: stage_after(series, subject, []) }
 }
 
 // Lets time pass, which may take the step that's due past its deadline.
@@ -141,7 +142,7 @@ pub fn Tracker.record(edit self, event: Event, position: Size) -> Verdict {
 
 // The steps that were passed over on the way to where the series stands.
 pub fn Tracker.skipped(self) -> List<Size> {
-  claim if @is_sound() { lists_skipped(@series, @facts, @counted, result) }
+  claim if @is_sound() { lists_skipped(@series, @subject, @counted, result) }
 
   reached = match @stage {
     :due(window) => window.step
@@ -168,7 +169,7 @@ fn Tracker.judge_for_missed_step(self, event: Event) -> Verdict? {
 
 fn Tracker.count(edit self, take entry: Counted) {
   @counted.push(entry)
-  @stage = stage_after(@series, @facts, @counted)
+  @stage = stage_after(@series, @subject, @counted)
 }
 
 // The step whose minimum gap begins again at an event that's too early for `window`, if any does.
@@ -205,7 +206,7 @@ fn Tracker.lapse(edit self, lapse: Lapse) {
       @counted.clear()
 
       // The new attempt sits out what's left of the wait, which is nothing if the deadline passed.
-      @stage = stage_after(@series, @facts, [], opening: lapse.earliest)
+      @stage = stage_after(@series, @subject, [], opening: lapse.earliest)
     }
   }
 }
@@ -213,11 +214,11 @@ fn Tracker.lapse(edit self, lapse: Lapse) {
 // `opening` is the earliest date for an attempt's first step.
 fn stage_after(
   series: Series,
-  facts: [Text],
+  subject: Subject,
   counted: [Counted],
   opening: Date = first_date,
 ) -> Stage {
-  step = next_required_step(series, facts, counted) else return :complete
+  step = next_required_step(series, subject, counted) else return :complete
   last = counted.last() else return :due(Window { step, earliest: opening, latest: none })
 
   // No date can miss a deadline that's past the year 9999, so that's as good as none.
@@ -225,16 +226,17 @@ fn stage_after(
   :due(Window { step, earliest: end_of_wait(series, step, last.date), latest })
 }
 
-fn next_required_step(series: Series, facts: [Text], counted: [Counted]) -> Size? {
+fn next_required_step(series: Series, subject: Subject, counted: [Counted]) -> Size? {
   claim if result is some(step) {
-    is_next_step(series, facts, counted, step)
+    is_next_step(series, subject, counted, step)
   } else {
-    is_finished(series, facts, counted)
+    is_finished(series, subject, counted)
   }
 
   start = if counted.last() is some(last) { last.step + 1 } else { 0 }
   for step in start..series.steps.size {
-    is_skipped = series.steps[step].skip_if is some(condition) and condition.holds(facts, counted)
+    is_skipped =
+      series.steps[step].skip_if is some(condition) and condition.holds(subject.facts, counted)
     if not is_skipped { return step }
   }
 
@@ -247,15 +249,15 @@ fn end_of_wait(series: Series, step: Size, start: Date) -> Date {
 
 // What has counted follows the series, and so would an event in the window that's open.
 pub spec fn Tracker.is_sound(self) -> Bool {
-  follows_series(@series, @facts, @counted)
+  follows_series(@series, @subject, @counted)
     and (every lapse in @lapses { lapse.step < @series.steps.size })
     and match @stage {
       :due(window) =>
-        is_next_step(@series, @facts, @counted, window.step) and @respects_gaps(window)
-      :complete => is_finished(@series, @facts, @counted)
+        is_next_step(@series, @subject, @counted, window.step) and @respects_gaps(window)
+      :complete => is_finished(@series, @subject, @counted)
       :ended => @series.if_late is :end
         and @lapses.last() is some(lapse)
-        and is_next_step(@series, @facts, @counted, lapse.step)
+        and is_next_step(@series, @subject, @counted, lapse.step)
         and deadline(@series, @counted, lapse.step) == lapse.latest
     }
 }

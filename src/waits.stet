@@ -7,16 +7,16 @@ pub proof fn reported_restarts_take_effect(
   series: Series,
   history: [Event],
   today: Date,
-  facts: [Text],
+  subject: Subject,
 ) {
-  require judge(series, history, today, facts) returns _
+  require judge(series, history, today, subject) returns _
 
-  spec progress = judge(series, history, today, facts)
+  spec progress = judge(series, history, today, subject)
 
   // Once a wait is said to have restarted, no further event counts until it's over, in any attempt.
   claim every position, event in history {
     if progress.verdicts[position] is :too_early(step, earliest, true) {
-      end_of_restart(series, facts, progress.lapses, step, earliest, event.date) is some(end)
+      end_of_restart(series, subject, progress.lapses, step, earliest, event.date) is some(end)
         and (every entry in progress.counted {
           entry.date >= end or (entry.date <= event.date and entry.step < step)
         })
@@ -37,7 +37,7 @@ pub proof fn reported_restarts_take_effect(
           and every position, event in history {
             respects_restart(
               series,
-              facts,
+              subject,
               progress.lapses,
               event,
               progress.verdicts[position],
@@ -47,11 +47,11 @@ pub proof fn reported_restarts_take_effect(
     }
   }
 
-  run = replay_of(series, history, facts) else return
+  run = replay_of(series, history, subject) else return
   prove progress.reports(run.tracker, today)
   now = advanced(run.tracker, today) else return
   prove run.order[..history.size] == run.order
-  replay_keeps_waits(series, facts, history, run, progress.verdicts, history.size, today)
+  replay_keeps_waits(series, subject, history, run, progress.verdicts, history.size, today)
   prove every position in 0..history.size { run.order.has(position) }
   prove every position in 0..history.size {
     honors_restart(now, history, run.order, progress.verdicts, position)
@@ -62,13 +62,13 @@ pub proof fn reported_restarts_take_effect(
 // attempt's first step has no wait of its own, so there it's that of the step which was missed.
 spec fn end_of_restart(
   series: Series,
-  facts: [Text],
+  subject: Subject,
   lapses: [Lapse],
   step: Size,
   earliest: Date,
   start: Date,
 ) -> Date? {
-  if not is_next_step(series, facts, [], step) {
+  if not is_next_step(series, subject, [], step) {
     return series.steps.get(step)?.min_gap.after(start)
   }
 
@@ -84,14 +84,14 @@ spec fn last_missed_before(lapses: [Lapse], date: Date) -> Size? {
 // If the verdict says that `event` restarted a wait, whether that's over by `date`.
 spec fn respects_restart(
   series: Series,
-  facts: [Text],
+  subject: Subject,
   lapses: [Lapse],
   event: Event,
   verdict: Verdict,
   date: Date,
 ) -> Bool {
   if verdict is :too_early(step, earliest, true) {
-    end_of_restart(series, facts, lapses, step, earliest, event.date) is some(end) and date >= end
+    end_of_restart(series, subject, lapses, step, earliest, event.date) is some(end) and date >= end
   }
 }
 
@@ -131,7 +131,7 @@ spec fn restart_end(
   event = try history.get(position)
   verdict = try verdicts.get(position)
   :too_early(step, earliest, true) = verdict else return none
-  end_of_restart(tracker.series, tracker.facts, tracker.lapses, step, earliest, event.date)
+  end_of_restart(tracker.series, tracker.subject, tracker.lapses, step, earliest, event.date)
 }
 
 // Both claims, of a tracker that has recorded the events in `order` and advanced to `now`.
@@ -169,29 +169,29 @@ spec fn has_begun_waiting(tracker: Tracker, now: Date) -> Bool {
 
 proof fn replay_has_begun_waiting(
   series: Series,
-  facts: [Text],
+  subject: Subject,
   history: [Event],
   run: Replay,
   turns: Size,
   date: Date,
 ) {
-  require run.is_replay_of(series, facts, history), turns <= history.size
+  require run.is_replay_of(series, subject, history), turns <= history.size
   require if turns > 0 { history[run.order[turns - 1]].date <= date }
-  require replayed(series, facts, history, run.order[..turns]) is some(reached)
+  require replayed(series, subject, history, run.order[..turns]) is some(reached)
     and advanced(reached, date) is not none
 
-  claim replayed(series, facts, history, run.order[..turns]) is some(tracker)
+  claim replayed(series, subject, history, run.order[..turns]) is some(tracker)
     and advanced(tracker, date) is some(now)
     and has_begun_waiting(now, date)
 
   if turns == 0 { return }
   turn = turns - 1
   event = history[run.order[turn]]
-  turn_is_taken(series, facts, history, run.order, run.judged, turn)
-  replay_has_begun_waiting(series, facts, history, run, turn, event.date)
-  previous = replayed(series, facts, history, run.order[..turn]) else return
+  turn_is_taken(series, subject, history, run.order, run.judged, turn)
+  replay_has_begun_waiting(series, subject, history, run, turn, event.date)
+  previous = replayed(series, subject, history, run.order[..turn]) else return
   before = advanced(previous, event.date) else return
-  after = replayed(series, facts, history, run.order[..turns]) else return
+  after = replayed(series, subject, history, run.order[..turns]) else return
   recording_begins_waiting(before, event, run.order[turn], after)
   advance_has_begun_waiting(after, event.date, date)
 }
@@ -215,20 +215,20 @@ proof fn advance_has_begun_waiting(tracker: Tracker, then: Date, date: Date) {
 
 proof fn replay_keeps_waits(
   series: Series,
-  facts: [Text],
+  subject: Subject,
   history: [Event],
   run: Replay,
   verdicts: [Verdict],
   turns: Size,
   date: Date,
 ) {
-  require run.is_replay_of(series, facts, history), turns <= history.size
+  require run.is_replay_of(series, subject, history), turns <= history.size
   require reports_each(verdicts, run.order, run.judged), verdicts.size == history.size
   require if turns > 0 { history[run.order[turns - 1]].date <= date }
-  require replayed(series, facts, history, run.order[..turns]) is some(reached)
+  require replayed(series, subject, history, run.order[..turns]) is some(reached)
     and advanced(reached, date) is not none
 
-  claim replayed(series, facts, history, run.order[..turns]) is some(tracker)
+  claim replayed(series, subject, history, run.order[..turns]) is some(tracker)
     and advanced(tracker, date) is some(now)
     and keeps_waits(now, history, run.order[..turns], verdicts, date)
 
@@ -236,12 +236,12 @@ proof fn replay_keeps_waits(
   turn = turns - 1
   position = run.order[turn]
   event = history[position]
-  turn_is_taken(series, facts, history, run.order, run.judged, turn)
-  replay_has_begun_waiting(series, facts, history, run, turn, event.date)
-  replay_keeps_waits(series, facts, history, run, verdicts, turn, event.date)
-  previous = replayed(series, facts, history, run.order[..turn]) else return
+  turn_is_taken(series, subject, history, run.order, run.judged, turn)
+  replay_has_begun_waiting(series, subject, history, run, turn, event.date)
+  replay_keeps_waits(series, subject, history, run, verdicts, turn, event.date)
+  previous = replayed(series, subject, history, run.order[..turn]) else return
   before = advanced(previous, event.date) else return
-  after = replayed(series, facts, history, run.order[..turns]) else return
+  after = replayed(series, subject, history, run.order[..turns]) else return
   recording_keeps_waits(before, after, history, run.order[..turn], position, verdicts)
   advance_keeps_waits(after, history, run.order[..turns], verdicts, event.date, date)
 }
@@ -277,7 +277,7 @@ proof fn restart_end_stays(
   position: Size,
 ) {
   require honors_restart(before, history, order, verdicts, position)
-  require identical(after.series, before.series), identical(after.facts, before.facts)
+  require identical(after.series, before.series), identical(after.subject, before.subject)
   require after.lapses == before.lapses
     or (before.stage is :due(window)
       and after.lapses.last() is some(lapse)
@@ -323,9 +323,9 @@ proof fn recording_keeps_waits(
   }
 
   if verdicts[position] is :too_early(step, _, true) {
-    steps_rise(before.series, before.facts, before.counted)
+    steps_rise(before.series, before.subject, before.counted)
     if not before.counted.is_empty() {
-      first_step_is_behind(before.series, before.facts, before.counted, step)
+      first_step_is_behind(before.series, before.subject, before.counted, step)
     }
 
     prove restart_end(after, history, verdicts, position) == before.wait_from(event.date)
