@@ -3,7 +3,6 @@
 part of gap
 
 const months_in_cycle = years_in_cycle * 12
-const days_in_cycle = 146_097
 const months_in_calendar = 10_000 * 12
 
 // Months are numbered from January of the year 0.

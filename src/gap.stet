@@ -2,7 +2,7 @@
 
 part cycle
 
-import time { Date }
+import time { Date, DayNumber }
 
 // Months and years keep the day of the month, or take the last day of a month that's too short.
 pub type Gap = days(Size) | weeks(Size) | months(Size) | years(Size)
@@ -12,6 +12,11 @@ type Length = days(Int) | months(Int)
 
 // The Gregorian calendar repeats itself after this long.
 const years_in_cycle = 400
+const days_in_cycle = 146_097
+
+// The numbers of the calendar's first and last days.
+pub const first_day = -719_528
+pub const last_day = 2_932_896
 
 fn Gap.length(self) -> Length {
   match self {
@@ -37,6 +42,36 @@ pub fn Gap.after(self, start: Date) -> Date? {
     :days(count) => start.plus_days(count)
     :months(count) => start.plus_months(count)
   }
+}
+
+// This is `after` for day numbers. An end past the year 9999 is the day after `last_day`.
+pub fn Gap.end_day(self, start: DayNumber) -> Int {
+  match @length() {
+    :days(count) => min(start + count, last_day + 1)
+    :months(count) => {
+      end = Date.from_day_number(start).plus_months(count) else return last_day + 1
+      end.day_number()
+    }
+  }
+}
+
+// The first day from which this gap lasts until `end`, or longer.
+pub fn Gap.first_start(self, end: DayNumber) -> Int {
+  match @length() {
+    :days(count) => max(end - count, first_day)
+    :months(count) => {
+      date = Date.from_day_number(end)
+      start = date.plus_months(-count) else return first_day
+
+      // No day of a month that's too short will do. A month from 28 February is only 28 March.
+      start.day_number() + if start.day < date.day { 1 } else { 0 }
+    }
+  }
+}
+
+// Starting this many days later always ends the gap just as many days later.
+pub fn Gap.period(self) -> Int {
+  if @length() is :days(_) { 1 } else { days_in_cycle }
 }
 
 // Whether there's a date from which this gap ends later than `other` does. For example, 30 days

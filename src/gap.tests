@@ -40,3 +40,20 @@ test "can_exceed agrees with trying every day of four years" {
 
   expect gap.can_exceed(other) == does_exceed
 }
+
+test "the first start is the first from which a gap reaches the day" {
+  gap = each(Gap.days(0), :weeks(2), :months(0), :months(1), :months(13), :years(1))
+  for date in day(0).through(day(800)) {
+    start = Date.from_day_number(gap.first_start(date.day_number()))
+    expect (try gap.after(start)) >= date and (try gap.after(try start.plus_days(-1))) < date
+    expect gap.end_day(start.day_number()) == gap.after(start)?.day_number()
+  }
+}
+
+test "day numbers stop at the calendar's ends" {
+  expect date("0000-01-01").day_number() == first_day
+  expect date("9999-12-31").day_number() == last_day
+
+  gap = each(Gap.days(40), :months(2), :weeks(1 << 56), :years(1 << 56))
+  expect gap.end_day(last_day - 31) == last_day + 1 and gap.first_start(first_day + 31) == first_day
+}
