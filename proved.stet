@@ -1,7 +1,7 @@
 // The rules that span several of the package's calls.
 
 import time { Date }
-import ./src/progress { as_counted }
+import ./src/plan { as_counted }
 import ./src/rules { is_completion }
 import ./src/soonest { plan_is_soonest }
 import ./src/subject { Subject }

@@ -6,6 +6,7 @@ pub module
 import time { Date }
 import ./src/condition
 import ./src/gap
+import ./src/plan
 import ./src/progress { judge }
 import ./src/series
 import ./src/subject { Subject }
@@ -14,6 +15,7 @@ import ./src/tracker
 // What the user defines.
 pub type Series = series.Series
 pub type Step = series.Step
+pub type Wait = series.Wait
 pub type Gap = gap.Gap
 pub type Condition = condition.Condition
 pub type IfEarly = series.IfEarly
@@ -24,7 +26,7 @@ pub type Event = tracker.Event
 pub type Progress = progress.Progress
 pub type Status = progress.Status
 pub type NextStep = progress.NextStep
-pub type Planned = progress.Planned
+pub type Planned = plan.Planned
 pub type Verdict = tracker.Verdict
 pub type ExtraReason = tracker.ExtraReason
 pub type Counted = tracker.Counted
@@ -68,11 +70,15 @@ pub fn assess(
   }
 }
 
-// Returns the series that finished first or can finish soonest, or none if they've all ended. A tie
-// goes to the one with the fewest steps left, and then to the one that was given first.
+// Returns the series that finished first or can finish soonest, or none if each is stuck or has
+// ended. A tie goes to the one with the fewest steps left, and then to the one that was given
+// first.
 pub fn Assessment.best(self) -> read Progress? {
-  claim (result is none) == @progress.all(other => other.status is :ended)
-  claim if result is some(chosen) { @progress.has(chosen) and chosen.status is not :ended }
+  claim (result is none) == @progress.all(other => other.status is :stuck(_, _) | :ended)
+  claim if result is some(chosen) {
+    @progress.has(chosen) and chosen.status is :open(_) | :complete
+  }
+
   claim if result is some(chosen) {
     every other in @progress { not finishes_before(other, chosen) }
   }
@@ -88,13 +94,13 @@ pub fn Assessment.best(self) -> read Progress? {
     invariant if best is some(leader) {
       0 <= best_at < at
         and @progress[best_at] == leader
-        and leader.status is not :ended
+        and leader.status is :open(_) | :complete
         and is_first_best(@progress[..at], best_at)
     } else {
-      every other in @progress[..at] { other.status is :ended }
+      every other in @progress[..at] { other.status is :stuck(_, _) | :ended }
     }
 
-    if candidate.status is :ended { continue }
+    if candidate.status is :stuck(_, _) | :ended { continue }
     if best is some(leader) and not is_ahead(candidate, leader) { continue }
     best = candidate
     spec best_at = at
@@ -119,7 +125,7 @@ spec fn finishes_before(a: Progress, b: Progress) -> Bool {
 spec fn is_first_best(progress: [Progress], best: Int) -> Bool {
   chosen = progress.get(best) else return false
   every at, other in progress {
-    if other.status is not :ended {
+    if other.status is :open(_) | :complete {
       if at < best { outranks(chosen, other) } else { not outranks(other, chosen) }
     }
   }

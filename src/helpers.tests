@@ -1,5 +1,5 @@
 import time { Date }
-import ./progress { Progress, judge }
+import ./progress { NextStep, Progress, Status, judge }
 import ./series { Series }
 import ./tracker { Event }
 
@@ -10,13 +10,14 @@ pub fn day(number: Int) -> Date {
   date("2027-01-01").plus_days(number) else panic("that day isn't on the calendar")
 }
 
-// Reads a history of kinds and day numbers, such as "class 0, exam 14".
+// Reads a history of kinds with day numbers or dates, such as "class 0, exam 2027-01-15".
 pub fn events(history: Str) -> List<Event> {
   if history.is_empty() { return [] }
 
   history.split(',').map(entry => {
-    (kind, number) = entry.trim().cut(' ')
-    Event { kind, date: day(number?.to_int() else panic("an event needs a day")) }
+    (kind, rest) = entry.trim().cut(' ')
+    when = rest else panic("an event needs a day")
+    Event { kind, date: if when.to_int() is some(number) { day(number) } else { date(when) } }
   })
 }
 
@@ -24,4 +25,13 @@ pub fn events(history: Str) -> List<Event> {
 pub fn judged(series: Series, history: Str) -> Progress {
   today = events(history).map(event => event.date).max() else panic("the history is empty")
   judge(series, events(history), today)
+}
+
+pub fn offer(step: Size, kind: Str, earliest: Str, latest: Str? = none) -> Status {
+  :open(NextStep {
+    step,
+    kinds: [kind],
+    earliest: date(earliest),
+    latest: latest.map(text => date(text)),
+  })
 }

@@ -6,6 +6,7 @@ import time { Date }
 import ./backlog { Backlog }
 import ./condition { only_kinds_matter }
 import ./gap { later_start_ends_later }
+import ./plan { Planned, as_counted, plan_from }
 import ./rules {
   are_separate_events, deadline, first_step_is_behind, first_unfilled, is_excused, is_suitable,
   follows_series, is_completion, is_finished, is_next_step, lists_skipped, marks_exactly,
@@ -26,12 +27,14 @@ pub data Progress {
   plan: List<Planned>,  // Each step that remains, done with its own kind on its earliest date.
 }
 
-pub type Status = open(NextStep) | complete | ended
+pub type Status =
+  | open(NextStep)
+  | stuck(step: Size, latest: Date?)  // This step is due, but no timing finishes the attempt.
+  | complete
+  | ended
 
 // An event of any of these kinds counts on any day from `earliest` through `latest`.
 pub data NextStep { step: Size, kinds: List<Text>, earliest: Date, latest: Date? }
-
-pub data Planned { step: Size, kind: Text, date: Date }
 
 pub data FutureEvent { event: Size, date: Date }
 
@@ -39,13 +42,13 @@ FutureEvent is Shown {
   fn text(self) -> Text { "history[{@event}] is dated {@date}, which is after today" }
 }
 
-// The date of the last step, whether it's done or planned. It's none if the series has ended, or if
-// every step was skipped.
+// The date of the last step, whether it's done or planned. It's none if the series is stuck or has
+// ended, or if every step was skipped.
 pub fn Progress.finish(self) -> Date? {
   match @status {
     :open(_) => @plan.last()?.date
     :complete => @counted.last()?.date
-    :ended => none
+    :stuck(_, _) | :ended => none
   }
 }
 
@@ -153,14 +156,15 @@ pub fn judge(
     verdicts[entry.event] = :counts(entry.step)
   }
 
+  (status, plan) = outlook(tracker, today)
   Progress {
     series: series.name,
-    status: status_of(tracker, today),
+    status,
     verdicts,
     counted: tracker.counted,
     skipped: tracker.skipped(),
     lapses: tracker.lapses,
-    plan: plan_from(tracker, today),
+    plan,
   }
 }
 
@@ -225,77 +229,18 @@ fn replay(series: Series, history: [Event], subject: Subject) -> Replay {
   Replay { order, judged, tracker }
 }
 
-fn status_of(tracker: Tracker, today: Date) -> Status {
-  match tracker.stage {
-    :due(window) => :open(NextStep {
-      step: window.step,
-      kinds: tracker.series.steps[window.step].kinds(),
-      earliest: window.first_day_from(today),
-      latest: window.latest,
-    })
-    :complete => :complete
-    :ended => :ended
-  }
-}
-
-// Each planned event goes through the tracker, so the plan obeys the same rules as a history.
-fn plan_from(take tracker: Tracker, today: Date) -> List<Planned> {
-  proved require tracker.is_sound() and tracker.has_nothing_after(today)
-  proved require if tracker.stage is :due(window) { not window.has_closed_by(today) }
-
-  spec start = old tracker
-
-  claim if succeeds {
-    if start.stage is :due(window) {
-      is_completion(start.series, start.subject, start.counted, as_counted(result))
-        and wastes_no_day(start.series, max(window.earliest, today), as_counted(result))
-        and result[0].step == window.step
-    } else {
-      result.is_empty()
-    }
+fn outlook(tracker: Tracker, today: Date) -> (Status, List<Planned>) {
+  window = match tracker.stage {
+    :due(window) => window
+    :complete => return (:complete, [])
+    :ended => return (:ended, [])
   }
 
-  var plan = List<Planned>()
-  while tracker.stage is :due(window) {
-    decreases tracker.series.steps.size - (tracker.counted.last()?.step else -1)
-    invariant tracker.is_sound() and tracker.counted == start.counted + as_counted(plan)
-    invariant identical(tracker.series, start.series) and identical(tracker.subject, start.subject)
-    invariant every entry in as_counted(plan) {
-      start.series.steps.get(entry.step)?.kind == entry.kind
-    }
+  step = window.step
+  start = window.first_day_from(today)
+  plan = plan_from(tracker.series, tracker.subject, tracker.counted, step, start)
+    else return (:stuck(step, window.latest), [])
 
-    invariant if plan.last() is some(last) {
-      start.stage is :due(first)
-        and plan[0].step == first.step
-        and wastes_no_day(start.series, max(first.earliest, today), as_counted(plan))
-        and today <= last.date
-        and (tracker.stage is :complete
-          or (tracker.stage is :due(next) and tracker.opens_after(next, last.date)))
-    } else {
-      identical(tracker, start)
-    }
-
-    event = Event {
-      kind: tracker.series.steps[window.step].kind,
-      date: window.first_day_from(today),
-    }
-
-    :counts(step) =
-      tracker.record(event, planned_position) else panic("an event on the earliest date counts")
-    plan.push(Planned { step, kind: event.kind, date: event.date })
-  }
-
-  plan
-}
-
-// A planned event isn't in the history, and nothing reads the position that it's recorded with.
-const planned_position = 0
-
-pub spec fn as_counted(plan: [Planned]) -> [Counted] {
-  plan.map(planned => Counted {
-    step: planned.step,
-    event: planned_position,
-    kind: planned.kind,
-    date: planned.date,
-  })
+  kinds = tracker.series.steps[step].kinds()
+  (:open(NextStep { step, kinds, earliest: plan[0].date, latest: window.latest }), plan)
 }

@@ -132,6 +132,8 @@ spec fn Progress.reports(self, tracker: Tracker, today: Date) -> Bool {
     and @lapses == now.lapses
     and match @status {
       :open(next) => next.is_open_in(now, today)
+      :stuck(step, latest) =>
+        now.stage is :due(window) and window.step == step and window.latest == latest
       :complete => now.stage is :complete
       :ended => now.stage is :ended
     }

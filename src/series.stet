@@ -12,7 +12,11 @@ pub data Step {
   max_gap: Gap? = none,
   if_early: IfEarly = :keep_wait,
   skip_if: Condition? = none,
+  waits: List<Wait> = [],
 }
+
+// A further wait, which never restarts. One from a step doesn't apply if that step was skipped.
+pub type Wait = from_step(step: Size, gap: Gap)
 
 // What an event that comes too early does. A restart counts the minimum gap from that event.
 pub type IfEarly = keep_wait | restart_wait
@@ -25,14 +29,17 @@ pub type Series {
   pub readonly steps: List<Step>,
   pub readonly if_late: IfLate,
 }
-  // A step has at least one day to be done on, whatever date its gaps run from.
+  // A step's own gaps leave it at least one day, whatever date they run from.
   claim every step in @steps {
     if step.max_gap is some(max_gap) {
       every start: Date { step.min_gap.fits_within(max_gap, start) }
     }
   }
 
-pub type InvalidSeries = no_steps(series: Text) | min_exceeds_max(series: Text, step: Size)
+pub type InvalidSeries =
+  | no_steps(series: Text)
+  | min_exceeds_max(series: Text, step: Size)
+  | wait_not_from_earlier_step(series: Text, step: Size)
 
 InvalidSeries is Shown {
   fn text(self) -> Text {
@@ -40,6 +47,8 @@ InvalidSeries is Shown {
       :no_steps(series) => "{series} has no steps"
       :min_exceeds_max(series, step) =>
         "the minimum gap of steps[{step}] in {series} can be longer than its maximum"
+      :wait_not_from_earlier_step(series, step) =>
+        "steps[{step}] in {series} waits from a step that isn't earlier"
     }
   }
 }
@@ -54,12 +63,21 @@ pub fn Series.new(take name: Text, take steps: List<Step>, if_late: IfLate = :en
 
   // An empty series would be complete for everyone, and so would always be the best.
   if steps.is_empty() { fail :no_steps(name) }
+  for number, step in steps {
+    if step.waits.any(wait => wait is :from_step(from, _) and from >= number) {
+      fail :wait_not_from_earlier_step(name, number)
+    }
+  }
+
   if steps.find_where(step => step.can_be_impossible()) is some(step) {
     fail :min_exceeds_max(name, step)
   }
 
   Series { name, steps, if_late }
 }
+
+// Whether each step only depends on the one before. Any day that counts then leads to a finish.
+pub fn Series.is_plain(self) -> Bool { @steps.all(step => step.waits.is_empty()) }
 
 pub fn Step.kinds(self) -> List<Text> { [@kind] + @substitutes }
 

@@ -4,6 +4,7 @@ import time { Date }
 import ./rules { deadline, follows_series, is_finished, is_next_step, is_suitable, lists_skipped }
 import ./series { Series }
 import ./subject { Subject }
+import ./gap { Gap }
 
 pub data Event { kind: Text, date: Date }
 
@@ -22,14 +23,13 @@ pub type ExtraReason =
   | series_over
   | expired  // It filled a step, but the series has started over since.
 
-// The days on which a step can be done, including both ends. There's always at least one, since
-// `Series.new` refuses a minimum gap that can exceed the maximum.
-pub data Window { step: Size, earliest: Date, latest: Date? }
-  where earliest <= (latest else earliest)
+// The days on which a step would count, including both ends. A further wait can leave it none.
+// `restart_end` is when its minimum gap ends, if an early event has restarted that.
+pub data Window { step: Size, earliest: Date, latest: Date?, restart_end: Date? = none }
 
 pub fn Window.first_day_from(self, today: Date) -> Date { max(@earliest, today) }
 
-// A step that missed its deadline. If `earliest` is after `latest`, a restarted wait was the cause.
+// A step that missed its deadline. `earliest` is when all of its waits end, which may be later.
 pub data Lapse { step: Size, earliest: Date, latest: Date }
 
 pub type Stage = due(Window) | complete | ended
@@ -72,7 +72,7 @@ pub fn Tracker.advance_to(edit self, date: Date) {
   }
 
   if @stage is :due(window) and window.latest is some(latest) and date > latest {
-    @lapse(Lapse { step: window.step, earliest: window.earliest, latest })
+    @lapse(Lapse { step: window.step, earliest: window.earliest, latest }, window.restart_end)
   }
 }
 
@@ -174,7 +174,7 @@ fn Tracker.count(edit self, take entry: Counted) {
 
 // The step whose minimum gap begins again at an event that's too early for `window`, if any does.
 fn Tracker.wait_to_restart(self, window: Window, event: Event) -> Size? {
-  // A new attempt's first step has no wait of its own, and is held back by the missed step's.
+  // A new attempt's first step is only held back by the missed step's wait.
   if @counted.is_empty() and @lapses.last() is some(missed) {
     return if @series.steps[missed.step].accepts(event.kind) { missed.step } else { none }
   }
@@ -188,45 +188,46 @@ fn Tracker.restart_wait(edit self, window: Window, step: Size, start: Date) {
 
   claim if succeeds { @is_sound() and @has_restarted(old self, start) }
 
-  earliest = end_of_wait(@series, step, start)
+  restart_end = end_of_wait(@series, step, @series.steps[step].min_gap, start)
+  earliest = max(window.earliest, restart_end)
 
-  // The deadline stays, or an event that doesn't count could stretch the maximum gap.
-  if window.latest is some(latest) and earliest > latest {
-    @lapse(Lapse { step: window.step, earliest, latest })
+  // The deadline stays, or an event that doesn't count could stretch the maximum gap. A step that
+  // already had no day loses nothing by the restart, and lapses when its deadline passes.
+  if window.latest is some(latest) and window.earliest <= latest < earliest {
+    @lapse(Lapse { step: window.step, earliest, latest }, restart_end)
   } else {
-    @stage = :due(Window { ..window, earliest })
+    @stage = :due(Window { ..window, earliest, restart_end })
   }
 }
 
-fn Tracker.lapse(edit self, lapse: Lapse) {
+fn Tracker.lapse(edit self, lapse: Lapse, restart_end: Date?) {
   @lapses.push(lapse)
   match @series.if_late {
     :end => @stage = :ended
     :start_over => {
       @counted.clear()
 
-      // The new attempt sits out what's left of the wait, which is nothing if the deadline passed.
-      @stage = stage_after(@series, @subject, [], opening: lapse.earliest)
+      // Only a restarted wait holds back the new attempt. With none, the deadline has passed.
+      earliest = restart_end else lapse.latest
+      @stage = if next_required_step(@series, @subject, []) is some(step) {
+        :due(Window { step, earliest, latest: none })
+      } else {
+        :complete
+      }
     }
   }
 }
 
-// `opening` is the earliest date for an attempt's first step.
-fn stage_after(
-  series: Series,
-  subject: Subject,
-  counted: [Counted],
-  opening: Date = first_date,
-) -> Stage {
+fn stage_after(series: Series, subject: Subject, counted: [Counted]) -> Stage {
   step = next_required_step(series, subject, counted) else return :complete
-  last = counted.last() else return :due(Window { step, earliest: opening, latest: none })
+  earliest = end_of_waits(series, counted, step)
+  last = counted.last() else return :due(Window { step, earliest, latest: none })
 
   // No date can miss a deadline that's past the year 9999, so that's as good as none.
-  latest = series.steps[step].max_gap?.after(last.date)
-  :due(Window { step, earliest: end_of_wait(series, step, last.date), latest })
+  :due(Window { step, earliest, latest: series.steps[step].max_gap?.after(last.date) })
 }
 
-fn next_required_step(series: Series, subject: Subject, counted: [Counted]) -> Size? {
+pub fn next_required_step(series: Series, subject: Subject, counted: [Counted]) -> Size? {
   claim if result is some(step) {
     is_next_step(series, subject, counted, step)
   } else {
@@ -243,8 +244,30 @@ fn next_required_step(series: Series, subject: Subject, counted: [Counted]) -> S
   none
 }
 
-fn end_of_wait(series: Series, step: Size, start: Date) -> Date {
-  series.steps[step].min_gap.after(start) else fail PastYear9999 { series: series.name, step }
+// The first day on which the step's minimum gap and all of its further waits are over.
+pub fn end_of_waits(series: Series, counted: [Counted], step: Size) -> Date {
+  var end = first_date
+  if counted.last() is some(last) {
+    end = end_of_wait(series, step, series.steps[step].min_gap, last.date)
+  }
+
+  for wait in series.steps[step].waits {
+    :from_step(earlier, gap) = wait
+    start = counted[position_of(counted, earlier) else continue].date
+    end = max(end, end_of_wait(series, step, gap, start))
+  }
+
+  end
+}
+
+fn end_of_wait(series: Series, step: Size, gap: Gap, start: Date) -> Date {
+  gap.after(start) else fail PastYear9999 { series: series.name, step }
+}
+
+// Where the entry that fills `step` is, or none if that step was skipped.
+pub fn position_of(counted: [Counted], step: Size) -> Size? {
+  position = counted.partition_point(entry => entry.step < step)
+  if counted.get(position)?.step == step { position } else { none }
 }
 
 // What has counted follows the series, and so would an event in the window that's open.

@@ -83,6 +83,8 @@ test "each failure says what's wrong, and where" {
   expect "{InvalidSeries.no_steps("Course")}" == "Course has no steps"
   expect "{InvalidSeries.min_exceeds_max("Course", 2)}"
     == "the minimum gap of steps[2] in Course can be longer than its maximum"
+  expect "{InvalidSeries.wait_not_from_earlier_step("Course", 2)}"
+    == "steps[2] in Course waits from a step that isn't earlier"
   expect "{FutureEvent { event: 3, date: Date { year: 2072, month: 1, day: 8 } }}"
     == "history[3] is dated 2072-01-08, which is after today"
   expect "{PastYear9999 { series: "Course", step: 1 }}"

@@ -1,0 +1,85 @@
+// Looks ahead from where a series stands to its finish, doing each step with its own kind.
+
+import time { Date }
+import ./series { Series }
+import ./subject { Subject }
+import ./timing { Link, soonest_timing }
+import ./tracker { Counted, end_of_waits, next_required_step, position_of }
+
+pub data Planned { step: Size, kind: Text, date: Date }
+
+// Gives each remaining step its earliest date in any timing that finishes the attempt, or returns
+// none if there isn't one. `step` is the one that's due, and it would count from `start`.
+pub fn plan_from(
+  series: Series,
+  subject: Subject,
+  counted: [Counted],
+  step: Size,
+  start: Date,
+) -> List<Planned>? {
+  attempt = draft(series, subject, counted, step, start)
+  next = counted.size
+  if series.is_plain() {
+    return attempt[next..].map(entry => planned(entry, entry.date))
+  }
+
+  links = links_of(series, attempt, next)
+  days = try soonest_timing(links, attempt.map(entry => entry.date.day_number()), fixed: next)
+  List.filled_by(attempt.size - next, index => {
+    planned(attempt[next + index], Date.from_day_number(days[next + index]))
+  })
+}
+
+fn planned(entry: Counted, date: Date) -> Planned {
+  Planned { step: entry.step, kind: entry.kind, date }
+}
+
+// The whole attempt, with each remaining step as soon as its waits are over, whatever deadlines
+// that misses. No condition looks at dates, so every other timing has the same steps.
+fn draft(
+  series: Series,
+  subject: Subject,
+  counted: [Counted],
+  first: Size,
+  start: Date,
+) -> List<Counted> {
+  var attempt = copy counted, step = first, date = start
+  loop {
+    attempt.push(Counted { step, event: planned_position, kind: series.steps[step].kind, date })
+    step = next_required_step(series, subject, attempt) else return attempt
+    date = end_of_waits(series, attempt, step)
+  }
+}
+
+// What ties the attempt's entries, from `next` on, to earlier ones. The waits go forward and the
+// deadlines come back, so that one round carries a delay along a whole chain of either.
+fn links_of(series: Series, attempt: [Counted], next: Size) -> List<Link> {
+  var waits = List<Link>(), deadlines = List<Link>()
+  for at in max(next, 1)..attempt.size {
+    step = series.steps[attempt[at].step]
+    waits.push(Link { kind: :wait, gap: step.min_gap, leader: at - 1, follower: at })
+    for wait in step.waits {
+      if wait is :from_step(earlier, gap) and position_of(attempt[..at], earlier) is some(leader) {
+        waits.push(Link { kind: :wait, gap, leader, follower: at })
+      }
+    }
+
+    if step.max_gap is some(gap) {
+      deadlines.push(Link { kind: :deadline, gap, leader: at, follower: at - 1 })
+    }
+  }
+
+  waits + deadlines.reversed()
+}
+
+// A planned event isn't in the history, and nothing reads the position that it's given.
+const planned_position = 0
+
+pub spec fn as_counted(plan: [Planned]) -> [Counted] {
+  plan.map(entry => Counted {
+    step: entry.step,
+    event: planned_position,
+    kind: entry.kind,
+    date: entry.date,
+  })
+}
