@@ -14,16 +14,22 @@ pub proof fn best_cannot_be_beaten(
   history: [Event],
   today: Date,
   facts: [Text],
+  dates: Map<Text, Date>,
   other: Size,
   rest: [Counted],
 ) {
   require other < alternatives.size
-  require assess(alternatives, history, today, facts) returns found
+  require assess(alternatives, history, today, facts, dates) returns found
     and found.progress[other].status is :open(next)
-    and is_completion(alternatives[other], Subject { facts }, found.progress[other].counted, rest)
+    and is_completion(
+      alternatives[other],
+      Subject { facts, dates },
+      found.progress[other].counted,
+      rest,
+    )
     and every entry in rest { entry.date >= next.earliest }
 
-  claim assess(alternatives, history, today, facts).best() is some(best)
+  claim assess(alternatives, history, today, facts, dates).best() is some(best)
     and rest.last() is some(last)
     and if best.finish() is some(finish) {
       finish <= last.date
@@ -31,11 +37,11 @@ pub proof fn best_cannot_be_beaten(
       best.status is :complete and best.counted.is_empty()
     }
 
-  progress = assess(alternatives, history, today, facts).progress[other]
+  progress = assess(alternatives, history, today, facts, dates).progress[other]
   :open(offer) = progress.status else return
   plan_is_soonest(
     alternatives[other],
-    Subject { facts },
+    Subject { facts, dates },
     progress.counted,
     offer.earliest,
     as_counted(progress.plan),

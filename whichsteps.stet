@@ -9,7 +9,7 @@ import ./src/gap
 import ./src/plan
 import ./src/progress { judge }
 import ./src/series
-import ./src/subject { Subject }
+import ./src/subject { Subject, no_dates }
 import ./src/tracker
 
 // What the user defines.
@@ -35,6 +35,7 @@ pub type Lapse = tracker.Lapse
 // Failures.
 pub type InvalidSeries = series.InvalidSeries
 pub type FutureEvent = progress.FutureEvent
+pub type MissingDate = subject.MissingDate
 pub type PastYear9999 = tracker.PastYear9999
 
 // `progress` has an entry for each series, in the order that they were given.
@@ -42,13 +43,15 @@ pub data Assessment { progress: List<Progress> }
 
 // Judges a history under each series, as of `today`. The history can be in any order, but where two
 // of a day's events suit one step, the first listed takes it. `facts` says what's true of the
-// subject, for the conditions that skip steps.
+// subject, for the conditions that skip steps, and `dates` has the named dates that steps wait
+// from.
 pub fn assess(
   alternatives: [Series],
   history: [Event],
   today: Date,
   facts: [Text] = [],
-) -> Assessment fails FutureEvent | PastYear9999 {
+  dates: Map<Text, Date> = no_dates,
+) -> Assessment fails FutureEvent | MissingDate | PastYear9999 {
   // Only a condition that's nested deeply enough to fill the stack can stop it.
   claim never panics except ["deep recursion"]
   claim terminates
@@ -60,13 +63,15 @@ pub fn assess(
   // So each of judge's claims holds for each series.
   claim if succeeds {
     result.progress.size == alternatives.size and every index, alternative in alternatives {
-      result.progress[index] == judge(alternative, history, today, Subject { facts })
+      result.progress[index] == judge(alternative, history, today, Subject { facts, dates })
     }
   }
 
-  subject = Subject { facts }
+  given = Subject { facts, dates }
+  for alternative in alternatives { given.check_dates(alternative) }
+
   Assessment {
-    progress: alternatives.map(alternative => judge(alternative, history, today, subject)),
+    progress: alternatives.map(alternative => judge(alternative, history, today, given)),
   }
 }
 

@@ -47,12 +47,13 @@ fn draft(
   loop {
     attempt.push(Counted { step, event: planned_position, kind: series.steps[step].kind, date })
     step = next_required_step(series, subject, attempt) else return attempt
-    date = end_of_waits(series, attempt, step)
+    date = end_of_waits(series, subject, attempt, step)
   }
 }
 
 // What ties the attempt's entries, from `next` on, to earlier ones. The waits go forward and the
-// deadlines come back, so that one round carries a delay along a whole chain of either.
+// deadlines come back, so that one round carries a delay along a whole chain of either. A wait
+// from a named date needs no link, since the draft keeps it and no day moves earlier.
 fn links_of(series: Series, attempt: [Counted], next: Size) -> List<Link> {
   var waits = List<Link>(), deadlines = List<Link>()
   for at in max(next, 1)..attempt.size {

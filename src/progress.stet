@@ -13,7 +13,7 @@ import ./rules {
   steps_rise, wastes_no_day,
 }
 import ./series { Series }
-import ./subject { Subject }
+import ./subject { MissingDate, Subject }
 import ./tracker { Counted, Event, Lapse, PastYear9999, Tracker, Verdict, advanced }
 
 // Where a subject stands in one series.
@@ -57,7 +57,7 @@ pub fn judge(
   history: [Event],
   today: Date,
   subject: Subject = Subject {},
-) -> Progress fails FutureEvent | PastYear9999 {
+) -> Progress fails FutureEvent | MissingDate | PastYear9999 {
   claim (fails FutureEvent { .. }) == history.any(event => event.date > today)
   claim never panics except ["deep recursion"]
   claim if succeeds { result.series == series.name }

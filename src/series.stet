@@ -15,8 +15,10 @@ pub data Step {
   waits: List<Wait> = [],
 }
 
-// A further wait, which never restarts. One from a step doesn't apply if that step was skipped.
-pub type Wait = from_step(step: Size, gap: Gap)
+// A further wait, which never restarts.
+pub type Wait =
+  | from_step(step: Size, gap: Gap)  // It doesn't apply if that step was skipped.
+  | from_date(name: Text, gap: Gap)  // It applies even to the first step that's done.
 
 // What an event that comes too early does. A restart counts the minimum gap from that event.
 pub type IfEarly = keep_wait | restart_wait

@@ -54,7 +54,9 @@ pub type Tracker {
 }
 
 pub fn Tracker.new(series: Series, subject: Subject = Subject {}) -> Tracker {
-  claim succeeds and result.counted.is_empty() and result.lapses.is_empty() and result.is_sound()
+  claim if succeeds {
+    result.counted.is_empty() and result.lapses.is_empty() and result.is_sound()
+  }
 
   Tracker { series, subject, stage: stage_after(series, subject, []) }
 }
@@ -220,7 +222,7 @@ fn Tracker.lapse(edit self, lapse: Lapse, restart_end: Date?) {
 
 fn stage_after(series: Series, subject: Subject, counted: [Counted]) -> Stage {
   step = next_required_step(series, subject, counted) else return :complete
-  earliest = end_of_waits(series, counted, step)
+  earliest = end_of_waits(series, subject, counted, step)
   last = counted.last() else return :due(Window { step, earliest, latest: none })
 
   // No date can miss a deadline that's past the year 9999, so that's as good as none.
@@ -245,15 +247,18 @@ pub fn next_required_step(series: Series, subject: Subject, counted: [Counted]) 
 }
 
 // The first day on which the step's minimum gap and all of its further waits are over.
-pub fn end_of_waits(series: Series, counted: [Counted], step: Size) -> Date {
+pub fn end_of_waits(series: Series, subject: Subject, counted: [Counted], step: Size) -> Date {
   var end = first_date
   if counted.last() is some(last) {
     end = end_of_wait(series, step, series.steps[step].min_gap, last.date)
   }
 
   for wait in series.steps[step].waits {
-    :from_step(earlier, gap) = wait
-    start = counted[position_of(counted, earlier) else continue].date
+    (start, gap) = match wait {
+      :from_step(earlier, gap) => (counted[position_of(counted, earlier) else continue].date, gap)
+      :from_date(name, gap) => (subject.date(name, series), gap)
+    }
+
     end = max(end, end_of_wait(series, step, gap, start))
   }
 

@@ -2,7 +2,7 @@
 
 import time { Date }
 import whichsteps { Event, FutureEvent, Gap, IfEarly, IfLate, InvalidSeries, PastYear9999 }
-import whichsteps { Series, Step, assess }
+import whichsteps { MissingDate, Series, Step, assess }
 
 data Wait { min_gap: Gap, max_gap: Gap?, if_early: IfEarly }
 
@@ -87,6 +87,8 @@ test "each failure says what's wrong, and where" {
     == "steps[2] in Course waits from a step that isn't earlier"
   expect "{FutureEvent { event: 3, date: Date { year: 2072, month: 1, day: 8 } }}"
     == "history[3] is dated 2072-01-08, which is after today"
+  expect "{MissingDate { series: "Course", name: "birth" }}"
+    == "Course waits from the date named birth, which wasn't given"
   expect "{PastYear9999 { series: "Course", step: 1 }}"
     == "the wait for steps[1] in Course ends after the year 9999"
 }
