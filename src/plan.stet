@@ -70,6 +70,11 @@ fn links_of(series: Series, attempt: [Counted], next: Size) -> List<Link> {
     }
   }
 
+  // No step comes after the last, so it's enough for that one to be within the time limit.
+  if series.time_limit is some(gap) {
+    deadlines.push(Link { kind: :deadline, gap, leader: attempt.size - 1, follower: 0 })
+  }
+
   waits + deadlines.reversed()
 }
 

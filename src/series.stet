@@ -30,6 +30,9 @@ pub type Series {
   pub readonly name: Text,
   pub readonly steps: List<Step>,
   pub readonly if_late: IfLate,
+
+  // It runs from the attempt's first counted event, and its last day is allowed.
+  pub readonly time_limit: Gap?,
 }
   // A step's own gaps leave it at least one day, whatever date they run from.
   claim every step in @steps {
@@ -55,10 +58,17 @@ InvalidSeries is Shown {
   }
 }
 
-pub fn Series.new(take name: Text, take steps: List<Step>, if_late: IfLate = :end) -> Series
-    fails InvalidSeries {
+pub fn Series.new(
+  take name: Text,
+  take steps: List<Step>,
+  if_late: IfLate = :end,
+  time_limit: Gap? = none,
+) -> Series fails InvalidSeries {
   claim if succeeds {
-    result.name == old name and result.steps == old steps and result.if_late == if_late
+    result.name == old name
+      and result.steps == old steps
+      and result.if_late == if_late
+      and result.time_limit == time_limit
   }
 
   claim (fails :no_steps(_)) == (old steps).is_empty()
@@ -75,11 +85,13 @@ pub fn Series.new(take name: Text, take steps: List<Step>, if_late: IfLate = :en
     fail :min_exceeds_max(name, step)
   }
 
-  Series { name, steps, if_late }
+  Series { name, steps, if_late, time_limit }
 }
 
 // Whether each step only depends on the one before. Any day that counts then leads to a finish.
-pub fn Series.is_plain(self) -> Bool { @steps.all(step => step.waits.is_empty()) }
+pub fn Series.is_plain(self) -> Bool {
+  @time_limit is none and @steps.all(step => step.waits.is_empty())
+}
 
 pub fn Step.kinds(self) -> List<Text> { [@kind] + @substitutes }
 

@@ -23,7 +23,7 @@ pub type ExtraReason =
   | series_over
   | expired  // It filled a step, but the series has started over since.
 
-// The days on which a step would count, including both ends. A further wait can leave it none.
+// The days on which a step would count, including both ends. There may be none.
 // `restart_end` is when its minimum gap ends, if an early event has restarted that.
 pub data Window { step: Size, earliest: Date, latest: Date?, restart_end: Date? = none }
 
@@ -226,7 +226,13 @@ fn stage_after(series: Series, subject: Subject, counted: [Counted]) -> Stage {
   last = counted.last() else return :due(Window { step, earliest, latest: none })
 
   // No date can miss a deadline that's past the year 9999, so that's as good as none.
-  :due(Window { step, earliest, latest: series.steps[step].max_gap?.after(last.date) })
+  own = series.steps[step].max_gap?.after(last.date)
+  limit = series.time_limit?.after(counted[0].date)
+  :due(Window {
+    step,
+    earliest,
+    latest: if own is some(day) { min(day, limit else day) } else { limit },
+  })
 }
 
 pub fn next_required_step(series: Series, subject: Subject, counted: [Counted]) -> Size? {
