@@ -3,31 +3,41 @@
 import time { Date }
 import ./series { Series }
 import ./subject { Subject }
-import ./timing { Link, soonest_timing }
-import ./tracker { Counted, end_of_waits, next_required_step, position_of }
+import ./timing { Link, last_workable_day, soonest_timing }
+import ./tracker { Counted, Window, end_of_waits, next_required_step, position_of }
 
 pub data Planned { step: Size, kind: Text, date: Date }
 
-// Gives each remaining step its earliest date in any timing that finishes the attempt, or returns
-// none if there isn't one. `step` is the one that's due, and it would count from `start`.
-pub fn plan_from(
+// `plan` gives each remaining step its earliest date in any timing that finishes the attempt.
+// `latest` is the first step's last date in any, or none if that step has no deadline.
+pub data Outlook { plan: List<Planned>, latest: Date? }
+
+// Returns none if no timing finishes the attempt. `window` is that of the step that's due.
+pub fn look_ahead(
   series: Series,
   subject: Subject,
   counted: [Counted],
-  step: Size,
-  start: Date,
-) -> List<Planned>? {
-  attempt = draft(series, subject, counted, step, start)
+  window: Window,
+  today: Date,
+) -> Outlook? {
+  attempt = draft(series, subject, counted, window.step, window.first_day_from(today))
   next = counted.size
   if series.is_plain() {
-    return attempt[next..].map(entry => planned(entry, entry.date))
+    return Outlook {
+      plan: attempt[next..].map(entry => planned(entry, entry.date)),
+      latest: window.latest,
+    }
   }
 
   links = links_of(series, attempt, next)
   days = try soonest_timing(links, attempt.map(entry => entry.date.day_number()), fixed: next)
-  List.filled_by(attempt.size - next, index => {
+  plan = List.filled_by(attempt.size - next, index => {
     planned(attempt[next + index], Date.from_day_number(days[next + index]))
   })
+
+  deadline = window.latest else return Outlook { plan, latest: none }
+  latest = last_workable_day(links, days, next, deadline.day_number())
+  Outlook { plan, latest: Date.from_day_number(latest) }
 }
 
 fn planned(entry: Counted, date: Date) -> Planned {

@@ -6,7 +6,7 @@ import time { Date }
 import ./backlog { Backlog }
 import ./condition { only_kinds_matter }
 import ./gap { later_start_ends_later }
-import ./plan { Planned, as_counted, plan_from }
+import ./plan { Outlook, Planned, as_counted, look_ahead }
 import ./rules {
   are_separate_events, deadline, first_step_is_behind, first_unfilled, is_excused, is_suitable,
   follows_series, is_completion, is_finished, is_next_step, lists_skipped, marks_exactly,
@@ -33,7 +33,8 @@ pub type Status =
   | complete
   | ended
 
-// An event of any of these kinds counts on any day from `earliest` through `latest`.
+// An event of any of these kinds counts on any day from `earliest` through `latest`. Those are the
+// first and last days from which the attempt can finish, so other days may count too.
 pub data NextStep { step: Size, kinds: List<Text>, earliest: Date, latest: Date? }
 
 pub data FutureEvent { event: Size, date: Date }
@@ -156,7 +157,7 @@ pub fn judge(
     verdicts[entry.event] = :counts(entry.step)
   }
 
-  (status, plan) = outlook(tracker, today)
+  (status, plan) = status_and_plan(tracker, today)
   Progress {
     series: series.name,
     status,
@@ -229,7 +230,7 @@ fn replay(series: Series, history: [Event], subject: Subject) -> Replay {
   Replay { order, judged, tracker }
 }
 
-fn outlook(tracker: Tracker, today: Date) -> (Status, List<Planned>) {
+fn status_and_plan(tracker: Tracker, today: Date) -> (Status, List<Planned>) {
   window = match tracker.stage {
     :due(window) => window
     :complete => return (:complete, [])
@@ -237,10 +238,8 @@ fn outlook(tracker: Tracker, today: Date) -> (Status, List<Planned>) {
   }
 
   step = window.step
-  start = window.first_day_from(today)
-  plan = plan_from(tracker.series, tracker.subject, tracker.counted, step, start)
-    else return (:stuck(step, window.latest), [])
-
+  ahead = look_ahead(tracker.series, tracker.subject, tracker.counted, window, today)
+  Outlook { plan, latest } = take ahead else return (:stuck(step, window.latest), [])
   kinds = tracker.series.steps[step].kinds()
-  (:open(NextStep { step, kinds, earliest: plan[0].date, latest: window.latest }), plan)
+  (:open(NextStep { step, kinds, earliest: plan[0].date, latest }), plan)
 }

@@ -39,6 +39,28 @@ pub fn soonest_timing(links: [Link], floor: [DayNumber], fixed: Size) -> List<Da
   }
 }
 
+// The last day, up to `limit`, that the first day which isn't fixed has in any timing. `soonest` is
+// the soonest timing. Some days in between may have none, since months differ in length.
+pub fn last_workable_day(
+  links: [Link],
+  soonest: [DayNumber],
+  fixed: Size,
+  limit: DayNumber,
+) -> DayNumber {
+  var floor = copy soonest, low = soonest[fixed], high = limit
+  while low < high {
+    middle = high - (high - low) / 2
+    floor[fixed] = middle
+    if soonest_timing(links, floor, fixed) is some(days) and days[fixed] <= limit {
+      low = days[fixed]
+    } else {
+      high = middle - 1
+    }
+  }
+
+  low
+}
+
 type Round = settled | moved | blocked
 
 // Mends each link in turn, which may break others.

@@ -79,6 +79,20 @@ test "the wait that holds back a new attempt can take its plan off the calendar"
   expect assess([series], history, history[2].date) fails PastYear9999 { series: "Doses", step: 1 }
 }
 
+test "the calendar's end only shortens the offer of a series that looks ahead" {
+  steps: List<Step> = [
+    Step { kind: "class" },
+    Step { kind: "practice", max_gap: :days(30) },
+    Step { kind: "exam", min_gap: :days(10) },
+  ]
+
+  today = Date { year: 9999, month: 12, day: 1 }
+  alternatives = [Series("Plain", steps), Series("Limited", steps, time_limit: :years(1))]
+  found = assess(alternatives, [Event { kind: "class", date: today }], today).progress
+  expect found[0].status is :open(plain) and plain.latest == today.with_day(31)
+  expect found[1].status is :open(limited) and limited.latest == today.with_day(21)
+}
+
 test "each failure says what's wrong, and where" {
   expect "{InvalidSeries.no_steps("Course")}" == "Course has no steps"
   expect "{InvalidSeries.min_exceeds_max("Course", 2)}"

@@ -18,6 +18,28 @@ fn exam_lapse(earliest: Str) -> Lapse {
   Lapse { step: 2, earliest: date(earliest), latest: date("2027-07-04") }
 }
 
+test "the offer ends on the last day that leaves room for the remaining steps" {
+  found = progress_of(course(), "class 2027-01-04", "2027-02-01")
+  expect found.status == offer(1, "practice", "2027-02-01", "2027-06-20")
+  expect found.finish() == date("2027-02-15")
+  expect progress_of(course(), "class 2027-01-04", "2027-06-20").status
+    == offer(1, "practice", "2027-06-20", "2027-06-20")
+}
+
+test "the offer spans days that count but can't finish, if months differ in length" {
+  steps: List<Step> = [
+    Step { kind: "class" },
+    Step { kind: "practice", max_gap: :days(110) },
+    Step { kind: "exam", max_gap: :months(1), waits: [:from_step(1, :days(31))] },
+  ]
+
+  series = Series("Course", steps)
+  expect judged(series, "class 2027-01-01").status
+    == offer(1, "practice", "2027-01-01", "2027-03-30")
+  expect judged(series, "class 2027-01-01, practice 2027-02-10").status
+    == :stuck(2, date("2027-03-10"))
+}
+
 test "a series is stuck once its remaining steps no longer fit" {
   assessment = assess([course()], events("class 2027-01-04"), date("2027-06-21"))
   expect assessment.progress[0].status == :stuck(1, date("2027-07-04"))
