@@ -2,7 +2,9 @@
 // shares the package's types and calls none of its functions.
 
 import time { Date }
-import whichsteps { Condition, Event, Lapse, NextStep, Planned, Series, Status, Verdict }
+import whichsteps {
+  Condition, Event, Lapse, NextStep, Planned, Series, Status, Verdict, Wait, assess,
+}
 import ./worlds { World, later, plus }
 
 data Done { step: Size, position: Size, event: Event }
@@ -10,8 +12,11 @@ data Done { step: Size, position: Size, event: Event }
 type Model {
   series: Series,
   facts: List<Text>,
+  dates: Map<Text, Date>,
   done: List<Done> = [],
   waiting_since: Date? = none,
+  has_restarted: Bool = false,
+  is_out_of_days: Bool = false,
   lapses: List<Lapse> = [],
   missed: Lapse? = none,
   held_until: Date? = none,
@@ -32,6 +37,14 @@ fn Model.kinds(self, step: Size) -> List<Text> {
   [@series.steps[step].kind] + @series.steps[step].substitutes
 }
 
+fn Model.end_of(self, wait: Wait) -> Date? {
+  match wait {
+    :from_step(step, gap) =>
+      plus((try @done.first_where(done => done.step == step)).event.date, gap)
+    :from_date(name, gap) => plus(@dates[name], gap)
+  }
+}
+
 // The next step, with a window that may have opened in the past.
 fn Model.next(self, today: Date) -> NextStep? {
   if @missed is not none and @series.if_late is :end { return none }
@@ -46,6 +59,15 @@ fn Model.next(self, today: Date) -> NextStep? {
       next.latest = plus(last.event.date, gap)
     }
 
+    if @done.first() is some(first) and @series.time_limit is some(gap) {
+      limit = plus(first.event.date, gap)
+      next.latest = min(limit, next.latest else limit)
+    }
+
+    for wait in step.waits {
+      if @end_of(wait) is some(end) { next.earliest = max(next.earliest, end) }
+    }
+
     return next
   }
 
@@ -55,7 +77,7 @@ fn Model.next(self, today: Date) -> NextStep? {
 fn Model.give_up_if_no_day_is_left(edit self, today: Date) {
   next = @next(today) else return
   latest = next.latest else return
-  if today <= latest and next.earliest <= latest { return }
+  if today <= latest and not @is_out_of_days { return }
 
   lapse = Lapse { step: next.step, earliest: next.earliest, latest }
   @lapses.push(lapse)
@@ -63,10 +85,15 @@ fn Model.give_up_if_no_day_is_left(edit self, today: Date) {
   if @series.if_late is :start_over {
     for done in @done { @verdicts[done.position] = :extra(:expired) }
     @done.clear()
-    @waiting_since = none
-    if next.earliest > latest { @held_until = next.earliest }
+    if @has_restarted and @waiting_since is some(start) {
+      @held_until = plus(start, @series.steps[next.step].min_gap)
+    }
+
+    (@waiting_since, @has_restarted, @is_out_of_days) = (none, false, false)
   }
 }
+
+fn has_a_day(next: NextStep) -> Bool { next.earliest <= (next.latest else next.earliest) }
 
 fn Model.would_count(self, event: Event) -> Bool {
   @next(event.date) is some(next) and next.kinds.has(event.kind) and event.date >= next.earliest
@@ -86,12 +113,17 @@ fn Model.judge(edit self, event: Event, position: Size) -> Verdict {
 
     if event.date < next.earliest {
       restarts = @series.steps[next.step].if_early is :restart_wait
-      if restarts { @waiting_since = event.date }
+      if restarts {
+        (@waiting_since, @has_restarted) = (event.date, true)
+        @is_out_of_days = has_a_day(next) and @next(event.date) is some(now) and not has_a_day(now)
+      }
+
       return :too_early(next.step, next.earliest, restarts)
     }
 
     @done.push(Done { step: next.step, position, event })
     @waiting_since = event.date
+    @has_restarted = false
     @missed = none
     @held_until = none
     return :counts(next.step)
@@ -107,7 +139,10 @@ fn Model.judge(edit self, event: Event, position: Size) -> Verdict {
 
 fn Model.status(self, today: Date) -> Status {
   next = @next(today) else return if @missed is none { :complete } else { :ended }
-  :open(NextStep { ..next, earliest: max(next.earliest, today) })
+  first = @plan(today).first()?.date else return :stuck(next.step, next.latest)
+  var latest = next.latest
+  while latest is some(date) and @plan(date).is_empty() { latest = later(date, -1) }
+  :open(NextStep { ..next, earliest: first, latest })
 }
 
 // Goes through the steps from the top, and stops at the first that's neither done nor excused.
@@ -123,13 +158,30 @@ fn Model.skipped(self) -> List<Size> {
   skipped
 }
 
-// Lives on from today, and does each step on the first day that it's due.
-fn Model.plan(take self, today: Date) -> List<Planned> {
-  var plan = List<Planned>(), date = today
-  while @next(date) is some(next) {
-    if date < next.earliest {
-      date = later(date, 1)
-      continue
+// Tries to finish from today. Whenever a deadline is missed, it puts off the step which that runs
+// from by one day, and tries again. It's empty if nothing is left to do, or nothing works.
+fn Model.plan(self, today: Date) -> List<Planned> {
+  // The worlds' gaps are short, so what doesn't fit once a leap year has come round never will.
+  horizon = later(today, 6 * 366)
+  var put_off_to = List.filled(@series.steps.size, today)
+  loop {
+    (plan, too_soon) = @attempt(today, put_off_to)
+    culprit = too_soon else return plan
+    if @done.has(culprit) or culprit.event.date > horizon { return [] }
+    put_off_to[culprit.step] = later(culprit.event.date, 1)
+  }
+}
+
+// Does each step on the first day that it's due and isn't put off. If that misses a deadline, it
+// stops, and also returns the event that the deadline ran from.
+fn Model.attempt(take self, today: Date, put_off_to: [Date]) -> (List<Planned>, Done?) {
+  var plan = List<Planned>()
+  while @next(today) is some(next) {
+    date = max(next.earliest, put_off_to[next.step])
+    if date > (next.latest else date) {
+      last = @done[@done.size - 1]
+      is_own = @series.steps[next.step].max_gap is some(gap) and date > plus(last.event.date, gap)
+      return (plan, if is_own { last } else { @done[0] })
     }
 
     kind = @series.steps[next.step].kind
@@ -137,11 +189,11 @@ fn Model.plan(take self, today: Date) -> List<Planned> {
     plan.push(Planned { step: next.step, kind, date })
   }
 
-  plan
+  (plan, none)
 }
 
 fn Model.finish(self, today: Date) -> Date? {
-  if @status(today) is :ended { return none }
+  if @status(today) is :stuck(_, _) | :ended { return none }
   (@done.map(done => done.event.date) + @plan(today).map(planned => planned.date)).max()
 }
 
@@ -156,6 +208,7 @@ fn lived_through(world: World, series: Series) -> Model {
   var model = Model {
     series,
     facts: world.facts,
+    dates: world.dates,
     verdicts: history.map(_ => Verdict.extra(:not_due)),
   }
 
@@ -175,7 +228,7 @@ fn lived_through(world: World, series: Series) -> Model {
 }
 
 test "the package agrees with the model" (seed: u64) {
-  world = World(seed)
+  world = World.each(seed)
   for index, progress in world.assess().progress {
     model = lived_through(world, world.alternatives[index])
     expect progress.verdicts == model.verdicts
@@ -189,11 +242,11 @@ test "the package agrees with the model" (seed: u64) {
 }
 
 test "the best series is the first in the model's ranking" (seed: u64) {
-  world = World(seed)
+  world = World.each(seed)
   var ranking = List<(Int, Int, Int)>()
   for index, series in world.alternatives {
     model = lived_through(world, series)
-    if model.status(world.today) is :ended { continue }
+    if model.status(world.today) is :stuck(_, _) | :ended { continue }
     finish = if model.finish(world.today) is some(date) { date.day_number() } else { 0 }
     ranking.push((finish, model.plan(world.today).size, index))
   }
@@ -267,4 +320,33 @@ test "the worlds fill steps with a substitute that isn't the first" {
   }
 
   expect found >= 10
+}
+
+test "the worlds with waits reach each way that looking ahead matters" {
+  var seen = Map<Text, Int>()
+  for seed in 0..400 {
+    world = World.with_waits(u64(seed))
+    for series in world.alternatives {
+      model = lived_through(world, series)
+      if model.lapses.any(lapse => lapse.earliest > lapse.latest) { seen.increment("had no day") }
+      due = model.next(world.today) else continue
+      if model.done.is_empty() and model.has_restarted { seen.increment("first step restarted") }
+      match assess(
+        [series],
+        world.history,
+        world.today,
+        world.facts,
+        world.dates,
+      ).progress[0].status {
+        :open(next) => {
+          if next.earliest > max(due.earliest, world.today) { seen.increment("put off") }
+          if next.latest != due.latest { seen.increment("cut short") }
+        }
+        :stuck(_, latest) => seen.increment(if latest is none { "stuck for good" } else { "stuck" })
+        :complete | :ended => {}
+      }
+    }
+  }
+
+  expect seen.size == 6 and seen.all((_, count) => count >= 10)
 }

@@ -2,23 +2,74 @@
 
 import random { Rng }
 import time { Date }
-import whichsteps { Assessment, Condition, Event, Gap, Series, Step, assess }
+import whichsteps { Assessment, Condition, Event, Gap, Series, Step, Wait, assess }
 
 // The history is in order of date.
-pub data World { alternatives: List<Series>, history: List<Event>, today: Date, facts: List<Text> }
+pub data World {
+  alternatives: List<Series>,
+  history: List<Event>,
+  today: Date,
+  facts: List<Text>,
+  dates: Map<Text, Date> = Map(),
+}
 
 const kinds: List<Text> = ["a", "a", "b", "c"]
 
 // Most steps have few substitutes, or hardly any event would be of the wrong kind.
 const substitute_counts = [0, 0, 1, 2, 3]
 
+const wait_counts = [0, 0, 0, 1, 2]
+const date_names: List<Text> = ["birth", "hire"]
+
 // Moving by the week lets gaps of months come into play. In a crowded world, most events share a
 // day and most steps have no wait.
 type Pace = crowded | daily | weekly
 
+// Its series have no further waits and no time limit.
 pub fn World.new(seed: u64) -> World {
   var rng = random.new(seed)
   pace = Pace.all[rng.below(Pace.all.size)]
+  draw_world(edit rng, pace)
+}
+
+// Most of its series have further waits or a time limit.
+pub fn World.with_waits(seed: u64) -> World {
+  var rng = random.new(seed)
+  pace = Pace.all[rng.below(Pace.all.size)]
+  var world = draw_world(edit rng, pace)
+  start = world.history.first()?.date else world.today
+
+  // Looking ahead matters most while an attempt has several steps to go.
+  if rng.below(2) == 0 {
+    world.history.truncate(1 + rng.below(2))
+    world.today = world.history.last()?.date else start
+  }
+
+  for name in date_names { world.dates[name] = later(start, rng.below(9) - 5) }
+  world.alternatives = world.alternatives.map(series => {
+    var steps = series.steps + [draw_step(edit rng, pace)]
+    for number, edit step in steps {
+      // Short deadlines would leave nearly every series stuck.
+      if rng.below(2) == 0 {
+        step.max_gap = if pace is :weekly { :months(4) } else { :days(8) }
+      }
+
+      step.waits = List.filled_by(wait_counts[rng.below(5)], _ => draw_wait(edit rng, number, pace))
+    }
+
+    time_limit = if rng.below(2) == 0 { draw_long_gap(edit rng, pace, 2) } else { none }
+    Series(series.name, steps, series.if_late, time_limit)
+  })
+
+  world
+}
+
+// Runs the test once on each sort of world.
+pub fn World.each(seed: u64) -> World {
+  if each(false, true) { World.with_waits(seed) } else { World(seed) }
+}
+
+fn draw_world(edit rng: Rng, pace: Pace) -> World {
   alternatives = List.filled_by(3, number => draw_series(edit rng, "Series {number}", pace))
 
   var history = List<Event>()
@@ -35,7 +86,7 @@ pub fn World.new(seed: u64) -> World {
   World { alternatives, history, today, facts: List.filled(rng.below(2), "exempt") }
 }
 
-pub fn World.assess(self) -> Assessment { assess(@alternatives, @history, @today, @facts) }
+pub fn World.assess(self) -> Assessment { assess(@alternatives, @history, @today, @facts, @dates) }
 
 // The same world, on the day that one more event happens.
 pub fn World.after(self, kind: Str, date: Date) -> World {
@@ -81,6 +132,22 @@ fn draw_step(edit rng: Rng, pace: Pace) -> Step {
     max_gap: if rng.below(3) == 0 { none } else { max_gap },
     if_early: if rng.below(2) == 0 { :keep_wait } else { :restart_wait },
     skip_if: if rng.below(3) == 0 { draw_condition(edit rng) } else { none },
+  }
+}
+
+fn draw_wait(edit rng: Rng, step: Size, pace: Pace) -> Wait {
+  gap = draw_long_gap(edit rng, pace, 1)
+  if step > 0 and rng.below(3) > 0 { return :from_step(rng.below(step), gap) }
+  :from_date(date_names[rng.below(2)], gap)
+}
+
+// At a scale of 1, the gap is about as long as a few steps take.
+fn draw_long_gap(edit rng: Rng, pace: Pace, scale: Size) -> Gap {
+  match (pace, rng.below(2)) {
+    (:crowded, _) => :days(rng.below(4 * scale))
+    (:daily, _) => :days(rng.below(11 * scale))
+    (:weekly, 0) => :months(rng.below(5 * scale))
+    (:weekly, _) => :days(rng.below(5 * scale) * 30 + rng.below(3))
   }
 }
 
