@@ -42,6 +42,58 @@ test "any series that's accepted can be assessed on any dates" (
   expect assessment.progress[0].verdicts.size == history.size
 }
 
+data FurtherWait { step: u8, from: u8, gap: Gap }
+
+fn end_of(gap: Gap, start: Date?) -> Date? { gap.after(try start) }
+
+test "any further waits and time limit can be assessed on any dates" (
+  waits: Waits,
+  further: List<FurtherWait>,
+  time_limit: Gap?,
+  birth: Date,
+  dates: List<Date>,
+  today: Date,
+) {
+  var steps =
+    waits.map(wait => Step { kind: "class", min_gap: wait.min_gap, max_gap: wait.max_gap })
+  for wait in further {
+    step = Int(wait.step) % steps.size
+    from = Int(wait.from) % (step + 1)
+    steps[step].waits.push(
+      if from < step { :from_step(from, wait.gap) } else { :from_date("birth", wait.gap) }
+    )
+  }
+
+  series = Series("Course", steps, :start_over, time_limit) catch _ { return }
+  history = dates.map(date => Event { kind: "class", date: min(date, today) })
+
+  // When each step's waits end, at the latest, if none is put off. That's all that may fail.
+  var ends = List<Date?>()
+  for step in steps {
+    var own: List<Date?> = [
+      if ends.last() is some(last) { end_of(step.min_gap, last) } else { today },
+    ]
+    for wait in step.waits {
+      own.push(match wait {
+        :from_step(from, gap) => end_of(gap, ends[from])
+        :from_date(_, gap) => gap.after(birth)
+      })
+    }
+
+    ends.push(if own.has(none) { none } else { own.filter_map(end => end).max() })
+  }
+
+  assessment = assess([series], history, today, [], Map.of_pairs([
+    ("birth", birth),
+  ])) catch PastYear9999(failure) {
+    expect ends[failure.step] is none
+    return
+  }
+
+  expect assessment.progress[0].verdicts.size == history.size
+  if history.is_empty() { expect not ends.has(none) }
+}
+
 test "the calendar's first and last days can each be a step's day" {
   first = Date { year: 0, month: 1, day: 1 }
   last = Date { year: 9999, month: 12, day: 31 }

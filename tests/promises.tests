@@ -1,6 +1,7 @@
 // What a user relies on, tried through the public calls on drawn series and histories.
 
 import random
+import time { Date }
 import whichsteps { Event, Progress, Verdict, assess }
 import ./worlds { World, later, plus }
 
@@ -9,7 +10,7 @@ fn last_verdict(world: World, series: Size) -> Verdict {
 }
 
 test "any offered kind counts at either end of the offered window" (seed: u64) {
-  world = World(seed)
+  world = World.each(seed)
   for series, progress in world.assess().progress {
     :open(next) = progress.status else continue
     expect next.earliest >= world.today
@@ -22,7 +23,7 @@ test "any offered kind counts at either end of the offered window" (seed: u64) {
 }
 
 test "an offered event counts wherever it's listed" (seed: u64) {
-  world = World(seed)
+  world = World.each(seed)
   for series, progress in world.assess().progress {
     :open(next) = progress.status else continue
     for kind in next.kinds {
@@ -30,7 +31,13 @@ test "an offered event counts wherever it's listed" (seed: u64) {
         for position in 0..=world.history.size {
           var history = copy world.history
           history.insert(position, Event { kind, date })
-          outcome = assess([world.alternatives[series]], history, date, world.facts).progress[0]
+          outcome = assess(
+            [world.alternatives[series]],
+            history,
+            date,
+            world.facts,
+            world.dates,
+          ).progress[0]
           expect outcome.verdicts[position] is :counts(_)
         }
       }
@@ -66,16 +73,20 @@ test "the day on either side of the window doesn't fill the step" (seed: u64) {
 }
 
 test "nothing counts, or is offered, until a restarted wait is over" (seed: u64) {
-  world = World(seed)
+  world = World.each(seed)
   for index, progress in world.assess().progress {
     series = world.alternatives[index]
-    :open(first) = assess([series], [], world.today, world.facts).progress[0].status else continue
+    first = match World { ..world, history: [] }.assess().progress[index].status {
+      :open(next) => next.step
+      :stuck(step, _) => step
+      :complete | :ended => continue
+    }
 
-    // The first step has no wait of its own, so it can only restart the one that's running.
-    var waiting_step = first.step
+    // In a new attempt, the first step can only restart the wait that's running.
+    var waiting_step = first
     for position, event in world.history {
       :too_early(step, _, true) = progress.verdicts[position] else continue
-      if step != first.step { waiting_step = step }
+      if step != first { waiting_step = step }
       end = plus(event.date, series.steps[waiting_step].min_gap)
       if progress.status is :open(next) { expect next.earliest >= end }
       for other, verdict in progress.verdicts {
@@ -159,7 +170,7 @@ test "no timing of any series' own kinds finishes before the best" (seed: u64, d
 }
 
 test "the order of a history's days doesn't matter" (seed: u64, order_seed: u64) {
-  world = World(seed)
+  world = World.each(seed)
   var dates = Set.of(world.history.map(event => event.date)).keys()
   var rng = random.new(order_seed)
   rng.shuffle(edit dates)
@@ -170,5 +181,52 @@ test "the order of a history's days doesn't matter" (seed: u64, order_seed: u64)
   for series, progress in world.assess().progress {
     expect shuffled.progress[series].verdicts == order.map(position => progress.verdicts[position])
     expect shuffled.progress[series].status == progress.status
+  }
+}
+
+// The plan doesn't foresee today's uncounted events, and the next day has none.
+fn quiet_world_with_waits(seed: u64) -> World {
+  world = World.with_waits(seed)
+  World { ..world, today: later(world.today, 1) }
+}
+
+test "following a plan that looks ahead completes the series on its finish date" (seed: u64) {
+  start = quiet_world_with_waits(seed)
+  for series, progress in start.assess().progress {
+    if progress.status is not :open(_) { continue }
+    outcome = after_plan(start, progress).assess().progress[series]
+    expect outcome.status == :complete and outcome.finish() == progress.finish()
+    expect outcome.lapses == progress.lapses
+  }
+}
+
+// Whether the attempt under way can still finish after its next step is done on `date`.
+fn can_finish_after(world: World, series: Size, step: Size, date: Date) -> Bool {
+  before = world.assess().progress[series]
+  after = world.after(world.alternatives[series].steps[step].kind, date).assess().progress[series]
+  after.verdicts.last() == :counts(step)
+    and after.lapses == before.lapses
+    and after.status is :open(_) | :complete
+}
+
+test "the offer's ends lead to a finish, and no day outside it or of a stuck series does" (
+  seed: u64,
+) {
+  world = quiet_world_with_waits(seed)
+  for series, progress in world.assess().progress {
+    days = world.today.through(later(world.today, 12))
+    if progress.status is :stuck(step, _) {
+      expect not days.any(date => can_finish_after(world, series, step, date))
+    }
+
+    :open(next) = progress.status else continue
+    for date in days + [later(next.earliest, -1), later(next.latest else next.earliest, 1)] {
+      if world.today <= date < next.earliest or date > (next.latest else date) {
+        expect not can_finish_after(world, series, next.step, date)
+      }
+    }
+
+    expect can_finish_after(world, series, next.step, next.earliest)
+    expect can_finish_after(world, series, next.step, next.latest else next.earliest)
   }
 }
