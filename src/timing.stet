@@ -15,27 +15,21 @@ pub type LinkKind =
 // isn't one by the year 9999. No day is before its `floor`, and the first `fixed` of them stay
 // there.
 pub fn soonest_timing(links: [Link], floor: [DayNumber], fixed: Size) -> List<DayNumber>? {
-  period = links.map(link => link.gap.period()).max() else 1
-  var days = copy floor, rounds = 1
+  var search = Search { days: copy floor, causes: List.filled(floor.size, none), fixed }
+  var rounds = 1
   loop {
-    // Links that can't all be kept chase each other to the end of the calendar. But it repeats, so
-    // once the days that broke a link have all moved a whole period, there's nothing new to find.
-    start = copy days
-    culprits = links.filter_map(link => if link.is_broken(start) { link.leader } else { none })
-    if culprits.is_empty() { return days }
-
-    for _ in 0..rounds {
-      match put_off(edit days, links, fixed) {
-        :settled => return days
-        :blocked => return none
-        :moved => {}
-      }
-
-      if culprits.all(culprit => days[culprit] >= start[culprit] + period) { return none }
+    match search.chase(links, rounds) {
+      :settled => return search.days
+      :blocked => return none
+      :moved => {}
     }
 
-    // A culprit whose links are mended stops moving, so choose them again, ever more seldom.
-    rounds = min(rounds * 16, last_day - first_day)
+    // Usually one loop of links does all the pushing, and it's far quicker to follow that alone.
+    if search.chase(search.last_loop(links), most_rounds) is :blocked { return none }
+
+    // A chase can't give up while it watches a day that has settled, so start new ones, ever
+    // longer.
+    rounds = min(rounds * 16, most_rounds)
   }
 }
 
@@ -61,20 +55,58 @@ pub fn last_workable_day(
   low
 }
 
-type Round = settled | moved | blocked
+// No timing has a day before its place in `days`. `causes` has the link that last moved each one.
+type Search { days: List<DayNumber>, causes: List<Link?>, fixed: Size }
 
-// Mends each link in turn, which may break others.
-fn put_off(edit days: List<DayNumber>, links: [Link], fixed: Size) -> Round {
-  var round = Round.settled
-  for link in links {
-    day = link.first_day_for_follower(days[link.leader])
-    if day <= days[link.follower] { continue }
-    if link.follower < fixed or day > last_day { return :blocked }
-    days[link.follower] = day
-    round = :moved
+type Outcome = settled | moved | blocked
+
+// Enough for a day to cross the whole calendar.
+const most_rounds = last_day - first_day
+
+// Links that can't all be kept push each other to the end of the calendar. But that repeats, so
+// once the days that broke a link have all moved a whole period, there's nothing new to find.
+fn Search.chase(edit self, links: [Link], rounds: Size) -> Outcome {
+  start = copy @days
+  watched = links.filter(link => link.is_broken(start))
+  if watched.is_empty() { return :settled }
+
+  period = links.map(link => link.gap.period()).max() else 1
+  for _ in 0..rounds {
+    outcome = @put_off(links)
+    if outcome is not :moved { return outcome }
+    if watched.all(link => @days[link.leader] >= start[link.leader] + period) { return :blocked }
   }
 
-  round
+  :moved
+}
+
+// Mends each link in turn, which may break others.
+fn Search.put_off(edit self, links: [Link]) -> Outcome {
+  var outcome = Outcome.settled
+  for link in links {
+    day = link.first_day_for_follower(@days[link.leader])
+    if day <= @days[link.follower] { continue }
+    if link.follower < @fixed or day > last_day { return :blocked }
+    @days[link.follower] = day
+    @causes[link.follower] = link
+    outcome = :moved
+  }
+
+  outcome
+}
+
+// Traces a broken link back through its causes. If they come round in a loop, returns that loop in
+// the order that it pushes.
+fn Search.last_loop(self, links: [Link]) -> List<Link> {
+  var at = links.first_where(link => link.is_broken(@days))?.leader else return []
+  var causes = copy @causes, trail = List<Link>()
+  while causes[at].take() is some(link) {
+    trail.push(link)
+    at = link.leader
+  }
+
+  start = trail.find_where(link => link.follower == at) else return []
+  trail[start..].reversed()
 }
 
 fn Link.is_broken(self, days: [DayNumber]) -> Bool {

@@ -39,6 +39,20 @@ test "a wait that never fits its deadline has no timing" {
   expect soonest([wait(0, 1, long), deadline(0, 1, short)], [start, start]) is none
 }
 
+test "two waits that each fit at some times may never fit together" {
+  links = [
+    wait(0, 1, :days(31)),
+    wait(0, 2, :months(1)),
+    deadline(0, 2, :days(30)),
+    deadline(0, 1, :months(1)),
+  ]
+
+  floor = List.filled(3, "2027-01-08")
+  expect soonest([links[0], links[3]], floor) is not none
+  expect soonest([links[1], links[2]], floor) is not none
+  expect soonest(links, floor) is none
+}
+
 test "a timing can be more than one cycle of the calendar away" {
   var links = List<Link>()
   for pair in 0..6 {

@@ -80,7 +80,7 @@ pub fn Tracker.advance_to(edit self, date: Date) {
 
 // This is `advance_to` in a form that a claim can call.
 pub fn advanced(take tracker: Tracker, date: Date) -> Tracker? {
-  tracker.advance_to(date) catch _ { return none }
+  tracker.advance_to(date)
   tracker
 }
 

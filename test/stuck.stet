@@ -1,0 +1,44 @@
+// Times series that nobody could finish. The hardest miss by just a day, and have a gap in months,
+// so that every start in the calendar's 400-year cycle has to be ruled out.
+
+import time { Date }
+import whichsteps { Series, Step, assess }
+
+// Each has to take under a second, and takes a small part of that.
+const time_limit = 1s
+
+fn check(series: Series) {
+  began = Clock.monotonic()
+  assessment = assess([series], [], Date { year: 2027, month: 1, day: 8 })
+  taken = Clock.monotonic() - began
+  Console.print("{series.name}: {taken}")
+  if taken > time_limit { panic("that was too slow") }
+  if assessment.progress[0].status != :stuck(0, none) { panic("it should be stuck from the start") }
+}
+
+fn main() {
+  class = Step { kind: "class" }
+  check(
+    Series(
+      "7 months within 6",
+      [class, Step { ..class, min_gap: :months(7) }],
+      time_limit: :months(6),
+    )
+  )
+
+  daily = Step { ..class, min_gap: :days(1), max_gap: :days(1) }
+  check(Series("20,000 days, one too many", List.filled(20_000, daily), time_limit: :days(19_998)))
+  check(Series("20,000 days within 30 years", List.filled(20_000, daily), time_limit: :years(30)))
+
+  late = Step { ..daily, waits: [:from_step(0, :days(50))] }
+  check(Series("50 steps, a day short", List.filled(49, daily) + [late], time_limit: :years(1)))
+
+  monthly = Step { ..class, min_gap: :months(1), max_gap: :months(2) }
+  check(Series("50 months within 4 years", List.filled(50, monthly), time_limit: :years(4)))
+  months = List.filled(24, monthly)
+  short = Step { ..class, max_gap: :months(1), waits: [:from_step(23, :days(32))] }
+  check(Series("a day short, among 48 months", months + [short] + months))
+
+  year_and_day = [class, Step { ..class, min_gap: :years(1) }] + List.filled(47, class) + [daily]
+  check(Series("a year and a day, within a year", year_and_day, time_limit: :years(1)))
+}
