@@ -2,10 +2,11 @@
 
 import time { Date }
 import ./src/plan { as_counted }
-import ./src/rules { is_completion }
-import ./src/soonest { plan_is_soonest }
+import ./src/progress { due_window, judge, looks_ahead }
+import ./src/rules { finishes_from, keeps_ahead }
 import ./src/subject { Subject }
-import ./whichsteps { Counted, Event, Series, assess }
+import ./src/tracker { Window }
+import ./whichsteps { Counted, Event, Progress, Series, assess }
 
 // No series can finish before the one that's picked, however its remaining steps are timed, if
 // they're done with their own kinds. A best series with no finish date was skipped altogether.
@@ -16,18 +17,18 @@ pub proof fn best_cannot_be_beaten(
   facts: [Text],
   dates: Map<Text, Date>,
   other: Size,
-  rest: [Counted],
+  rest: List<Counted>,
 ) {
   require other < alternatives.size
   require assess(alternatives, history, today, facts, dates) returns found
-    and found.progress[other].status is :open(next)
-    and is_completion(
+    and due_window(alternatives[other], history, today, Subject { facts, dates }) is some(window)
+    and finishes_from(
       alternatives[other],
       Subject { facts, dates },
       found.progress[other].counted,
+      window.earliest,
       rest,
     )
-    and every entry in rest { entry.date >= next.earliest }
 
   claim assess(alternatives, history, today, facts, dates).best() is some(best)
     and rest.last() is some(last)
@@ -38,13 +39,31 @@ pub proof fn best_cannot_be_beaten(
     }
 
   progress = assess(alternatives, history, today, facts, dates).progress[other]
-  :open(offer) = progress.status else return
-  plan_is_soonest(
+  subject = Subject { facts, dates }
+  prove judge(alternatives[other], history, today, subject) returns _
+  prove progress == judge(alternatives[other], history, today, subject)
+  due = due_window(alternatives[other], history, today, subject) else return
+  prove looks_ahead(
+    progress.status,
+    progress.plan,
     alternatives[other],
-    Subject { facts, dates },
+    subject,
     progress.counted,
-    offer.earliest,
-    as_counted(progress.plan),
-    rest,
+    due,
   )
+  plan_is_soonest(progress, alternatives[other], subject, due, rest)
+  prove progress.finish() is some(own) and own <= rest[rest.size - 1].date
+}
+
+proof fn plan_is_soonest(
+  progress: Progress,
+  series: Series,
+  subject: Subject,
+  window: Window,
+  rest: List<Counted>,
+) {
+  require looks_ahead(progress.status, progress.plan, series, subject, progress.counted, window)
+  require finishes_from(series, subject, progress.counted, window.earliest, rest)
+
+  claim progress.status is :open(_) and keeps_ahead(as_counted(progress.plan), rest)
 }

@@ -56,9 +56,14 @@ pub fn assess(
   claim never panics except ["deep recursion"]
   claim terminates
 
+  // Any date that a series names has to be given.
+  spec lacks_date =
+    alternatives.any(alternative => Subject { facts, dates }.lacks_date_for(alternative))
+  claim (fails MissingDate { .. }) == lacks_date
+
   // No series is judged on an event that's still to come.
   claim (fails FutureEvent { .. })
-    == (not alternatives.is_empty() and history.any(event => event.date > today))
+    == (not lacks_date and not alternatives.is_empty() and history.any(event => event.date > today))
 
   // So each of judge's claims holds for each series.
   claim if succeeds {
@@ -68,8 +73,7 @@ pub fn assess(
   }
 
   given = Subject { facts, dates }
-  for alternative in alternatives { given.check_dates(alternative) }
-
+  given.check_dates(alternatives)
   Assessment {
     progress: alternatives.map(alternative => judge(alternative, history, today, given)),
   }

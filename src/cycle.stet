@@ -1,4 +1,5 @@
-// Proves that comparing two gaps from the 1st of each month of one calendar cycle is enough.
+// Proves that gaps repeat with the calendar's cycle, so that comparing two from the 1st of each
+// month of one cycle is enough.
 
 part of gap
 
@@ -95,4 +96,36 @@ proof fn days_fit_in_run(gap: Gap, other: Gap, month: Int, days: Int, months: In
   runs_repeat(month, months)
   from_first(early)
   if other.after(first_of(early)) is some(end) { day_in_month(end) }
+}
+
+// Whether starting `period` days later always ends the gap just as many days later.
+pub spec fn Gap.repeats_after(self, period: Int) -> Bool {
+  period == days_in_cycle or period == @period()
+}
+
+pub proof fn reach_repeats(gap: Gap, start: DayNumber, period: Int) {
+  require gap.repeats_after(period), start + period <= last_day
+
+  claim gap.reach(start + period) == min(gap.reach(start) + period, last_day + 1)
+
+  if gap.length() is :days(_) { return }
+  date = time.date_of_epoch_day(start)
+  past_the_last_cycle(date)
+  later = a_cycle_later(date)
+  prove time.date_of_epoch_day(start + period) == later
+  end = gap.after(date) else return
+  past_the_last_cycle(end)
+  if end.year + years_in_cycle <= 9999 { prove gap.after(later) == a_cycle_later(end) }
+}
+
+proof fn past_the_last_cycle(date: Date) {
+  claim (date.year + years_in_cycle > 9999) == (time.epoch_day(date) + days_in_cycle > last_day)
+}
+
+spec fn a_cycle_later(date: Date) -> Date {
+  require date.year + years_in_cycle <= 9999
+
+  claim time.epoch_day(result) == time.epoch_day(date) + days_in_cycle
+
+  Date { ..date, year: date.year + years_in_cycle }
 }

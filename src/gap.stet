@@ -46,6 +46,8 @@ pub fn Gap.after(self, start: Date) -> Date? {
 
 // This is `after` for day numbers. An end past the year 9999 is the day after `last_day`.
 pub fn Gap.end_day(self, start: DayNumber) -> Int {
+  claim result == @reach(start)
+
   match @length() {
     :days(count) => min(start + count, last_day + 1)
     :months(count) => {
@@ -57,6 +59,9 @@ pub fn Gap.end_day(self, start: DayNumber) -> Int {
 
 // The first day from which this gap lasts until `end`, or longer.
 pub fn Gap.first_start(self, end: DayNumber) -> Int {
+  claim first_day <= result <= end
+  claim every start: DayNumber { (start >= result) == (@reach(start) >= end) }
+
   match @length() {
     :days(count) => max(end - count, first_day)
     :months(count) => {
@@ -107,6 +112,16 @@ pub spec fn Gap.fits_within(self, other: Gap, start: Date) -> Bool {
   if other.after(start) is some(latest) { @after(start) is some(end) and end <= latest }
 }
 
+// The number of the day that the gap ends on, or of the day after `last_day` if that's sooner.
+pub spec fn Gap.reach(self, start: DayNumber) -> Int {
+  opaque
+
+  claim start <= result <= last_day + 1
+
+  end = @after(time.date_of_epoch_day(start)) else return last_day + 1
+  time.epoch_day(end)
+}
+
 // Whether `date` is at least this long after `start`.
 pub spec fn Gap.has_passed(self, start: Date, date: Date) -> Bool { @overrun(start, date) >= 0 }
 
@@ -135,4 +150,13 @@ pub proof fn later_start_ends_later(gap: Gap, start: Date) {
       if earlier <= start and gap.has_passed(start, date) { gap.has_passed(earlier, date) }
     }
   }
+}
+
+pub proof fn reach_agrees_with_dates(gap: Gap, start: Date, date: Date) {
+  claim gap.has_passed(start, date) == (gap.reach(start.day_number()) <= date.day_number())
+  claim gap.is_exceeded(start, date) == (gap.reach(start.day_number()) < date.day_number())
+}
+
+pub proof fn later_start_reaches_further(gap: Gap, start: DayNumber, later: DayNumber) {
+  claim if start <= later { gap.reach(start) <= gap.reach(later) }
 }

@@ -142,4 +142,38 @@ proof fn recording_keeps_alike(
   }
 
   prove first_unfilled(a_after.counted) == first_unfilled(b_after.counted)
+
+  if a.verdict_for(event) is :counts(_)
+      and a_after.stage is :due(a_window)
+      and b_after.stage is :due(b_window) {
+    prove a_window.step == b_window.step
+    same_waits_end_together(
+      a.series.steps[a_window.step],
+      a.subject,
+      a_after.counted,
+      b_after.counted,
+      at,
+      a_window.earliest,
+      b_window.earliest,
+    )
+    prove a_window.latest == b_window.latest
+  }
+}
+
+proof fn same_waits_end_together(
+  step: Step,
+  subject: Subject,
+  a: [Counted],
+  b: [Counted],
+  at: Size,
+  a_end: Date,
+  b_end: Date,
+) {
+  require have_same_entries(a, b, at)
+  require is_end_of_waits(step, subject, a, a_end), is_end_of_waits(step, subject, b, b_end)
+
+  claim a_end == b_end
+
+  sooner_starts_end_sooner(step, subject, a, b, b_end)
+  sooner_starts_end_sooner(step, subject, b, a, a_end)
 }

@@ -28,9 +28,42 @@ pub proof fn offer_is_honored(
     earlier.status is :open(offer) and later.verdicts[at] == :counts(offer.step)
   }
 
+  window = due_window(series, history, today, subject) else return
+  prove window.invites(series, event)
+  timely_event_counts(series, history, today, subject, event, at, extended)
+}
+
+// So does any that meets its step's waits and deadline, even outside the offer or in a stuck
+// series.
+pub proof fn timely_event_counts(
+  series: Series,
+  history: [Event],
+  today: Date,
+  subject: Subject,
+  event: Event,
+  at: Size,
+  extended: [Event],
+) {
+  require at <= history.size, extended == history[..at] + [event] + history[at..]
+  require judge(series, history, today, subject) returns _
+  require due_window(series, history, today, subject) is some(window)
+    and window.invites(series, event)
+  require judge(series, extended, event.date, subject) returns _
+
+  spec earlier = judge(series, history, today, subject)
+  spec later = judge(series, extended, event.date, subject)
+
+  claim later.verdicts[at] is :counts(_)
+
+  // If it's listed last, it fills the step that was due, and not an earlier one of the same day.
+  claim if at == history.size {
+    due_window(series, history, today, subject) is some(offer)
+      and later.verdicts[at] == :counts(offer.step)
+  }
+
   short = replay_of(series, history, subject) else return
   long = replay_of(series, extended, subject) else return
-  :open(offered) = earlier.status else return
+  offered = due_window(series, history, today, subject) else return
   prove is_insertion(history, at, extended) and extended[at] == event
   prove earlier.reports(short.tracker, today) and later.reports(long.tracker, event.date)
   prove advanced(long.tracker, event.date) is not none
@@ -41,8 +74,8 @@ pub proof fn offer_is_honored(
   prove long.order[..extended.size] == long.order
 }
 
-// No day before the offered window would count. The event is too early, and its verdict says
-// whether it restarted the wait.
+// Until its step's waits are over, and through its deadline, the event is too early. Its verdict
+// says whether it restarted the wait, and if it didn't, nothing changes.
 pub proof fn early_event_is_reported(
   series: Series,
   history: [Event],
@@ -52,58 +85,100 @@ pub proof fn early_event_is_reported(
   extended: [Event],
 ) {
   require extended == history + [event]
-  require judge(series, history, today, subject) returns before
-    and before.status is :open(next)
-    and next.kinds.has(event.kind)
-    and today <= event.date < next.earliest
+  require judge(series, history, today, subject) returns _
+  require due_window(series, history, today, subject) is some(window)
+    and window.suits(series, event)
+    and today <= event.date < window.earliest
+    and not window.has_closed_by(event.date)
   require judge(series, extended, event.date, subject) returns _
 
   spec earlier = judge(series, history, today, subject)
   spec later = judge(series, extended, event.date, subject)
 
-  claim earlier.status is :open(offer)
+  claim due_window(series, history, today, subject) is some(offer)
     and later.verdicts[history.size] is :too_early(step, earliest, restarted_wait)
     and step == offer.step
     and earliest == offer.earliest
     and restarted_wait == earlier.is_restarted_by(event, series, offer)
     and if restarted_wait {
-      later.waits_from(event.date, series, earlier, offer)
+      later.waits_from(
+        due_window(series, extended, event.date, subject),
+        event.date,
+        series,
+        earlier,
+        offer,
+      )
     } else {
       later.status == earlier.status
     }
 
   added_event_is_judged_last(series, history, today, subject, event, extended)
+  due = due_window(series, history, today, subject) else return
+  if earlier.is_restarted_by(event, series, due) { return }
+  prove due_window(series, extended, event.date, subject) == due
+    and later.counted == earlier.counted
+  status_follows_from_window(earlier, later, series, subject, due)
 }
 
-// The step whose minimum gap holds back the offer. For a new attempt, that's the missed one.
-spec fn Progress.waiting_step(self, offer: NextStep) -> Size {
+proof fn status_follows_from_window(
+  a: Progress,
+  b: Progress,
+  series: Series,
+  subject: Subject,
+  window: Window,
+) {
+  require looks_ahead(a.status, a.plan, series, subject, a.counted, window)
+  require looks_ahead(b.status, b.plan, series, subject, a.counted, window)
+
+  claim a.status == b.status
+
+  if a.status is :open(_) {
+    prove finishes_from(series, subject, a.counted, window.earliest, as_counted(a.plan))
+    prove b.status is :open(_) and keeps_ahead(as_counted(b.plan), as_counted(a.plan))
+  }
+
+  if b.status is :open(_) {
+    prove finishes_from(series, subject, a.counted, window.earliest, as_counted(b.plan))
+    prove a.status is :open(_) and keeps_ahead(as_counted(a.plan), as_counted(b.plan))
+  }
+}
+
+// The step whose minimum gap an early event may restart. For a new attempt, that's the missed one.
+spec fn Progress.waiting_step(self, offer: Window) -> Size {
   if @counted.is_empty() and @lapses.last() is some(missed) { missed.step } else { offer.step }
 }
 
-spec fn Progress.is_restarted_by(self, event: Event, series: Series, offer: NextStep) -> Bool {
+spec fn Progress.is_restarted_by(self, event: Event, series: Series, offer: Window) -> Bool {
   step = series.steps.get(@waiting_step(offer)) else return false
-  if @counted.is_empty() { is_suitable(step, event.kind) } else { step.if_early is :restart_wait }
+  if @counted.is_empty() and not @lapses.is_empty() {
+    is_suitable(step, event.kind)
+  } else {
+    step.if_early is :restart_wait
+  }
 }
 
-// Whether the wait for `earlier`'s offer now runs from `start`. If that leaves it no day, it has
-// lapsed, and any new attempt waits for it.
+// Whether the minimum gap for `earlier`'s window runs from `start` in the one that's due `now`. If
+// that took away its last day, it has lapsed, and any new attempt waits for it.
 spec fn Progress.waits_from(
   self,
+  now: Window?,
   start: Date,
   series: Series,
   earlier: Progress,
-  offer: NextStep,
+  offer: Window,
 ) -> Bool {
-  earliest = series.steps.get(earlier.waiting_step(offer))?.min_gap.after(start) else return false
-  if offer.latest is some(latest) and earliest > latest {
+  restart_end =
+    series.steps.get(earlier.waiting_step(offer))?.min_gap.after(start) else return false
+  earliest = max(offer.earliest, restart_end)
+  if offer.latest is some(latest) and offer.has_a_day() and earliest > latest {
     return @lapses == earlier.lapses + [Lapse { step: offer.step, earliest, latest }]
-      and if @status is :open(next) { next.earliest == earliest and next.latest is none }
+      and if now is some(next) { next.earliest == earliest and next.latest is none }
   }
 
-  @status == :open(NextStep { ..offer, earliest }) and @lapses == earlier.lapses
+  now == Window { ..offer, earliest, restart_end } and @lapses == earlier.lapses
 }
 
-// After the offered window, the event is too late. It can only count by beginning a new attempt.
+// After its step's deadline, the event is too late, unless it's taken for a new attempt's first.
 pub proof fn late_event_is_reported(
   series: Series,
   history: [Event],
@@ -113,22 +188,30 @@ pub proof fn late_event_is_reported(
   extended: [Event],
 ) {
   require extended == history + [event]
-  require judge(series, history, today, subject) returns before
-    and before.status is :open(next)
-    and next.kinds.has(event.kind)
-    and event.date > (next.latest else event.date)
+  require judge(series, history, today, subject) returns _
+  require due_window(series, history, today, subject) is some(window)
+    and window.suits(series, event)
+    and window.has_closed_by(event.date)
   require judge(series, extended, event.date, subject) returns _
 
   spec later = judge(series, extended, event.date, subject)
 
-  claim judge(series, history, today, subject).status is :open(offer)
-    and offer.latest is some(latest)
-    and match later.verdicts[history.size] {
-      :counts(_) => series.if_late is :start_over and later.counted.size == 1
-      else => later.verdicts[history.size] == :too_late(offer.step, latest)
-    }
+  claim due_window(series, history, today, subject) is some(offer)
+    and later.has_missed(offer, history.size, series)
 
   added_event_is_judged_last(series, history, today, subject, event, extended)
+}
+
+// A new attempt is only held back if the missed step had no day, and its wait had restarted.
+spec fn Progress.has_missed(self, offer: Window, position: Int, series: Series) -> Bool {
+  latest = offer.latest else return false
+  verdict = @verdicts.get(position) else return false
+  match verdict {
+    :counts(_) => series.if_late is :start_over and @counted.size == 1
+    :too_early(_, earliest, _) =>
+      series.if_late is :start_over and offer.restart_end == earliest and not offer.has_a_day()
+    else => verdict == :too_late(offer.step, latest)
+  }
 }
 
 // If the event isn't invited, the second call reaches the first call's tracker, and then records
@@ -148,14 +231,21 @@ proof fn added_event_is_judged_last(
   spec earlier = judge(series, history, today, subject)
   spec later = judge(series, extended, event.date, subject)
 
-  claim if earlier.status is :open(offer)
-      and offer.kinds.has(event.kind)
-      and not offer.invites(event) {
-    later.turns_away(event, history.size, series, earlier, offer)
+  claim if due_window(series, history, today, subject) is some(offer)
+      and offer.suits(series, event)
+      and not offer.invites(series, event) {
+    later.turns_away(
+      due_window(series, extended, event.date, subject),
+      event,
+      history.size,
+      series,
+      earlier,
+      offer,
+    )
   }
 
-  :open(offered) = earlier.status else return
-  if not offered.kinds.has(event.kind) or offered.invites(event) { return }
+  offered = due_window(series, history, today, subject) else return
+  if not offered.suits(series, event) or offered.invites(series, event) { return }
   short = replay_of(series, history, subject) else return
   long = replay_of(series, extended, subject) else return
   at = history.size
@@ -177,26 +267,22 @@ proof fn added_event_is_judged_last(
 // The claims about an early and a late event together, for the one at `position`.
 spec fn Progress.turns_away(
   self,
+  now: Window?,
   event: Event,
   position: Int,
   series: Series,
   earlier: Progress,
-  offer: NextStep,
+  offer: Window,
 ) -> Bool {
-  verdict = @verdicts.get(position) else return false
-  if event.date < offer.earliest {
-    restarts = earlier.is_restarted_by(event, series, offer)
-    return verdict == :too_early(offer.step, offer.earliest, restarts)
-      and if restarts {
-        @waits_from(event.date, series, earlier, offer)
-      } else {
-        @status == :open(offer)
-      }
-  }
+  if offer.has_closed_by(event.date) { return @has_missed(offer, position, series) }
 
-  latest = offer.latest else return false
-  verdict == :too_late(offer.step, latest)
-    or (verdict is :counts(_) and series.if_late is :start_over and @counted.size == 1)
+  restarts = earlier.is_restarted_by(event, series, offer)
+  @verdicts.get(position) == :too_early(offer.step, offer.earliest, restarts)
+    and if restarts {
+      @waits_from(now, event.date, series, earlier, offer)
+    } else {
+      now == offer and have_same_entries(earlier.counted, @counted, position)
+    }
 }
 
 // `tracker` is where the first call ended. The second call had `reached` the same, advanced to
@@ -207,15 +293,18 @@ proof fn tracker_turns_away(
   before: Tracker,
   after: Tracker,
   today: Date,
-  offer: NextStep,
+  offer: Window,
   event: Event,
   position: Size,
   earlier: Progress,
   later: Progress,
 ) {
   require earlier.reports(tracker, today), advanced(tracker, today) is not none
-  require earlier.status == :open(offer), today <= event.date
-  require offer.kinds.has(event.kind), not offer.invites(event), position < later.verdicts.size
+  require advanced(tracker, today) is some(now) and window_of(now, today) == offer,
+    today <= event.date
+  require offer.suits(tracker.series, event),
+    not offer.invites(tracker.series, event),
+    position < later.verdicts.size
   require reached.is_sound(), are_alike(tracker, reached, position)
   require identical(advanced(reached, event.date), some(before))
   require is_recording(before, event, position, after)
@@ -223,18 +312,26 @@ proof fn tracker_turns_away(
   require advanced(after, event.date) is not none, later.reports(after, event.date)
   require marks_exactly(later.verdicts, later.counted)
 
-  claim later.turns_away(event, position, tracker.series, earlier, offer)
+  claim advanced(after, event.date) is some(last)
+    and later.turns_away(
+      window_of(last, event.date),
+      event,
+      position,
+      tracker.series,
+      earlier,
+      offer,
+    )
 
   offering = advanced(tracker, today) else return
   prove identical(advanced(after, event.date), some(after))
-  if event.date < offer.earliest {
+  if not offer.has_closed_by(event.date) {
     advance_keeps_alike(tracker, reached, position, today, event.date)
     prove are_alike(offering, before, position)
     prove before.waiting_step() == earlier.waiting_step(offer)
     prove before.verdict_for(event) is :too_early(_, _, _)
   } else {
     prove identical(offering, tracker)
-    prove before.verdict_for(event) is :too_late(_, _) | :counts(_)
+    prove before.verdict_for(event) is not :extra(_)
   }
 }
 
@@ -253,15 +350,16 @@ spec fn answers_offer(
   long: Replay,
   turn: Size,
   today: Date,
-  offer: NextStep,
+  offer: Window,
 ) -> Bool {
   is_insertion(history, at, extended)
     and short.is_replay_of(series, subject, history)
     and long.is_replay_of(series, subject, extended)
+    and identical(short.tracker.series, series)
     and long.order.get(turn) == at
     and (every event in history { event.date <= today })
     and today <= extended[at].date
-    and offer.kinds.has(extended[at].kind)
+    and offer.suits(series, extended[at])
 }
 
 proof fn invited_event_counts(
@@ -274,11 +372,11 @@ proof fn invited_event_counts(
   long: Replay,
   turn: Size,
   today: Date,
-  offer: NextStep,
+  offer: Window,
 ) {
   require answers_offer(series, subject, history, extended, at, short, long, turn, today, offer)
-  require advanced(short.tracker, today) is some(offering) and offer.is_open_in(offering, today)
-  require offer.invites(extended[at])
+  require advanced(short.tracker, today) is some(offering) and window_of(offering, today) == offer
+  require offer.invites(series, extended[at])
 
   claim long.judged[turn] is :counts(step) and if at == history.size { step == offer.step }
 
@@ -288,15 +386,22 @@ proof fn invited_event_counts(
   a = replayed(series, subject, history, short.order[..turn]) else return
   b = replayed(series, subject, extended, long.order[..turn]) else return
   before = advanced(b, event.date) else return
+  offering = advanced(short.tracker, today) else return
+  prove long.judged[turn] == before.verdict_for(event)
   if turn == history.size {
     prove short.order[..turn] == short.order
     advance_keeps_alike(a, b, at, today, event.date)
+    prove are_alike(offering, before, at)
+    prove before.would_count(event)
     return
   }
 
   // If the event comes before some that are left, either it counts or none of them does.
   if before.would_count(event) and at < history.size { return }
   rest_changes_no_offer(series, subject, history, extended, at, short, long, turn, today, offer)
+  prove is_open_on(offering, today)
+  prove are_alike(offering, before, at)
+  prove before.would_count(event)
 }
 
 proof fn uninvited_event_is_last(
@@ -308,13 +413,13 @@ proof fn uninvited_event_is_last(
   long: Replay,
   turn: Size,
   today: Date,
-  offer: NextStep,
+  offer: Window,
 ) {
   require answers_offer(
     series, subject, history, extended, history.size, short, long, turn, today, offer,
   )
-  require advanced(short.tracker, today) is some(offering) and offer.is_open_in(offering, today)
-  require not offer.invites(extended[history.size])
+  require advanced(short.tracker, today) is some(offering) and window_of(offering, today) == offer
+  require not offer.invites(series, extended[history.size])
 
   claim turn == history.size
 
@@ -340,7 +445,7 @@ proof fn rest_changes_no_offer(
   long: Replay,
   turn: Size,
   today: Date,
-  offer: NextStep,
+  offer: Window,
 ) {
   require answers_offer(series, subject, history, extended, at, short, long, turn, today, offer)
   require advanced(short.tracker, today) is not none, turn < history.size
@@ -413,11 +518,9 @@ proof fn idle_turns_open_nothing(
   turn = end - 1
   idle_turns_open_nothing(series, subject, history, run, start, turn, idle, date)
   turn_is_taken(series, subject, history, run.order, run.judged, turn)
-  replay_has_begun_waiting(series, subject, history, run, turn, date)
   previous = replayed(series, subject, history, run.order[..turn]) else return
   before = advanced(previous, date) else return
   after = replayed(series, subject, history, run.order[..end]) else return
-  recording_begins_waiting(before, history[run.order[turn]], run.order[turn], after)
   prove if is_open_on(idle, date) { identical(after, idle) } else { not is_open_on(after, date) }
 }
 
@@ -477,8 +580,9 @@ proof fn recording_keeps_count(
   prove identical(before, previous)
 }
 
-// Whether the event counts, and the next step's wait runs from its date.
+// Whether the event counts, and the next step's gaps run from its date.
 spec fn has_just_counted(tracker: Tracker, position: Size, step: Size, date: Date) -> Bool {
   (any entry in tracker.counted { entry.event == position and entry.step == step })
-    and if tracker.stage is :due(window) { tracker.opens_after(window, date) }
+    and tracker.counted.last()?.date == date
+    and tracker.is_sound()
 }

@@ -6,15 +6,17 @@ import time { Date }
 import ./backlog { Backlog }
 import ./condition { only_kinds_matter }
 import ./gap { later_start_ends_later }
-import ./plan { Outlook, Planned, as_counted, look_ahead }
+import ./plan { Outlook, Planned, as_counted, is_last_start, is_outlook, is_plan, look_ahead }
 import ./rules {
   are_separate_events, deadline, first_step_is_behind, first_unfilled, is_excused, is_suitable,
   follows_series, is_completion, is_finished, is_next_step, lists_skipped, marks_exactly,
-  steps_rise, wastes_no_day,
+  steps_rise, are_waits_over, dates_rise, finishes_from, is_end_of_waits, keeps_ahead,
+  waits_stay_over,
 }
-import ./series { Series }
+import ./series { Series, Step }
+import ./soonest { sooner_starts_end_sooner }
 import ./subject { MissingDate, Subject }
-import ./tracker { Counted, Event, Lapse, PastYear9999, Tracker, Verdict, advanced }
+import ./tracker { Counted, Event, Lapse, PastYear9999, Tracker, Verdict, Window, advanced }
 
 // Where a subject stands in one series.
 pub data Progress {
@@ -60,6 +62,7 @@ pub fn judge(
   subject: Subject = Subject {},
 ) -> Progress fails FutureEvent | MissingDate | PastYear9999 {
   claim (fails FutureEvent { .. }) == history.any(event => event.date > today)
+  claim if fails MissingDate { .. } { subject.lacks_date_for(series) }
   claim never panics except ["deep recursion"]
   claim if succeeds { result.series == series.name }
 
@@ -83,12 +86,18 @@ pub fn judge(
       and reports_each(result.verdicts, run.order, run.judged)
   }
 
-  // An offer is for the next step, names all of its kinds, and has a day that's still to come.
-  claim if succeeds and result.status is :open(next) {
-    is_next_step(series, subject, result.counted, next.step)
-      and next.kinds == [series.steps[next.step].kind] + series.steps[next.step].substitutes
-      and today <= next.earliest <= (next.latest else next.earliest)
-      and next.latest == deadline(series, result.counted, next.step)
+  // If a step is due, the plan and the offer look ahead from the days on which it would count.
+  // waits.stet says when the first of those is.
+  claim if succeeds {
+    if due_window(series, history, today, subject) is some(window) {
+      is_next_step(series, subject, result.counted, window.step)
+        and today <= window.earliest
+        and today <= (window.latest else today)
+        and window.latest == deadline(series, result.counted, window.step)
+        and looks_ahead(result.status, result.plan, series, subject, result.counted, window)
+    } else {
+      result.status is :complete | :ended and result.plan.is_empty()
+    }
   }
 
   // A series only ends if it's defined to, and its next step has no day left before its deadline.
@@ -100,22 +109,10 @@ pub fn judge(
       and max(today, lapse.earliest) > lapse.latest
   }
 
-  // The plan begins with the offer, and finishes the series without breaking a rule or losing a
-  // day.
-  claim if succeeds {
-    if result.status is :open(next) {
-      is_completion(series, subject, result.counted, as_counted(result.plan))
-        and wastes_no_day(series, next.earliest, as_counted(result.plan))
-        and result.plan[0].step == next.step
-    } else {
-      result.plan.is_empty()
-    }
-  }
-
   // The finish is the date of the last step, done or planned.
   claim if succeeds {
     result.finish()
-      == if result.status is :ended {
+      == if result.status is :stuck(_, _) | :ended {
         none
       } else {
         (result.counted + as_counted(result.plan)).last()?.date
@@ -178,6 +175,7 @@ type Replay { order: List<Size>, judged: List<Verdict>, tracker: Tracker }
 fn replay(series: Series, history: [Event], subject: Subject) -> Replay {
   // Each event is judged once, in its turn, as things stood then.
   claim if succeeds { result.is_replay_of(series, subject, history) }
+  claim if fails MissingDate { .. } { subject.lacks_date_for(series) }
 
   claim if succeeds {
     identical(result.tracker.series, series)
@@ -231,6 +229,25 @@ fn replay(series: Series, history: [Event], subject: Subject) -> Replay {
 }
 
 fn status_and_plan(tracker: Tracker, today: Date) -> (Status, List<Planned>) {
+  proved require tracker.is_sound()
+  proved require if tracker.stage is :due(window) { not window.has_closed_by(today) }
+
+  claim if fails MissingDate { .. } { tracker.subject.lacks_date_for(tracker.series) }
+  claim if succeeds {
+    match tracker.stage {
+      :due(window) => looks_ahead(
+        result.0,
+        result.1,
+        tracker.series,
+        tracker.subject,
+        tracker.counted,
+        window.from(today),
+      )
+      :complete => result.0 is :complete and result.1.is_empty()
+      :ended => result.0 is :ended and result.1.is_empty()
+    }
+  }
+
   window = match tracker.stage {
     :due(window) => window
     :complete => return (:complete, [])
@@ -238,8 +255,56 @@ fn status_and_plan(tracker: Tracker, today: Date) -> (Status, List<Planned>) {
   }
 
   step = window.step
-  ahead = look_ahead(tracker.series, tracker.subject, tracker.counted, window, today)
+  proof waits_stay_over(
+    tracker.series.steps[step],
+    tracker.subject,
+    tracker.counted,
+    window.earliest,
+    window.from(today).earliest,
+  )
+  ahead = look_ahead(tracker.series, tracker.subject, tracker.counted, window.from(today))
   Outlook { plan, latest } = take ahead else return (:stuck(step, window.latest), [])
   kinds = tracker.series.steps[step].kinds()
   (:open(NextStep { step, kinds, earliest: plan[0].date, latest }), plan)
+}
+
+// The series is stuck if no timing finishes from `window`. Otherwise the plan is the soonest that
+// does, and the offer runs from its first date through the last date that any begins on.
+pub spec fn looks_ahead(
+  status: Status,
+  plan: [Planned],
+  series: Series,
+  subject: Subject,
+  counted: [Counted],
+  window: Window,
+) -> Bool {
+  opaque
+
+  claim if result {
+    if status is :open(next) {
+      next.step == window.step
+        and plan.first()?.date == next.earliest
+        and window.earliest <= next.earliest
+        and (if window.latest is some(latest) { next.latest is some(last) and last <= latest })
+        and series.steps.get(next.step) is some(step)
+        and next.kinds == [step.kind] + step.substitutes
+    } else {
+      status is :stuck(_, _) and plan.is_empty()
+    }
+  }
+
+  match status {
+    :open(next) => next.step == window.step
+      and series.steps.get(next.step) is some(step)
+      and next.kinds == [step.kind] + step.substitutes
+      and plan.first()?.date == next.earliest
+      and next.earliest <= (next.latest else next.earliest)
+      and is_plan(as_counted(plan), series, subject, counted, window)
+      and is_last_start(next.latest, series, subject, counted, window)
+    :stuck(step, latest) => step == window.step
+      and latest == window.latest
+      and plan.is_empty()
+      and is_outlook(none, series, subject, counted, window)
+    :complete | :ended => false
+  }
 }

@@ -11,6 +11,16 @@ spec fn replay_of(series: Series, history: [Event], subject: Subject) -> Replay?
   tried_replay(series, history, subject)
 }
 
+// The step that's due today, and the days from then on on which it would count.
+pub spec fn due_window(series: Series, history: [Event], today: Date, subject: Subject) -> Window? {
+  window_of(try advanced((try replay_of(series, history, subject)).tracker, today), today)
+}
+
+spec fn window_of(tracker: Tracker, today: Date) -> Window? {
+  :due(window) = tracker.stage else return none
+  window.from(today)
+}
+
 fn tried_replay(series: Series, history: [Event], subject: Subject) -> Replay? {
   replay(series, history, subject) catch _ { none }
 }
@@ -131,21 +141,10 @@ spec fn Progress.reports(self, tracker: Tracker, today: Date) -> Bool {
     and @counted == now.counted
     and @lapses == now.lapses
     and match @status {
-      :open(next) => next.is_open_in(now, today)
-      :stuck(step, latest) =>
-        now.stage is :due(window) and window.step == step and window.latest == latest
+      :open(_) | :stuck(_, _) => now.stage is :due(_)
       :complete => now.stage is :complete
       :ended => now.stage is :ended
     }
-}
-
-spec fn NextStep.is_open_in(self, tracker: Tracker, today: Date) -> Bool {
-  :due(window) = tracker.stage else return false
-  step = tracker.series.steps.get(window.step) else return false
-  @step == window.step
-    and @earliest == max(window.earliest, today)
-    and @latest == window.latest
-    and @kinds == [step.kind] + step.substitutes
 }
 
 // Whether `after` is what recording the event made of `before`, which had advanced to its date.

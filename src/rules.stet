@@ -2,7 +2,7 @@
 // here is compiled.
 
 import time { Date }
-import ./series { Series, Step }
+import ./series { Series, Step, Wait }
 import ./subject { Subject }
 import ./tracker { Counted, Event, Verdict }
 
@@ -31,7 +31,7 @@ pub spec fn follows_series(series: Series, subject: Subject, counted: [Counted])
   follows_series(series, subject, earlier)
     and is_next_step(series, subject, earlier, last.step)
     and is_suitable(series.steps[last.step], last.kind)
-    and is_on_time(series.steps[last.step], earlier, last.date)
+    and is_on_time(series, subject, series.steps[last.step], earlier, last.date)
 }
 
 // Whether `step` comes after all that have been filled, with only excused steps in between, and
@@ -62,10 +62,25 @@ pub spec fn is_completion(
     and every entry in rest { series.steps.get(entry.step)?.kind == entry.kind }
 }
 
-// Whether the first of `rest` is on `start`, and each other is on the day that its wait ends.
-pub spec fn wastes_no_day(series: Series, start: Date, rest: [Counted]) -> Bool {
-  rest.first()?.date == start and every index in 1..rest.size {
-    series.steps.get(rest[index].step)?.min_gap.after(rest[index - 1].date) == rest[index].date
+// Whether `rest` is such a completion, and begins no sooner than `start`.
+pub spec fn finishes_from(
+  series: Series,
+  subject: Subject,
+  counted: [Counted],
+  start: Date,
+  rest: [Counted],
+) -> Bool {
+  is_completion(series, subject, counted, rest)
+    and rest.first() is some(first)
+    and first.date >= start
+}
+
+// Whether the two have the same steps and kinds, and `own` does none of them later.
+pub spec fn keeps_ahead(own: [Counted], rival: [Counted]) -> Bool {
+  own.size == rival.size and every index, entry in own {
+    entry.step == rival[index].step
+      and entry.kind == rival[index].kind
+      and entry.date <= rival[index].date
   }
 }
 
@@ -95,15 +110,50 @@ pub spec fn is_suitable(step: Step, kind: Text) -> Bool {
   kind == step.kind or any substitute in step.substitutes { kind == substitute }
 }
 
-pub spec fn is_on_time(step: Step, counted: [Counted], date: Date) -> Bool {
-  last = counted.last() else return true
-  step.min_gap.has_passed(last.date, date)
-    and not (step.max_gap is some(max_gap) and max_gap.is_exceeded(last.date, date))
+pub spec fn is_on_time(
+  series: Series,
+  subject: Subject,
+  step: Step,
+  counted: [Counted],
+  date: Date,
+) -> Bool {
+  are_waits_over(step, subject, counted, date) and not is_overdue(series, step, counted, date)
+}
+
+pub spec fn are_waits_over(step: Step, subject: Subject, counted: [Counted], date: Date) -> Bool {
+  (if counted.last() is some(last) { step.min_gap.has_passed(last.date, date) })
+    and every wait in step.waits { is_over(wait, subject, counted, date) }
+}
+
+pub spec fn is_over(wait: Wait, subject: Subject, counted: [Counted], date: Date) -> Bool {
+  match wait {
+    :from_step(step, gap) => every entry in counted {
+      entry.step != step or gap.has_passed(entry.date, date)
+    }
+    :from_date(name, gap) => subject.dates.get(name) is some(start) and gap.has_passed(start, date)
+  }
+}
+
+// Whether `end` is the first day on which all of the step's waits are over.
+pub spec fn is_end_of_waits(step: Step, subject: Subject, counted: [Counted], end: Date) -> Bool {
+  opaque
+
+  every date: Date {
+    are_waits_over(step, subject, counted, date) == (date >= end)
+  }
+}
+
+pub spec fn is_overdue(series: Series, step: Step, counted: [Counted], date: Date) -> Bool {
+  last = counted.last() else return false
+  (step.max_gap is some(max_gap) and max_gap.is_exceeded(last.date, date))
+    or (series.time_limit is some(limit) and limit.is_exceeded(counted[0].date, date))
 }
 
 // The last day for `step`. It has none if nothing has counted, or if that's past the year 9999.
 pub spec fn deadline(series: Series, counted: [Counted], step: Int) -> Date? {
-  (try series.steps.get(step)).max_gap?.after((try counted.last()).date)
+  own = (try series.steps.get(step)).max_gap?.after((try counted.last()).date)
+  limit = series.time_limit?.after((try counted.first()).date) else return own
+  min(limit, own else limit)
 }
 
 pub spec fn is_excused(step: Step, subject: Subject, counted: [Counted]) -> Bool {
@@ -114,10 +164,89 @@ pub spec fn first_unfilled(counted: [Counted]) -> Int {
   if counted.last() is some(last) { last.step + 1 } else { 0 }
 }
 
+pub spec fn are_in_step_order(counted: [Counted]) -> Bool {
+  every later in 0..counted.size {
+    every earlier in 0..later { counted[earlier].step < counted[later].step }
+  }
+}
+
+// Whether the entry at `at` is for the step that was due, and came on time.
+pub spec fn follows_at(series: Series, subject: Subject, counted: [Counted], at: Int) -> Bool {
+  entry = counted.get(at) else return false
+  is_next_step(series, subject, counted[..at], entry.step)
+    and is_suitable(series.steps[entry.step], entry.kind)
+    and is_on_time(series, subject, series.steps[entry.step], counted[..at], entry.date)
+}
+
+pub proof fn each_follows(series: Series, subject: Subject, counted: [Counted]) {
+  claim follows_series(series, subject, counted)
+    == every at in 0..counted.size { follows_at(series, subject, counted, at) }
+
+  if counted.is_empty() { return }
+  earlier = counted[..counted.size - 1]
+  each_follows(series, subject, earlier)
+  prove every at in 0..earlier.size {
+    follows_at(series, subject, counted, at) == follows_at(series, subject, earlier, at)
+  } by {
+    prove earlier[..at] == counted[..at]
+  }
+
+  prove follows_series(series, subject, counted)
+    == (follows_series(series, subject, earlier)
+      and follows_at(series, subject, counted, earlier.size))
+}
+
+pub proof fn waits_stay_over(
+  step: Step,
+  subject: Subject,
+  counted: [Counted],
+  date: Date,
+  later: Date,
+) {
+  require are_waits_over(step, subject, counted, date), date <= later
+
+  claim are_waits_over(step, subject, counted, later)
+}
+
+pub proof fn deadline_is_last_day(series: Series, counted: [Counted], step: Size, date: Date) {
+  require step < series.steps.size
+
+  claim is_overdue(series, series.steps[step], counted, date)
+    == (deadline(series, counted, step) is some(latest) and date > latest)
+}
+
+pub proof fn plain_step_has_a_day(
+  series: Series,
+  subject: Subject,
+  counted: [Counted],
+  step: Size,
+  end: Date,
+) {
+  require series.is_plain(), step < series.steps.size
+  require is_end_of_waits(series.steps[step], subject, counted, end)
+
+  claim not is_overdue(series, series.steps[step], counted, end)
+
+  last = counted.last() else return
+  latest = series.steps[step].max_gap?.after(last.date) else return
+  prove are_waits_over(series.steps[step], subject, counted, latest)
+}
+
+pub proof fn dates_rise(series: Series, subject: Subject, counted: [Counted]) {
+  require follows_series(series, subject, counted)
+
+  claim every entry in counted { entry.date <= counted[counted.size - 1].date }
+
+  if counted.size > 1 { dates_rise(series, subject, counted[..counted.size - 1]) }
+}
+
 pub proof fn steps_rise(series: Series, subject: Subject, counted: [Counted]) {
   require follows_series(series, subject, counted)
 
   claim every entry in counted { entry.step < first_unfilled(counted) }
+  claim are_in_step_order(counted)
+
+  if not counted.is_empty() { steps_rise(series, subject, counted[..counted.size - 1]) }
 }
 
 pub proof fn first_step_is_behind(series: Series, subject: Subject, counted: [Counted], step: Int) {
@@ -129,4 +258,27 @@ pub proof fn first_step_is_behind(series: Series, subject: Subject, counted: [Co
   if counted.size > 1 {
     first_step_is_behind(series, subject, counted[..counted.size - 1], step)
   }
+}
+
+// Once an attempt has begun, the waits of its first step stay over for any new one.
+pub proof fn first_step_need_not_wait(
+  series: Series,
+  subject: Subject,
+  counted: [Counted],
+  date: Date,
+) {
+  claim if follows_series(series, subject, counted)
+      and counted.first() is some(first)
+      and first.date <= date {
+    is_next_step(series, subject, [], first.step)
+      and are_waits_over(series.steps[first.step], subject, [], date)
+  }
+
+  if not follows_series(series, subject, counted) or counted.is_empty() or counted[0].date > date {
+    return
+  }
+
+  each_follows(series, subject, counted)
+  prove follows_at(series, subject, counted, 0) and counted[..0] == []
+  waits_stay_over(series.steps[counted[0].step], subject, [], counted[0].date, date)
 }

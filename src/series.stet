@@ -72,6 +72,9 @@ pub fn Series.new(
   }
 
   claim (fails :no_steps(_)) == (old steps).is_empty()
+  claim (fails :wait_not_from_earlier_step(_, _)) == any number, step in old steps {
+    any wait in step.waits { wait is :from_step(from, _) and from >= number }
+  }
 
   // An empty series would be complete for everyone, and so would always be the best.
   if steps.is_empty() { fail :no_steps(name) }
@@ -90,6 +93,8 @@ pub fn Series.new(
 
 // Whether each step only depends on the one before. Any day that counts then leads to a finish.
 pub fn Series.is_plain(self) -> Bool {
+  claim result == (@time_limit is none and every step in @steps { step.waits.size == 0 })
+
   @time_limit is none and @steps.all(step => step.waits.is_empty())
 }
 

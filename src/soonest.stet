@@ -1,114 +1,149 @@
-// Proves that no other timing of the remaining steps finishes before the plan does.
+// Proves that every timing of the remaining steps has the draft's steps, and does none of them
+// sooner. Here an attempt is whole: what has counted, and then from `next` on, what remains.
 
 import time { Date }
 import ./condition { only_kinds_matter }
 import ./gap { later_start_ends_later }
 import ./rules {
-  first_unfilled, follows_series, is_completion, is_excused, is_next_step, is_on_time,
-  wastes_no_day,
+  are_in_step_order, are_waits_over, first_unfilled, follows_at, is_end_of_waits, is_excused,
+  is_finished, is_next_step, is_over, keeps_ahead,
 }
-import ./series { Series }
+import ./series { Series, Step }
 import ./subject { Subject }
 import ./tracker { Counted }
 
-// Any other completion that begins no sooner has the same steps, and does none of them sooner.
-pub proof fn plan_is_soonest(
+// Whether the entry at `at` is for the step that's due, has its own kind, and waits no longer than
+// it has to. The one at `next` may have had to wait for today, or for a restart.
+pub spec fn is_drafted(
   series: Series,
   subject: Subject,
-  counted: [Counted],
-  start: Date,
-  plan: [Counted],
+  draft: [Counted],
+  next: Int,
+  at: Int,
+) -> Bool {
+  entry = draft.get(at) else return false
+  is_next_step(series, subject, draft[..at], entry.step)
+    and entry.kind == series.steps[entry.step].kind
+    and are_waits_over(series.steps[entry.step], subject, draft[..at], entry.date)
+    and if at > next {
+      is_end_of_waits(series.steps[entry.step], subject, draft[..at], entry.date)
+    }
+}
+
+pub spec fn is_draft(series: Series, subject: Subject, draft: [Counted], next: Int) -> Bool {
+  0 <= next < draft.size
+    and are_in_step_order(draft)
+    and is_finished(series, subject, draft)
+    and every at in next..draft.size { is_drafted(series, subject, draft, next, at) }
+}
+
+// Whether `rival` finishes the draft's attempt within the rules, and resumes it no sooner.
+pub spec fn is_rival(
+  series: Series,
+  subject: Subject,
+  draft: [Counted],
+  next: Int,
+  rival: [Counted],
+) -> Bool {
+  0 <= next < min(draft.size, rival.size)
+    and rival[..next] == draft[..next]
+    and rival[next].date >= draft[next].date
+    and is_finished(series, subject, rival)
+    and every at in next..rival.size {
+      follows_at(series, subject, rival, at)
+        and series.steps.get(rival[at].step)?.kind == rival[at].kind
+    }
+}
+
+pub proof fn draft_is_soonest(
+  series: Series,
+  subject: Subject,
+  draft: [Counted],
+  next: Int,
   rival: [Counted],
 ) {
-  require is_completion(series, subject, counted, plan), wastes_no_day(series, start, plan)
-  require is_completion(series, subject, counted, rival),
-    every entry in rival { entry.date >= start }
+  require is_draft(series, subject, draft, next), is_rival(series, subject, draft, next, rival)
 
-  claim rival.size == plan.size and keeps_ahead(plan, rival, plan.size)
+  claim keeps_ahead(draft, rival)
 
-  shared = min(plan.size, rival.size)
-  plan_keeps_ahead(series, subject, counted, start, plan, rival, shared)
-  same_steps_are_excused(series, subject, counted, plan, rival, shared)
-  if plan.size > shared {
-    each_follows(series, subject, counted, plan, shared)
+  shared = min(draft.size, rival.size)
+  draft_keeps_ahead(series, subject, draft, next, rival, shared)
+  same_steps_are_due(series, subject, draft[..shared], rival[..shared])
+  if draft.size > shared {
+    prove is_drafted(series, subject, draft, next, shared) and rival[..shared] == rival
   } else if rival.size > shared {
-    each_follows(series, subject, counted, rival, shared)
+    prove follows_at(series, subject, rival, shared) and draft[..shared] == draft
   }
 }
 
-pub spec fn keeps_ahead(plan: [Counted], rival: [Counted], count: Int) -> Bool {
-  0 <= count <= min(plan.size, rival.size) and every index in 0..count {
-    plan[index].step == rival[index].step
-      and plan[index].kind == rival[index].kind
-      and plan[index].date <= rival[index].date
-  }
-}
-
-proof fn plan_keeps_ahead(
+proof fn draft_keeps_ahead(
   series: Series,
   subject: Subject,
-  counted: [Counted],
-  start: Date,
-  plan: [Counted],
+  draft: [Counted],
+  next: Int,
   rival: [Counted],
   count: Int,
 ) {
-  require is_completion(series, subject, counted, plan), wastes_no_day(series, start, plan)
-  require is_completion(series, subject, counted, rival),
-    every entry in rival { entry.date >= start }
-  require 0 <= count <= min(plan.size, rival.size)
+  require is_draft(series, subject, draft, next), is_rival(series, subject, draft, next, rival)
+  require next <= count <= min(draft.size, rival.size)
 
-  claim keeps_ahead(plan, rival, count)
+  claim keeps_ahead(draft[..count], rival[..count])
 
-  if count == 0 { return }
-  index = count - 1
-  plan_keeps_ahead(series, subject, counted, start, plan, rival, index)
-  same_steps_are_excused(series, subject, counted, plan, rival, index)
-  each_follows(series, subject, counted, plan, index)
-  each_follows(series, subject, counted, rival, index)
-  if index > 0 {
-    later_start_ends_later(series.steps[plan[index].step].min_gap, rival[index - 1].date)
-  }
+  if count == next { return }
+  at = count - 1
+  draft_keeps_ahead(series, subject, draft, next, rival, at)
+  same_steps_are_due(series, subject, draft[..at], rival[..at])
+  prove is_drafted(series, subject, draft, next, at) and follows_at(series, subject, rival, at)
+  prove draft[at].step == rival[at].step
+  sooner_starts_end_sooner(
+    series.steps[draft[at].step],
+    subject,
+    draft[..at],
+    rival[..at],
+    rival[at].date,
+  )
+  prove draft[at].date <= rival[at].date
 }
 
-proof fn same_steps_are_excused(
-  series: Series,
+pub proof fn sooner_starts_end_sooner(
+  step: Step,
   subject: Subject,
-  counted: [Counted],
-  plan: [Counted],
+  own: [Counted],
   rival: [Counted],
-  count: Int,
+  date: Date,
 ) {
-  require keeps_ahead(plan, rival, count)
+  require keeps_ahead(own, rival), are_waits_over(step, subject, rival, date)
 
-  claim first_unfilled(counted + plan[..count]) == first_unfilled(counted + rival[..count])
-  claim every step in series.steps {
-    is_excused(step, subject, counted + plan[..count])
-      == is_excused(step, subject, counted + rival[..count])
-  }
+  claim are_waits_over(step, subject, own, date)
 
-  prove every step in series.steps {
-    is_excused(step, subject, counted + plan[..count])
-      == is_excused(step, subject, counted + rival[..count])
-  } by {
-    if step.skip_if is some(condition) {
-      only_kinds_matter(condition, subject.facts, counted + plan[..count], counted + rival[..count])
+  if rival.last() is some(last) { later_start_ends_later(step.min_gap, last.date) }
+  prove every wait in step.waits { is_over(wait, subject, own, date) } by {
+    if wait is :from_step(earlier, gap) {
+      prove every at, entry in own {
+        entry.step != earlier or gap.has_passed(entry.date, date)
+      } by {
+        later_start_ends_later(gap, rival[at].date)
+      }
     }
   }
 }
 
-proof fn each_follows(
+pub proof fn same_steps_are_due(
   series: Series,
   subject: Subject,
-  counted: [Counted],
-  rest: [Counted],
-  index: Int,
+  own: [Counted],
+  rival: [Counted],
 ) {
-  require follows_series(series, subject, counted + rest), 0 <= index < rest.size
+  require keeps_ahead(own, rival)
 
-  claim is_next_step(series, subject, counted + rest[..index], rest[index].step)
-    and is_on_time(series.steps[rest[index].step], counted + rest[..index], rest[index].date)
+  claim first_unfilled(own) == first_unfilled(rival)
+  claim every step in series.steps {
+    is_excused(step, subject, own) == is_excused(step, subject, rival)
+  }
 
-  earlier = rest[..rest.size - 1]
-  if index < earlier.size { each_follows(series, subject, counted, earlier, index) }
+  prove every step in series.steps {
+    is_excused(step, subject, own) == is_excused(step, subject, rival)
+  } by {
+    if step.skip_if is some(condition) { only_kinds_matter(condition, subject.facts, own, rival) }
+  }
 }

@@ -19,11 +19,21 @@ pub fn Subject.date(self, name: Str, series: Series) -> Date {
   @dates.get(name) else fail MissingDate { series: series.name, name }
 }
 
-// Fails if the series names a date that isn't given, whether or not its step is ever due.
-pub fn Subject.check_dates(self, series: Series) {
-  for step in series.steps {
-    for wait in step.waits {
-      if wait is :from_date(name, _) { _ = @date(name, series) }
+// Fails if any series names a date that isn't given, whether or not its step is ever due.
+pub fn Subject.check_dates(self, alternatives: [Series]) {
+  claim fails == alternatives.any(series => @lacks_date_for(series))
+
+  for series in alternatives {
+    for step in series.steps {
+      for wait in step.waits {
+        if wait is :from_date(name, _) { _ = @date(name, series) }
+      }
     }
+  }
+}
+
+pub spec fn Subject.lacks_date_for(self, series: Series) -> Bool {
+  any step in series.steps {
+    any wait in step.waits { wait is :from_date(name, _) and not @dates.has(name) }
   }
 }

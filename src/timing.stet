@@ -1,7 +1,9 @@
 // Finds the soonest days for things that have to be far enough apart, and close enough together.
 
+part repeats
+
 import time { DayNumber }
-import ./gap { Gap, first_day, last_day }
+import ./gap { Gap, first_day, last_day, later_start_reaches_further, reach_repeats }
 
 // Ties together two days of a timing, by their positions. Either kind of link can be mended by
 // putting off `follower`, and that's the only way to do it without moving a day earlier.
@@ -15,9 +17,24 @@ pub type LinkKind =
 // isn't one by the year 9999. No day is before its `floor`, and the first `fixed` of them stay
 // there.
 pub fn soonest_timing(links: [Link], floor: [DayNumber], fixed: Size) -> List<DayNumber>? {
+  proved require are_within(links, floor.size)
+
+  claim if result is some(days) { is_timing(days, links, floor, fixed) }
+  claim every timing: List<DayNumber> {
+    if is_timing(timing, links, floor, fixed) { result is some(days) and is_no_later(days, timing) }
+  }
+
   var search = Search { days: copy floor, causes: List.filled(floor.size, none), fixed }
   var rounds = 1
   loop {
+    decreases search.days_left()
+    invariant search.fixed == fixed
+      and search.is_for(links)
+      and is_put_off(search.days, floor, fixed)
+    invariant every timing: List<DayNumber> {
+      if is_timing(timing, links, floor, fixed) { is_put_off(timing, search.days, fixed) }
+    }
+
     match search.chase(links, rounds) {
       :settled => return search.days
       :blocked => return none
@@ -41,12 +58,41 @@ pub fn last_workable_day(
   fixed: Size,
   limit: DayNumber,
 ) -> DayNumber {
+  proved require are_within(links, soonest.size)
+    and fixed < soonest.size
+    and soonest[fixed] <= limit
+  proved require is_timing(soonest, links, soonest, fixed)
+
+  claim soonest[fixed] <= result <= limit
+  claim any timing: List<DayNumber> {
+    is_timing(timing, links, soonest, fixed) and timing[fixed] == result
+  }
+
+  claim every timing: List<DayNumber> {
+    if is_timing(timing, links, soonest, fixed) and timing[fixed] <= limit {
+      timing[fixed] <= result
+    }
+  }
+
+  spec var witness = copy soonest
   var floor = copy soonest, low = soonest[fixed], high = limit
   while low < high {
+    decreases high - low
+    invariant soonest[fixed] <= low <= high <= limit
+    invariant floor.size == soonest.size
+      and every at, day in soonest { at == fixed or floor[at] == day }
+    invariant is_timing(witness, links, soonest, fixed) and witness[fixed] == low
+    invariant every timing: List<DayNumber> {
+      if is_timing(timing, links, soonest, fixed) and timing[fixed] <= limit {
+        timing[fixed] <= high
+      }
+    }
+
     middle = high - (high - low) / 2
     floor[fixed] = middle
     if soonest_timing(links, floor, fixed) is some(days) and days[fixed] <= limit {
       low = days[fixed]
+      spec witness = days
     } else {
       high = middle - 1
     }
@@ -66,15 +112,30 @@ const most_rounds = last_day - first_day
 // Links that can't all be kept push each other to the end of the calendar. But that repeats, so
 // once the days that broke a link have all moved a whole period, there's nothing new to find.
 fn Search.chase(edit self, links: [Link], rounds: Size) -> Outcome {
+  proved require @causes.size == @days.size and are_within(links, @days.size)
+
+  claim @follows(old self, links, result)
+  claim if result is :moved and rounds > 0 { @days_left() < (old self).days_left() }
+
   start = copy @days
   watched = links.filter(link => link.is_broken(start))
   if watched.is_empty() { return :settled }
 
   period = links.map(link => link.gap.period()).max() else 1
-  for _ in 0..rounds {
+  prove every link in links { link.gap.repeats_after(period) }
+  for round in 0..rounds {
+    invariant @follows(old self, links, :moved)
+    invariant if round > 0 { @days_left() < (old self).days_left() }
+
     outcome = @put_off(links)
     if outcome is not :moved { return outcome }
-    if watched.all(link => @days[link.leader] >= start[link.leader] + period) { return :blocked }
+    if watched.all(link => @days[link.leader] >= start[link.leader] + period) {
+      prove every timing: List<DayNumber> { not is_timing(timing, links, start, @fixed) } by {
+        no_timing_is_left(links, start, @days, @fixed, period, watched[0].leader, timing)
+      }
+
+      return :blocked
+    }
   }
 
   :moved
@@ -82,10 +143,28 @@ fn Search.chase(edit self, links: [Link], rounds: Size) -> Outcome {
 
 // Mends each link in turn, which may break others.
 fn Search.put_off(edit self, links: [Link]) -> Outcome {
+  proved require @causes.size == @days.size and are_within(links, @days.size)
+
+  claim @follows(old self, links, result)
+  claim if result is :moved { @days_left() < (old self).days_left() }
+
   var outcome = Outcome.settled
-  for link in links {
+  for done, link in links {
+    invariant @follows(old self, links, :moved) and outcome is not :blocked
+    invariant if outcome is :moved {
+      @days_left() < (old self).days_left()
+    } else {
+      @days == old @days and every kept in links[..done] { kept.is_kept(@days) }
+    }
+
     day = link.first_day_for_follower(@days[link.leader])
     if day <= @days[link.follower] { continue }
+    prove every timing: List<DayNumber> {
+      if is_timing(timing, links, old @days, @fixed) { day <= timing[link.follower] }
+    } by {
+      later_start_reaches_further(link.gap, @days[link.leader], timing[link.leader])
+    }
+
     if link.follower < @fixed or day > last_day { return :blocked }
     @days[link.follower] = day
     @causes[link.follower] = link
@@ -98,9 +177,21 @@ fn Search.put_off(edit self, links: [Link]) -> Outcome {
 // Traces a broken link back through its causes. If they come round in a loop, returns that loop in
 // the order that it pushes.
 fn Search.last_loop(self, links: [Link]) -> List<Link> {
+  proved require @is_for(links)
+
+  claim every link in result { links.has(link) }
+
   var at = links.first_where(link => link.is_broken(@days))?.leader else return []
   var causes = copy @causes, trail = List<Link>()
   while causes[at].take() is some(link) {
+    decreases causes.count(cause => cause is not none)
+    invariant at < @days.size and causes.size == @days.size
+    invariant every cause in causes {
+      if cause is some(known) { links.has(known) }
+    }
+
+    invariant every known in trail { links.has(known) }
+
     trail.push(link)
     at = link.leader
   }
@@ -114,8 +205,66 @@ fn Link.is_broken(self, days: [DayNumber]) -> Bool {
 }
 
 fn Link.first_day_for_follower(self, leader: DayNumber) -> Int {
+  claim result >= first_day
+  claim every follower: DayNumber { (follower >= result) == @allows(leader, follower) }
+
   match @kind {
     :wait => @gap.end_day(leader)
     :deadline => @gap.first_start(leader)
   }
+}
+
+// Whether `days` keeps every link, and only differs from `floor` by putting off days that may move.
+pub spec fn is_timing(days: [DayNumber], links: [Link], floor: [DayNumber], fixed: Int) -> Bool {
+  is_put_off(days, floor, fixed) and every link in links { link.is_kept(days) }
+}
+
+pub spec fn is_put_off(days: [DayNumber], floor: [DayNumber], fixed: Int) -> Bool {
+  is_no_later(floor, days) and every at, day in days { at >= fixed or day == floor[at] }
+}
+
+pub spec fn is_no_later(days: [DayNumber], others: [DayNumber]) -> Bool {
+  days.size == others.size and every at, day in days { day <= others[at] }
+}
+
+pub spec fn are_within(links: [Link], size: Int) -> Bool {
+  every link in links { link.leader < size and link.follower < size }
+}
+
+pub spec fn Link.is_kept(self, days: [DayNumber]) -> Bool {
+  @leader < days.size and @follower < days.size and @allows(days[@leader], days[@follower])
+}
+
+pub spec fn Link.allows(self, leader: DayNumber, follower: DayNumber) -> Bool {
+  match @kind {
+    :wait => follower >= @gap.reach(leader)
+    :deadline => leader <= @gap.reach(follower)
+  }
+}
+
+spec fn Search.is_for(self, links: [Link]) -> Bool {
+  @causes.size == @days.size and are_within(links, @days.size) and every cause in @causes {
+    if cause is some(link) { links.has(link) }
+  }
+}
+
+spec fn Search.days_left(self) -> Int { @days.sum(day => last_day - day) }
+
+// Whether the search has only put days off since `before`, and has passed no timing of `links`.
+spec fn Search.follows(self, before: Search, links: [Link], outcome: Outcome) -> Bool {
+  @fixed == before.fixed
+    and is_put_off(@days, before.days, @fixed)
+    and @days_left() <= before.days_left()
+    and @causes.size == before.causes.size
+    and (every at, cause in @causes {
+      cause == before.causes[at] or (cause is some(link) and links.has(link))
+    })
+    and (if outcome is :settled {
+      every link in links { link.is_kept(@days) }
+    })
+    and every timing: List<DayNumber> {
+      if is_timing(timing, links, before.days, @fixed) {
+        outcome is not :blocked and is_no_later(@days, timing)
+      }
+    }
 }

@@ -1,9 +1,13 @@
 // Follows one series through a history, an event at a time.
 
 import time { Date }
-import ./rules { deadline, follows_series, is_finished, is_next_step, is_suitable, lists_skipped }
+import ./rules {
+  are_in_step_order, are_waits_over, dates_rise, deadline, deadline_is_last_day,
+  first_step_need_not_wait, follows_series, is_end_of_waits, is_finished, is_next_step, is_over,
+  is_suitable, lists_skipped, plain_step_has_a_day, steps_rise, waits_stay_over,
+}
 import ./series { Series }
-import ./subject { Subject }
+import ./subject { MissingDate, Subject }
 import ./gap { Gap }
 
 pub data Event { kind: Text, date: Date }
@@ -27,7 +31,9 @@ pub type ExtraReason =
 // `restart_end` is when its minimum gap ends, if an early event has restarted that.
 pub data Window { step: Size, earliest: Date, latest: Date?, restart_end: Date? = none }
 
-pub fn Window.first_day_from(self, today: Date) -> Date { max(@earliest, today) }
+pub fn Window.from(self, today: Date) -> Window {
+  Window { ..self, earliest: max(@earliest, today) }
+}
 
 // A step that missed its deadline. `earliest` is when all of its waits end, which may be later.
 pub data Lapse { step: Size, earliest: Date, latest: Date }
@@ -54,6 +60,7 @@ pub type Tracker {
 }
 
 pub fn Tracker.new(series: Series, subject: Subject = Subject {}) -> Tracker {
+  claim if succeeds and result.stage is :due(window) { result.is_fresh(window) }
   claim if succeeds {
     result.counted.is_empty() and result.lapses.is_empty() and result.is_sound()
   }
@@ -68,7 +75,11 @@ pub fn Tracker.advance_to(edit self, date: Date) {
 
   // A step lapses as soon as its deadline has passed, and never before.
   claim if old @stage is :due(window) and window.latest is some(latest) and date > latest {
-    @has_lapsed(old self, Lapse { step: window.step, earliest: window.earliest, latest })
+    @has_lapsed(
+      old self,
+      Lapse { step: window.step, earliest: window.earliest, latest },
+      window.restart_end,
+    )
   } else {
     identical(self, old self)
   }
@@ -89,6 +100,7 @@ pub fn Tracker.record(edit self, event: Event, position: Size) -> Verdict {
   proved require @is_sound() and @has_nothing_after(event.date)
 
   claim if succeeds { @is_sound() and @has_nothing_after(event.date) }
+  claim if fails MissingDate { .. } { (old @subject).lacks_date_for(old @series) }
 
   // The event is judged as things stand on its date, and has just the effect that's reported.
   claim if succeeds {
@@ -138,6 +150,8 @@ pub fn Tracker.record(edit self, event: Event, position: Size) -> Verdict {
     return :too_early(window.step, window.earliest, restarted_wait: restarted is not none)
   }
 
+  proof waits_stay_over(@series.steps[window.step], @subject, @counted, window.earliest, event.date)
+  proof deadline_is_last_day(@series, @counted, window.step, event.date)
   @count(Counted { step: window.step, event: position, kind: event.kind, date: event.date })
   :counts(window.step)
 }
@@ -170,6 +184,8 @@ fn Tracker.judge_for_missed_step(self, event: Event) -> Verdict? {
 }
 
 fn Tracker.count(edit self, take entry: Counted) {
+  proved require follows_series(@series, @subject, @counted + [entry])
+
   @counted.push(entry)
   @stage = stage_after(@series, @subject, @counted)
 }
@@ -192,6 +208,7 @@ fn Tracker.restart_wait(edit self, window: Window, step: Size, start: Date) {
 
   restart_end = end_of_wait(@series, step, @series.steps[step].min_gap, start)
   earliest = max(window.earliest, restart_end)
+  proof waits_stay_over(@series.steps[window.step], @subject, @counted, window.earliest, earliest)
 
   // The deadline stays, or an event that doesn't count could stretch the maximum gap. A step that
   // already had no day loses nothing by the restart, and lapses when its deadline passes.
@@ -203,6 +220,16 @@ fn Tracker.restart_wait(edit self, window: Window, step: Size, start: Date) {
 }
 
 fn Tracker.lapse(edit self, lapse: Lapse, restart_end: Date?) {
+  claim @has_lapsed(old self, lapse, restart_end)
+  claim if (old self).is_sound()
+      and old @stage is :due(window)
+      and window.step == lapse.step
+      and window.latest == lapse.latest
+      and (old self).has_nothing_after(restart_end else lapse.latest) {
+    @is_sound()
+  }
+
+  proof first_step_need_not_wait(@series, @subject, @counted, restart_end else lapse.latest)
   @lapses.push(lapse)
   match @series.if_late {
     :end => @stage = :ended
@@ -221,9 +248,29 @@ fn Tracker.lapse(edit self, lapse: Lapse, restart_end: Date?) {
 }
 
 fn stage_after(series: Series, subject: Subject, counted: [Counted]) -> Stage {
+  proved require follows_series(series, subject, counted)
+
+  claim if fails MissingDate { .. } { subject.lacks_date_for(series) }
+  claim if succeeds {
+    if result is :due(window) {
+      is_next_step(series, subject, counted, window.step)
+        and window.respects_gaps(series, subject, counted)
+        and window.restart_end is none
+        and is_end_of_waits(series.steps[window.step], subject, counted, window.earliest)
+    } else {
+      result is :complete and is_finished(series, subject, counted)
+    }
+  }
+
+  proof steps_rise(series, subject, counted)
+  proof dates_rise(series, subject, counted)
   step = next_required_step(series, subject, counted) else return :complete
   earliest = end_of_waits(series, subject, counted, step)
   last = counted.last() else return :due(Window { step, earliest, latest: none })
+  proof deadline_is_last_day(series, counted, step, earliest)
+  prove if series.is_plain() { earliest <= (deadline(series, counted, step) else earliest) } by {
+    plain_step_has_a_day(series, subject, counted, step, earliest)
+  }
 
   // No date can miss a deadline that's past the year 9999, so that's as good as none.
   own = series.steps[step].max_gap?.after(last.date)
@@ -254,15 +301,36 @@ pub fn next_required_step(series: Series, subject: Subject, counted: [Counted]) 
 
 // The first day on which the step's minimum gap and all of its further waits are over.
 pub fn end_of_waits(series: Series, subject: Subject, counted: [Counted], step: Size) -> Date {
+  proved require step < series.steps.size and are_in_step_order(counted)
+
+  claim if succeeds {
+    is_end_of_waits(series.steps[step], subject, counted, result)
+  }
+
+  claim if succeeds { are_waits_over(series.steps[step], subject, counted, result) }
+  claim if fails MissingDate { .. } { subject.lacks_date_for(series) }
+
   var end = first_date
   if counted.last() is some(last) {
     end = end_of_wait(series, step, series.steps[step].min_gap, last.date)
   }
 
-  for wait in series.steps[step].waits {
+  spec own_end = end
+  for done, wait in series.steps[step].waits {
+    invariant every date: Date {
+      (date >= end)
+        == (date >= own_end and every earlier in series.steps[step].waits[..done] {
+          is_over(earlier, subject, counted, date)
+        })
+    }
+
     (start, gap) = match wait {
       :from_step(earlier, gap) => (counted[position_of(counted, earlier) else continue].date, gap)
       :from_date(name, gap) => (subject.date(name, series), gap)
+    }
+
+    prove every date: Date {
+      is_over(wait, subject, counted, date) == gap.has_passed(start, date)
     }
 
     end = max(end, end_of_wait(series, step, gap, start))
@@ -277,6 +345,11 @@ fn end_of_wait(series: Series, step: Size, gap: Gap, start: Date) -> Date {
 
 // Where the entry that fills `step` is, or none if that step was skipped.
 pub fn position_of(counted: [Counted], step: Size) -> Size? {
+  proved require are_in_step_order(counted)
+
+  claim if result is some(at) { at < counted.size }
+  claim every at, entry in counted { (entry.step == step) == (result == at) }
+
   position = counted.partition_point(entry => entry.step < step)
   if counted.get(position)?.step == step { position } else { none }
 }
@@ -286,8 +359,8 @@ pub spec fn Tracker.is_sound(self) -> Bool {
   follows_series(@series, @subject, @counted)
     and (every lapse in @lapses { lapse.step < @series.steps.size })
     and match @stage {
-      :due(window) =>
-        is_next_step(@series, @subject, @counted, window.step) and @respects_gaps(window)
+      :due(window) => is_next_step(@series, @subject, @counted, window.step)
+        and window.respects_gaps(@series, @subject, @counted)
       :complete => is_finished(@series, @subject, @counted)
       :ended => @series.if_late is :end
         and @lapses.last() is some(lapse)
@@ -296,17 +369,24 @@ pub spec fn Tracker.is_sound(self) -> Bool {
     }
 }
 
-spec fn Tracker.respects_gaps(self, window: Window) -> Bool {
-  require window.step < @series.steps.size
+spec fn Window.respects_gaps(self, series: Series, subject: Subject, counted: [Counted]) -> Bool {
+  series.steps.get(@step) is some(step)
+    and are_waits_over(step, subject, counted, @earliest)
+    and @latest == deadline(series, counted, @step)
+    and (@restart_end else @earliest) <= @earliest
+    and (if series.is_plain() { @has_a_day() })
+    and every entry in counted {
+      entry.date <= (@restart_end else @earliest) and entry.date <= (@latest else entry.date)
+    }
+}
 
-  last = @counted.last() else {
-    return window.latest is none and if @lapses.is_empty() { window.earliest == first_date }
-  }
+pub spec fn Window.has_a_day(self) -> Bool { @earliest <= (@latest else @earliest) }
 
-  step = @series.steps[window.step]
-  @has_nothing_after(window.earliest)
-    and (step.min_gap.after(last.date) is some(end) and window.earliest >= end)
-    and window.latest == step.max_gap?.after(last.date)
+// Whether nothing has restarted, and the window opens as soon as its step's waits are over.
+pub spec fn Tracker.is_fresh(self, window: Window) -> Bool {
+  window.restart_end is none
+    and @series.steps.get(window.step) is some(step)
+    and is_end_of_waits(step, @subject, @counted, window.earliest)
 }
 
 pub spec fn Tracker.has_nothing_after(self, date: Date) -> Bool {
@@ -358,7 +438,11 @@ pub spec fn Tracker.waiting_step(self) -> Size? {
 spec fn Tracker.is_restarted_by(self, event: Event) -> Bool {
   waiting = @waiting_step() else return false
   step = @series.steps.get(waiting) else return false
-  if @counted.is_empty() { is_suitable(step, event.kind) } else { step.if_early is :restart_wait }
+  if @counted.is_empty() and not @lapses.is_empty() {
+    is_suitable(step, event.kind)
+  } else {
+    step.if_early is :restart_wait
+  }
 }
 
 // When the wait would end, if it ran from `start`.
@@ -378,45 +462,44 @@ pub spec fn Tracker.shows_effect(
     :counts(step) => @counted
         == before.counted + [Counted { step, event: position, kind: event.kind, date: event.date }]
       and @lapses == before.lapses
-      and (@stage is :complete or (@stage is :due(window) and @opens_after(window, event.date)))
+      and (@stage is :complete or (@stage is :due(window) and @is_fresh(window)))
     :too_early(_, _, true) => @has_restarted(before, event.date)
     :too_early(_, _, false) | :too_late(_, _) | :extra(_) => identical(self, before)
   }
 }
 
-pub spec fn Tracker.opens_after(self, window: Window, start: Date) -> Bool {
-  @series.steps.get(window.step)?.min_gap.after(start) == window.earliest
-}
-
-// Whether the wait now runs from `start` with the same deadline, or has lapsed if that leaves no
-// day.
+// Whether the minimum gap now runs from `start`, with the same further waits and deadline. If that
+// takes away the step's last day, it has lapsed.
 spec fn Tracker.has_restarted(self, before: Tracker, start: Date) -> Bool {
   :due(window) = before.stage else return false
-  earliest = before.wait_from(start) else return false
-  if window.latest is some(latest) and earliest > latest {
-    return @has_lapsed(before, Lapse { step: window.step, earliest, latest })
+  restart_end = before.wait_from(start) else return false
+  earliest = max(window.earliest, restart_end)
+  if window.latest is some(latest) and window.has_a_day() and earliest > latest {
+    return @has_lapsed(before, Lapse { step: window.step, earliest, latest }, restart_end)
   }
 
   @counted == before.counted
     and @lapses == before.lapses
-    and @stage == :due(Window { ..window, earliest })
+    and @stage == :due(Window { ..window, earliest, restart_end })
 }
 
 // Whether the lapse has been noted, and the series has ended or started over as it's defined to.
-spec fn Tracker.has_lapsed(self, before: Tracker, lapse: Lapse) -> Bool {
+spec fn Tracker.has_lapsed(self, before: Tracker, lapse: Lapse, restart_end: Date?) -> Bool {
   @lapses == before.lapses + [lapse] and match @series.if_late {
     :end => @stage is :ended and @counted == before.counted
     :start_over => @stage is not :ended
       and @counted.is_empty()
-      and if @stage is :due(window) { window.earliest == lapse.earliest }
+      and if @stage is :due(window) {
+        window.earliest == (restart_end else lapse.latest) and window.restart_end is none
+      }
   }
 }
 
 // Whether the wait for `step` runs from `start`, even if that has made it lapse.
 spec fn Tracker.has_wait_from(self, step: Size, start: Date) -> Bool {
   end = @wait_from(start) else return false
-  if @stage is :due(window) and window.earliest != end { return false }
-  (@stage is :due(window) and window.step == step)
+  if @stage is :due(window) and window.earliest < end { return false }
+  (@stage is :due(window) and window.step == step and window.restart_end == end)
     or (@lapses.last() is some(lapse)
       and lapse.step == step
       and lapse.latest < lapse.earliest
@@ -425,4 +508,12 @@ spec fn Tracker.has_wait_from(self, step: Size, start: Date) -> Bool {
 
 pub spec fn Window.has_closed_by(self, date: Date) -> Bool {
   @latest is some(latest) and date > latest
+}
+
+pub spec fn Window.suits(self, series: Series, event: Event) -> Bool {
+  series.steps.get(@step) is some(step) and is_suitable(step, event.kind)
+}
+
+pub spec fn Window.invites(self, series: Series, event: Event) -> Bool {
+  @suits(series, event) and @earliest <= event.date and not @has_closed_by(event.date)
 }

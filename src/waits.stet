@@ -1,5 +1,5 @@
 // Proves that the restarts which a result reports are the ones that took effect. The public claims
-// are in terms of the series, the history and the result alone.
+// say so, and when the step that's due opens, in terms of the series, the history and the result.
 
 part of progress
 
@@ -26,14 +26,12 @@ pub proof fn reported_restarts_take_effect(
     }
   }
 
-  // The offered earliest date is the first day, from today on, by which every wait is over.
-  claim if progress.status is :open(next) {
+  // The step that's due would count from the first day, from today on, by which every wait is over.
+  claim if due_window(series, history, today, subject) is some(next) {
     every date: Date {
       (date >= next.earliest)
         == (date >= today
-          and (if progress.counted.last() is some(last) {
-            series.steps[next.step].min_gap.has_passed(last.date, date)
-          })
+          and are_waits_over(series.steps[next.step], subject, progress.counted, date)
           and every position, event in history {
             respects_restart(
               series,
@@ -56,10 +54,19 @@ pub proof fn reported_restarts_take_effect(
   prove every position in 0..history.size {
     honors_restart(now, history, run.order, progress.verdicts, position)
   }
+
+  :due(window) = now.stage else return
+  prove every date: Date {
+    if date >= window.earliest {
+      are_waits_over(series.steps[window.step], subject, progress.counted, date)
+    }
+  } by {
+    waits_stay_over(series.steps[window.step], subject, progress.counted, window.earliest, date)
+  }
 }
 
-// When the wait ends that an event on `start` restarted, by being too early for `step`. An
-// attempt's first step has no wait of its own, so there it's that of the step which was missed.
+// When the wait ends that an event on `start` restarted, by being too early for `step`. For a
+// new attempt's first step, it's that of the step which was missed.
 spec fn end_of_restart(
   series: Series,
   subject: Subject,
@@ -72,8 +79,7 @@ spec fn end_of_restart(
     return series.steps.get(step)?.min_gap.after(start)
   }
 
-  missed = try last_missed_before(lapses, earliest)
-  series.steps.get(missed)?.min_gap.after(start)
+  series.steps.get(last_missed_before(lapses, earliest) else step)?.min_gap.after(start)
 }
 
 spec fn last_missed_before(lapses: [Lapse], date: Date) -> Size? {
@@ -109,7 +115,17 @@ spec fn honors_restart(
   verdict = verdicts.get(position) else return false
   :too_early(step, earliest, true) = verdict else return true
   end = restart_end(tracker, history, verdicts, position) else return false
-  (if tracker.stage is :due(window) { earliest <= window.earliest and end <= window.earliest })
+  (if tracker.stage is :due(window) {
+    end
+        <= (if tracker.counted.last() is some(last) {
+          window.restart_end else last.date
+        } else {
+          window.earliest
+        })
+      and if is_next_step(tracker.series, tracker.subject, [], step) {
+        earliest <= (tracker.counted.last()?.date else window.earliest)
+      }
+  })
     and (every entry in tracker.counted {
       entry.date >= end or (entry.date <= event.date and entry.step < step)
     })
@@ -144,26 +160,38 @@ spec fn keeps_waits(
 ) -> Bool {
   (every position in order { honors_restart(tracker, history, order, verdicts, position) })
     and if tracker.stage is :due(window) {
-      window.earliest <= now
-        or (tracker.counted.last() is some(last) and tracker.opens_after(window, last.date))
-        or any position in order {
-          restart_end(tracker, history, verdicts, position) == window.earliest
+      (window.earliest <= now
+          or (tracker.series.steps.get(window.step) is some(step)
+            and is_end_of_waits(step, tracker.subject, tracker.counted, window.earliest))
+          or is_restart_end(tracker, history, order, verdicts, window.earliest))
+        and if window.restart_end is some(end) {
+          is_restart_end(tracker, history, order, verdicts, end)
         }
     }
 }
 
-// Whether a wait that's still running began by `now`, so that a restart can't shorten it. Between
-// attempts, it has to be one that passed the last deadline.
+spec fn is_restart_end(
+  tracker: Tracker,
+  history: [Event],
+  order: [Size],
+  verdicts: [Verdict],
+  end: Date,
+) -> Bool {
+  any position in order { restart_end(tracker, history, verdicts, position) == end }
+}
+
+// Whether a restarted wait began by `now`, so that another restart can't shorten it. One that's
+// still running between attempts has to have passed the last deadline.
 spec fn has_begun_waiting(tracker: Tracker, now: Date) -> Bool {
-  if tracker.stage is :due(window) and now < window.earliest {
-    (if tracker.counted.is_empty() {
-      tracker.lapses.last() is some(lapse) and lapse.latest < window.earliest
-    })
-      and tracker.waiting_step() is some(waiting)
-      and tracker.series.steps.get(waiting) is some(step)
-      and every date: Date {
-        if step.min_gap.has_passed(now, date) { date >= window.earliest }
-      }
+  :due(window) = tracker.stage else return true
+  if tracker.counted.is_empty() {
+    return if tracker.lapses.last() is some(lapse) { lapse.latest < max(now, window.earliest) }
+  }
+
+  end = window.restart_end else return true
+  step = tracker.series.steps.get(window.step) else return false
+  every date: Date {
+    if step.min_gap.has_passed(now, date) { date >= end }
   }
 }
 
@@ -201,9 +229,12 @@ proof fn recording_begins_waiting(before: Tracker, event: Event, position: Size,
 
   claim has_begun_waiting(after, event.date)
 
-  // The window only ever moves later.
-  claim if after.stage is :due(next) {
-    before.stage is :due(window) and window.earliest <= next.earliest
+  // A restarted wait only ever moves later.
+  claim if before.stage is :due(window)
+      and not before.counted.is_empty()
+      and window.restart_end is some(end)
+      and before.wait_from(event.date) is some(later) {
+    end <= later
   }
 }
 
@@ -276,7 +307,7 @@ proof fn restart_end_stays(
   verdicts: [Verdict],
   position: Size,
 ) {
-  require honors_restart(before, history, order, verdicts, position)
+  require before.is_sound(), honors_restart(before, history, order, verdicts, position)
   require identical(after.series, before.series), identical(after.subject, before.subject)
   require after.lapses == before.lapses
     or (before.stage is :due(window)
