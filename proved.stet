@@ -2,7 +2,7 @@
 
 import time { Date }
 import ./src/plan { as_counted }
-import ./src/progress { due_window, judge, looks_ahead }
+import ./src/progress { due_window, looks_ahead }
 import ./src/rules { finishes_from, keeps_ahead }
 import ./src/subject { Subject }
 import ./src/tracker { Window }
@@ -40,17 +40,7 @@ pub proof fn best_cannot_be_beaten(
 
   progress = assess(alternatives, history, today, facts, dates).progress[other]
   subject = Subject { facts, dates }
-  prove judge(alternatives[other], history, today, subject) returns _
-  prove progress == judge(alternatives[other], history, today, subject)
   due = due_window(alternatives[other], history, today, subject) else return
-  prove looks_ahead(
-    progress.status,
-    progress.plan,
-    alternatives[other],
-    subject,
-    progress.counted,
-    due,
-  )
   plan_is_soonest(progress, alternatives[other], subject, due, rest)
   prove progress.finish() is some(own) and own <= rest[rest.size - 1].date
 }

@@ -114,7 +114,6 @@ pub proof fn reach_repeats(gap: Gap, start: DayNumber, period: Int) {
   later = a_cycle_later(date)
   prove time.date_of_epoch_day(start + period) == later
   end = gap.after(date) else return
-  past_the_last_cycle(end)
   if end.year + years_in_cycle <= 9999 { prove gap.after(later) == a_cycle_later(end) }
 }
 

@@ -143,15 +143,6 @@ spec fn Gap.overrun(self, start: Date, date: Date) -> Int {
   }
 }
 
-// Once a gap has passed since `start`, it has passed since any earlier date.
-pub proof fn later_start_ends_later(gap: Gap, start: Date) {
-  claim every earlier: Date {
-    every date: Date {
-      if earlier <= start and gap.has_passed(start, date) { gap.has_passed(earlier, date) }
-    }
-  }
-}
-
 pub proof fn reach_agrees_with_dates(gap: Gap, start: Date, date: Date) {
   claim gap.has_passed(start, date) == (gap.reach(start.day_number()) <= date.day_number())
   claim gap.is_exceeded(start, date) == (gap.reach(start.day_number()) < date.day_number())

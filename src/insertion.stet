@@ -79,7 +79,6 @@ proof fn replays_keep_in_step(
   advance_keeps_alike(a, b, at, history[own].date, history[own].date)
   a_after = replayed(series, subject, history, short.order[..turns]) else return
   b_after = replayed(series, subject, extended, long.order[..turns]) else return
-  prove extended[other] == history[own]
   recording_keeps_alike(a_now, b_now, a_after, b_after, history[own], own, other, at)
 }
 
@@ -146,7 +145,6 @@ proof fn recording_keeps_alike(
   if a.verdict_for(event) is :counts(_)
       and a_after.stage is :due(a_window)
       and b_after.stage is :due(b_window) {
-    prove a_window.step == b_window.step
     same_waits_end_together(
       a.series.steps[a_window.step],
       a.subject,
@@ -156,7 +154,6 @@ proof fn recording_keeps_alike(
       a_window.earliest,
       b_window.earliest,
     )
-    prove a_window.latest == b_window.latest
   }
 }
 
@@ -173,7 +170,4 @@ proof fn same_waits_end_together(
   require is_end_of_waits(step, subject, a, a_end), is_end_of_waits(step, subject, b, b_end)
 
   claim a_end == b_end
-
-  sooner_starts_end_sooner(step, subject, a, b, b_end)
-  sooner_starts_end_sooner(step, subject, b, a, a_end)
 }

@@ -23,11 +23,6 @@ proof fn draft_grows(
 
   claim every at in next..after.size { is_drafted(series, subject, after, next, at) }
   claim are_in_step_order(after)
-
-  prove every at in next..before.size { is_drafted(series, subject, after, next, at) } by {
-    prove after[..at] == before[..at] and after[at] == before[at]
-    prove is_drafted(series, subject, before, next, at)
-  }
 }
 
 spec fn is_link_of(series: Series, attempt: [Counted], next: Int, link: Link) -> Bool {
@@ -129,8 +124,6 @@ proof fn completion_is_rival(
   claim keeps_ahead(attempt, counted + rest) and keeps_ahead(attempt[counted.size..], rest)
 
   each_follows(series, subject, counted + rest)
-  prove (counted + rest)[..counted.size] == counted
-  prove is_rival(series, subject, attempt, counted.size, counted + rest)
   draft_is_soonest(series, subject, attempt, counted.size, counted + rest)
 }
 
@@ -153,24 +146,16 @@ proof fn timely_is_completion(
 
   next = counted.size
   each_follows(series, subject, counted)
-  prove every at in 0..next { follows_at(series, subject, whole, at) } by {
-    prove whole[..at] == counted[..at] and whole[at] == counted[at]
-    prove follows_at(series, subject, counted, at)
-  }
+  prove every at in 0..next { follows_at(series, subject, whole, at) }
 
   prove every at in next..whole.size {
     follows_at(series, subject, whole, at)
       and series.steps.get(whole[at].step)?.kind == whole[at].kind
   } by {
     same_steps_are_due(series, subject, attempt[..at], whole[..at])
-    prove is_drafted(series, subject, attempt, next, at) and is_timely(series, subject, whole, at)
   }
 
   each_follows(series, subject, whole)
-  same_steps_are_due(series, subject, attempt, whole)
-  prove counted + whole[next..] == whole
-  prove is_timely(series, subject, whole, next)
-  deadline_is_last_day(series, counted, window.step, whole[next].date)
 }
 
 spec fn is_timely(series: Series, subject: Subject, whole: [Counted], at: Int) -> Bool {
@@ -194,10 +179,7 @@ proof fn plain_draft_is_outlook(
 
   next = counted.size
   prove every at in next..attempt.size { is_timely(series, subject, attempt, at) } by {
-    prove is_drafted(series, subject, attempt, next, at)
-    if at == next {
-      deadline_is_last_day(series, counted, window.step, window.earliest)
-    } else {
+    if at > next {
       plain_step_has_a_day(series, subject, attempt[..at], attempt[at].step, attempt[at].date)
     }
   }
@@ -233,8 +215,6 @@ proof fn rival_keeps_link(
   }
 
   prove follows_at(series, subject, whole, to)
-  reach_agrees_with_dates(link.gap, whole[from].date, whole[to].date)
-  if from < to { prove whole[..to][from] == whole[from] }
   if is_among(series.steps[whole[to].step].waits, attempt, link) {
     prove is_over(:from_step(whole[from].step, link.gap), subject, whole[..to], whole[to].date)
   }
@@ -304,11 +284,9 @@ proof fn links_keep_waits(
   date = whole[at].date
   if at > 0 {
     prove Link { kind: :wait, gap: step.min_gap, leader: at - 1, follower: at }.is_kept(days)
-    reach_agrees_with_dates(step.min_gap, whole[at - 1].date, date)
   }
 
   prove every wait in step.waits { is_over(wait, subject, whole[..at], date) } by {
-    prove is_over(wait, subject, attempt[..at], attempt[at].date)
     if wait is :from_step(earlier, gap) {
       prove every leader in 0..at {
         if whole[leader].step == earlier { gap.has_passed(whole[leader].date, date) }
@@ -335,8 +313,6 @@ proof fn links_keep_deadlines(
   claim series.steps.get(whole[at].step) is some(step)
     and not is_overdue(series, step, whole[..at], whole[at].date)
 
-  prove is_drafted(series, subject, attempt, next, at)
-
   if at == 0 { return }
   if series.steps[whole[at].step].max_gap is some(gap) {
     prove is_link_of(series, attempt, next, Link {
@@ -358,7 +334,6 @@ proof fn links_keep_deadlines(
     })
 
     last_day_is_latest(series, subject, attempt, next, days, whole, at)
-    reach_agrees_with_dates(gap, whole[0].date, whole[at].date)
   }
 }
 
@@ -380,7 +355,6 @@ proof fn last_day_is_latest(
 
   if at == whole.size - 1 { return }
   last_day_is_latest(series, subject, attempt, next, days, whole, at + 1)
-  prove is_drafted(series, subject, attempt, next, at + 1)
   gap = series.steps[attempt[at + 1].step].min_gap
   prove is_link_of(series, attempt, next, Link { kind: :wait, gap, leader: at, follower: at + 1 })
 }
@@ -410,8 +384,6 @@ proof fn timing_is_completion(
   next = counted.size
   whole = retimed(attempt, days)
   prove are_days_of(days, whole)
-  prove keeps_ahead(attempt, whole)
-  prove every at in 0..next { whole[at] == counted[at] }
   prove is_retiming(series, subject, attempt, next, days, whole)
   prove every at in next..whole.size { is_timely(series, subject, whole, at) } by {
     links_keep_waits(series, subject, attempt, next, days, whole, at)
@@ -484,7 +456,6 @@ proof fn soonest_timing_is_best(
       rest,
       days_of(counted + rest),
     )
-    prove soonest is some(days) and is_no_later(days, days_of(counted + rest))
   }
 }
 
@@ -527,7 +498,6 @@ proof fn last_workable_day_is_last(
     }
   } by {
     timing_is_completion(series, subject, counted, window, attempt, links, floor, timing)
-    prove retimed(attempt, timing)[next..][0].date == date
   }
 
   prove every rest: List<Counted> {

@@ -28,8 +28,6 @@ pub proof fn offer_is_honored(
     earlier.status is :open(offer) and later.verdicts[at] == :counts(offer.step)
   }
 
-  window = due_window(series, history, today, subject) else return
-  prove window.invites(series, event)
   timely_event_counts(series, history, today, subject, event, at, extended)
 }
 
@@ -50,7 +48,6 @@ pub proof fn timely_event_counts(
     and window.invites(series, event)
   require judge(series, extended, event.date, subject) returns _
 
-  spec earlier = judge(series, history, today, subject)
   spec later = judge(series, extended, event.date, subject)
 
   claim later.verdicts[at] is :counts(_)
@@ -65,13 +62,10 @@ pub proof fn timely_event_counts(
   long = replay_of(series, extended, subject) else return
   offered = due_window(series, history, today, subject) else return
   prove is_insertion(history, at, extended) and extended[at] == event
-  prove earlier.reports(short.tracker, today) and later.reports(long.tracker, event.date)
-  prove advanced(long.tracker, event.date) is not none
   prove long.order.has(at)
   turn = long.order.find(at) else return
   invited_event_counts(series, subject, history, extended, at, short, long, turn, today, offered)
   count_stands_for_the_day(series, subject, extended, long, turn, extended.size, event.date)
-  prove long.order[..extended.size] == long.order
 }
 
 // Until its step's waits are over, and through its deadline, the event is too early. Its verdict
@@ -131,16 +125,6 @@ proof fn status_follows_from_window(
   require looks_ahead(b.status, b.plan, series, subject, a.counted, window)
 
   claim a.status == b.status
-
-  if a.status is :open(_) {
-    prove finishes_from(series, subject, a.counted, window.earliest, as_counted(a.plan))
-    prove b.status is :open(_) and keeps_ahead(as_counted(b.plan), as_counted(a.plan))
-  }
-
-  if b.status is :open(_) {
-    prove finishes_from(series, subject, a.counted, window.earliest, as_counted(b.plan))
-    prove a.status is :open(_) and keeps_ahead(as_counted(a.plan), as_counted(b.plan))
-  }
 }
 
 // The step whose minimum gap an early event may restart. For a new attempt, that's the missed one.
@@ -389,19 +373,15 @@ proof fn invited_event_counts(
   offering = advanced(short.tracker, today) else return
   prove long.judged[turn] == before.verdict_for(event)
   if turn == history.size {
-    prove short.order[..turn] == short.order
     advance_keeps_alike(a, b, at, today, event.date)
     prove are_alike(offering, before, at)
-    prove before.would_count(event)
     return
   }
 
   // If the event comes before some that are left, either it counts or none of them does.
   if before.would_count(event) and at < history.size { return }
   rest_changes_no_offer(series, subject, history, extended, at, short, long, turn, today, offer)
-  prove is_open_on(offering, today)
   prove are_alike(offering, before, at)
-  prove before.would_count(event)
 }
 
 proof fn uninvited_event_is_last(
@@ -576,8 +556,6 @@ proof fn recording_keeps_count(
   require is_recording(before, event, position, after)
 
   claim has_just_counted(after, counting, step, event.date)
-
-  prove identical(before, previous)
 }
 
 // Whether the event counts, and the next step's gaps run from its date.

@@ -5,16 +5,14 @@ part links
 import time { Date, DayNumber }
 import ./gap { reach_agrees_with_dates }
 import ./rules {
-  are_in_step_order, are_waits_over, dates_rise, deadline, deadline_is_last_day, each_follows,
-  finishes_from, follows_at, follows_series, is_end_of_waits, is_next_step, is_on_time, is_over,
-  is_overdue, keeps_ahead, plain_step_has_a_day, steps_rise,
+  are_in_step_order, are_waits_over, deadline, each_follows, finishes_from, follows_at,
+  follows_series, is_next_step, is_on_time, is_over, is_overdue, keeps_ahead, plain_step_has_a_day,
+  steps_rise,
 }
-import ./soonest { draft_is_soonest, is_draft, is_drafted, is_rival, same_steps_are_due }
 import ./series { Series, Wait }
+import ./soonest { draft_is_soonest, is_draft, is_drafted, is_rival, same_steps_are_due }
 import ./subject { MissingDate, Subject }
-import ./timing {
-  Link, are_within, is_no_later, is_put_off, is_timing, last_workable_day, soonest_timing,
-}
+import ./timing { Link, is_no_later, is_timing, last_workable_day, soonest_timing }
 import ./tracker { Counted, Window, end_of_waits, next_required_step, position_of }
 
 pub data Planned { step: Size, kind: Text, date: Date }
@@ -51,7 +49,6 @@ pub fn look_ahead(
   links = links_of(series, attempt, next)
   floor = attempt.map(entry => entry.date.day_number())
   soonest = soonest_timing(links, floor, fixed: next)
-  prove is_linked(series, subject, counted, window, attempt, links, floor)
   proof soonest_timing_is_best(series, subject, counted, window, attempt, links, floor, soonest)
   days = try soonest
   plan = List.filled_by(attempt.size - next, index => {
@@ -93,15 +90,8 @@ fn draft(
   var attempt = copy counted, step = first, date = start
   loop {
     decreases series.steps.size - step
-    invariant is_next_step(series, subject, attempt, step) and are_in_step_order(attempt)
-    invariant are_waits_over(series.steps[step], subject, attempt, date)
-    invariant if attempt.size > counted.size {
-      resumes(attempt, counted, first, start)
-        and is_end_of_waits(series.steps[step], subject, attempt, date)
-    } else {
-      attempt == counted and step == first and date == start
-    }
 
+    // No entry so far waits longer than it has to, which is why no timing can be sooner.
     invariant every at in counted.size..attempt.size {
       is_drafted(series, subject, attempt, counted.size, at)
     }

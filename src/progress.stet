@@ -5,16 +5,13 @@ part insertion, offers, replay, waits
 import time { Date }
 import ./backlog { Backlog }
 import ./condition { only_kinds_matter }
-import ./gap { later_start_ends_later }
 import ./plan { Outlook, Planned, as_counted, is_last_start, is_outlook, is_plan, look_ahead }
 import ./rules {
-  are_separate_events, deadline, first_step_is_behind, first_unfilled, is_excused, is_suitable,
-  follows_series, is_completion, is_finished, is_next_step, lists_skipped, marks_exactly,
-  steps_rise, are_waits_over, dates_rise, finishes_from, is_end_of_waits, keeps_ahead,
-  waits_stay_over,
+  are_separate_events, are_waits_over, deadline, first_step_is_behind, first_unfilled,
+  follows_series, is_end_of_waits, is_excused, is_finished, is_next_step, is_suitable,
+  lists_skipped, marks_exactly, steps_rise, waits_stay_over,
 }
 import ./series { Series, Step }
-import ./soonest { sooner_starts_end_sooner }
 import ./subject { MissingDate, Subject }
 import ./tracker { Counted, Event, Lapse, PastYear9999, Tracker, Verdict, Window, advanced }
 
@@ -149,7 +146,6 @@ pub fn judge(
   tracker.advance_to(today)
   for done, entry in tracker.counted {
     invariant marks_exactly(verdicts, tracker.counted[..done])
-    invariant reports_each(verdicts, order, judged)
 
     verdicts[entry.event] = :counts(entry.step)
   }

@@ -71,10 +71,8 @@ proof fn link_survives(
   claim link.allows(max(leader - period, leader_floor), max(follower - period, follower_floor))
 
   moved: DayNumber = max(follower - period, follower_floor)
-  later_start_reaches_further(link.gap, follower_floor, moved)
   if leader >= leader_floor + period { reach_repeats(link.gap, leader - period, period) }
   if moved + period <= last_day {
-    reach_repeats(link.gap, moved, period)
     later_start_reaches_further(link.gap, follower, moved + period)
   }
 }

@@ -185,15 +185,6 @@ pub proof fn each_follows(series: Series, subject: Subject, counted: [Counted]) 
   if counted.is_empty() { return }
   earlier = counted[..counted.size - 1]
   each_follows(series, subject, earlier)
-  prove every at in 0..earlier.size {
-    follows_at(series, subject, counted, at) == follows_at(series, subject, earlier, at)
-  } by {
-    prove earlier[..at] == counted[..at]
-  }
-
-  prove follows_series(series, subject, counted)
-    == (follows_series(series, subject, earlier)
-      and follows_at(series, subject, counted, earlier.size))
 }
 
 pub proof fn waits_stay_over(
@@ -208,13 +199,6 @@ pub proof fn waits_stay_over(
   claim are_waits_over(step, subject, counted, later)
 }
 
-pub proof fn deadline_is_last_day(series: Series, counted: [Counted], step: Size, date: Date) {
-  require step < series.steps.size
-
-  claim is_overdue(series, series.steps[step], counted, date)
-    == (deadline(series, counted, step) is some(latest) and date > latest)
-}
-
 pub proof fn plain_step_has_a_day(
   series: Series,
   subject: Subject,
@@ -226,10 +210,6 @@ pub proof fn plain_step_has_a_day(
   require is_end_of_waits(series.steps[step], subject, counted, end)
 
   claim not is_overdue(series, series.steps[step], counted, end)
-
-  last = counted.last() else return
-  latest = series.steps[step].max_gap?.after(last.date) else return
-  prove are_waits_over(series.steps[step], subject, counted, latest)
 }
 
 pub proof fn dates_rise(series: Series, subject: Subject, counted: [Counted]) {
@@ -277,8 +257,4 @@ pub proof fn first_step_need_not_wait(
   if not follows_series(series, subject, counted) or counted.is_empty() or counted[0].date > date {
     return
   }
-
-  each_follows(series, subject, counted)
-  prove follows_at(series, subject, counted, 0) and counted[..0] == []
-  waits_stay_over(series.steps[counted[0].step], subject, [], counted[0].date, date)
 }

@@ -3,10 +3,9 @@
 
 import time { Date }
 import ./condition { only_kinds_matter }
-import ./gap { later_start_ends_later }
 import ./rules {
   are_in_step_order, are_waits_over, first_unfilled, follows_at, is_end_of_waits, is_excused,
-  is_finished, is_next_step, is_over, keeps_ahead,
+  is_finished, is_next_step, keeps_ahead,
 }
 import ./series { Series, Step }
 import ./subject { Subject }
@@ -69,11 +68,6 @@ pub proof fn draft_is_soonest(
   shared = min(draft.size, rival.size)
   draft_keeps_ahead(series, subject, draft, next, rival, shared)
   same_steps_are_due(series, subject, draft[..shared], rival[..shared])
-  if draft.size > shared {
-    prove is_drafted(series, subject, draft, next, shared) and rival[..shared] == rival
-  } else if rival.size > shared {
-    prove follows_at(series, subject, rival, shared) and draft[..shared] == draft
-  }
 }
 
 proof fn draft_keeps_ahead(
@@ -93,8 +87,6 @@ proof fn draft_keeps_ahead(
   at = count - 1
   draft_keeps_ahead(series, subject, draft, next, rival, at)
   same_steps_are_due(series, subject, draft[..at], rival[..at])
-  prove is_drafted(series, subject, draft, next, at) and follows_at(series, subject, rival, at)
-  prove draft[at].step == rival[at].step
   sooner_starts_end_sooner(
     series.steps[draft[at].step],
     subject,
@@ -102,7 +94,6 @@ proof fn draft_keeps_ahead(
     rival[..at],
     rival[at].date,
   )
-  prove draft[at].date <= rival[at].date
 }
 
 pub proof fn sooner_starts_end_sooner(
@@ -115,17 +106,6 @@ pub proof fn sooner_starts_end_sooner(
   require keeps_ahead(own, rival), are_waits_over(step, subject, rival, date)
 
   claim are_waits_over(step, subject, own, date)
-
-  if rival.last() is some(last) { later_start_ends_later(step.min_gap, last.date) }
-  prove every wait in step.waits { is_over(wait, subject, own, date) } by {
-    if wait is :from_step(earlier, gap) {
-      prove every at, entry in own {
-        entry.step != earlier or gap.has_passed(entry.date, date)
-      } by {
-        later_start_ends_later(gap, rival[at].date)
-      }
-    }
-  }
 }
 
 pub proof fn same_steps_are_due(

@@ -14,8 +14,7 @@ pub type LinkKind =
   | deadline  // The follower comes at most the gap before the leader.
 
 // Returns the timing that keeps every link and has each day as early as any does, or none if there
-// isn't one by the year 9999. No day is before its `floor`, and the first `fixed` of them stay
-// there.
+// isn't one by the year 9999. No day is before its `floor`, and the first `fixed` don't move.
 pub fn soonest_timing(links: [Link], floor: [DayNumber], fixed: Size) -> List<DayNumber>? {
   proved require are_within(links, floor.size)
 
@@ -44,8 +43,7 @@ pub fn soonest_timing(links: [Link], floor: [DayNumber], fixed: Size) -> List<Da
     // Usually one loop of links does all the pushing, and it's far quicker to follow that alone.
     if search.chase(search.last_loop(links), most_rounds) is :blocked { return none }
 
-    // A chase can't give up while it watches a day that has settled, so start new ones, ever
-    // longer.
+    // A chase can't give up while it watches a day that has settled, so it's started afresh.
     rounds = min(rounds * 16, most_rounds)
   }
 }
@@ -74,14 +72,11 @@ pub fn last_workable_day(
     }
   }
 
-  spec var witness = copy soonest
   var floor = copy soonest, low = soonest[fixed], high = limit
   while low < high {
     decreases high - low
-    invariant soonest[fixed] <= low <= high <= limit
     invariant floor.size == soonest.size
       and every at, day in soonest { at == fixed or floor[at] == day }
-    invariant is_timing(witness, links, soonest, fixed) and witness[fixed] == low
     invariant every timing: List<DayNumber> {
       if is_timing(timing, links, soonest, fixed) and timing[fixed] <= limit {
         timing[fixed] <= high
@@ -92,7 +87,6 @@ pub fn last_workable_day(
     floor[fixed] = middle
     if soonest_timing(links, floor, fixed) is some(days) and days[fixed] <= limit {
       low = days[fixed]
-      spec witness = days
     } else {
       high = middle - 1
     }
@@ -122,7 +116,6 @@ fn Search.chase(edit self, links: [Link], rounds: Size) -> Outcome {
   if watched.is_empty() { return :settled }
 
   period = links.map(link => link.gap.period()).max() else 1
-  prove every link in links { link.gap.repeats_after(period) }
   for round in 0..rounds {
     invariant @follows(old self, links, :moved)
     invariant if round > 0 { @days_left() < (old self).days_left() }
@@ -189,8 +182,6 @@ fn Search.last_loop(self, links: [Link]) -> List<Link> {
     invariant every cause in causes {
       if cause is some(known) { links.has(known) }
     }
-
-    invariant every known in trail { links.has(known) }
 
     trail.push(link)
     at = link.leader

@@ -2,9 +2,9 @@
 
 import time { Date }
 import ./rules {
-  are_in_step_order, are_waits_over, dates_rise, deadline, deadline_is_last_day,
-  first_step_need_not_wait, follows_series, is_end_of_waits, is_finished, is_next_step, is_over,
-  is_suitable, lists_skipped, plain_step_has_a_day, steps_rise, waits_stay_over,
+  are_in_step_order, are_waits_over, dates_rise, deadline, first_step_need_not_wait, follows_series,
+  is_end_of_waits, is_finished, is_next_step, is_over, is_suitable, lists_skipped, steps_rise,
+  waits_stay_over,
 }
 import ./series { Series }
 import ./subject { MissingDate, Subject }
@@ -151,7 +151,6 @@ pub fn Tracker.record(edit self, event: Event, position: Size) -> Verdict {
   }
 
   proof waits_stay_over(@series.steps[window.step], @subject, @counted, window.earliest, event.date)
-  proof deadline_is_last_day(@series, @counted, window.step, event.date)
   @count(Counted { step: window.step, event: position, kind: event.kind, date: event.date })
   :counts(window.step)
 }
@@ -267,10 +266,7 @@ fn stage_after(series: Series, subject: Subject, counted: [Counted]) -> Stage {
   step = next_required_step(series, subject, counted) else return :complete
   earliest = end_of_waits(series, subject, counted, step)
   last = counted.last() else return :due(Window { step, earliest, latest: none })
-  proof deadline_is_last_day(series, counted, step, earliest)
-  prove if series.is_plain() { earliest <= (deadline(series, counted, step) else earliest) } by {
-    plain_step_has_a_day(series, subject, counted, step, earliest)
-  }
+  prove if series.is_plain() { earliest <= (deadline(series, counted, step) else earliest) }
 
   // No date can miss a deadline that's past the year 9999, so that's as good as none.
   own = series.steps[step].max_gap?.after(last.date)
