@@ -41,4 +41,11 @@ fn main() {
 
   year_and_day = [class, Step { ..class, min_gap: :years(1) }] + List.filled(47, class) + [daily]
   check(Series("a year and a day, within a year", year_and_day, time_limit: :years(1)))
+
+  // The second step needs a start around February, and the third needs two longer months.
+  short_month = Step { ..class, max_gap: :days(28), waits: [:from_step(0, :months(1))] }
+  long_months = Step { ..class, max_gap: :months(1), waits: [:from_step(0, :days(61))] }
+  check(
+    Series("two waits that only fit apart", [class, short_month, long_months] + months + months)
+  )
 }
