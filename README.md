@@ -22,7 +22,7 @@ fn main() {
   ]
 
   assessment = assess(routes, history, today: Date { year: 2027, month: 1, day: 8 }, facts: [])
-  best = assessment.best() else return Console.print("Every route has ended.")
+  best = assessment.best() else return Console.print("No route can be finished.")
   for verdict in best.verdicts { Console.print("{verdict}") }
   if best.status is :open(next) {
     Console.print("{best.series}: {next.kinds[0]} from {next.earliest}")
@@ -46,20 +46,23 @@ The last day is 2027-04-04.
 |-|-|-|
 | `kind`, `substitutes` | The kinds of event that fill the step. They have to match exactly. | No substitutes |
 | `min_gap`, `max_gap` | The time since the last event that counts, in `:days`, `:weeks`, `:months` or `:years`. Both ends are allowed. Neither applies to the first step that's done. | No wait and no deadline |
-| `if_early` | With `:restart_wait`, the minimum gap begins again at an event that comes too early. The deadline stays. | `:keep_wait` |
+| `waits` | Further waits, which all have to be over and never restart. `:from_step(0, :weeks(16))` runs from the event that fills an earlier step in this attempt, and doesn't apply if that step was skipped. `:from_date("birth", :years(17))` runs from one of the subject's named dates, and applies even to the first step that's done. | None |
+| `if_early` | With `:restart_wait`, the minimum gap begins again at an event that's too early for any reason, even on the first step that's done. The deadline stays. | `:keep_wait` |
 | `skip_if` | `:fact(name)` holds if the subject has that fact, and `:counted(kind, at_least: n)` if that kind filled n earlier steps. `:all_of`, `:any_of` and `:none_of` combine a list of conditions. | Never skipped |
 
-A series ends when a step misses its deadline. With `if_late: :start_over`, it goes back to its first step instead. That happens at once if a restarted wait runs past the deadline.
+`Series(name, steps, time_limit: :months(6))` limits the whole attempt, from its first counted event, with the last day allowed. Each later step's deadline is the sooner of that and its own.
 
-The new attempt's first step then waits until that restarted wait is over, whatever its kind, and has no deadline. Until then, an event that suits it is too early. If the event also suits the missed step, that step's minimum gap begins again from it, and the verdict says that the wait restarted. A deadline that simply passes holds nothing back.
+A series ends when a step misses its deadline. With `if_late: :start_over`, it goes back to its first step instead. That happens at once if a restart takes away the step's last day. A step that has no day for another reason lapses when its deadline passes.
+
+If the missed step's wait had restarted, the new attempt's first step waits until that restarted wait is over, whatever its kind, and has no deadline. Until then, an event that suits it is too early. If the event also suits the missed step, that step's minimum gap begins again from it, and the verdict says that the wait restarted. Nothing else holds back a new attempt.
 
 A fact holds for the whole history, so an event for the step that it skips no longer counts. Giving a subject a new fact can therefore make a later step too late, even in a series that was complete. To have a later waiver leave a completion standing, also give the series without the skip, as an alternative.
 
-`Series(…)` fails with `InvalidSeries` if there are no steps, or if a minimum gap can exceed its maximum, as 30 days exceeds a month in February.
+`Series(…)` fails with `InvalidSeries` if there are no steps, if a wait is from a step that isn't earlier, or if a minimum gap can exceed its maximum, as 30 days exceeds a month in February.
 
 ## Reading the result
 
-`assess(alternatives, history, today, facts)` takes a history in any order. It fails with `FutureEvent` if an event is after `today`, and with `PastYear9999` if a wait runs off the calendar.
+`assess(alternatives, history, today, facts, dates)` takes a history in any order. `dates` is a `Map<Text, Date>` of the named dates, which may be after today. It fails with `MissingDate` if any series names a date that isn't there, even in a skipped step. Otherwise it fails with `FutureEvent` if an event is after `today`, and with `PastYear9999` if a wait runs off the calendar.
 
 A date doesn't say what came first within a day. So each series takes the first listed of a day's events that would count, and repeats that with those that are left until none would. It then judges the rest in their listed order. That has two limits:
 - Where two of a day's events suit one step, the first listed takes it, even if the other choice would get further. A new event in the offered window counts wherever you list it, but only at the end is it sure to fill the offered step, and not an earlier one of that day.
@@ -70,12 +73,14 @@ The result's `progress` has an entry for each series. Steps and events are numbe
 | In a `Progress` | What it holds |
 |-|-|
 | `verdicts` | For each event, in the history's order, `:counts(step)`, `:too_early(step, earliest, restarted_wait)`, `:too_late(step, latest)` or `:extra(reason)`. The reason is `:not_due`, `:series_over`, or `:expired` if the event counted until the series started over. |
-| `status` | `:complete`, `:ended`, or `:open(next)` with the next step's `step`, `kinds`, `earliest` and `latest`. `earliest` is never before today. |
+| `status` | `:complete`, `:ended`, `:stuck(step, latest)`, or `:open(next)`, which offers the next step's `step`, `kinds`, `earliest` and `latest`. A series is stuck if a step is due but no timing finishes the attempt, and `latest` is then that step's deadline, if any. Its events are judged as usual. |
 | `counted`, `skipped`, `lapses` | The steps that were filled, were passed over, and missed their deadlines. |
-| `plan` | Each remaining step on its earliest date. It uses each step's own kind, so it doesn't foresee a skip that a substitute would earn or lose. That includes one of today's events that doesn't count yet, but will once the step before it is done today. |
-| `finish()` | The date of the last step, done or planned. It's none if the series ended or every step was skipped. |
+| `plan` | Each remaining step on its earliest date in any timing, from today on, that finishes the attempt. That may put a step off. It uses each step's own kind, so it doesn't foresee a skip that a substitute would earn or lose. Nor does it foresee one of today's events that doesn't count yet, but may take a step or restart its wait once the step before it is done today. |
+| `finish()` | The date of the last step, done or planned. It's none if the series is stuck or has ended, or if every step was skipped. |
 
-`best()` returns the `Progress` with the soonest finish, or none if every series has ended. A tie goes to the fewest steps left, and then to the series that was given first.
+The offer starts on the plan's first date. It ends on the last day on which the step would count and the attempt could still finish, and has no end if the step has no deadline. An event outside it still counts if it meets its step's waits and deadline, though that can leave the series stuck. So can a day inside it, if a wait only fits a deadline in some months, as 31 days fits a month.
+
+`best()` returns the `Progress` with the soonest finish, or none if every series is stuck or has ended. A tie goes to the fewest steps left, and then to the series that was given first.
 
 ## What's proved
 
@@ -83,37 +88,43 @@ These hold for every call of `assess` that returns an answer.
 
 **What counts**
 - An event fills at most one step of a series, and it's marked as counting exactly when it fills one.
-- The events that count are in the order of the steps and of suitable kinds. Each is no sooner than its minimum gap after the one before, and no later than its maximum.
+- The events that count are in the order of the steps and of suitable kinds. None comes before its minimum gap and all of its further waits are over, or after its maximum gap or the time limit.
 - Once the result says that a wait restarted, no event on a later day counts until that wait is over, even in a new attempt, and even one that has expired since. An event that counts on the day of the restart is for an earlier step.
 - A step is passed over exactly when its condition holds, and a complete series has no other step unfilled. `skipped` lists just those steps, in order.
 
 **The verdicts**
 - Events are judged in order of date. Within a day, the next is the first listed of those left that would count, or the first listed if none would.
 - Each event is judged as things stood on its turn, and the result has that verdict. The one exception is an event that counted until the series started over, which is marked as expired.
-- A suitable event that comes before the window of the step that's due is too early. Its verdict says whether it restarted the wait, and a restarted wait runs from that event. For a new attempt's first step, it restarts the missed step's wait exactly when the event suits that step too.
-- A step lapses exactly when no day is left for it, and `lapses` lists each time. The series then ends or starts over, as it's defined to, and it ends for no other reason.
+- A suitable event that comes before the waits of the step that's due are over, and by its deadline, is too early. Its verdict says when they end and whether it restarted the minimum gap, which then runs from that event. For a new attempt's first step, it restarts the missed step's wait exactly when the event suits that step too.
+- A step lapses exactly when its deadline passes or a restart takes away its last day, and `lapses` lists each time. The series then ends or starts over, as it's defined to, and it ends for no other reason.
 
-**The offer**
-- `earliest` is the first day, from today on, by which the minimum gap has passed since the last event that counts, and every restarted wait is over. `latest` is the day that the maximum gap ends. An attempt's first step has no deadline.
-- Suppose that you add an event of a suitable kind to the history, dated today or later, and assess it on that day. On any day of the offered window, it counts, wherever it's listed.
-- If it's listed last, it then counts for the offered step. Listed last and before the window, it's too early. After the window, it's too late, unless it begins a new attempt.
+**The step that's due**
+- It would count from the first day, from today on, by which its minimum gap, its further waits and every restarted wait are over. Its deadline is the sooner of its maximum gap's end and the time limit. An attempt's first step has no deadline.
+- Suppose that you add an event of a suitable kind to the history, dated today or later, and assess it on that day. On any of those days it counts, wherever it's listed. They include every day of the offer.
+- If it's listed last, it then counts for that step. Listed last and after the deadline, it's too late, unless it's judged for a new attempt's first step. Before then, it's too early until the first of those days.
 
-**The plan and the best series**
-- The plan starts with the offered step on its earliest date, and completes the series within the rules above, with each step's own kind. `finish()` is the date of the last step, done or planned.
-- No series finishes before the best, however its remaining steps are timed, if they're done with their own kinds. That doesn't cover a substitute that changes a skip, even one that's already in today's history, or giving up an attempt to start over.
-- There's a best unless every series has ended, and ties go as described above.
+**The plan, the offer and the best series**
 
-It's also proved that `assess` always ends, and doesn't panic unless memory runs out or a condition is nested deeply enough to fill the stack. Given at least one series, it fails with `FutureEvent` exactly when an event is after today. A series that `Series(…)` accepts is the one that you gave it, and its minimum gaps never exceed its maximum ones, from any date.
+Here a timing does the remaining steps with their own kinds, begins on one of those days, keeps every wait and deadline, and finishes by the year 9999.
+- The plan is such a timing, and no other has any step sooner. `finish()` is the date of the last step, done or planned.
+- A series is stuck exactly when a step is due and there's no such timing.
+- The offer starts on the plan's first date. If the step has a deadline, the offer ends on the last day that any timing begins on, and otherwise it has no end.
+- A series with no further waits and no time limit is never stuck. Its offer is all the days on which the step would count, even near the year 9999.
+- No series finishes before the best, in any timing. That doesn't cover a substitute that changes a skip, even one that's already in today's history, or giving up an attempt to start over.
+- There's a best unless every series is stuck or has ended, it's never one of those, and ties go as described above.
+
+It's also proved that `assess` always ends, and doesn't panic unless memory runs out or a condition is nested deeply enough to fill the stack. It fails with `MissingDate` exactly when a series names a date that isn't given. Otherwise, given at least one series, it fails with `FutureEvent` exactly when an event is after today. A series that `Series(…)` accepts is the one that you gave it, and its minimum gaps never exceed its maximum ones, from any date. It's refused for its waits exactly when one is from a step that isn't earlier.
 
 The proofs rely on the claims of Stet's own library, such as those about dates and sorting.
 
 ## What's only tested
 
-- That `assess` fails with `PastYear9999` only when a wait runs off the calendar. The proofs above say nothing about a call that fails, so near the year 9999 an event in the offered window can get that failure.
+- That `assess` fails with `PastYear9999` only when a wait runs off the calendar, and never just for being stuck. The proofs above say nothing about a call that fails, so near the year 9999 an event in the offered window can get that failure.
 - That `Series(…)` doesn't refuse gaps that always fit.
-- Which event or step a failure names, and its message.
-- That adding the whole plan to the history, and assessing it again, gives a complete series with the same finish. The exception is when one of today's uncounted events then takes a step, and a substitute changes a skip. Listing those events after the plan avoids it.
+- Which event, step or date a failure names, and its message.
+- That adding the whole plan to the history, and assessing it again, gives a complete series with the same finish. The exception is when one of today's uncounted events then takes a step or restarts a wait. With no further waits and no time limit, that only matters if a substitute changes a skip, and listing those events after the plan avoids it.
 - That listing a history's days in another order changes no verdict.
 - How long it takes. 200,000 events under ten series of 50 steps take under a second, even all on one day. The test only fails if that's many times slower.
+- That a series which nobody could finish takes under a second. Those tried take under 0.1 s, with 50 steps or 20,000. The slow kind misses by only a day or so, and has months or years among the gaps that clash. With 1,100 steps in the clash, one of those took 0.9 s when timed by hand.
 
 The tests also compare the whole result with a day-by-day model, on drawn series and histories.
