@@ -1,7 +1,8 @@
 # Notes
 
 ## Open questions
-- **Is a series stuck if it could only finish after the year 9999?** It fails the assessment if its waits run past that year with no step put off, even if it would be stuck anyway. If only putting a step off takes it there, it's stuck. The alternative is to fail then too, unless no calendar, however long, would let it finish.
+- **Should a retake count after its own step's deadline, or while a restarted wait is running?** The ticket makes no exception for either, but rules 4 and 7 forbid them, and it doesn't name those rules. So such a retake is extra (not due), as it was before. The alternative is to exempt retakes from those rules.
+- **Which goes first, a retake or an event for the next step on the same day?** A retake is one more event that would count. So if both would, the first listed goes first, and a class listed before a timely exam makes that exam too early. If the exam is early anyway, the retake goes first wherever it's listed, so a restart on that day neither blocks it nor lapses the step under the older deadline. The alternative to the first is to prefer the step that's due.
 
 ## Rules that must always hold
 1. An event fills at most one step of a series.
@@ -11,14 +12,18 @@
 5. Nobody completes a series without doing, in order, every step that they weren't excused from.
 6. No series finishes sooner than the one that's picked, if each remaining step of the attempt under way is done with its own kind.
 7. Once the result says that a wait restarted, no further event counts in that series until that wait is over, even in a new attempt.
-8. The plan keeps every wait and deadline, and no such timing finishes sooner. A series is stuck only if there's no such timing.
+8. The plan keeps every wait and deadline, and no such timing finishes sooner. A series is stuck only if there's no such timing. A timing has no retakes.
+9. A step is filled by one event at most, and a replaced event fills none.
+10. Retakes change nothing in a series with no renewable step, not even its speed.
 
 ## Other rules
-- A step goes to the first event that fits it, and a repeat buys no time for the next step. Counting from the repeat could make that step too early.
+- Unless a step is renewable, it goes to the first event that fits it, and a repeat buys no time for the next step. Counting from the repeat could make that step too early.
+- A retake suits the last step filled in the attempt under way, is on a later day than the event that fills it, and doesn't suit the step that's due. If that last step is renewable, the retake takes the older event's place for every gap, wait, time limit and skip, even if the finish is then later.
+- A replaced event stays marked as replaced, even if the series starts over. A retake doesn't reopen a series that's complete or has ended, or undo a lapse.
 - A fact has no date, and holds for the whole history.
 - A restart never moves a deadline. A missed deadline ends a series for good, unless it starts over.
 - "Soonest" means the attempt under way, with each step's own kind. The plan doesn't foresee that one of today's uncounted events will take a step.
-- A wait past the year 9999 fails the whole assessment, even if another series is complete.
+- A wait past the year 9999 fails the whole assessment, even if another series is complete, or its own would be stuck anyway. If only putting a step off would pass that year, the series is stuck.
 - A date that isn't given is reported before any other failure. Dates that no series names are ignored.
 - Once its deadline has passed, an event for a step is too late, even if the step's waits aren't over.
 - An early event is said to restart the wait even if its step's minimum gap is zero, or ends before a further wait does.
