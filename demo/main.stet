@@ -33,6 +33,7 @@ fn describe(verdict: Verdict) -> Text {
     :too_late(step, latest) => "too late for step {step + 1} (by {latest})"
     :extra(:not_due | :series_over) => "extra"
     :extra(:expired) => "expired when the series started over"
+    :extra(:replaced) => "replaced by a retake"
   }
 }
 

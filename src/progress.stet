@@ -141,7 +141,9 @@ pub fn judge(
     if judged[turn] is not :counts(_) { verdicts[position] = judged[turn] }
   }
 
-  // Of the events that filled a step, those that a fresh start has dropped stay expired.
+  for position in reached.replaced { verdicts[position] = :extra(:replaced) }
+
+  // Of the other events that filled a step, those that a fresh start has dropped stay expired.
   var tracker = reached
   tracker.advance_to(today)
   for done, entry in tracker.counted {

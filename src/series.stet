@@ -13,6 +13,7 @@ pub data Step {
   if_early: IfEarly = :keep_wait,
   skip_if: Condition? = none,
   waits: List<Wait> = [],
+  is_renewable: Bool = false,  // Whether a retake can take the place of the event that fills it.
 }
 
 // A further wait, which never restarts.

@@ -25,7 +25,8 @@ pub type Verdict =
 pub type ExtraReason =
   | not_due  // The step that was due doesn't accept this kind.
   | series_over
-  | expired  // It filled a step, but the series has started over since.
+  | expired   // It filled a step, but the series has started over since.
+  | replaced  // It filled a step, until a retake took its place.
 
 // The days on which a step would count, including both ends. There may be none.
 // `restart_end` is when its minimum gap ends, if an early event has restarted that.
@@ -56,6 +57,7 @@ pub type Tracker {
   pub readonly subject: Subject,
   pub readonly counted: List<Counted> = [],
   pub readonly lapses: List<Lapse> = [],
+  pub readonly replaced: List<Size> = [],  // These are positions in the history, from any attempt.
   pub readonly stage: Stage,
 }
 
@@ -141,6 +143,11 @@ pub fn Tracker.record(edit self, event: Event, position: Size) -> Verdict {
   @advance_to(event.date)
   :due(window) = @stage else return @judge_for_missed_step(event) else :extra(:series_over)
   if not @series.steps[window.step].accepts(event.kind) {
+    if @step_to_renew(event.date) is some(step) and @series.steps[step].accepts(event.kind) {
+      @renew(Counted { step, event: position, kind: event.kind, date: event.date })
+      return :counts(step)
+    }
+
     return @judge_for_missed_step(event) else :extra(:not_due)
   }
 
@@ -153,6 +160,13 @@ pub fn Tracker.record(edit self, event: Event, position: Size) -> Verdict {
   proof waits_stay_over(@series.steps[window.step], @subject, @counted, window.earliest, event.date)
   @count(Counted { step: window.step, event: position, kind: event.kind, date: event.date })
   :counts(window.step)
+}
+
+// The step that a retake on `date` would renew, once the tracker has advanced to that date.
+fn Tracker.step_to_renew(self, date: Date) -> Size? {
+  last = try @counted.last()
+  if not @series.steps[last.step].is_renewable or date <= last.date { return none }
+  last.step
 }
 
 // The steps that were passed over on the way to where the series stands.
@@ -187,6 +201,12 @@ fn Tracker.count(edit self, take entry: Counted) {
 
   @counted.push(entry)
   @stage = stage_after(@series, @subject, @counted)
+}
+
+fn Tracker.renew(edit self, take retake: Counted) {
+  older = @counted.pop() else panic("only a step that's filled can be renewed")
+  @replaced.push(older.event)
+  @count(retake)
 }
 
 // The step whose minimum gap begins again at an event that's too early for `window`, if any does.
