@@ -166,6 +166,12 @@ pub fn Tracker.record(edit self, event: Event, position: Size) -> Verdict {
 fn Tracker.step_to_renew(self, date: Date) -> Size? {
   last = try @counted.last()
   if not @series.steps[last.step].is_renewable or date <= last.date { return none }
+  :due(window) = @stage else return none
+
+  // Like any event, a retake can't count during a restarted wait, or after its own step's deadline.
+  if window.restart_end is some(end) and date < end { return none }
+  earlier = @counted[..@counted.size - 1]
+  if last_day_for(@series, earlier, last.step) is some(latest) and date > latest { return none }
   last.step
 }
 
@@ -285,17 +291,18 @@ fn stage_after(series: Series, subject: Subject, counted: [Counted]) -> Stage {
   proof dates_rise(series, subject, counted)
   step = next_required_step(series, subject, counted) else return :complete
   earliest = end_of_waits(series, subject, counted, step)
-  last = counted.last() else return :due(Window { step, earliest, latest: none })
   prove if series.is_plain() { earliest <= (deadline(series, counted, step) else earliest) }
+  :due(Window { step, earliest, latest: last_day_for(series, counted, step) })
+}
+
+// The sooner of the step's own deadline and the time limit. An attempt's first step has neither.
+fn last_day_for(series: Series, counted: [Counted], step: Size) -> Date? {
+  last = try counted.last()
 
   // No date can miss a deadline that's past the year 9999, so that's as good as none.
   own = series.steps[step].max_gap?.after(last.date)
   limit = series.time_limit?.after(counted[0].date)
-  :due(Window {
-    step,
-    earliest,
-    latest: if own is some(day) { min(day, limit else day) } else { limit },
-  })
+  if own is some(day) { min(day, limit else day) } else { limit }
 }
 
 pub fn next_required_step(series: Series, subject: Subject, counted: [Counted]) -> Size? {

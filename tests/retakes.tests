@@ -161,3 +161,49 @@ test "a further wait runs from the retake, and the best series follows" {
 test "a retake can take the next wait off the calendar" {
   expect judged(taught(), "class 9999-12-01, class 9999-12-18") fails PastYear9999 { step: 1, .. }
 }
+
+test "a retake doesn't count after its own step's deadline" {
+  practice = Step { kind: "practice", max_gap: :days(10), is_renewable: true }
+  series = Series("Course", [class, practice, Step { kind: "exam", max_gap: :days(30) }])
+  found = judged(series, "class 0, practice 5, practice 10, practice 11")
+  expect found.verdicts == [:counts(0), replaced, :counts(1), :extra(:not_due)]
+  expect found.status is :open(next) and next.latest == day(40)
+}
+
+test "the first step that's done has no deadline for a retake to miss" {
+  waived = Step { kind: "briefing", skip_if: :fact("briefed") }
+  series = Series("Course", [waived, Step { ..class, max_gap: :days(1) }, exam])
+  expect assess([series], events("class 0, class 9"), day(9), ["briefed"]).progress[0].verdicts
+    == [replaced, :counts(1)]
+}
+
+fn restarting(if_late: IfLate = :end) -> Series {
+  strict = Step { kind: "exam", min_gap: :days(10), max_gap: :days(15), if_early: :restart_wait }
+  Series("Restarting", [class, strict], if_late)
+}
+
+test "a retake doesn't count until a restarted wait is over" {
+  found = judged(restarting(), "class 0, exam 3, class 12")
+  expect found.verdicts[2] == :extra(:not_due)
+  expect found.status is :open(next) and next.earliest == day(13) and next.latest == day(15)
+
+  renewed = judged(restarting(), "class 0, exam 3, class 13")
+  expect renewed.verdicts == [replaced, :too_early(1, day(10), restarted_wait: true), :counts(0)]
+  expect renewed.status is :open(later) and later.earliest == day(23) and later.latest == day(28)
+}
+
+test "only the restarted wait holds back a retake, and not a further wait" {
+  slow = Step { ..exam, if_early: :restart_wait, waits: [:from_step(0, :days(40))] }
+  found = judged(Series("Course", [class, slow]), "class 0, exam 3, class 17")
+  expect found.verdicts[2] == :counts(0) and found.finish() == day(57)
+}
+
+test "a retake doesn't undo the lapse that a restart caused" {
+  history = "class 0, exam 6, class 7"
+  ended = judged(restarting(), history)
+  expect ended.verdicts[2] == :extra(:series_over) and ended.status == :ended
+
+  held = judged(restarting(:start_over), history)
+  expect held.verdicts[2] == :too_early(0, day(16), restarted_wait: false)
+  expect held.status == class_from(day(16))
+}
