@@ -210,12 +210,7 @@ fn replay(series: Series, history: [Event], subject: Subject) -> Replay {
 
     date = history[first].date
     tracker.advance_to(date)
-    position = if tracker.stage is :due(window) and date >= window.earliest {
-      backlog.first_for(series.steps[window.step]) else first
-    } else {
-      first
-    }
-
+    position = first_to_count(tracker, backlog, date) else first
     prove history[position].date == date
     prove is_next_event(tracker, history, order, position)
     backlog.remove(position)
@@ -224,6 +219,16 @@ fn replay(series: Series, history: [Event], subject: Subject) -> Replay {
   }
 
   Replay { order, judged, tracker }
+}
+
+// The first listed of the day's events that would fill the step that's due, or renew the last.
+fn first_to_count(tracker: Tracker, backlog: Backlog, date: Date) -> Size? {
+  :due(window) = tracker.stage else return none
+  due = tracker.series.steps[window.step]
+  filling = if date >= window.earliest { backlog.first_for(due) } else { none }
+  last = tracker.step_to_renew(date) else return filling
+  retake = backlog.first_for_only(tracker.series.steps[last], due) else return filling
+  min(retake, filling else retake)
 }
 
 fn status_and_plan(tracker: Tracker, today: Date) -> (Status, List<Planned>) {

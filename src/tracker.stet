@@ -163,7 +163,7 @@ pub fn Tracker.record(edit self, event: Event, position: Size) -> Verdict {
 }
 
 // The step that a retake on `date` would renew, once the tracker has advanced to that date.
-fn Tracker.step_to_renew(self, date: Date) -> Size? {
+pub fn Tracker.step_to_renew(self, date: Date) -> Size? {
   last = try @counted.last()
   if not @series.steps[last.step].is_renewable or date <= last.date { return none }
   :due(window) = @stage else return none

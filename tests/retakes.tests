@@ -207,3 +207,35 @@ test "a retake doesn't undo the lapse that a restart caused" {
   expect held.verdicts[2] == :too_early(0, day(16), restarted_wait: false)
   expect held.status == class_from(day(16))
 }
+
+test "an offered event counts even if it's listed before the retake that made it due" {
+  expect judged(with_lab(), "webinar 3, exam 10, class 10").verdicts
+    == [replaced, :counts(2), :counts(0)]
+}
+
+test "if a retake and the next step would both count on one day, the first listed goes first" {
+  expect judged(taught(), "class 0, exam 20, class 20").verdicts
+    == [:counts(0), :counts(1), :extra(:series_over)]
+  expect judged(taught(), "class 0, class 20, exam 20").verdicts
+    == [replaced, :counts(0), :too_early(1, day(34), restarted_wait: false)]
+}
+
+test "the first listed of a day's retakes counts, whichever of the step's kinds that is" {
+  kinds = each(["class", "webinar"], ["webinar", "class"])
+  expect judged(taught(), "class 0, tour 5, {kinds[0]} 5, {kinds[1]} 5").verdicts
+    == [replaced, :extra(:not_due), :counts(0), :extra(:not_due)]
+}
+
+test "a retake goes before an early event of its day, even one that suits both steps" {
+  early = each("class", "webinar")
+  retake = if early == "class" { "webinar" } else { "class" }
+  series = Series("Course", [class, Step { ..exam, substitutes: [early] }])
+  expect judged(series, "class 0, {early} 5, {retake} 5").verdicts
+    == [replaced, :too_early(1, day(19), restarted_wait: false), :counts(0)]
+}
+
+test "a restart on the day of a retake is held to the new deadline" {
+  found = judged(restarting(each(IfLate.end, :start_over)), "class 0, exam 6, class 6")
+  expect found.verdicts == [replaced, :too_early(1, day(16), restarted_wait: true), :counts(0)]
+  expect found.lapses.is_empty() and found.finish() == day(16)
+}
