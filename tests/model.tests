@@ -95,11 +95,47 @@ fn Model.give_up_if_no_day_is_left(edit self, today: Date) {
 
 fn has_a_day(next: NextStep) -> Bool { next.earliest <= (next.latest else next.earliest) }
 
+// The last step filled, if the event is a retake of it and it's renewable.
+fn Model.retaken(self, event: Event) -> Done? {
+  last = try @done.last()
+  is_retake = @kinds(last.step).has(event.kind)
+    and event.date > last.event.date
+    and not (try @next(event.date)).kinds.has(event.kind)
+  if is_retake and @series.steps[last.step].is_renewable { last } else { none }
+}
+
+fn Model.is_in_restarted_wait(self, date: Date) -> Bool {
+  @has_restarted
+    and @next(date) is some(next)
+    and @waiting_since is some(start)
+    and date < plus(start, @series.steps[next.step].min_gap)
+}
+
+// Whether the last step filled would be too late on `date`, had it not been done yet.
+fn Model.is_too_late_to_repeat(self, date: Date) -> Bool {
+  undone = Model { ..self, done: @done.first_items(@done.size - 1) }
+  undone.next(date)?.latest is some(latest) and date > latest
+}
+
+fn Model.would_renew(self, event: Event) -> Bool {
+  @retaken(event) is not none
+    and not @is_in_restarted_wait(event.date)
+    and not @is_too_late_to_repeat(event.date)
+}
+
 fn Model.would_count(self, event: Event) -> Bool {
+  if @would_renew(event) { return true }
   @next(event.date) is some(next) and next.kinds.has(event.kind) and event.date >= next.earliest
 }
 
 fn Model.judge(edit self, event: Event, position: Size) -> Verdict {
+  if @would_renew(event) and @retaken(event) is some(older) {
+    @verdicts[older.position] = :extra(:replaced)
+    @done[@done.size - 1] = Done { step: older.step, position, event }
+    (@waiting_since, @has_restarted) = (event.date, false)
+    return :counts(older.step)
+  }
+
   due = @next(event.date)
   if due is some(next) and next.kinds.has(event.kind) {
     if event.date < next.earliest and @missed is some(missed) {
@@ -349,4 +385,24 @@ test "the worlds with waits reach each way that looking ahead matters" {
   }
 
   expect seen.size == 6 and seen.all((_, count) => count >= 10)
+}
+
+test "the worlds with retakes reach each thing that can become of one" {
+  var seen = Map<Text, Int>()
+  for seed in 0..1000 {
+    world = World(u64(seed)).with_retakes(u64(seed))
+    for series in world.alternatives {
+      model = lived_through(world, series)
+      if model.verdicts.has(:extra(:replaced)) {
+        seen.increment(if model.lapses.is_empty() { "counted" } else { "counted, with a lapse" })
+      }
+
+      retake = Event { kind: model.done.last()?.event.kind else continue, date: world.today }
+      if model.retaken(retake) is none { continue }
+      if model.is_in_restarted_wait(world.today) { seen.increment("in a restarted wait") }
+      if model.is_too_late_to_repeat(world.today) { seen.increment("past its deadline") }
+    }
+  }
+
+  expect seen.size == 4 and seen.all((_, count) => count >= 10)
 }

@@ -46,7 +46,7 @@ test "an offered event counts wherever it's listed" (seed: u64) {
 }
 
 test "the day on either side of the window doesn't fill the step" (seed: u64) {
-  world = World(seed)
+  world = World(seed).with_and_without_retakes(seed)
   for series, progress in world.assess().progress {
     :open(next) = progress.status else continue
     if next.earliest > world.today {
@@ -90,7 +90,7 @@ test "nothing counts, or is offered, until a restarted wait is over" (seed: u64)
       end = plus(event.date, series.steps[waiting_step].min_gap)
       if progress.status is :open(next) { expect next.earliest >= end }
       for other, verdict in progress.verdicts {
-        if verdict is :counts(_) | :extra(:expired) {
+        if verdict is :counts(_) | :extra(:expired | :replaced) {
           expect not (event.date < world.history[other].date < end)
         }
       }
@@ -113,7 +113,7 @@ fn spare_event_led_to_substitute(start: World, series: Size, outcome: Progress) 
 }
 
 test "following the plan completes the series on its finish date" (seed: u64) {
-  start = World(seed)
+  start = World(seed).with_and_without_retakes(seed)
   for series, progress in start.assess().progress {
     if progress.status is :ended { continue }
     outcome = after_plan(start, progress).assess().progress[series]
@@ -123,7 +123,7 @@ test "following the plan completes the series on its finish date" (seed: u64) {
 }
 
 test "the plan always holds if the events that didn't count are listed after it" (seed: u64) {
-  start = World(seed)
+  start = World(seed).with_and_without_retakes(seed)
   for series, progress in start.assess().progress {
     if progress.status is :ended { continue }
     var kept = List<Event>(), spare = List<Event>()
@@ -143,7 +143,7 @@ test "the plan always holds if the events that didn't count are listed after it"
 }
 
 test "no timing of any series' own kinds finishes before the best" (seed: u64, delays_seed: u64) {
-  start = World(seed)
+  start = World(seed).with_and_without_retakes(seed)
   assessment = start.assess()
   soonest = assessment.best()?.finish() else return
   var delays = random.new(delays_seed)
@@ -186,7 +186,7 @@ test "the order of a history's days doesn't matter" (seed: u64, order_seed: u64)
 
 // The plan doesn't foresee today's uncounted events, and the next day has none.
 fn quiet_world_with_waits(seed: u64) -> World {
-  world = World.with_waits(seed)
+  world = World.with_waits(seed).with_and_without_retakes(seed)
   World { ..world, today: later(world.today, 1) }
 }
 
@@ -228,5 +228,35 @@ test "the offer's ends lead to a finish, and no day outside it or of a stuck ser
 
     expect can_finish_after(world, series, next.step, next.earliest)
     expect can_finish_after(world, series, next.step, next.latest else next.earliest)
+  }
+}
+
+test "a step is filled by one event at most, and a replaced event fills none" (seed: u64) {
+  world = World.each(seed)
+  for index, progress in world.assess().progress {
+    steps = world.alternatives[index].steps
+    for step in 0..steps.size {
+      expect progress.verdicts.count(own => own == :counts(step)) <= 1
+    }
+
+    for entry in progress.counted { expect progress.verdicts[entry.event] == :counts(entry.step) }
+    if progress.verdicts.has(:extra(:replaced)) { expect steps.any(step => step.is_renewable) }
+  }
+}
+
+test "a later day's event never undoes a lapse, a finish or a replacement" (seed: u64, days: u8) {
+  start = World.each(seed)
+  world = World { ..start, today: later(start.today, 1 + days % 8) }
+  outcomes = world.after(each("a", "b", "c"), world.today).assess().progress
+  for series, progress in world.assess().progress {
+    outcome = outcomes[series]
+    expect outcome.lapses.first_items(progress.lapses.size) == progress.lapses
+    if progress.status is :complete | :ended {
+      expect outcome.status == progress.status and outcome.counted == progress.counted
+    }
+
+    for position, verdict in progress.verdicts {
+      if verdict is :extra(:replaced) { expect outcome.verdicts[position] == verdict }
+    }
   }
 }

@@ -66,7 +66,23 @@ pub fn World.with_waits(seed: u64) -> World {
 
 // Runs the test once on each sort of world.
 pub fn World.each(seed: u64) -> World {
-  if each(false, true) { World.with_waits(seed) } else { World(seed) }
+  world = if each(false, true) { World.with_waits(seed) } else { World(seed) }
+  world.with_and_without_retakes(seed)
+}
+
+// Runs the test on this world, and again once most of its steps are renewable.
+pub fn World.with_and_without_retakes(self, seed: u64) -> World {
+  if each(false, true) { @with_retakes(seed) } else { self }
+}
+
+pub fn World.with_retakes(self, seed: u64) -> World {
+  var rng = random.new(~seed)
+  alternatives = @alternatives.map(series => {
+    steps = series.steps.map(step => Step { ..step, is_renewable: rng.below(4) > 0 })
+    Series(series.name, steps, series.if_late, series.time_limit)
+  })
+
+  World { ..self, alternatives }
 }
 
 fn draw_world(edit rng: Rng, pace: Pace) -> World {
