@@ -1,0 +1,46 @@
+// Assesses 200,000 events under ten series of renewable steps, with a retake on every day.
+
+import time { Date }
+import whichsteps { Event, Series, Step, assess }
+
+const event_count = 200_000
+const step_count = 50
+
+// Each run takes under a second. Searching a crowded day again for each event would take minutes,
+// so this leaves room for a slow machine.
+const time_limit = 20s
+
+// The first day fills every step but the last. Each later day ends with a retake of the one before.
+fn check(events_per_day: Size) {
+  steps = List.filled_by(step_count, step => Step {
+    kind: "{step}",
+    substitutes: ["{step} online"],
+    max_gap: :years(1000),
+    is_renewable: true,
+  })
+
+  alternatives = List.filled_by(10, number => Series("Series {number}", steps))
+  start = Date { year: 2027, month: 3, day: 1 }
+  var history = steps[..step_count - 1].map(step => Event { kind: step.kind, date: start })
+  days = event_count / events_per_day
+  for day in 1..=days {
+    date = start.plus_days(day) else panic("that day isn't on the calendar")
+    history.grow_by(events_per_day - 1, Event { kind: "tour", date })
+    history.push(Event { kind: "{step_count - 2} online", date })
+  }
+
+  began = Clock.monotonic()
+  assessment = assess(alternatives, history, history[history.size - 1].date)
+  taken = Clock.monotonic() - began
+  Console.print("{events_per_day} events a day: {taken}")
+  if taken > time_limit { panic("that was too slow") }
+  for found in assessment.progress {
+    if found.verdicts.count(verdict => verdict is :extra(:replaced)) != days {
+      panic("each day's retake should have replaced an event")
+    }
+  }
+}
+
+fn main() {
+  for events_per_day in [1, 20, event_count] { check(events_per_day) }
+}
