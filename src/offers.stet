@@ -69,7 +69,8 @@ pub proof fn timely_event_counts(
 }
 
 // Until its step's waits are over, and through its deadline, the event is too early. Its verdict
-// says whether it restarted the wait, and if it didn't, nothing changes.
+// says whether it restarted the wait, and if it didn't, nothing changes. The one exception is an
+// event that may be a retake, on the day of the restart that lapsed its attempt.
 pub proof fn early_event_is_reported(
   series: Series,
   history: [Event],
@@ -84,6 +85,7 @@ pub proof fn early_event_is_reported(
     and window.suits(series, event)
     and today <= event.date < window.earliest
     and not window.has_closed_by(event.date)
+  require not judge(series, history, today, subject).may_be_forestalled_by(event, series, history)
   require judge(series, extended, event.date, subject) returns _
 
   spec earlier = judge(series, history, today, subject)
@@ -112,6 +114,28 @@ pub proof fn early_event_is_reported(
   prove due_window(series, extended, event.date, subject) == due
     and later.counted == earlier.counted
   status_follows_from_window(earlier, later, series, subject, due)
+}
+
+// A day's retakes are judged before its early events. So if one of those made the series start
+// over, a retake on that same day can still renew the attempt before.
+spec fn Progress.may_be_forestalled_by(
+  self,
+  event: Event,
+  series: Series,
+  history: [Event],
+) -> Bool {
+  @counted.is_empty()
+    and (any step in series.steps { step.is_renewable and is_suitable(step, event.kind) })
+    and @lapses.last() is some(lapse)
+    and any position, other in history {
+      other.date == event.date
+        and @verdicts.get(position) is some(verdict)
+        and says_restarted(verdict, lapse.step)
+    }
+}
+
+spec fn says_restarted(verdict: Verdict, step: Size) -> Bool {
+  verdict is :too_early(own, _, true) and own == step
 }
 
 proof fn status_follows_from_window(
@@ -183,6 +207,7 @@ pub proof fn late_event_is_reported(
   claim due_window(series, history, today, subject) is some(offer)
     and later.has_missed(offer, history.size, series)
 
+  prove every other in history { other.date < event.date }
   added_event_is_judged_last(series, history, today, subject, event, extended)
 }
 
@@ -217,7 +242,8 @@ proof fn added_event_is_judged_last(
 
   claim if due_window(series, history, today, subject) is some(offer)
       and offer.suits(series, event)
-      and not offer.invites(series, event) {
+      and not offer.invites(series, event)
+      and not earlier.may_be_forestalled_by(event, series, history) {
     later.turns_away(
       due_window(series, extended, event.date, subject),
       event,
@@ -230,13 +256,16 @@ proof fn added_event_is_judged_last(
 
   offered = due_window(series, history, today, subject) else return
   if not offered.suits(series, event) or offered.invites(series, event) { return }
+  if earlier.may_be_forestalled_by(event, series, history) { return }
   short = replay_of(series, history, subject) else return
   long = replay_of(series, extended, subject) else return
   at = history.size
   prove is_insertion(history, at, extended) and extended[at] == event
   prove long.order.has(at)
   turn = long.order.find(at) else return
-  uninvited_event_is_last(series, subject, history, extended, short, long, turn, today, offered)
+  uninvited_event_is_last(
+    series, subject, history, extended, short, long, turn, today, offered, earlier,
+  )
   turn_is_taken(series, subject, extended, long.order, long.judged, at)
   replays_keep_in_step(series, subject, history, extended, at, short, long, at)
   prove short.order[..at] == short.order and long.order[..at + 1] == long.order
@@ -394,12 +423,16 @@ proof fn uninvited_event_is_last(
   turn: Size,
   today: Date,
   offer: Window,
+  earlier: Progress,
 ) {
+  require earlier.reports(short.tracker, today),
+    reports_each(earlier.verdicts, short.order, short.judged)
   require answers_offer(
     series, subject, history, extended, history.size, short, long, turn, today, offer,
   )
   require advanced(short.tracker, today) is some(offering) and window_of(offering, today) == offer
   require not offer.invites(series, extended[history.size])
+  require not earlier.may_be_forestalled_by(extended[history.size], series, history)
 
   claim turn == history.size
 
@@ -411,6 +444,14 @@ proof fn uninvited_event_is_last(
   last = long.order[history.size]
   prove last < history.size and not long.order[..turn].has(last)
   prove extended[shifted(last, history.size)] == history[last]
+  reached = replayed(series, subject, extended, long.order[..turn]) else return
+  before = advanced(reached, today) else return
+  prove before.would_count(extended[history.size])
+  prove before.is_renewed_by(extended[history.size])
+  offering = advanced(short.tracker, today) else return
+  prove identical(before.series, series)
+  prove offering.counted.is_empty()
+  prove earlier.may_be_forestalled_by(extended[history.size], series, history)
 }
 
 // If the added event's turn comes before those of other events, they're all from today. If none of
@@ -442,6 +483,16 @@ proof fn rest_changes_no_offer(
     }
   }
 
+  // If it's listed last and is a retake, the same step is due today, unless a restart lapsed it.
+  claim if replayed(series, subject, extended, long.order[..turn]) is some(reached)
+      and advanced(reached, today) is some(before)
+      and advanced(short.tracker, today) is some(offering)
+      and at == history.size
+      and before.stage is :due(window)
+      and not before.counted.is_empty() {
+    waits_or_has_lapsed(offering, window.step, history, short, history.size, today)
+  }
+
   turn_is_taken(series, subject, extended, long.order, long.judged, turn)
   turn_is_taken(series, subject, history, short.order, short.judged, turn)
   replays_keep_in_step(series, subject, history, extended, at, short, long, turn)
@@ -467,11 +518,31 @@ proof fn rest_changes_no_offer(
   idle_turns_open_nothing(series, subject, history, short, turn, history.size, a_now, today)
 }
 
+// Whether `step` is still due, or was lapsed on `date` by a restart on one of the turns before
+// `end`.
+spec fn waits_or_has_lapsed(
+  tracker: Tracker,
+  step: Size,
+  history: [Event],
+  run: Replay,
+  end: Size,
+  date: Date,
+) -> Bool {
+  if tracker.stage is :due(window) and not tracker.counted.is_empty() { return window.step == step }
+  tracker.lapses.last()?.step == step and any turn, position in run.order {
+    turn < end
+      and history.get(position)?.date == date
+      and run.judged.get(turn) is some(verdict)
+      and says_restarted(verdict, step)
+  }
+}
+
 spec fn is_open_on(tracker: Tracker, date: Date) -> Bool {
   tracker.stage is :due(window) and window.earliest <= date
 }
 
-// Once none of a day's events would count, judging them can't open or close a window that day.
+// Once none of a day's events would count, judging them can't open or close a window that day, or
+// let a retake count.
 proof fn idle_turns_open_nothing(
   series: Series,
   subject: Subject,
@@ -491,7 +562,10 @@ proof fn idle_turns_open_nothing(
 
   claim if replayed(series, subject, history, run.order[..end]) is some(reached)
       and advanced(reached, date) is some(now) {
-    if is_open_on(idle, date) { identical(now, idle) } else { not is_open_on(now, date) }
+    has_idled(now, idle, date)
+      and if idle.stage is :due(window) and not idle.counted.is_empty() {
+        waits_or_has_lapsed(now, window.step, history, run, end, date)
+      }
   }
 
   if end == start { return }
@@ -501,7 +575,39 @@ proof fn idle_turns_open_nothing(
   previous = replayed(series, subject, history, run.order[..turn]) else return
   before = advanced(previous, date) else return
   after = replayed(series, subject, history, run.order[..end]) else return
-  prove if is_open_on(idle, date) { identical(after, idle) } else { not is_open_on(after, date) }
+  replay_has_begun_waiting(series, subject, history, run, turn, date)
+  recording_idles(idle, before, after, history[run.order[turn]], run.order[turn])
+}
+
+spec fn has_idled(now: Tracker, idle: Tracker, date: Date) -> Bool {
+  if is_open_on(idle, date) { return identical(now, idle) }
+  not is_open_on(now, date)
+    and if now.is_renewable_on(date) {
+      idle.is_renewable_on(date)
+        and identical(now.series, idle.series)
+        and now.counted == idle.counted
+        and now.stage is :due(window)
+        and idle.stage is :due(first)
+        and window.step == first.step
+    }
+}
+
+proof fn recording_idles(
+  idle: Tracker,
+  before: Tracker,
+  after: Tracker,
+  event: Event,
+  position: Size,
+) {
+  require has_idled(before, idle, event.date), not idle.would_count(event)
+  require is_recording(before, event, position, after), has_begun_waiting(before, event.date)
+
+  claim not before.would_count(event) and has_idled(after, idle, event.date)
+  claim identical(advanced(after, event.date), some(after))
+
+  prove not before.would_count(event)
+
+  recording_begins_waiting(before, event, position, after)
 }
 
 // Nothing that's judged later on the same day can make an event that counts expire.

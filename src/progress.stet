@@ -1,6 +1,6 @@
 // Judges a whole history under one series, and looks ahead to its finish.
 
-part insertion, offers, replay, waits
+part insertion, offers, replay, retakes, waits
 
 import time { Date }
 import ./backlog { Backlog }
@@ -83,6 +83,12 @@ pub fn judge(
       and reports_each(result.verdicts, run.order, run.judged)
   }
 
+  // An event is marked as replaced exactly if a retake took its place, in any attempt.
+  claim if succeeds {
+    replay_of(series, history, subject) is some(run)
+      and marks_replaced(result.verdicts, run.tracker.replaced)
+  }
+
   // If a step is due, the plan and the offer look ahead from the days on which it would count.
   // waits.stet says when the first of those is.
   claim if succeeds {
@@ -137,17 +143,24 @@ pub fn judge(
   for turn, position in order {
     invariant reports_each(verdicts, order[..turn], judged[..turn])
     invariant every later in turn..order.size { verdicts[order[later]] is :extra(:expired) }
+    invariant every verdict in verdicts { verdict is not :counts(_) | :extra(:replaced) }
 
     if judged[turn] is not :counts(_) { verdicts[position] = judged[turn] }
   }
 
-  for position in reached.replaced { verdicts[position] = :extra(:replaced) }
+  for done, position in reached.replaced {
+    invariant reports_each(verdicts, order, judged)
+    invariant marks_replaced(verdicts, reached.replaced[..done])
+
+    verdicts[position] = :extra(:replaced)
+  }
 
   // Of the other events that filled a step, those that a fresh start has dropped stay expired.
   var tracker = reached
   tracker.advance_to(today)
   for done, entry in tracker.counted {
     invariant marks_exactly(verdicts, tracker.counted[..done])
+    invariant marks_replaced(verdicts, tracker.replaced)
 
     verdicts[entry.event] = :counts(entry.step)
   }
@@ -182,6 +195,7 @@ fn replay(series: Series, history: [Event], subject: Subject) -> Replay {
       and are_separate_events(result.tracker.counted, history)
       and is_up_to_date(result.tracker, history, result.order)
       and agrees_with(result.tracker.counted, result.order, result.judged)
+      and were_replaced(result.tracker, result.order, result.judged)
   }
 
   var tracker = Tracker(series, subject), backlog = Backlog(history)
@@ -204,6 +218,7 @@ fn replay(series: Series, history: [Event], subject: Subject) -> Replay {
     invariant every entry in tracker.counted { order.has(entry.event) }
     invariant is_up_to_date(tracker, history, order)
     invariant agrees_with(tracker.counted, order, judged)
+    invariant were_replaced(tracker, order, judged)
     invariant identical(replayed(series, subject, history, order), some(tracker))
     invariant verdicts_due(series, subject, history, order) == some(judged[..])
     invariant takes_turns(series, subject, history, order)
@@ -223,6 +238,19 @@ fn replay(series: Series, history: [Event], subject: Subject) -> Replay {
 
 // The first listed of the day's events that would fill the step that's due, or renew the last.
 fn first_to_count(tracker: Tracker, backlog: Backlog, date: Date) -> Size? {
+  proved require tracker.is_sound()
+  proved require backlog.first() is some(first) and backlog.history[first].date == date
+
+  claim if result is some(found) {
+    backlog.has_next(found) and tracker.would_count(backlog.history[found])
+  }
+
+  claim every other, event in backlog.history {
+    if backlog.has_next(other) and tracker.would_count(event) {
+      result is some(found) and found <= other
+    }
+  }
+
   :due(window) = tracker.stage else return none
   due = tracker.series.steps[window.step]
   filling = if date >= window.earliest { backlog.first_for(due) } else { none }

@@ -36,6 +36,8 @@ spec fn Replay.is_replay_of(self, series: Series, subject: Subject, history: [Ev
 }
 
 spec fn replayed(series: Series, subject: Subject, history: [Event], order: [Size]) -> Tracker? {
+  claim if result is some(reached) { identical(reached.series, series) }
+
   position = order.last() else return started(series, subject)
   event = try history.get(position)
   tracker =
@@ -108,6 +110,18 @@ spec fn agrees_with(counted: [Counted], order: [Size], judged: [Verdict]) -> Boo
   }
 }
 
+// Whether each replaced event was judged to count, and no longer fills a step. No event is judged
+// to be replaced on its own turn.
+spec fn were_replaced(tracker: Tracker, order: [Size], judged: [Verdict]) -> Bool {
+  (every verdict in judged { verdict is not :extra(:replaced) })
+    and (every entry in tracker.counted { not tracker.replaced.has(entry.event) })
+    and every older in tracker.replaced {
+      order.has(older) and every turn, position in order {
+        if position == older { judged.get(turn) is some(:counts(_)) }
+      }
+    }
+}
+
 // The verdict that each event of `order` was due, after the events before it.
 spec fn verdicts_due(
   series: Series,
@@ -122,15 +136,20 @@ spec fn verdicts_due(
   (try verdicts_due(series, subject, history, earlier)) + [tracker.verdict_for(event)]
 }
 
-// Whether each event has the verdict that it was due. If that was to count, it may have expired.
+// Whether each event has the verdict that it was due. If that was to count, it may since have
+// expired or been replaced.
 spec fn reports_each(verdicts: [Verdict], order: [Size], due: [Verdict]) -> Bool {
   due.size == order.size and every turn, position in order {
     verdicts.get(position) is some(verdict) and is_report_of(verdict, due[turn])
   }
 }
 
+spec fn marks_replaced(verdicts: [Verdict], replaced: [Size]) -> Bool {
+  every position, verdict in verdicts { (verdict is :extra(:replaced)) == replaced.has(position) }
+}
+
 spec fn is_report_of(verdict: Verdict, due: Verdict) -> Bool {
-  verdict == due or (due is :counts(_) and verdict is :extra(:expired))
+  verdict == due or (due is :counts(_) and verdict is :extra(:expired | :replaced))
 }
 
 // What a Progress tells us about the tracker as it was after the history's last event.

@@ -199,6 +199,26 @@ pub proof fn waits_stay_over(
   claim are_waits_over(step, subject, counted, later)
 }
 
+// The last entry's step was due and its waits were over, and that's still so on any later day.
+pub proof fn retake_follows(series: Series, subject: Subject, counted: [Counted], retake: Counted) {
+  require follows_series(series, subject, counted), not counted.is_empty()
+
+  spec earlier = counted[..counted.size - 1]
+  spec older = counted[counted.size - 1]
+  spec step = series.steps[older.step]
+
+  claim if retake.step == older.step
+      and retake.date >= older.date
+      and is_suitable(step, retake.kind)
+      and not is_overdue(series, step, earlier, retake.date) {
+    follows_series(series, subject, earlier + [retake])
+  }
+
+  if retake.date >= older.date {
+    waits_stay_over(step, subject, earlier, older.date, retake.date)
+  }
+}
+
 pub proof fn plain_step_has_a_day(
   series: Series,
   subject: Subject,

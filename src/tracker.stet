@@ -3,8 +3,8 @@
 import time { Date }
 import ./rules {
   are_in_step_order, are_waits_over, dates_rise, deadline, first_step_need_not_wait, follows_series,
-  is_end_of_waits, is_finished, is_next_step, is_over, is_suitable, lists_skipped, steps_rise,
-  waits_stay_over,
+  is_end_of_waits, is_finished, is_next_step, is_over, is_overdue, is_suitable, lists_skipped,
+  retake_follows, steps_rise, waits_stay_over,
 }
 import ./series { Series }
 import ./subject { MissingDate, Subject }
@@ -64,7 +64,10 @@ pub type Tracker {
 pub fn Tracker.new(series: Series, subject: Subject = Subject {}) -> Tracker {
   claim if succeeds and result.stage is :due(window) { result.is_fresh(window) }
   claim if succeeds {
-    result.counted.is_empty() and result.lapses.is_empty() and result.is_sound()
+    result.counted.is_empty()
+      and result.lapses.is_empty()
+      and result.replaced.is_empty()
+      and result.is_sound()
   }
 
   Tracker { series, subject, stage: stage_after(series, subject, []) }
@@ -74,6 +77,7 @@ pub fn Tracker.new(series: Series, subject: Subject = Subject {}) -> Tracker {
 pub fn Tracker.advance_to(edit self, date: Date) {
   claim succeeds
   claim if (old self).is_sound() { @is_sound() }
+  claim @replaced == old @replaced
 
   // A step lapses as soon as its deadline has passed, and never before.
   claim if old @stage is :due(window) and window.latest is some(latest) and date > latest {
@@ -111,13 +115,15 @@ pub fn Tracker.record(edit self, event: Event, position: Size) -> Verdict {
       and @shows_effect(before, event, position, result)
   }
 
-  // Only an event that's said to count is added, and it's added once.
+  // Only an event that's said to count is added, and it's added once. It either follows the rest,
+  // or takes the place of the last, which is then the one event that's noted as replaced.
   claim if succeeds {
     if result is :counts(step) {
       entry = Counted { step, event: position, kind: event.kind, date: event.date }
-      @counted == old @counted + [entry] or @counted == [entry]
+      (@replaced == old @replaced and (@counted == old @counted + [entry] or @counted == [entry]))
+        or @has_renewed(old self, entry)
     } else {
-      @counted == old @counted or @counted.is_empty()
+      @replaced == old @replaced and (@counted == old @counted or @counted.is_empty())
     }
   }
 
@@ -144,6 +150,13 @@ pub fn Tracker.record(edit self, event: Event, position: Size) -> Verdict {
   :due(window) = @stage else return @judge_for_missed_step(event) else :extra(:series_over)
   if not @series.steps[window.step].accepts(event.kind) {
     if @step_to_renew(event.date) is some(step) and @series.steps[step].accepts(event.kind) {
+      proof retake_follows(@series, @subject, @counted, Counted {
+        step,
+        event: position,
+        kind: event.kind,
+        date: event.date,
+      })
+
       @renew(Counted { step, event: position, kind: event.kind, date: event.date })
       return :counts(step)
     }
@@ -164,6 +177,10 @@ pub fn Tracker.record(edit self, event: Event, position: Size) -> Verdict {
 
 // The step that a retake on `date` would renew, once the tracker has advanced to that date.
 pub fn Tracker.step_to_renew(self, date: Date) -> Size? {
+  proved require @is_sound()
+
+  claim result == if @is_renewable_on(date) { @counted.last()?.step } else { none }
+
   last = try @counted.last()
   if not @series.steps[last.step].is_renewable or date <= last.date { return none }
   :due(window) = @stage else return none
@@ -210,6 +227,9 @@ fn Tracker.count(edit self, take entry: Counted) {
 }
 
 fn Tracker.renew(edit self, take retake: Counted) {
+  proved require not @counted.is_empty()
+    and follows_series(@series, @subject, @counted[..@counted.size - 1] + [retake])
+
   older = @counted.pop() else panic("only a step that's filled can be renewed")
   @replaced.push(older.event)
   @count(retake)
@@ -230,6 +250,7 @@ fn Tracker.restart_wait(edit self, window: Window, step: Size, start: Date) {
   proved require @stage == :due(window) and start < window.earliest and @waiting_step() == step
 
   claim if succeeds { @is_sound() and @has_restarted(old self, start) }
+  claim @replaced == old @replaced
 
   restart_end = end_of_wait(@series, step, @series.steps[step].min_gap, start)
   earliest = max(window.earliest, restart_end)
@@ -245,7 +266,7 @@ fn Tracker.restart_wait(edit self, window: Window, step: Size, start: Date) {
 }
 
 fn Tracker.lapse(edit self, lapse: Lapse, restart_end: Date?) {
-  claim @has_lapsed(old self, lapse, restart_end)
+  claim @has_lapsed(old self, lapse, restart_end) and @replaced == old @replaced
   claim if (old self).is_sound()
       and old @stage is :due(window)
       and window.step == lapse.step
@@ -297,6 +318,10 @@ fn stage_after(series: Series, subject: Subject, counted: [Counted]) -> Stage {
 
 // The sooner of the step's own deadline and the time limit. An attempt's first step has neither.
 fn last_day_for(series: Series, counted: [Counted], step: Size) -> Date? {
+  proved require step < series.steps.size
+
+  claim result == deadline(series, counted, step)
+
   last = try counted.last()
 
   // No date can miss a deadline that's past the year 9999, so that's as good as none.
@@ -430,6 +455,7 @@ pub spec fn Tracker.verdict_for(self, event: Event) -> Verdict {
     return :too_early(window.step, window.earliest, @is_restarted_by(event))
   }
 
+  if @is_renewed_by(event) and @counted.last() is some(last) { return :counts(last.step) }
   if (@stage is :ended or @counted.is_empty())
       and @lapses.last() is some(missed)
       and @series.steps.get(missed.step) is some(step)
@@ -442,10 +468,34 @@ pub spec fn Tracker.verdict_for(self, event: Event) -> Verdict {
 }
 
 pub spec fn Tracker.would_count(self, event: Event) -> Bool {
-  @stage is :due(window)
-    and @series.steps.get(window.step) is some(step)
+  @is_renewed_by(event)
+    or (@stage is :due(window) and window.suits(@series, event) and event.date >= window.earliest)
+}
+
+pub spec fn Tracker.is_renewed_by(self, event: Event) -> Bool {
+  @stage is :due(window) and window.is_renewed_by(@series, @counted, event)
+}
+
+pub spec fn Tracker.is_renewable_on(self, date: Date) -> Bool {
+  @stage is :due(window) and window.lets_renew(@series, @counted, date)
+}
+
+// Whether the event is a retake that counts, while this is the window of the step that's due.
+pub spec fn Window.is_renewed_by(self, series: Series, counted: [Counted], event: Event) -> Bool {
+  counted.last() is some(last)
+    and series.steps.get(last.step) is some(step)
     and is_suitable(step, event.kind)
-    and event.date >= window.earliest
+    and not @suits(series, event)
+    and @lets_renew(series, counted, event.date)
+}
+
+spec fn Window.lets_renew(self, series: Series, counted: [Counted], date: Date) -> Bool {
+  counted.last() is some(last)
+    and series.steps.get(last.step) is some(step)
+    and step.is_renewable
+    and date > last.date
+    and date >= (@restart_end else date)
+    and not is_overdue(series, step, counted[..counted.size - 1], date)
 }
 
 // The step whose minimum gap is being waited out. Between attempts, that's the missed one.
@@ -482,13 +532,27 @@ pub spec fn Tracker.shows_effect(
   verdict: Verdict,
 ) -> Bool {
   match verdict {
-    :counts(step) => @counted
-        == before.counted + [Counted { step, event: position, kind: event.kind, date: event.date }]
-      and @lapses == before.lapses
-      and (@stage is :complete or (@stage is :due(window) and @is_fresh(window)))
-    :too_early(_, _, true) => @has_restarted(before, event.date)
+    :counts(step) => {
+      entry = Counted { step, event: position, kind: event.kind, date: event.date }
+      (if before.is_renewed_by(event) {
+        @has_renewed(before, entry)
+      } else {
+        @counted == before.counted + [entry] and @replaced == before.replaced
+      })
+        and @lapses == before.lapses
+        and (@stage is :complete or (@stage is :due(window) and @is_fresh(window)))
+    }
+    :too_early(_, _, true) => @has_restarted(before, event.date) and @replaced == before.replaced
     :too_early(_, _, false) | :too_late(_, _) | :extra(_) => identical(self, before)
   }
+}
+
+// Whether `retake` has taken the place of the last entry, whose event is noted as replaced.
+spec fn Tracker.has_renewed(self, before: Tracker, retake: Counted) -> Bool {
+  before.counted.last() is some(older)
+    and older.step == retake.step
+    and @counted == before.counted[..before.counted.size - 1] + [retake]
+    and @replaced == before.replaced + [older.event]
 }
 
 // Whether the minimum gap now runs from `start`, with the same further waits and deadline. If that

@@ -101,7 +101,9 @@ spec fn respects_restart(
   }
 }
 
-spec fn has_counted(verdict: Verdict) -> Bool { verdict is :counts(_) | :extra(:expired) }
+spec fn has_counted(verdict: Verdict) -> Bool {
+  verdict is :counts(_) | :extra(:expired | :replaced)
+}
 
 // The first claim, for one event of a tracker that has recorded those in `order`.
 spec fn honors_restart(
