@@ -42,6 +42,8 @@ pub proof fn best_cannot_be_beaten(
   subject = Subject { facts, dates }
   due = due_window(alternatives[other], history, today, subject) else return
   plan_is_soonest(progress, alternatives[other], subject, due, rest)
+
+  // So this series' own plan finishes no later, and the best finishes no later than that.
   prove progress.finish() is some(own) and own <= rest[rest.size - 1].date
 }
 

@@ -115,6 +115,12 @@ proof fn advance_keeps_alike(a: Tracker, b: Tracker, at: Size, date: Date, later
   }
 }
 
+proof fn alike_trackers_agree(a: Tracker, b: Tracker, at: Size, event: Event) {
+  require are_alike(a, b, at)
+
+  claim a.would_count(event) == b.would_count(event)
+}
+
 proof fn recording_keeps_alike(
   a: Tracker,
   b: Tracker,

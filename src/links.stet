@@ -292,7 +292,6 @@ proof fn links_keep_waits(
         if whole[leader].step == earlier { gap.has_passed(whole[leader].date, date) }
       } by {
         prove is_link_of(series, attempt, next, Link { kind: :wait, gap, leader, follower: at })
-        reach_agrees_with_dates(gap, whole[leader].date, date)
       }
     }
   }

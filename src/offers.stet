@@ -207,7 +207,6 @@ pub proof fn late_event_is_reported(
   claim due_window(series, history, today, subject) is some(offer)
     and later.has_missed(offer, history.size, series)
 
-  prove every other in history { other.date < event.date }
   added_event_is_judged_last(series, history, today, subject, event, extended)
 }
 
@@ -483,7 +482,7 @@ proof fn rest_changes_no_offer(
     }
   }
 
-  // If it's listed last and is a retake, the same step is due today, unless a restart lapsed it.
+  // If it's listed last, the step that was due at its turn still is, unless a restart lapsed it.
   claim if replayed(series, subject, extended, long.order[..turn]) is some(reached)
       and advanced(reached, today) is some(before)
       and advanced(short.tracker, today) is some(offering)
@@ -514,6 +513,12 @@ proof fn rest_changes_no_offer(
   if at < history.size and b_now.would_count(extended[at]) { return }
   a_now = advanced(a, today) else return
   advance_keeps_alike(a, b, at, today, today)
+
+  // Whether an event would count doesn't depend on where the earlier ones were listed.
+  prove every event in history { a_now.would_count(event) == b_now.would_count(event) } by {
+    alike_trackers_agree(a_now, b_now, at, event)
+  }
+
   prove short.order[..history.size] == short.order
   idle_turns_open_nothing(series, subject, history, short, turn, history.size, a_now, today)
 }

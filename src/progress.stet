@@ -160,7 +160,6 @@ pub fn judge(
   tracker.advance_to(today)
   for done, entry in tracker.counted {
     invariant marks_exactly(verdicts, tracker.counted[..done])
-    invariant marks_replaced(verdicts, tracker.replaced)
 
     verdicts[entry.event] = :counts(entry.step)
   }

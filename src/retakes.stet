@@ -35,7 +35,6 @@ pub proof fn only_renewable_steps_are_renewed(
   }
 
   run = replay_of(series, history, subject) else return
-  prove run.order[..history.size] == run.order
   replay_replaces_nothing(series, subject, history, run, history.size)
 }
 
@@ -122,7 +121,5 @@ proof fn latest_event_is_last(
 
   at = history.size
   prove long.order.has(at)
-  prove long.order[at] == at
   replays_keep_in_step(series, subject, history, extended, at, short, long, at)
-  prove short.order[..at] == short.order
 }

@@ -77,6 +77,8 @@ pub fn last_workable_day(
     decreases high - low
     invariant floor.size == soonest.size
       and every at, day in soonest { at == fixed or floor[at] == day }
+
+    // The search never passes over a day that works.
     invariant every timing: List<DayNumber> {
       if is_timing(timing, links, soonest, fixed) and timing[fixed] <= limit {
         timing[fixed] <= high
