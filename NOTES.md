@@ -2,7 +2,7 @@
 
 ## Open questions
 - **Should a retake count after its own step's deadline, or while a restarted wait is running?** The ticket makes no exception for either, but rules 4 and 7 forbid them, and it doesn't name those rules. So such a retake is extra (not due), as it was before. The alternative is to exempt retakes from those rules.
-- **Which goes first, a retake or an event for the next step on the same day?** A retake is one more event that would count. So if both would, the first listed goes first, and a class listed before a timely exam makes that exam too early. If the exam is early anyway, the retake goes first wherever it's listed, so a restart on that day neither blocks it nor lapses the step under the older deadline. The alternative to the first is to prefer the step that's due.
+- **Which goes first, a retake or an event for the next step on the same day?** A retake is one more event that would count. So if both would, the first listed goes first, and a class listed before a timely exam makes that exam too early. If the exam is early anyway, the retake goes first wherever it's listed, so a restart on that day neither blocks it nor lapses the step under the older deadline. Adding a retake can therefore take back a lapse that was reported earlier that same day. The alternatives are to prefer the step that's due, and to let a restart that's listed first stand.
 
 ## Rules that must always hold
 1. An event fills at most one step of a series.
@@ -19,7 +19,7 @@
 ## Other rules
 - Unless a step is renewable, it goes to the first event that fits it, and a repeat buys no time for the next step. Counting from the repeat could make that step too early.
 - A retake suits the last step filled in the attempt under way, is on a later day than the event that fills it, and doesn't suit the step that's due. If that last step is renewable, the retake takes the older event's place for every gap, wait, time limit and skip, even if the finish is then later.
-- A replaced event stays marked as replaced, even if the series starts over. A retake doesn't reopen a series that's complete or has ended, or undo a lapse.
+- A replaced event stays marked as replaced, even if the series starts over. A retake doesn't reopen a series that's complete or has ended, or undo a lapse from an earlier day.
 - A fact has no date, and holds for the whole history.
 - A restart never moves a deadline. A missed deadline ends a series for good, unless it starts over.
 - "Soonest" means the attempt under way, with each step's own kind. The plan doesn't foresee that one of today's uncounted events will take a step.

@@ -49,6 +49,7 @@ The last day is 2027-04-04.
 | `waits` | Further waits, which all have to be over and never restart. `:from_step(0, :weeks(16))` runs from the event that fills an earlier step in this attempt, and doesn't apply if that step was skipped. `:from_date("birth", :years(17))` runs from one of the subject's named dates, and applies even to the first step that's done. | None |
 | `if_early` | With `:restart_wait`, the minimum gap begins again at an event that's too early for any reason, even on the first step that's done. The deadline stays. | `:keep_wait` |
 | `skip_if` | `:fact(name)` holds if the subject has that fact, and `:counted(kind, at_least: n)` if that kind filled n earlier steps. `:all_of`, `:any_of` and `:none_of` combine a list of conditions. | Never skipped |
+| `is_renewable` | Whether a [retake](#retakes) can take the place of the event that fills the step. | `false` |
 
 `Series(name, steps, time_limit: :months(6))` limits the whole attempt, from its first counted event, with the last day allowed. Each later step's deadline is the sooner of that and its own.
 
@@ -60,19 +61,26 @@ A fact holds for the whole history, so an event for the step that it skips no lo
 
 `Series(…)` fails with `InvalidSeries` if there are no steps, if a wait is from a step that isn't earlier, or if a minimum gap can exceed its maximum, as 30 days exceeds a month in February.
 
+### Retakes
+
+A retake is an event that suits the last step filled in the attempt under way, is on a later day than the event that fills it, and doesn't suit the step that's due. If that last step is renewable, the retake counts and the older event is marked as replaced. The next step's gaps, further waits from the step and, for the attempt's first step, the time limit then run from the retake, and skips see its kind. The offer, the plan and the best series follow, even if the finish is then later.
+
+A step can be renewed any number of times, and in a stuck series too. But like any event, a retake doesn't count after its own step's deadline, or while a restarted wait is running. It's then extra, as it is if the step isn't renewable. Nor does it reopen a series that's complete or has ended, or undo a lapse. The plan never includes a retake, so a series that only a retake could save is stuck until there is one.
+
 ## Reading the result
 
 `assess(alternatives, history, today, facts, dates)` takes a history in any order. `dates` is a `Map<Text, Date>` of the named dates, which may be after today. It fails with `MissingDate` if any series names a date that isn't there, even in a skipped step. Otherwise it fails with `FutureEvent` if an event is after `today`, and with `PastYear9999` if a wait runs off the calendar.
 
-A date doesn't say what came first within a day. So each series takes the first listed of a day's events that would count, and repeats that with those that are left until none would. It then judges the rest in their listed order. That has two limits:
+A date doesn't say what came first within a day. So each series takes the first listed of a day's events that would count, and repeats that with those that are left until none would. It then judges the rest in their listed order. That has three limits:
 - Where two of a day's events suit one step, the first listed takes it, even if the other choice would get further. A new event in the offered window counts wherever you list it, but only at the end is it sure to fill the offered step, and not an earlier one of that day.
 - Only a minimum gap of a day or more makes a step follow another in time. With no gap, a day's practice counts after its theory, whichever really came first.
+- A retake is one of the events that would count. If it's listed before that day's event for the next step, it can make that event too early. And it goes before any of that day's events that are too early, so adding it can take back a lapse that a restart caused on that same day.
 
 The result's `progress` has an entry for each series. Steps and events are numbered from 0.
 
 | In a `Progress` | What it holds |
 |-|-|
-| `verdicts` | For each event, in the history's order, `:counts(step)`, `:too_early(step, earliest, restarted_wait)`, `:too_late(step, latest)` or `:extra(reason)`. The reason is `:not_due`, `:series_over`, or `:expired` if the event counted until the series started over. |
+| `verdicts` | For each event, in the history's order, `:counts(step)`, `:too_early(step, earliest, restarted_wait)`, `:too_late(step, latest)` or `:extra(reason)`. The reason is `:not_due`, `:series_over`, `:expired` if the event counted until the series started over, or `:replaced` if it counted until a retake took its place, in any attempt. |
 | `status` | `:complete`, `:ended`, `:stuck(step, latest)`, or `:open(next)`, which offers the next step's `step`, `kinds`, `earliest` and `latest`. A series is stuck if a step is due but no timing finishes the attempt, and `latest` is then that step's deadline, if any. Its events are judged as usual. |
 | `counted`, `skipped`, `lapses` | The steps that were filled, were passed over, and missed their deadlines. |
 | `plan` | Each remaining step on its earliest date in any timing, from today on, that finishes the attempt. That may put a step off. It uses each step's own kind, so it doesn't foresee a skip that a substitute would earn or lose. Nor does it foresee one of today's events that doesn't count yet, but may take a step or restart its wait once the step before it is done today. |
@@ -87,30 +95,31 @@ The offer starts on the plan's first date. It ends on the last day on which the 
 These hold for every call of `assess` that returns an answer.
 
 **What counts**
-- An event fills at most one step of a series, and it's marked as counting exactly when it fills one.
+- An event fills at most one step of a series, and it's marked as counting exactly when it fills one. A step is filled by one event at most, and a replaced event fills none.
 - The events that count are in the order of the steps and of suitable kinds. None comes before its minimum gap and all of its further waits are over, or after its maximum gap or the time limit.
-- Once the result says that a wait restarted, no event on a later day counts until that wait is over, even in a new attempt, and even one that has expired since. An event that counts on the day of the restart is for an earlier step.
+- Once the result says that a wait restarted, no event on a later day counts until that wait is over, even in a new attempt, and even one that has expired or been replaced since. An event that counts on the day of the restart is for an earlier step.
 - A step is passed over exactly when its condition holds, and a complete series has no other step unfilled. `skipped` lists just those steps, in order.
 
 **The verdicts**
 - Events are judged in order of date. Within a day, the next is the first listed of those left that would count, or the first listed if none would.
-- Each event is judged as things stood on its turn, and the result has that verdict. The one exception is an event that counted until the series started over, which is marked as expired.
+- Each event is judged as things stood on its turn, and the result has that verdict. The one exception is an event that counted and no longer does. It's marked as replaced if a retake took its place, and otherwise as expired.
+- A retake counts exactly when its step is renewable, a step is still due, and it comes neither after its own step's deadline nor during a restarted wait. It takes the older event's place, and leaves the other steps and the lapses alone. Nothing is replaced in a series with no renewable step.
 - A suitable event that comes before the waits of the step that's due are over, and by its deadline, is too early. Its verdict says when they end and whether it restarted the minimum gap, which then runs from that event. For a new attempt's first step, it restarts the missed step's wait exactly when the event suits that step too.
 - A step lapses exactly when its deadline passes or a restart takes away its last day, and `lapses` lists each time. The series then ends or starts over, as it's defined to, and it ends for no other reason.
 
 **The step that's due**
 - It would count from the first day, from today on, by which its minimum gap, its further waits and every restarted wait are over. Its deadline is the sooner of its maximum gap's end and the time limit. An attempt's first step has no deadline.
 - Suppose that you add an event of a suitable kind to the history, dated today or later, and assess it on that day. On any of those days it counts, wherever it's listed. They include every day of the offer.
-- If it's listed last, it then counts for that step. Listed last and after the deadline, it's too late, unless it's judged for a new attempt's first step. Before then, it's too early until the first of those days.
+- If it's listed last, it then counts for that step. Listed last and after the deadline, it's too late, unless it's judged for a new attempt's first step. Before then, it's too early until the first of those days. That leaves out an event that suits a renewable step, on the day of a restart that made the series start over, since it may be a retake in the old attempt.
 
 **The plan, the offer and the best series**
 
-Here a timing does the remaining steps with their own kinds, begins on one of those days, keeps every wait and deadline, and finishes by the year 9999.
+Here a timing does the remaining steps with their own kinds and no retakes, begins on one of those days, keeps every wait and deadline, and finishes by the year 9999.
 - The plan is such a timing, and no other has any step sooner. `finish()` is the date of the last step, done or planned.
 - A series is stuck exactly when a step is due and there's no such timing.
 - The offer starts on the plan's first date. If the step has a deadline, the offer ends on the last day that any timing begins on, and otherwise it has no end.
 - A series with no further waits and no time limit is never stuck. Its offer is all the days on which the step would count, even near the year 9999.
-- No series finishes before the best, in any timing. That doesn't cover a substitute that changes a skip, even one that's already in today's history, or giving up an attempt to start over.
+- No series finishes before the best, in any timing. That doesn't cover a substitute that changes a skip, even one that's already in today's history, a retake, or giving up an attempt to start over.
 - There's a best unless every series is stuck or has ended, it's never one of those, and ties go as described above.
 
 It's also proved that `assess` always ends, and doesn't panic unless memory runs out or a condition is nested deeply enough to fill the stack. It fails with `MissingDate` exactly when a series names a date that isn't given. Otherwise, given at least one series, it fails with `FutureEvent` exactly when an event is after today. A series that `Series(…)` accepts is the one that you gave it, and its minimum gaps never exceed its maximum ones, from any date. It's refused for its waits exactly when one is from a step that isn't earlier.
@@ -124,7 +133,8 @@ The proofs rely on the claims of Stet's own library, such as those about dates a
 - Which event, step or date a failure names, and its message.
 - That adding the whole plan to the history, and assessing it again, gives a complete series with the same finish. The exception is when one of today's uncounted events then takes a step or restarts a wait. With no further waits and no time limit, that only matters if a substitute changes a skip, and listing those events after the plan avoids it.
 - That listing a history's days in another order changes no verdict.
-- How long it takes. 200,000 events under ten series of 50 steps take under a second, even all on one day. The test only fails if that's many times slower.
+- How long it takes. 200,000 events under ten series of 50 steps take under a second, even all on one day, or with a retake on every day. The test only fails if that's many times slower. Each retake checks the next step's skip again, so 200,000 of them took 3 s by hand in one series of 20,000 steps with `:counted` skips.
+- That series with no renewable step get the same answers as they did before there were retakes.
 - That a series which nobody could finish takes under a second. Those tried take under 0.1 s, with 50 steps or 20,000. The slow kind misses by only a day or so, and has months or years among the gaps that clash. With 1,100 steps in the clash, one of those took 0.9 s when timed by hand.
 
 The tests also compare the whole result with a day-by-day model, on drawn series and histories.
