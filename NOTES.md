@@ -14,7 +14,7 @@
 7. Once the result says that a wait restarted, no further event counts in that series until that wait is over, even in a new attempt.
 8. The plan keeps every wait and deadline, and no such timing finishes sooner. A series is stuck only if there's no such timing. A timing has no retakes.
 9. A step is filled by one event at most, and a replaced event fills none.
-10. Retakes change nothing in a series with no renewable step, not even its speed.
+10. Series with no renewable step get the same answers as before there were retakes, as fast.
 
 ## Other rules
 - Unless a step is renewable, it goes to the first event that fits it, and a repeat buys no time for the next step. Counting from the repeat could make that step too early.

@@ -65,7 +65,7 @@ A fact holds for the whole history, so an event for the step that it skips no lo
 
 A retake is an event that suits the last step filled in the attempt under way, is on a later day than the event that fills it, and doesn't suit the step that's due. If that last step is renewable, the retake counts and the older event is marked as replaced. The next step's gaps, further waits from the step and, for the attempt's first step, the time limit then run from the retake, and skips see its kind. The offer, the plan and the best series follow, even if the finish is then later.
 
-A step can be renewed any number of times, and in a stuck series too. But like any event, a retake doesn't count after its own step's deadline, or while a restarted wait is running. It's then extra, as it is if the step isn't renewable. Nor does it reopen a series that's complete or has ended, or undo a lapse. The plan never includes a retake, so a series that only a retake could save is stuck until there is one.
+A step can be renewed any number of times, and in a stuck series too. But like any event, a retake doesn't count after its own step's deadline, or while a restarted wait is running. It's then extra, as it is if the step isn't renewable. Nor does it reopen a series that's complete or has ended, or undo a lapse from an earlier day. The plan never includes a retake, so a series that only a retake could save is stuck until there is one.
 
 ## Reading the result
 

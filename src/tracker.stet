@@ -150,14 +150,9 @@ pub fn Tracker.record(edit self, event: Event, position: Size) -> Verdict {
   :due(window) = @stage else return @judge_for_missed_step(event) else :extra(:series_over)
   if not @series.steps[window.step].accepts(event.kind) {
     if @step_to_renew(event.date) is some(step) and @series.steps[step].accepts(event.kind) {
-      proof retake_follows(@series, @subject, @counted, Counted {
-        step,
-        event: position,
-        kind: event.kind,
-        date: event.date,
-      })
-
-      @renew(Counted { step, event: position, kind: event.kind, date: event.date })
+      retake = Counted { step, event: position, kind: event.kind, date: event.date }
+      proof retake_follows(@series, @subject, @counted, retake)
+      @renew(retake)
       return :counts(step)
     }
 
