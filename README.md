@@ -103,26 +103,35 @@ These hold for every call of `assess` that returns an answer.
 **The verdicts**
 - Events are judged in order of date. Within a day, the next is the first listed of those left that would count, or the first listed if none would.
 - Each event is judged as things stood on its turn, and the result has that verdict. The one exception is an event that counted and no longer does. It's marked as replaced if a retake took its place, and otherwise as expired.
-- A retake counts exactly when its step is renewable, a step is still due, and it comes neither after its own step's deadline nor during a restarted wait. It takes the older event's place, and leaves the other steps and the lapses alone. Nothing is replaced in a series with no renewable step.
+- A retake counts exactly when its step is renewable, a step is still due, and it comes neither after its own step's deadline nor during a restarted wait. Nothing is replaced in a series with no renewable step.
+- A retake that counts takes the older event's place. If it's the latest event and has its day to itself, the other filled steps and the lapses stay as they were. On a shared day, adding one can change the other events' verdicts and take back that day's lapse.
 - A suitable event that comes before the waits of the step that's due are over, and by its deadline, is too early. Its verdict says when they end and whether it restarted the minimum gap, which then runs from that event. For a new attempt's first step, it restarts the missed step's wait exactly when the event suits that step too.
 - A step lapses exactly when its deadline passes or a restart takes away its last day, and `lapses` lists each time. The series then ends or starts over, as it's defined to, and it ends for no other reason.
 
 **The step that's due**
-- It would count from the first day, from today on, by which its minimum gap, its further waits and every restarted wait are over. Its deadline is the sooner of its maximum gap's end and the time limit. An attempt's first step has no deadline.
-- Suppose that you add an event of a suitable kind to the history, dated today or later, and assess it on that day. On any of those days it counts, wherever it's listed. They include every day of the offer.
-- If it's listed last, it then counts for that step. Listed last and after the deadline, it's too late, unless it's judged for a new attempt's first step. Before then, it's too early until the first of those days. That leaves out an event that suits a renewable step, on the day of a restart that made the series start over, since it may be a retake in the old attempt.
+- Its window opens on the first day, from today on, by which its minimum gap, its further waits and every restarted wait are over. The window closes on its deadline, which is the sooner of its maximum gap's end and the time limit. An attempt's first step has no deadline. Every day of the offer is in the window.
+
+Suppose that you add one event that suits the step, dated today or later, and assess the history again on that date.
+- In the window, the event counts, wherever it's listed. If it's listed last, it counts for that step.
+- After the deadline, and listed last, it's too late, unless it's judged for a new attempt's first step.
+- Before the window, by the deadline and listed last, it's too early. This isn't proved if a restart made the series start over on that same day and the event suits a renewable step, since it may then be a retake in the old attempt.
 
 **The plan, the offer and the best series**
 
-Here a timing does the remaining steps with their own kinds and no retakes, begins on one of those days, keeps every wait and deadline, and finishes by the year 9999.
-- The plan is such a timing, and no other has any step sooner. `finish()` is the date of the last step, done or planned.
-- A series is stuck exactly when a step is due and there's no such timing.
-- The offer starts on the plan's first date. If the step has a deadline, the offer ends on the last day that any timing begins on, and otherwise it has no end.
-- A series with no further waits and no time limit is never stuck. Its offer is all the days on which the step would count, even near the year 9999.
-- No series finishes before the best, in any timing. That doesn't cover a substitute that changes a skip, even one that's already in today's history, a retake, or giving up an attempt to start over.
+A timing gives a date to each remaining step of the attempt under way. It begins in the window, keeps every wait and deadline, and finishes by the year 9999. It uses each step's own kind and no retakes. So these rules don't cover a substitute that changes a skip (even one that's already in today's history), a retake, or giving up the attempt to start over. Any of those may finish sooner than the best, or finish a series that's called stuck.
+- The plan is a timing, and no other has any step sooner. `finish()` is the date of the last step, done or planned.
+- A series is stuck exactly when a step is due and there's no timing.
+- The offer starts on the plan's first date. If the step has a deadline, the offer ends on the last day that any timing begins on, and otherwise it has no end. An offered event counts, but a day inside the offer, or an offered substitute, can still leave the series stuck.
+- A series with no further waits and no time limit is never stuck. Its offer is the whole window, even near the year 9999.
+- No series finishes before the best, in any timing.
 - There's a best unless every series is stuck or has ended, it's never one of those, and ties go as described above.
 
-It's also proved that `assess` always ends, and doesn't panic unless memory runs out or a condition is nested deeply enough to fill the stack. It fails with `MissingDate` exactly when a series names a date that isn't given. Otherwise, given at least one series, it fails with `FutureEvent` exactly when an event is after today. A series that `Series(…)` accepts is the one that you gave it, and its minimum gaps never exceed its maximum ones, from any date. It's refused for its waits exactly when one is from a step that isn't earlier.
+**Failures**
+
+These hold for every call.
+- `assess` always ends, and doesn't panic unless memory runs out or a condition is nested deeply enough to fill the stack.
+- It fails with `MissingDate` exactly when a series names a date that isn't given. Otherwise, given at least one series, it fails with `FutureEvent` exactly when an event is after today.
+- A series that `Series(…)` accepts is the one that you gave it, and its minimum gaps never exceed its maximum ones, from any date. A series is refused for its waits exactly when one is from a step that isn't earlier.
 
 The proofs rely on the claims of Stet's own library, such as those about dates and sorting.
 
