@@ -50,3 +50,54 @@ Each of these follows the written rules, and could still hurt someone. I ran the
 7. **A new fact can take away a completion.** Take a class that a fact skips, practice after 2 weeks, and an exam within a week. A class on 4 January, practice on 5 and 20 January and an exam on 22 January complete it. With the fact, it has ended.
 8. **A record that's there twice can fill two steps,** if they have no minimum gap. Three copies of one shift complete a series of three shifts.
 9. **One far-off date fails every series.** With 31 December 9999 standing in for an unknown birth date, a wait of 17 years from it fails the whole call, even if another series is complete.
+
+## 8 January 2027, a second look
+I found one more bug: following the plan can end a series, if the newest records are listed first. The code hasn't changed since the review above, so its bug and its nine cases still stand.
+
+### What I tried
+I looked where that review didn't, through a separate program that adds the package.
+- 40,000 drawn cases with gaps in weeks, months and years, named dates and nested conditions, around the ends of months, a leap day and the year 2100. Each had up to three series. The verdicts, status, offer, plan, lapses, skips and best all matched a model written for this review.
+- README.md's "What's only tested":
+  - I added the plan to about 70,000 drawn histories, at the top and at the end. That found the bug.
+  - 30,000 cases with no renewable step got the same answers as from the code before retakes (b4babd4). 200,000 events took no longer.
+  - `Series(…)` was right about 262 pairs of gaps that only just fit, or only just don't.
+  - I ran 20,000 cases late in the year 9999, and again 8,000 years earlier. I read one example of each kind of difference, and each follows NOTES.md.
+- The speed of open series, skips, substitutes, restarts, lapses and `Series(…)`. Nothing took minutes, and these were the slowest:
+  - 200,000 events under ten series of 50 steps take about 2 s if each retake or lapse passes 24 skipped steps, or if the step that's due has 50 substitutes. README.md's "under a second" doesn't mention either.
+  - An open series whose every other step waits 31 days and is due within a month takes 0.35 s with about 360 steps, and 10 s with about 2,000.
+  - `Series(…)` takes 2.6 s for 20,000 steps that are each due after 2 weeks and within 3 months.
+
+### Bug: following the plan ends the series, if it's listed above that day's retake
+This is the series of the retake ticket's case 6. The history is newest first, which is how the owner keeps records (4071580).
+```stet
+course = Series("Course", [
+  Step { kind: "class", is_renewable: true },
+  Step { kind: "practice", is_renewable: true },
+  Step { kind: "exam", min_gap: :weeks(2) },
+], time_limit: :months(6))
+june_25 = Date { year: 2027, month: 6, day: 25 }
+july_9 = Date { year: 2027, month: 7, day: 9 }
+history: List<Event> = [
+  Event { kind: "class", date: june_25 },
+  Event { kind: "class", date: Date { year: 2027, month: 1, day: 4 } },
+]
+before = assess([course], history, june_25)  // The plan is practice on 25 June and the exam on 9 July.
+done: List<Event> = [Event { kind: "exam", date: july_9 }, Event { kind: "practice", date: june_25 }]
+after = assess([course], done + history, july_9)
+```
+**The right answer** for `after` is complete, on 9 July. README.md says that "adding the whole plan to the history, and assessing it again, gives a complete series with the same finish". Its only exception is for one of today's uncounted events, and there's none here, since `before` says that the class on 25 June counts. README.md's warnings about the order within a day don't cover it either. No event suits two steps, and no retake is listed before the next step's event.
+
+**The program** says that the series has ended, with no best. The class on 25 June has become extra (not due), the class on 4 January counts again, and the exam is too late (latest 4 July). With only the offered practice added at the top, it's already stuck. The series is complete if `done` goes at the end in order of date, or if both of its events are a day later.
+
+**A second input,** from an empty history, has a renewable practice, a test after a week, and practice again with no gap. On 8 January, the plan is practice that day, and the test and practice on 15 January. Listed newest first, those three should complete the series, as they do if the step isn't renewable. But the last practice replaces the first, and the test is too early. The new plan is the test and practice on 22 January, and following it the same way only moves them to 29 January.
+
+Both answers follow the rule that a day's first listed event goes first, so that rule and README.md's promise disagree. It bears on the second open question in NOTES.md, which mentions neither input. Preferring the step that's due, its alternative, would still lose the retake in the first input.
+
+### For the owner to decide
+These are new. Each follows the written rules, and I ran them all. Dates are in 2027 unless they say otherwise.
+
+1. **Skipping a step drops its waits, even a minimum age.** Take theory that waits 17 years from birth and that a fact skips, and then a test. With the fact, a 12-year-old's test completes the series. Likewise, with a dose, a check after 4 weeks that a fact skips, and a dose, doses on 4 and 5 January complete it. README.md doesn't warn that the later step needs the wait too.
+2. **Enough events within the time limit may not complete a series that starts over.** Take three shifts at least a day apart, within a month. With shifts on 4 January and on 3, 5 and 6 February, the last three are within four days. But the one on 3 February expires with the first attempt, and another shift is asked for. Without January's shift, it's complete.
+3. **An extra webinar can take away a skip, and the completion with it.** Take a renewable class (or webinar), a lab after 2 months that a class skips, and an exam after 2 weeks. A class on 4 January and an exam on 25 January complete it. With a webinar on 11 January too, the exam is extra, and the finish is 25 March.
+4. **The end of a month drifts.** With three checks exactly a month apart, checks on 31 January, 28 February and 31 March end the series, since the third was due on 28 March.
+5. **Someone born on 29 February comes of age on the 28th.** With birth on 29 February 2012, a test that waits 17 years counts on 28 February 2029. Some rules about age say 1 March.
