@@ -128,6 +128,45 @@ fn Model.would_count(self, event: Event) -> Bool {
   @next(event.date) is some(next) and next.kinds.has(event.kind) and event.date >= next.earliest
 }
 
+// What a retake would do to an event that would count on the same day.
+type Effect = too_early | still_counts | other
+
+fn Model.effect_of(take self, retake: Event, event: Event) -> Effect {
+  due = @next(event.date)?.step
+  _ = @judge(retake, position: 0)
+  match @judge(event, position: 0) {
+    :too_early(step, _, _) if step == due => :too_early
+    :counts(step) if step == due => :still_counts
+    else => :other
+  }
+}
+
+fn Model.suits_later_step(self, retake: Event) -> Bool {
+  for step in @done[@done.size - 1].step + 1..@series.steps.size {
+    if @kinds(step).has(retake.kind) { return true }
+  }
+
+  false
+}
+
+// Which of a day's events goes next, if any would count.
+fn Model.first_to_go(self, left: [Event]) -> Size? {
+  filling = left.find_where(event => @would_count(event) and not @would_renew(event))
+  rival = filling else return left.find_where(event => @would_renew(event))
+  for index, retake in left {
+    if not @would_renew(retake) { continue }
+    wins = match @effect_of(retake, left[rival]) {
+      :too_early => false
+      :still_counts if not @suits_later_step(retake) => true
+      :still_counts | :other => index < rival
+    }
+
+    if wins { return index }
+  }
+
+  rival
+}
+
 fn Model.judge(edit self, event: Event, position: Size) -> Verdict {
   if @would_renew(event) and @retaken(event) is some(older) {
     @verdicts[older.position] = :extra(:replaced)
@@ -252,7 +291,7 @@ fn lived_through(world: World, series: Series) -> Model {
     model.give_up_if_no_day_is_left(date)
     var left = List<Size>.filled_by(history.size, position => position)
     left.retain(position => history[position].date == date)
-    while left.find_where(position => model.would_count(history[position])) is some(index) {
+    while model.first_to_go(left.map(position => history[position])) is some(index) {
       position = left.remove(index)
       model.live(history[position], position)
     }
@@ -263,8 +302,7 @@ fn lived_through(world: World, series: Series) -> Model {
   model
 }
 
-test "the package agrees with the model" (seed: u64) {
-  world = World.each(seed)
+fn expect_agreement(world: World) {
   for index, progress in world.assess().progress {
     model = lived_through(world, world.alternatives[index])
     expect progress.verdicts == model.verdicts
@@ -275,6 +313,16 @@ test "the package agrees with the model" (seed: u64) {
     expect progress.finish() == model.finish(world.today)
     expect progress.counted.map(entry => entry.event) == model.done.map(done => done.position)
   }
+}
+
+test "the package agrees with the model" (seed: u64) { expect_agreement(World.each(seed)) }
+
+test "the package agrees with the model on a day that may have retakes" (seed: u64) {
+  expect_agreement(World.with_contest(seed))
+}
+
+test "the package agrees with the model if each step has its own kind" (seed: u64) {
+  expect_agreement(World.each(seed).with_own_kinds(seed))
 }
 
 test "the best series is the first in the model's ranking" (seed: u64) {
@@ -405,4 +453,25 @@ test "the worlds with retakes reach each thing that can become of one" {
   }
 
   expect seen.size == 4 and seen.all((_, count) => count >= 10)
+}
+
+test "the worlds with a contest reach each way that one is decided" {
+  var seen = Map<Text, Int>()
+  for seed in 0..1000 {
+    world = World.with_contest(u64(seed))
+    (earlier, last_day) = (world.history[..1], world.history[1..])
+    model = lived_through(World { ..world, history: earlier }, world.alternatives[0])
+    rival = last_day.first_where(event => model.would_count(event) and not model.would_renew(event))
+      else continue
+    retakes = last_day.filter(event => model.would_renew(event))
+    for retake in retakes {
+      seen.increment("{model.effect_of(retake, rival)}, {model.suits_later_step(retake)}")
+    }
+
+    if model.first_to_go(last_day) is some(index) and retakes.find(last_day[index]) is some(1..=9) {
+      seen.increment("another retake won")
+    }
+  }
+
+  expect seen.size == 7 and seen.all((_, count) => count >= 10)
 }

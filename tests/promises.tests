@@ -184,6 +184,56 @@ test "the order of a history's days doesn't matter" (seed: u64, order_seed: u64)
   }
 }
 
+fn newest_first(world: World) -> World { World { ..world, history: world.history.reversed() } }
+
+fn relisted(take world: World, seed: u64) -> World {
+  var rng = random.new(seed)
+  rng.shuffle(edit world.history)
+  world
+}
+
+test "if each step has its own kind, the order of the history changes no status, plan or finish" (
+  seed: u64,
+  order_seed: u64,
+) {
+  world = World.each(seed).with_own_kinds(seed)
+  outcomes = each(newest_first(world), relisted(world, order_seed)).assess().progress
+  for series, progress in world.assess().progress {
+    outcome = outcomes[series]
+    expect outcome.status == progress.status and outcome.plan == progress.plan
+    expect outcome.finish() == progress.finish()
+  }
+}
+
+test "if each step has its own kind, the plan completes the series even if it's listed first" (
+  seed: u64,
+) {
+  start = World.each(seed).with_own_kinds(seed)
+  for series, earlier in start.assess().progress {
+    // The plan is made on the day of a repeat, which may be a retake.
+    world = start.after(earlier.counted.last()?.kind else continue, later(start.today, 1))
+    progress = world.assess().progress[series]
+    if progress.status is not :open(_) { continue }
+
+    outcome = newest_first(after_plan(world, progress)).assess().progress[series]
+    expect outcome.status == :complete and outcome.finish() == progress.finish()
+    expect outcome.verdicts.reversed()[..world.history.size].map(verdict => verdict is :counts(_))
+      == progress.verdicts.map(verdict => verdict is :counts(_))
+  }
+}
+
+test "no other event of its day makes an offered event too early for its step" (seed: u64) {
+  start = World.each(seed)
+  world = World { ..start, today: later(start.today, 1) }
+  for series, progress in world.assess().progress {
+    :open(next) = progress.status else continue
+    for other in ["a", "b", "c"] {
+      both = world.after(other, next.earliest).after(next.kinds[0], next.earliest)
+      if last_verdict(both, series) is :too_early(step, _, _) { expect step != next.step }
+    }
+  }
+}
+
 // The plan doesn't foresee today's uncounted events, and the next day has none.
 fn quiet_world_with_waits(seed: u64) -> World {
   world = World.with_waits(seed).with_and_without_retakes(seed)

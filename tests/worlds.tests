@@ -19,6 +19,7 @@ const kinds: List<Text> = ["a", "a", "b", "c"]
 const substitute_counts = [0, 0, 1, 2, 3]
 
 const wait_counts = [0, 0, 0, 1, 2]
+const own_kinds: List<Text> = ["a", "b", "c", "d", "e", "f"]
 const date_names: List<Text> = ["birth", "hire"]
 
 // Moving by the week lets gaps of months come into play. In a crowded world, most events share a
@@ -83,6 +84,52 @@ pub fn World.with_retakes(self, seed: u64) -> World {
   })
 
   World { ..self, alternatives }
+}
+
+// Each step has a kind of its own and no substitutes. The history works through those kinds, often
+// repeating one, and many of its events move to the day of the next.
+pub fn World.with_own_kinds(self, seed: u64) -> World {
+  alternatives = @alternatives.map(series => {
+    var steps = copy series.steps
+    for number, edit step in steps { (step.kind, step.substitutes) = (own_kinds[number], []) }
+    Series(series.name, steps, series.if_late, series.time_limit)
+  })
+
+  var rng = random.new(seed +% 1), history = copy @history, reached = 0
+  for position, edit event in history {
+    event.kind = own_kinds[reached % own_kinds.size]
+    if position > 0 and rng.below(2) == 0 {
+      event.date = @history.get(position + 1)?.date else @today
+    }
+
+    reached += rng.below(2)
+  }
+
+  World { ..self, alternatives, history: history.sorted_by(event => event.date) }
+}
+
+// Its one series has a renewable first step of several kinds, which the other steps' skips look at.
+// That step is filled, and a few days later comes a crowded day.
+pub fn World.with_contest(seed: u64) -> World {
+  var rng = random.new(seed)
+  first = Step { kind: "a", substitutes: ["b", "c"], is_renewable: true }
+  rest = List.filled_by(1 + rng.below(4), _ => Step {
+    kind: own_kinds[2 + rng.below(3)],
+    min_gap: :days(rng.below(4) / 3),
+    skip_if: if rng.below(2) == 0 { :counted(own_kinds[rng.below(3)], 1) } else { none },
+    waits: List.filled(rng.below(4) / 3, Wait.from_step(0, :days(rng.below(3)))),
+  })
+
+  start = Date { year: 2027, month: 12, day: 1 }
+  today = later(start, 1 + rng.below(3))
+  crowd =
+    List.filled_by(2 + rng.below(6), _ => Event { kind: own_kinds[rng.below(5)], date: today })
+  World {
+    alternatives: [Series("Contested", [first] + rest)],
+    history: [Event { kind: own_kinds[rng.below(3)], date: start }] + crowd,
+    today,
+    facts: [],
+  }
 }
 
 fn draw_world(edit rng: Rng, pace: Pace) -> World {
