@@ -1,13 +1,12 @@
 # Notes
 
 ## Open questions
-- **Should a retake count after its own step's deadline, or while a restarted wait is running?** The ticket makes no exception for either, but rules 4 and 7 forbid them, and it doesn't name those rules. So such a retake is extra (not due), as it was before. The alternative is to exempt retakes from those rules.
-- **Which goes first, a retake or an event for the next step on the same day?** A retake is one more event that would count. So if both would, the first listed goes first, and a class listed before a timely exam makes that exam too early. If the exam is early anyway, the retake goes first wherever it's listed, so a restart on that day neither blocks it nor lapses the step under the older deadline. Adding a retake can therefore take back a lapse that was reported earlier that same day. The alternatives are to prefer the step that's due, and to let a restart that's listed first stand.
+- **Is a skipped step between a retake's step and the one that's due a "later step"?** A retake only goes before an event that's listed ahead of it if it "suits no later step of the series, skipped or not". That's read as later than the retake's own step, so such a skipped step counts, and the first listed goes first. The alternative is to look only at the steps after the one that's due.
 
 ## Rules that must always hold
 1. An event fills at most one step of a series.
 2. A step that came too early never counts, and the result says whether it restarted the wait.
-3. A suitable event on the offered earliest date is always accepted, as it is on any day through the latest, wherever it's listed in the history.
+3. A suitable event on the offered earliest date is always accepted, as it is on any day through the latest, wherever it's listed in the history. At the end, it fills the offered step.
 4. No event counts before all of its step's waits are over, after its deadline, or after the time limit.
 5. Nobody completes a series without doing, in order, every step that they weren't excused from.
 6. No series finishes sooner than the one that's picked, if each remaining step of the attempt under way is done with its own kind.
@@ -15,11 +14,13 @@
 8. The plan keeps every wait and deadline, and no such timing finishes sooner. A series is stuck only if there's no such timing. A timing has no retakes.
 9. A step is filled by one event at most, and a replaced event fills none.
 10. Series with no renewable step get the same answers as before there were retakes, as fast.
+11. If a series' steps all have different kinds and no substitutes, the order of the history never changes its status, plan or finish.
 
 ## Other rules
 - Unless a step is renewable, it goes to the first event that fits it, and a repeat buys no time for the next step. Counting from the repeat could make that step too early.
 - A retake suits the last step filled in the attempt under way, is on a later day than the event that fills it, and doesn't suit the step that's due. If that last step is renewable, the retake takes the older event's place for every gap, wait, time limit and skip, even if the finish is then later.
-- A replaced event stays marked as replaced, even if the series starts over. A retake doesn't reopen a series that's complete or has ended, or undo a lapse from an earlier day.
+- A replaced event stays marked as replaced, even if the series starts over. Only a completion or a lapse from an earlier day is safe from a retake.
+- A retake that would take the wait of the step that's due past the year 9999 makes that day's event for the step too early, so the event goes first.
 - A fact has no date, and holds for the whole history.
 - A restart never moves a deadline. A missed deadline ends a series for good, unless it starts over.
 - "Soonest" means the attempt under way, with each step's own kind. The plan doesn't foresee that one of today's uncounted events will take a step.

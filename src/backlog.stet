@@ -111,7 +111,8 @@ pub fn Backlog.remove(edit self, position: Size) {
   drop_removed(edit @by_kind[@history[position].kind], @is_removed)
 }
 
-fn Backlog.first_of(self, kind: Str, date: Date) -> Size? {
+// The position of that day's first listed event of this kind. `date` is that day.
+pub fn Backlog.first_of(self, kind: Str, date: Date) -> Size? {
   proved require @first() is some(first) and @history[first].date == date
 
   claim if result is some(found) { @has_next(found) and @history[found].kind == kind }

@@ -5,6 +5,7 @@ part insertion, offers, replay, retakes, waits
 import time { Date }
 import ./backlog { Backlog }
 import ./condition { only_kinds_matter }
+import ./kinds { KindIndex }
 import ./plan { Outlook, Planned, as_counted, is_last_start, is_outlook, is_plan, look_ahead }
 import ./rules {
   are_separate_events, are_waits_over, deadline, first_step_is_behind, first_unfilled,
@@ -180,8 +181,8 @@ pub fn judge(
 // where they led.
 type Replay { order: List<Size>, judged: List<Verdict>, tracker: Tracker }
 
-// A date doesn't say what came first within a day. So each turn goes to the first listed of the
-// day's events that would count, and only if none would, to the first listed that's left.
+// A date doesn't say what came first within a day. So each turn goes to one of the day's events
+// that would count, and only if none would, to the first listed that's left.
 fn replay(series: Series, history: [Event], subject: Subject) -> Replay {
   // Each event is judged once, in its turn, as things stood then.
   claim if succeeds { result.is_replay_of(series, subject, history) }
@@ -197,7 +198,7 @@ fn replay(series: Series, history: [Event], subject: Subject) -> Replay {
       and were_replaced(result.tracker, result.order, result.judged)
   }
 
-  var tracker = Tracker(series, subject), backlog = Backlog(history)
+  var tracker = Tracker(series, subject), backlog = Backlog(history), kinds = KindIndex(series)
   var order = List<Size>(), judged = List<Verdict>()
   while backlog.first() is some(first) {
     decreases backlog.size()
@@ -224,7 +225,7 @@ fn replay(series: Series, history: [Event], subject: Subject) -> Replay {
 
     date = history[first].date
     tracker.advance_to(date)
-    position = first_to_count(tracker, backlog, date) else first
+    position = first_to_count(edit tracker, edit kinds, backlog, date) else first
     prove history[position].date == date
     prove is_next_event(tracker, history, order, position)
     backlog.remove(position)
@@ -235,8 +236,14 @@ fn replay(series: Series, history: [Event], subject: Subject) -> Replay {
   Replay { order, judged, tracker }
 }
 
-// The first listed of the day's events that would fill the step that's due, or renew the last.
-fn first_to_count(tracker: Tracker, backlog: Backlog, date: Date) -> Size? {
+// The first listed of the day's events that would fill the step that's due, unless a retake goes
+// before it. If several retakes do, it's the first listed of those.
+fn first_to_count(
+  edit tracker: Tracker,
+  edit kinds: KindIndex,
+  backlog: Backlog,
+  date: Date,
+) -> Size? {
   proved require tracker.is_sound()
   proved require backlog.first() is some(first) and backlog.history[first].date == date
 
@@ -254,8 +261,24 @@ fn first_to_count(tracker: Tracker, backlog: Backlog, date: Date) -> Size? {
   due = tracker.series.steps[window.step]
   filling = if date >= window.earliest { backlog.first_for(due) } else { none }
   last = tracker.step_to_renew(date) else return filling
-  retake = backlog.first_for_only(tracker.series.steps[last], due) else return filling
-  min(retake, filling else retake)
+  first_retake = backlog.first_for_only(tracker.series.steps[last], due) else return filling
+  rival = filling else return first_retake
+
+  // Retakes of one kind only differ in where they're listed.
+  var winner: Size? = none
+  for kind in tracker.series.steps[last].kinds() {
+    retake = backlog.first_of(kind, date) else continue
+    if due.accepts(kind) { continue }
+    wins = match tracker.try_retake(backlog.history[retake]) {
+      :too_early => false
+      :still_counts => retake < rival or not kinds.suits_step_after(last, kind)
+      :step_not_due => retake < rival
+    }
+
+    if wins { winner = min(retake, winner else retake) }
+  }
+
+  winner else rival
 }
 
 fn status_and_plan(tracker: Tracker, today: Date) -> (Status, List<Planned>) {

@@ -41,6 +41,9 @@ pub data Lapse { step: Size, earliest: Date, latest: Date }
 
 pub type Stage = due(Window) | complete | ended
 
+// What a retake would do to an event of its own day that would otherwise fill the step that's due.
+pub type RetakeEffect = too_early | still_counts | step_not_due
+
 pub data PastYear9999 { series: Text, step: Size }
 
 PastYear9999 is Shown {
@@ -185,6 +188,38 @@ pub fn Tracker.step_to_renew(self, date: Date) -> Size? {
   earlier = @counted[..@counted.size - 1]
   if last_day_for(@series, earlier, last.step) is some(latest) and date > latest { return none }
   last.step
+}
+
+// Tries a retake in the last entry's place, and then puts that entry back. Working on a copy would
+// be slow in a long series.
+pub fn Tracker.try_retake(edit self, retake: Event) -> RetakeEffect {
+  proved require @is_sound() and @is_renewed_by(retake)
+
+  claim identical(self, old self)
+
+  :due(window) = @stage else panic("a retake only counts while a step is due")
+  last = @counted.size - 1
+  entry = Counted { ..@counted[last], kind: retake.kind, date: retake.date }
+  older = replace(edit @counted[last], entry)
+  effect = effect_on(@series, @subject, @counted, window.step, retake.date)
+  @counted[last] = older
+  effect
+}
+
+fn effect_on(
+  series: Series,
+  subject: Subject,
+  renewed: [Counted],
+  step: Size,
+  date: Date,
+) -> RetakeEffect {
+  proved require step < series.steps.size and are_in_step_order(renewed)
+
+  if next_required_step(series, subject, renewed) != step { return :step_not_due }
+
+  // A wait that would run off the calendar isn't over.
+  earliest = end_of_waits(series, subject, renewed, step) catch _ { return :too_early }
+  if date < earliest { :too_early } else { :still_counts }
 }
 
 // The steps that were passed over on the way to where the series stands.

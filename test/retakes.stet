@@ -41,6 +41,31 @@ fn check(events_per_day: Size) {
   }
 }
 
+// Each day has an event for the step that's due, and then a retake of the step before, which goes
+// first. Copying or searching the series for each of those would take minutes.
+fn check_long_series() {
+  steps = List.filled_by(event_count / 2, step => Step { kind: "{step}", is_renewable: true })
+  start = Date { year: 2027, month: 3, day: 1 }
+  var history: List<Event> = [Event { kind: "0", date: start }]
+  for day in 1..steps.size {
+    date = start.plus_days(day) else panic("that day isn't on the calendar")
+    history.extend([Event { kind: "{day}", date }, Event { kind: "{day - 1}", date }])
+  }
+
+  alternatives = List.filled(10, Series("Long", steps))
+  began = Clock.monotonic()
+  assessment = assess(alternatives, history, history[history.size - 1].date)
+  taken = Clock.monotonic() - began
+  Console.print("{steps.size} steps, each with a retake: {taken}")
+  if taken > time_limit { panic("that was too slow") }
+  for found in assessment.progress {
+    if found.verdicts.count(verdict => verdict is :extra(:replaced)) != steps.size - 1 {
+      panic("each day's retake should have gone first")
+    }
+  }
+}
+
 fn main() {
   for events_per_day in [1, 20, event_count] { check(events_per_day) }
+  check_long_series()
 }

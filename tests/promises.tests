@@ -217,8 +217,8 @@ test "if each step has its own kind, the plan completes the series even if it's 
 
     outcome = newest_first(after_plan(world, progress)).assess().progress[series]
     expect outcome.status == :complete and outcome.finish() == progress.finish()
-    expect outcome.verdicts.reversed()[..world.history.size].map(verdict => verdict is :counts(_))
-      == progress.verdicts.map(verdict => verdict is :counts(_))
+    expect outcome.counted.map(entry => entry.date)
+      == progress.counted.map(entry => entry.date) + progress.plan.map(planned => planned.date)
   }
 }
 

@@ -94,3 +94,33 @@ test "a retake goes first even if it makes a step after the one that's due too e
     == [replaced, :counts(0), :counts(1), :too_early(2, date("2027-02-15"), restarted_wait: false)]
   expect found.status == offer(2, "exam", "2027-02-15")
 }
+
+test "a further wait from the retake can make the event too early, unless it's no time at all" {
+  (gap, verdict) = each((Gap.days(1), Verdict.extra(:series_over)), (:months(0), :counts(0)))
+  series = Series("Course", [class, Step { kind: "exam", waits: [:from_step(0, gap)] }])
+  expect in_any_order(series, "class 0, class 5, exam 5").verdicts[1..] == [verdict, :counts(1)]
+}
+
+test "an event goes first if the retake would take its wait off the calendar" {
+  expect in_any_order(taught(), "class 9999-12-01, class 9999-12-18, exam 9999-12-18").status
+    == :complete
+}
+
+test "a skipped step is a later step too, before or after the one that's due" {
+  skipped = Step { kind: "review", substitutes: ["class"], skip_if: :none_of([]) }
+  quiz = Step { kind: "quiz" }
+  series = Series("Course", each([class, skipped, quiz], [class, quiz, skipped]))
+  expect judged(series, "class 0, quiz 5, class 5").verdicts[2] == :extra(:series_over)
+  expect judged(series, "class 0, class 5, quiz 5").verdicts[1] == :counts(0)
+}
+
+test "the first listed retake that wins goes first, even if another is listed before it" {
+  series = Series("Course", [
+    Step { ..class, substitutes: ["webinar", "video", "book"] },
+    Step { kind: "quiz" },
+    Step { kind: "webinar" },
+  ])
+
+  expect judged(series, "class 0, quiz 5, webinar 5, book 5, video 5").verdicts
+    == [replaced, :counts(1), :counts(2), :counts(0), :extra(:series_over)]
+}

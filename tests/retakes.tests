@@ -213,13 +213,6 @@ test "an offered event counts even if it's listed before the retake that made it
     == [replaced, :counts(2), :counts(0)]
 }
 
-test "if a retake and the next step would both count on one day, the first listed goes first" {
-  expect judged(taught(), "class 0, exam 20, class 20").verdicts
-    == [:counts(0), :counts(1), :extra(:series_over)]
-  expect judged(taught(), "class 0, class 20, exam 20").verdicts
-    == [replaced, :counts(0), :too_early(1, day(34), restarted_wait: false)]
-}
-
 test "the first listed of a day's retakes counts, whichever of the step's kinds that is" {
   kinds = each(["class", "webinar"], ["webinar", "class"])
   expect judged(taught(), "class 0, tour 5, {kinds[0]} 5, {kinds[1]} 5").verdicts
