@@ -2,7 +2,7 @@
 // so that every start in the calendar's 400-year cycle has to be ruled out.
 
 import time { Date }
-import whichsteps { Series, Step, assess }
+import whichsteps { Series, Step, Wait, assess }
 
 // Each has to take under a second, and takes a small part of that.
 const time_limit = 1s
@@ -14,6 +14,22 @@ fn check(series: Series) {
   Console.print("{series.name}: {taken}")
   if taken > time_limit { panic("that was too slow") }
   if assessment.progress[0].status != :stuck(0, none) { panic("it should be stuck from the start") }
+}
+
+// Three steps, from the one numbered `first`. The last is due within 60 days of the first.
+fn clash(first: Size) -> List<Step> {
+  [
+    Step { kind: "class" },
+    Step { kind: "class", max_gap: :days(30), waits: [:from_step(first, :months(1))] },
+    Step { kind: "class", max_gap: :days(30), waits: [:from_step(first, :days(61))] },
+  ]
+}
+
+// A month after the step before, and as many months after each step that's not in the first clash.
+fn waiting_for_all(number: Size) -> Step {
+  var waits = List<Wait>()
+  for earlier in 2..number - 1 { waits.push(:from_step(earlier, :months(number - earlier))) }
+  Step { kind: "class", min_gap: :months(1), waits }
 }
 
 fn main() {
@@ -48,4 +64,11 @@ fn main() {
   check(
     Series("two waits that only fit apart", [class, short_month, long_months] + months + months)
   )
+
+  check(Series("a clash, then 357 months", clash(0) + List.filled(357, monthly)))
+  check(Series("a clash, then 19,997 days", clash(0) + List.filled(19_997, daily)))
+  among = List.filled(180, monthly) + clash(180) + List.filled(177, monthly)
+  check(Series("a clash among 357 months", among))
+  waiting = List.filled_by(47, index => waiting_for_all(index + 3))
+  check(Series("a clash, then 47 steps that wait for each other", clash(0) + waiting))
 }

@@ -114,3 +114,19 @@ test "only the restarted wait holds back a new attempt, even if a further wait i
   expect found.verdicts[2..] == [:too_early(0, day(25), restarted_wait: false), :counts(0)]
   expect found.lapses == [Lapse { step: 1, earliest: day(50), latest: day(20) }]
 }
+
+test "two waits that only fit around February put off a long series until then" {
+  first: List<Step> = [
+    Step { kind: "check" },
+    Step { kind: "check", max_gap: :days(30), waits: [:from_step(0, :months(1))] },
+    Step { kind: "check", max_gap: :days(30), waits: [:from_step(0, :days(60))] },
+  ]
+
+  monthly = Step { kind: "check", min_gap: :months(1), max_gap: :months(2) }
+  series = Series("Checks", first + List.filled(357, monthly))
+  found = assess([series], [], date("2027-01-08")).progress[0]
+  expect found.status == offer(0, "check", "2027-01-29")
+  expect found.plan[..3].map(planned => planned.date)
+    == ["2027-01-29", "2027-02-28", "2027-03-30"].map(text => date(text))
+  expect found.finish() == date("2056-12-28")
+}
