@@ -24,7 +24,7 @@ pub fn soonest_timing(links: [Link], floor: [DayNumber], fixed: Size) -> List<Da
   }
 
   var search = Search { days: copy floor, causes: List.filled(floor.size, none), fixed }
-  var rounds = 1
+  var looping = Set<Link>(), rounds = 1
   loop {
     decreases search.days_left()
     invariant search.fixed == fixed
@@ -40,11 +40,26 @@ pub fn soonest_timing(links: [Link], floor: [DayNumber], fixed: Size) -> List<Da
       :moved => {}
     }
 
-    // Usually one loop of links does all the pushing, and it's far quicker to follow that alone.
-    if search.chase(search.last_loop(links), most_rounds) is :blocked { return none }
+    // Usually a few loops of links do all the pushing, and it's far quicker to follow those alone.
+    known = looping.size
+    var has_recurred = false
+    for own in search.pushing_loops(links) {
+      if search.chase(own, most_rounds) is :blocked { return none }
+      size = looping.size
+      looping.extend(own)
+      if looping.size == size { has_recurred = true }
+    }
 
-    // A chase can't give up while it watches a day that has settled, so it's started afresh.
-    rounds = min(rounds * 16, most_rounds)
+    // Loops that each settle alone may keep unsettling each other, so they're followed together.
+    if has_recurred {
+      for _, tangle in tangles(looping.keys(), floor.size) {
+        if search.chase(tangle, most_rounds) is :blocked { return none }
+      }
+    }
+
+    // Another loop is best found soon after those settle. But a chase can't give up until it has
+    // gone far enough, so the next is longer if this one found nothing new.
+    rounds = if looping.size > known { 1 } else { min(rounds * 2, most_rounds) }
   }
 }
 
@@ -113,8 +128,11 @@ fn Search.chase(edit self, links: [Link], rounds: Size) -> Outcome {
   claim @follows(old self, links, result)
   claim if result is :moved and rounds > 0 { @days_left() < (old self).days_left() }
 
-  start = copy @days
-  watched = links.filter(link => link.is_broken(start))
+  spec start = @days
+  watched = links.filter_map(link => {
+    if link.is_broken(@days) { (link.leader, @days[link.leader]) } else { none }
+  })
+
   if watched.is_empty() { return :settled }
 
   period = links.map(link => link.gap.period()).max() else 1
@@ -124,9 +142,9 @@ fn Search.chase(edit self, links: [Link], rounds: Size) -> Outcome {
 
     outcome = @put_off(links)
     if outcome is not :moved { return outcome }
-    if watched.all(link => @days[link.leader] >= start[link.leader] + period) {
+    if watched.all(((leader, day)) => @days[leader] >= day + period) {
       prove every timing: List<DayNumber> { not is_timing(timing, links, start, @fixed) } by {
-        no_timing_is_left(links, start, @days, @fixed, period, watched[0].leader, timing)
+        no_timing_is_left(links, start, @days, @fixed, period, watched[0].0, timing)
       }
 
       return :blocked
@@ -169,28 +187,55 @@ fn Search.put_off(edit self, links: [Link]) -> Outcome {
   outcome
 }
 
-// Traces a broken link back through its causes. If they come round in a loop, returns that loop in
-// the order that it pushes.
-fn Search.last_loop(self, links: [Link]) -> List<Link> {
+// Traces each broken link back through its causes, and returns the loops that those come round in.
+// Each is in the order that it pushes.
+fn Search.pushing_loops(self, links: [Link]) -> List<List<Link>> {
   proved require @is_for(links)
 
-  claim every link in result { links.has(link) }
-
-  var at = links.first_where(link => link.is_broken(@days))?.leader else return []
-  var causes = copy @causes, trail = List<Link>()
-  while causes[at].take() is some(link) {
-    decreases causes.count(cause => cause is not none)
-    invariant at < @days.size and causes.size == @days.size
-    invariant every cause in causes {
-      if cause is some(known) { links.has(known) }
-    }
-
-    trail.push(link)
-    at = link.leader
+  claim every own in result {
+    every link in own { links.has(link) }
   }
 
-  start = trail.find_where(link => link.follower == at) else return []
-  trail[start..].reversed()
+  var causes = copy @causes, loops = List<List<Link>>()
+  for broken in links {
+    if not broken.is_broken(@days) { continue }
+    var at = broken.leader, trail = List<Link>()
+    while causes[at].take() is some(link) {
+      decreases causes.count(cause => cause is not none)
+      invariant at < @days.size and causes.size == @days.size
+      invariant every cause in causes {
+        if cause is some(known) { links.has(known) }
+      }
+
+      trail.push(link)
+      at = link.leader
+    }
+
+    start = trail.find_where(link => link.follower == at) else continue
+    loops.push(trail[start..].reversed())
+  }
+
+  loops
+}
+
+// Groups the links whose spans of positions overlap or touch, by the first position that they span.
+fn tangles(links: [Link], size: Size) -> Map<Size, List<Link>> {
+  proved require are_within(links, size)
+
+  var ends = List<Size>.filled(size, 0)
+  for link in links {
+    start = min(link.leader, link.follower)
+    ends[start] = max(ends[start], max(link.leader, link.follower))
+  }
+
+  var starts = List<Size>(), start = 0, end = 0
+  for at in 0..size {
+    if at > end { start = at }
+    end = max(end, ends[at])
+    starts.push(start)
+  }
+
+  links.group_by(link => starts[link.leader])
 }
 
 fn Link.is_broken(self, days: [DayNumber]) -> Bool {
