@@ -79,6 +79,14 @@ pub fn Gap.period(self) -> Int {
   if @length() is :days(_) { 1 } else { days_in_cycle }
 }
 
+// If one end of the gap is on `day`, it can move this many days later and keep the gap's length.
+pub fn Gap.steady_days(self, day: DayNumber) -> Size {
+  if @length() is :days(_) { return last_day - day }
+
+  // Every month has a 28th.
+  max(28 - Date.from_day_number(day).day, 0)
+}
+
 // Whether there's a date from which this gap ends later than `other` does. For example, 30 days
 // can exceed a month, and 4 weeks can't.
 pub fn Gap.can_exceed(self, other: Gap) -> Bool {

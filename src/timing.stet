@@ -24,7 +24,7 @@ pub fn soonest_timing(links: [Link], floor: [DayNumber], fixed: Size) -> List<Da
   }
 
   var search = Search { days: copy floor, causes: List.filled(floor.size, none), fixed }
-  var looping = Set<Link>(), rounds = 1
+  var rounds = 1
   loop {
     decreases search.days_left()
     invariant search.fixed == fixed
@@ -40,26 +40,23 @@ pub fn soonest_timing(links: [Link], floor: [DayNumber], fixed: Size) -> List<Da
       :moved => {}
     }
 
-    // Usually a few loops of links do all the pushing, and it's far quicker to follow those alone.
-    known = looping.size
-    var has_recurred = false
+    // Usually a few loops of links do all the pushing, and it's far quicker to follow each alone.
     for own in search.pushing_loops(links) {
-      if search.chase(own, most_rounds) is :blocked { return none }
-      size = looping.size
-      looping.extend(own)
-      if looping.size == size { has_recurred = true }
+      if search.chase(own, most_rounds, is_loop: true) is :blocked { return none }
     }
 
-    // Loops that each settle alone may keep unsettling each other, so they're followed together.
-    if has_recurred {
-      for _, tangle in tangles(looping.keys(), floor.size) {
-        if search.chase(tangle, most_rounds) is :blocked { return none }
-      }
+    // Those can miss a clash, and sections can't. Each sweep waits until the rounds so far have
+    // cost about as much as it will, so that a search which is about to settle isn't held up.
+    widest = match rounds {
+      16 => narrowest_section
+      256 => floor.size
+      else => 0
     }
 
-    // Another loop is best found soon after those settle. But a chase can't give up until it has
-    // gone far enough, so the next is longer if this one found nothing new.
-    rounds = if looping.size > known { 1 } else { min(rounds * 2, most_rounds) }
+    if search.chase_sections(links, widest) is :blocked { return none }
+
+    // A chase can't give up while it watches a day that has settled, so it's started afresh.
+    rounds = min(rounds * 16, most_rounds)
   }
 }
 
@@ -120,9 +117,11 @@ type Outcome = settled | moved | blocked
 // Enough for a day to cross the whole calendar.
 const most_rounds = last_day - first_day
 
+const narrowest_section = 8
+
 // Links that can't all be kept push each other to the end of the calendar. But that repeats, so
 // once the days that broke a link have all moved a whole period, there's nothing new to find.
-fn Search.chase(edit self, links: [Link], rounds: Size) -> Outcome {
+fn Search.chase(edit self, links: [Link], rounds: Size, is_loop: Bool = false) -> Outcome {
   proved require @causes.size == @days.size and are_within(links, @days.size)
 
   claim @follows(old self, links, result)
@@ -142,6 +141,7 @@ fn Search.chase(edit self, links: [Link], rounds: Size) -> Outcome {
 
     outcome = @put_off(links)
     if outcome is not :moved { return outcome }
+    if is_loop { @leap(links) }
     if watched.all(((leader, day)) => @days[leader] >= day + period) {
       prove every timing: List<DayNumber> { not is_timing(timing, links, start, @fixed) } by {
         no_timing_is_left(links, start, @days, @fixed, period, watched[0].0, timing)
@@ -187,6 +187,27 @@ fn Search.put_off(edit self, links: [Link]) -> Outcome {
   outcome
 }
 
+// Goes once round a loop from its first day. If that comes back to a later day, so would each day
+// after it until some gap changes its length, and all of those are passed over at once.
+fn Search.leap(edit self, links: [Link]) {
+  proved require @causes.size == @days.size and are_within(links, @days.size)
+
+  claim @follows(old self, links, :moved)
+
+  start = links.first()?.leader else return
+  var at = start, day = @days[start], steady = last_day - day
+  for link in links {
+    next = link.first_day_for_follower(day)
+    if link.leader != at or not (first_day < next <= last_day) { return }
+    steady = min(steady, link.gap.steady_days(day))
+    (at, day) = (link.follower, next)
+  }
+
+  if at == start and start >= @fixed and day > @days[start] {
+    @days[start] = min(day + steady, last_day)
+  }
+}
+
 // Traces each broken link back through its causes, and returns the loops that those come round in.
 // Each is in the order that it pushes.
 fn Search.pushing_loops(self, links: [Link]) -> List<List<Link>> {
@@ -218,24 +239,36 @@ fn Search.pushing_loops(self, links: [Link]) -> List<List<Link>> {
   loops
 }
 
-// Groups the links whose spans of positions overlap or touch, by the first position that they span.
-fn tangles(links: [Link], size: Size) -> Map<Size, List<Link>> {
-  proved require are_within(links, size)
+// Chases overlapping sections of the days, each with just its own links, and the narrowest first.
+// So a clash is found in a section that's not much wider than itself, however many days there are.
+fn Search.chase_sections(edit self, links: [Link], widest: Size) -> Outcome {
+  proved require @is_for(links)
 
-  var ends = List<Size>.filled(size, 0)
-  for link in links {
-    start = min(link.leader, link.follower)
-    ends[start] = max(ends[start], max(link.leader, link.follower))
+  claim @follows(old self, links, result)
+
+  var width = narrowest_section
+  while width <= widest and width < @days.size {
+    decreases widest - width
+
+    for quarter in 0..4 {
+      for _, section in sections(links, width, quarter * width / 4) {
+        if @chase(section, most_rounds) is :blocked { return :blocked }
+      }
+    }
+
+    width *= 2
   }
 
-  var starts = List<Size>(), start = 0, end = 0
-  for at in 0..size {
-    if at > end { start = at }
-    end = max(end, ends[at])
-    starts.push(start)
-  }
+  :moved
+}
 
-  links.group_by(link => starts[link.leader])
+// Cuts the days into runs of `width`, with the first `shift` short, and gives each run's own links.
+fn sections(links: [Link], width: Size, shift: Size) -> Map<Int, List<Link>> {
+  proved require width > 0
+
+  links
+    .filter(link => (link.leader + shift) / width == (link.follower + shift) / width)
+    .group_by(link => (link.leader + shift) / width)
 }
 
 fn Link.is_broken(self, days: [DayNumber]) -> Bool {

@@ -5,7 +5,7 @@ import random { Rng }
 import time { Date }
 import whichsteps { Gap, Series, Step, Wait, assess }
 
-const clash_count = 40
+const clash_count = 120
 
 // Each has to take under a second, and takes a small part of that.
 const time_limit = 1s

@@ -71,4 +71,16 @@ fn main() {
   check(Series("a clash among 357 months", among))
   waiting = List.filled_by(47, index => waiting_for_all(index + 3))
   check(Series("a clash, then 47 steps that wait for each other", clash(0) + waiting))
+
+  // Two waits seldom fit together, and a third only matters on the days that they do.
+  after_month = Step { ..class, max_gap: :days(31), waits: [:from_step(0, :months(1))] }
+  february = Step { ..class, max_gap: :days(29), waits: [:from_step(1, :months(1))] }
+  waits: List<Wait> = [:from_step(2, :months(1)), :from_step(0, :days(91))]
+  rare = [class, after_month, february, Step { ..class, max_gap: :days(30), waits }]
+  check(Series("a wait that seldom pushes, then 10,000 days", rare + List.filled(10_000, daily)))
+
+  // Here every step is in the clash.
+  check(Series("2,193 days within 6 years", List.filled(2194, daily), time_limit: :years(6)))
+  over = List.filled(360, monthly) + [Step { ..class, min_gap: :days(4) }]
+  check(Series("359 months and 4 days, within 359 months", over, time_limit: :months(359)))
 }
