@@ -159,3 +159,16 @@ pub proof fn reach_agrees_with_dates(gap: Gap, start: Date, date: Date) {
 pub proof fn later_start_reaches_further(gap: Gap, start: DayNumber, later: DayNumber) {
   claim if start <= later { gap.reach(start) <= gap.reach(later) }
 }
+
+pub proof fn length_is_steady(gap: Gap, day: DayNumber, delay: Int) {
+  require 0 <= delay <= gap.steady_days(day), day + delay <= last_day
+
+  claim gap.reach(day + delay) == min(gap.reach(day) + delay, last_day + 1)
+  claim if gap.first_start(day) > first_day {
+    gap.first_start(day + delay) == gap.first_start(day) + delay
+  }
+
+  if gap.length() is :days(_) or delay == 0 { return }
+  date = time.date_of_epoch_day(day)
+  prove time.date_of_epoch_day(day + delay) == Date { ..date, day: date.day + delay }
+}

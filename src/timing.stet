@@ -3,7 +3,9 @@
 part repeats
 
 import time { DayNumber }
-import ./gap { Gap, first_day, last_day, later_start_reaches_further, reach_repeats }
+import ./gap {
+  Gap, first_day, last_day, later_start_reaches_further, length_is_steady, reach_repeats,
+}
 
 // Ties together two days of a timing, by their positions. Either kind of link can be mended by
 // putting off `follower`, and that's the only way to do it without moving a day earlier.
@@ -197,9 +199,27 @@ fn Search.leap(edit self, links: [Link]) {
   start = links.first()?.leader else return
   var at = start, day = @days[start], steady = last_day - day
   for link in links {
+    invariant at < @days.size and steady >= 0
+
+    // A timing that starts the loop up to `steady` days later stays as many days later.
+    invariant every timing: List<DayNumber> {
+      if is_timing(timing, links, @days, @fixed) {
+        timing[at] >= day + min(steady, timing[start] - @days[start])
+      }
+    }
+
     next = link.first_day_for_follower(day)
     if link.leader != at or not (first_day < next <= last_day) { return }
     steady = min(steady, link.gap.steady_days(day))
+    prove every timing: List<DayNumber> {
+      if is_timing(timing, links, @days, @fixed) {
+        timing[link.follower] >= next + min(steady, timing[start] - @days[start])
+      }
+    } by {
+      spec delay = min(steady, timing[start] - @days[start])
+      delay_is_passed_on(link, day, delay, timing[link.leader], timing[link.follower])
+    }
+
     (at, day) = (link.follower, next)
   }
 
@@ -219,14 +239,17 @@ fn Search.pushing_loops(self, links: [Link]) -> List<List<Link>> {
 
   var causes = copy @causes, loops = List<List<Link>>()
   for broken in links {
+    invariant causes.size == @days.size and are_among(causes, links)
+    invariant every own in loops {
+      every link in own { links.has(link) }
+    }
+
     if not broken.is_broken(@days) { continue }
     var at = broken.leader, trail = List<Link>()
     while causes[at].take() is some(link) {
       decreases causes.count(cause => cause is not none)
       invariant at < @days.size and causes.size == @days.size
-      invariant every cause in causes {
-        if cause is some(known) { links.has(known) }
-      }
+      invariant are_among(causes, links) and every known in trail { links.has(known) }
 
       trail.push(link)
       at = link.leader
@@ -249,9 +272,14 @@ fn Search.chase_sections(edit self, links: [Link], widest: Size) -> Outcome {
   var width = narrowest_section
   while width <= widest and width < @days.size {
     decreases widest - width
+    invariant @follows(old self, links, :moved)
 
     for quarter in 0..4 {
-      for _, section in sections(links, width, quarter * width / 4) {
+      invariant @follows(old self, links, :moved)
+
+      for section in sections(links, width, quarter * width / 4) {
+        invariant @follows(old self, links, :moved)
+
         if @chase(section, most_rounds) is :blocked { return :blocked }
       }
     }
@@ -263,12 +291,17 @@ fn Search.chase_sections(edit self, links: [Link], widest: Size) -> Outcome {
 }
 
 // Cuts the days into runs of `width`, with the first `shift` short, and gives each run's own links.
-fn sections(links: [Link], width: Size, shift: Size) -> Map<Int, List<Link>> {
+fn sections(links: [Link], width: Size, shift: Size) -> List<List<Link>> {
   proved require width > 0
+
+  claim every section in result {
+    every link in section { links.has(link) }
+  }
 
   links
     .filter(link => (link.leader + shift) / width == (link.follower + shift) / width)
     .group_by(link => (link.leader + shift) / width)
+    .values()
 }
 
 fn Link.is_broken(self, days: [DayNumber]) -> Bool {
@@ -314,7 +347,11 @@ pub spec fn Link.allows(self, leader: DayNumber, follower: DayNumber) -> Bool {
 }
 
 spec fn Search.is_for(self, links: [Link]) -> Bool {
-  @causes.size == @days.size and are_within(links, @days.size) and every cause in @causes {
+  @causes.size == @days.size and are_within(links, @days.size) and are_among(@causes, links)
+}
+
+spec fn are_among(causes: [Link?], links: [Link]) -> Bool {
+  every cause in causes {
     if cause is some(link) { links.has(link) }
   }
 }
@@ -338,4 +375,20 @@ spec fn Search.follows(self, before: Search, links: [Link], outcome: Outcome) ->
         outcome is not :blocked and is_no_later(@days, timing)
       }
     }
+}
+
+proof fn delay_is_passed_on(
+  link: Link,
+  day: DayNumber,
+  delay: Int,
+  leader: DayNumber,
+  follower: DayNumber,
+) {
+  require 0 <= delay <= link.gap.steady_days(day), leader >= day + delay
+  require link.allows(leader, follower), link.first_day_for_follower(day) > first_day
+
+  claim follower >= link.first_day_for_follower(day) + delay
+
+  length_is_steady(link.gap, day, delay)
+  later_start_reaches_further(link.gap, day + delay, leader)
 }
