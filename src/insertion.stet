@@ -1,5 +1,5 @@
 // Compares the replay of a history with that of one which has another event inserted at `at`. They
-// keep in step until that event's turn.
+// keep in step until that event's turn, unless it holds back a retake.
 
 part of progress
 
@@ -32,6 +32,31 @@ spec fn have_same_entries(a: [Counted], b: [Counted], at: Int) -> Bool {
   }
 }
 
+// Whether `retake` would count, but doesn't go before `event`.
+spec fn holds_back(tracker: Tracker, event: Event, retake: Event, is_listed_first: Bool) -> Bool {
+  retake.date == event.date
+    and tracker.is_renewed_by(retake)
+    and tracker.is_filled_by(event)
+    and not tracker.lets_go_first(retake, is_listed_first)
+}
+
+// Whether `event`, once it's inserted at `at`, holds back the retake that had this turn.
+spec fn upsets_turn(
+  series: Series,
+  subject: Subject,
+  history: [Event],
+  order: [Size],
+  turn: Size,
+  event: Event,
+  at: Size,
+) -> Bool {
+  order.get(turn) is some(position)
+    and history.get(position) is some(retake)
+    and replayed(series, subject, history, order[..turn]) is some(tracker)
+    and advanced(tracker, retake.date) is some(now)
+    and holds_back(now, event, retake, position < at)
+}
+
 proof fn replays_keep_in_step(
   series: Series,
   subject: Subject,
@@ -44,7 +69,10 @@ proof fn replays_keep_in_step(
 ) {
   require is_insertion(history, at, extended), turns <= history.size
   require short.is_replay_of(series, subject, history), long.is_replay_of(series, subject, extended)
-  require every turn in 0..turns { long.order[turn] != at }
+  require every turn in 0..turns {
+    long.order[turn] != at
+      and not upsets_turn(series, subject, history, short.order, turn, extended[at], at)
+  }
 
   claim every turn in 0..turns { long.order[turn] == shifted(short.order[turn], at) }
   claim replayed(series, subject, history, short.order[..turns]) is some(a)
@@ -98,10 +126,51 @@ proof fn next_events_match(
   require is_next_event(a, history, short, own), is_next_event(b, extended, long, other)
 
   claim history[own].date == extended[other].date
-  claim if are_alike(a, b, at) { other == shifted(own, at) }
+  claim if are_alike(a, b, at) and not holds_back(a, extended[at], history[own], own < at) {
+    other == shifted(own, at)
+  }
 
   spec source = if other < at { other } else { other - 1 }
   prove history[source] == extended[other] and not short.has(source)
+  if not are_alike(a, b, at) { return }
+  ranks_match(history, extended, at, a, b, short, long, own)
+  ranks_match(history, extended, at, a, b, short, long, source)
+}
+
+// The inserted event changes no other's rank, except that of a retake which it holds back.
+proof fn ranks_match(
+  history: [Event],
+  extended: [Event],
+  at: Size,
+  a: Tracker,
+  b: Tracker,
+  short: [Size],
+  long: [Size],
+  position: Size,
+) {
+  require is_insertion(history, at, extended), are_alike(a, b, at), position < history.size
+  require short.size == long.size,
+    every turn in 0..short.size { long[turn] == shifted(short[turn], at) }
+
+  claim rank(b, extended, long, shifted(position, at))
+    == if holds_back(a, extended[at], history[position], position < at) {
+      2
+    } else {
+      rank(a, history, short, position)
+    }
+
+  alike_trackers_agree(a, b, at, history[position])
+  prove not long.has(at)
+  prove every other, event in history {
+    extended[shifted(other, at)] == event and short.has(other) == long.has(shifted(other, at))
+  }
+
+  prove every other, event in extended {
+    if other != at {
+      spec source = if other < at { other } else { other - 1 }
+      history[source] == event and short.has(source) == long.has(other)
+    }
+  }
 }
 
 // Waiting longer changes nothing more, unless it passes a deadline.
@@ -119,6 +188,18 @@ proof fn alike_trackers_agree(a: Tracker, b: Tracker, at: Size, event: Event) {
   require are_alike(a, b, at)
 
   claim a.would_count(event) == b.would_count(event)
+  claim a.is_renewed_by(event) == b.is_renewed_by(event)
+    and a.effect_of(event) == b.effect_of(event)
+
+  :due(window) = a.stage else return
+  positions_change_no_effect(
+    a.series,
+    a.subject,
+    a.counted_with(event),
+    b.counted_with(event),
+    window.step,
+    event.date,
+  )
 }
 
 proof fn recording_keeps_alike(

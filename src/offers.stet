@@ -69,8 +69,9 @@ pub proof fn timely_event_counts(
 }
 
 // Until its step's waits are over, and through its deadline, the event is too early. Its verdict
-// says whether it restarted the wait, and if it didn't, nothing changes. The one exception is an
-// event that may be a retake, on the day of the restart that lapsed its attempt.
+// says whether it restarted the wait, and if it didn't, nothing changes. There are two exceptions:
+// an event that's only early because of a retake on its own day, and one that may itself be a
+// retake, on the day of the restart that lapsed its attempt.
 pub proof fn early_event_is_reported(
   series: Series,
   history: [Event],
@@ -85,6 +86,7 @@ pub proof fn early_event_is_reported(
     and window.suits(series, event)
     and today <= event.date < window.earliest
     and not window.has_closed_by(event.date)
+  require not is_made_early_by_retake(series, history, subject, event)
   require not judge(series, history, today, subject).may_be_forestalled_by(event, series, history)
   require judge(series, extended, event.date, subject) returns _
 
@@ -114,6 +116,18 @@ pub proof fn early_event_is_reported(
   prove due_window(series, extended, event.date, subject) == due
     and later.counted == earlier.counted
   status_follows_from_window(earlier, later, series, subject, due)
+}
+
+// Whether the event would have filled a step, had a retake of its own day not made it too early.
+spec fn is_made_early_by_retake(
+  series: Series,
+  history: [Event],
+  subject: Subject,
+  event: Event,
+) -> Bool {
+  replay_of(series, history, subject) is some(run) and any turn in 0..run.order.size {
+    upsets_turn(series, subject, history, run.order, turn, event, history.size)
+  }
 }
 
 // A day's retakes are judged before its early events. So if one of those made the series start
@@ -242,6 +256,7 @@ proof fn added_event_is_judged_last(
   claim if due_window(series, history, today, subject) is some(offer)
       and offer.suits(series, event)
       and not offer.invites(series, event)
+      and not is_made_early_by_retake(series, history, subject, event)
       and not earlier.may_be_forestalled_by(event, series, history) {
     later.turns_away(
       due_window(series, extended, event.date, subject),
@@ -256,6 +271,7 @@ proof fn added_event_is_judged_last(
   offered = due_window(series, history, today, subject) else return
   if not offered.suits(series, event) or offered.invites(series, event) { return }
   if earlier.may_be_forestalled_by(event, series, history) { return }
+  if is_made_early_by_retake(series, history, subject, event) { return }
   short = replay_of(series, history, subject) else return
   long = replay_of(series, extended, subject) else return
   at = history.size
@@ -393,6 +409,19 @@ proof fn invited_event_counts(
   claim long.judged[turn] is :counts(step) and if at == history.size { step == offer.step }
 
   event = extended[at]
+  if at == history.size {
+    prove every other in 0..history.size {
+      not upsets_turn(series, subject, history, short.order, other, event, at)
+    } by {
+      invited_event_is_not_made_early(series, subject, history, short, other, today, offer, event)
+    }
+  } else {
+    event_counts_after_upset(
+      series, subject, history, extended, at, short, long, turn, today, offer, turn,
+    )
+    if long.judged[turn] is :counts(_) { return }
+  }
+
   turn_is_taken(series, subject, extended, long.order, long.judged, turn)
   replays_keep_in_step(series, subject, history, extended, at, short, long, turn)
   a = replayed(series, subject, history, short.order[..turn]) else return
@@ -432,6 +461,17 @@ proof fn uninvited_event_is_last(
   require advanced(short.tracker, today) is some(offering) and window_of(offering, today) == offer
   require not offer.invites(series, extended[history.size])
   require not earlier.may_be_forestalled_by(extended[history.size], series, history)
+  require every other in 0..history.size {
+    not upsets_turn(
+      series,
+      subject,
+      history,
+      short.order,
+      other,
+      extended[history.size],
+      history.size,
+    )
+  }
 
   claim turn == history.size
 
@@ -468,7 +508,13 @@ proof fn rest_changes_no_offer(
   offer: Window,
 ) {
   require answers_offer(series, subject, history, extended, at, short, long, turn, today, offer)
-  require advanced(short.tracker, today) is not none, turn < history.size
+  require advanced(short.tracker, today) is some(now) and window_of(now, today) == offer
+  require turn < history.size
+  require every other in 0..history.size {
+    if other < turn or at == history.size {
+      not upsets_turn(series, subject, history, short.order, other, extended[at], at)
+    }
+  }
 
   claim extended[at].date == today
   claim if replayed(series, subject, extended, long.order[..turn]) is some(reached)
@@ -498,6 +544,10 @@ proof fn rest_changes_no_offer(
   a = replayed(series, subject, history, short.order[..turn]) else return
   b = replayed(series, subject, extended, long.order[..turn]) else return
   b_now = advanced(b, extended[at].date) else return
+  if at == history.size {
+    last_listed_event_waits(series, subject, history, extended, short, long, turn, today, offer)
+  }
+
   prove every later in turn..history.size {
     history[short.order[later]].date == extended[at].date
       and if at == history.size or not b_now.would_count(extended[at]) {

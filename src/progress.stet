@@ -1,6 +1,6 @@
 // Judges a whole history under one series, and looks ahead to its finish.
 
-part insertion, offers, replay, retakes, waits
+part insertion, offers, replay, retakes, turns, upsets, waits
 
 import time { Date }
 import ./backlog { Backlog }
@@ -8,13 +8,16 @@ import ./condition { only_kinds_matter }
 import ./kinds { KindIndex }
 import ./plan { Outlook, Planned, as_counted, is_last_start, is_outlook, is_plan, look_ahead }
 import ./rules {
-  are_separate_events, are_waits_over, deadline, first_step_is_behind, first_unfilled,
-  follows_series, is_end_of_waits, is_excused, is_finished, is_next_step, is_suitable,
-  lists_skipped, marks_exactly, steps_rise, waits_stay_over,
+  are_separate_events, are_waits_over, deadline, effect_after, first_step_is_behind, first_unfilled,
+  follows_series, is_end_of_waits, is_excused, is_finished, is_next_step, is_suitable, keeps_ahead,
+  lists_skipped, marks_exactly, steps_rise, suits_later_step, waits_stay_over,
 }
 import ./series { Series, Step }
+import ./soonest { same_steps_are_due }
 import ./subject { MissingDate, Subject }
-import ./tracker { Counted, Event, Lapse, PastYear9999, Tracker, Verdict, Window, advanced }
+import ./tracker {
+  Counted, Event, Lapse, PastYear9999, RetakeEffect, Tracker, Verdict, Window, advanced,
+}
 
 // Where a subject stands in one series.
 pub data Progress {
@@ -206,6 +209,7 @@ fn replay(series: Series, history: [Event], subject: Subject) -> Replay {
     invariant identical(tracker.series, series)
       and identical(tracker.subject, subject)
       and tracker.is_sound()
+    invariant identical(kinds.series, series)
     invariant is_ordering(order, history) and order.size + backlog.size() == history.size
     invariant every position in 0..history.size { backlog.has(position) != order.has(position) }
     invariant every position, event in history {
@@ -227,58 +231,13 @@ fn replay(series: Series, history: [Event], subject: Subject) -> Replay {
     tracker.advance_to(date)
     position = first_to_count(edit tracker, edit kinds, backlog, date) else first
     prove history[position].date == date
-    prove is_next_event(tracker, history, order, position)
+    proof choice_is_next_event(tracker, backlog, order, position)
     backlog.remove(position)
     order.push(position)
     judged.push(tracker.record(history[position], position))
   }
 
   Replay { order, judged, tracker }
-}
-
-// The first listed of the day's events that would fill the step that's due, unless a retake goes
-// before it. If several retakes do, it's the first listed of those.
-fn first_to_count(
-  edit tracker: Tracker,
-  edit kinds: KindIndex,
-  backlog: Backlog,
-  date: Date,
-) -> Size? {
-  proved require tracker.is_sound()
-  proved require backlog.first() is some(first) and backlog.history[first].date == date
-
-  claim if result is some(found) {
-    backlog.has_next(found) and tracker.would_count(backlog.history[found])
-  }
-
-  claim every other, event in backlog.history {
-    if backlog.has_next(other) and tracker.would_count(event) {
-      result is some(found) and found <= other
-    }
-  }
-
-  :due(window) = tracker.stage else return none
-  due = tracker.series.steps[window.step]
-  filling = if date >= window.earliest { backlog.first_for(due) } else { none }
-  last = tracker.step_to_renew(date) else return filling
-  first_retake = backlog.first_for_only(tracker.series.steps[last], due) else return filling
-  rival = filling else return first_retake
-
-  // Retakes of one kind only differ in where they're listed.
-  var winner: Size? = none
-  for kind in tracker.series.steps[last].kinds() {
-    retake = backlog.first_of(kind, date) else continue
-    if due.accepts(kind) { continue }
-    wins = match tracker.try_retake(backlog.history[retake]) {
-      :too_early => false
-      :still_counts => retake < rival or not kinds.suits_step_after(last, kind)
-      :step_not_due => retake < rival
-    }
-
-    if wins { winner = min(retake, winner else retake) }
-  }
-
-  winner else rival
 }
 
 fn status_and_plan(tracker: Tracker, today: Date) -> (Status, List<Planned>) {

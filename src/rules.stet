@@ -4,7 +4,7 @@
 import time { Date }
 import ./series { Series, Step, Wait }
 import ./subject { Subject }
-import ./tracker { Counted, Event, Verdict }
+import ./tracker { Counted, Event, RetakeEffect, Verdict }
 
 // Whether each entry is an event of the history, and no two are the same event.
 pub spec fn are_separate_events(counted: [Counted], history: [Event]) -> Bool {
@@ -108,6 +108,26 @@ spec fn is_passed_over(series: Series, subject: Subject, counted: [Counted], ste
 
 pub spec fn is_suitable(step: Step, kind: Text) -> Bool {
   kind == step.kind or any substitute in step.substitutes { kind == substitute }
+}
+
+pub spec fn suits_later_step(series: Series, step: Int, kind: Text) -> Bool {
+  any number, later in series.steps { number > step and is_suitable(later, kind) }
+}
+
+// What becomes of an event for `step` on `date`, once a retake has left `renewed` counting.
+pub spec fn effect_after(
+  series: Series,
+  subject: Subject,
+  renewed: [Counted],
+  step: Size,
+  date: Date,
+) -> RetakeEffect {
+  if not is_next_step(series, subject, renewed, step) { return :step_not_due }
+  if are_waits_over(series.steps[step], subject, renewed, date) {
+    :still_counts
+  } else {
+    :too_early
+  }
 }
 
 pub spec fn is_on_time(

@@ -2,9 +2,9 @@
 
 import time { Date }
 import ./rules {
-  are_in_step_order, are_waits_over, dates_rise, deadline, first_step_need_not_wait, follows_series,
-  is_end_of_waits, is_finished, is_next_step, is_over, is_overdue, is_suitable, lists_skipped,
-  retake_follows, steps_rise, waits_stay_over,
+  are_in_step_order, are_waits_over, dates_rise, deadline, effect_after, first_step_need_not_wait,
+  follows_series, is_end_of_waits, is_finished, is_next_step, is_over, is_overdue, is_suitable,
+  lists_skipped, retake_follows, steps_rise, suits_later_step, waits_stay_over,
 }
 import ./series { Series }
 import ./subject { MissingDate, Subject }
@@ -195,12 +195,14 @@ pub fn Tracker.step_to_renew(self, date: Date) -> Size? {
 pub fn Tracker.try_retake(edit self, retake: Event) -> RetakeEffect {
   proved require @is_sound() and @is_renewed_by(retake)
 
-  claim identical(self, old self)
+  claim identical(self, old self) and result == @effect_of(retake)
 
+  proof steps_rise(@series, @subject, @counted)
   :due(window) = @stage else panic("a retake only counts while a step is due")
   last = @counted.size - 1
   entry = Counted { ..@counted[last], kind: retake.kind, date: retake.date }
   older = replace(edit @counted[last], entry)
+  prove @counted == (old self).counted_with(retake)
   effect = effect_on(@series, @subject, @counted, window.step, retake.date)
   @counted[last] = older
   effect
@@ -214,6 +216,8 @@ fn effect_on(
   date: Date,
 ) -> RetakeEffect {
   proved require step < series.steps.size and are_in_step_order(renewed)
+
+  claim result == effect_after(series, subject, renewed, step, date)
 
   if next_required_step(series, subject, renewed) != step { return :step_not_due }
 
@@ -386,6 +390,12 @@ pub fn end_of_waits(series: Series, subject: Subject, counted: [Counted], step: 
   }
 
   claim if succeeds { are_waits_over(series.steps[step], subject, counted, result) }
+  claim if fails {
+    every date: Date {
+      not are_waits_over(series.steps[step], subject, counted, date)
+    }
+  }
+
   claim if fails MissingDate { .. } { subject.lacks_date_for(series) }
 
   var end = first_date
@@ -498,8 +508,34 @@ pub spec fn Tracker.verdict_for(self, event: Event) -> Verdict {
 }
 
 pub spec fn Tracker.would_count(self, event: Event) -> Bool {
-  @is_renewed_by(event)
-    or (@stage is :due(window) and window.suits(@series, event) and event.date >= window.earliest)
+  @is_renewed_by(event) or @is_filled_by(event)
+}
+
+pub spec fn Tracker.is_filled_by(self, event: Event) -> Bool {
+  @stage is :due(window) and window.suits(@series, event) and event.date >= window.earliest
+}
+
+// Whether a retake goes before an event of its day that would fill the step that's due.
+pub spec fn Tracker.lets_go_first(self, retake: Event, is_listed_first: Bool) -> Bool {
+  last = @counted.last() else return false
+  match @effect_of(retake) {
+    :too_early => false
+    :still_counts => is_listed_first or not suits_later_step(@series, last.step, retake.kind)
+    :step_not_due => is_listed_first
+  }
+}
+
+pub spec fn Tracker.effect_of(self, retake: Event) -> RetakeEffect {
+  opaque
+
+  :due(window) = @stage else return :step_not_due
+  effect_after(@series, @subject, @counted_with(retake), window.step, retake.date)
+}
+
+// What would count, if the retake gave the last entry its kind and date.
+pub spec fn Tracker.counted_with(self, retake: Event) -> [Counted] {
+  last = @counted.last() else return []
+  @counted[..@counted.size - 1] + [Counted { ..last, kind: retake.kind, date: retake.date }]
 }
 
 pub spec fn Tracker.is_renewed_by(self, event: Event) -> Bool {

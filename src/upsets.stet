@@ -1,0 +1,291 @@
+// Proves that an offered event isn't turned away because of a retake on its own day.
+
+part of progress
+
+// A retake that makes an event too early leaves nothing on offer for that day.
+proof fn invited_event_is_not_made_early(
+  series: Series,
+  subject: Subject,
+  history: [Event],
+  run: Replay,
+  turn: Size,
+  today: Date,
+  offer: Window,
+  event: Event,
+) {
+  require run.is_replay_of(series, subject, history), turn < history.size
+  require advanced(run.tracker, today) is some(offering) and window_of(offering, today) == offer
+  require every other in history { other.date <= today }
+  require offer.invites(series, event)
+
+  claim not upsets_turn(series, subject, history, run.order, turn, event, history.size)
+
+  if not upsets_turn(series, subject, history, run.order, turn, event, history.size) { return }
+  turn_is_taken(series, subject, history, run.order, run.judged, turn)
+  retake = history[run.order[turn]]
+  prove retake.date == today and event.date == today
+  previous = replayed(series, subject, history, run.order[..turn]) else return
+  before = advanced(previous, today) else return
+  after = replayed(series, subject, history, run.order[..turn + 1]) else return
+  retake_has_its_effect(before, retake, run.order[turn], after)
+  prove after.counted.last()?.date == today and not is_open_on(after, today)
+  prove identical(advanced(after, today), some(after))
+  prove run.order[..history.size] == run.order
+  idle_turns_open_nothing(series, subject, history, run, turn + 1, history.size, after, today)
+}
+
+// If an invited event holds back a retake on one of the first `turns`, and doesn't have that turn
+// itself, the turn goes to a retake that leaves it next.
+proof fn event_counts_after_upset(
+  series: Series,
+  subject: Subject,
+  history: [Event],
+  extended: [Event],
+  at: Size,
+  short: Replay,
+  long: Replay,
+  turn: Size,
+  today: Date,
+  offer: Window,
+  turns: Size,
+) {
+  require answers_offer(series, subject, history, extended, at, short, long, turn, today, offer)
+  require advanced(short.tracker, today) is some(offering) and window_of(offering, today) == offer
+  require offer.invites(series, extended[at]), turns <= turn
+
+  claim long.judged[turn] is :counts(_) or every other in 0..turns {
+    not upsets_turn(series, subject, history, short.order, other, extended[at], at)
+  }
+
+  if turns == 0 { return }
+  upset = turns - 1
+  event = extended[at]
+  event_counts_after_upset(
+    series, subject, history, extended, at, short, long, turn, today, offer, upset,
+  )
+  if long.judged[turn] is :counts(_) { return }
+  if not upsets_turn(series, subject, history, short.order, upset, event, at) { return }
+  invited_event_is_not_made_early(series, subject, history, short, upset, today, offer, event)
+  replays_keep_in_step(series, subject, history, extended, at, short, long, upset)
+  turn_is_taken(series, subject, history, short.order, short.judged, upset)
+  turn_is_taken(series, subject, extended, long.order, long.judged, upset)
+  a = replayed(series, subject, history, short.order[..upset]) else return
+  b = replayed(series, subject, extended, long.order[..upset]) else return
+  own = short.order[upset]
+  other = long.order[upset]
+  prove other != at and not long.order[..upset].has(at)
+  prove extended[shifted(own, at)] == history[own] and not long.order[..upset].has(shifted(own, at))
+  prove extended[other].date == event.date by {
+    spec source = if other < at { other } else { other - 1 }
+    prove history[source] == extended[other] and not short.order[..upset].has(source)
+  }
+
+  a_now = advanced(a, event.date) else return
+  b_now = advanced(b, event.date) else return
+  advance_keeps_alike(a, b, at, event.date, event.date)
+  other_retake_wins(
+    history,
+    extended,
+    at,
+    a_now,
+    b_now,
+    short.order[..upset],
+    long.order[..upset],
+    own,
+    other,
+  )
+  first_filling_follows_retake(series, subject, extended, long, upset, turn)
+}
+
+// The retake at `own` only went first for being listed first. So the inserted event is the first
+// listed that would fill the step, and whatever goes before it leaves it counting.
+proof fn other_retake_wins(
+  history: [Event],
+  extended: [Event],
+  at: Size,
+  a: Tracker,
+  b: Tracker,
+  short: [Size],
+  long: [Size],
+  own: Size,
+  other: Size,
+) {
+  require is_insertion(history, at, extended), other != at, are_alike(a, b, at)
+  require short.size == long.size,
+    every turn in 0..short.size { long[turn] == shifted(short[turn], at) }
+  require is_next_event(a, history, short, own), is_next_event(b, extended, long, other)
+  require holds_back(a, extended[at], history[own], own < at), a.lets_go_first(history[own], true)
+
+  claim is_first_filling(b, extended, long, at)
+  claim b.is_renewed_by(extended[other]) and b.effect_of(extended[other]) is :still_counts
+
+  next_events_match(history, extended, at, a, b, short, long, own, other)
+  prove rank(a, history, short, own) == 0
+  prove not long.has(at)
+  prove every earlier in 0..at {
+    history[earlier] == extended[earlier] and short.has(earlier) == long.has(earlier)
+  }
+
+  prove is_first_filling(b, extended, long, at)
+  prove rank(b, extended, long, other) == 0
+  spec source = if other < at { other } else { other - 1 }
+  prove history[source] == extended[other] and not short.has(source)
+  ranks_match(history, extended, at, a, b, short, long, source)
+  prove other > at
+}
+
+spec fn is_first_filling(
+  tracker: Tracker,
+  history: [Event],
+  earlier: [Size],
+  position: Size,
+) -> Bool {
+  event = history.get(position) else return false
+  tracker.is_filled_by(event) and every other, rival in history {
+    if other < position and not earlier.has(other) and rival.date == event.date {
+      not tracker.is_filled_by(rival)
+    }
+  }
+}
+
+proof fn first_filling_follows_retake(
+  series: Series,
+  subject: Subject,
+  history: [Event],
+  run: Replay,
+  renewing: Size,
+  turn: Size,
+) {
+  require run.is_replay_of(series, subject, history), renewing < turn < history.size
+  require history[run.order[renewing]].date == history[run.order[turn]].date
+  require replayed(series, subject, history, run.order[..renewing]) is some(tracker)
+    and advanced(tracker, history[run.order[turn]].date) is some(now)
+    and is_first_filling(now, history, run.order[..renewing], run.order[turn])
+    and now.is_renewed_by(history[run.order[renewing]])
+    and now.effect_of(history[run.order[renewing]]) is :still_counts
+
+  claim run.judged[turn] is :counts(_)
+
+  event = history[run.order[turn]]
+  next = renewing + 1
+  turn_is_taken(series, subject, history, run.order, run.judged, renewing)
+  turn_is_taken(series, subject, history, run.order, run.judged, next)
+  previous = replayed(series, subject, history, run.order[..renewing]) else return
+  before = advanced(previous, event.date) else return
+  after = replayed(series, subject, history, run.order[..next]) else return
+  retake_has_its_effect(before, history[run.order[renewing]], run.order[renewing], after)
+  prove history[run.order[next]].date == event.date
+  prove after.counted.last()?.date == event.date and after.is_filled_by(event)
+  prove identical(advanced(after, event.date), some(after))
+  prove not run.order[..next].has(run.order[turn])
+    and not run.order[..renewing].has(run.order[next])
+  prove after.is_filled_by(history[run.order[next]])
+    and before.is_filled_by(history[run.order[next]])
+  prove run.order[next] == run.order[turn]
+}
+
+// An event that's listed last, and suits the step that's due once the rest are judged, isn't judged
+// while any of those would count. If it's a retake at that point, it suits a later step.
+proof fn last_listed_event_waits(
+  series: Series,
+  subject: Subject,
+  history: [Event],
+  extended: [Event],
+  short: Replay,
+  long: Replay,
+  turn: Size,
+  today: Date,
+  offer: Window,
+) {
+  require answers_offer(
+    series, subject, history, extended, history.size, short, long, turn, today, offer,
+  )
+  require advanced(short.tracker, today) is some(now) and window_of(now, today) == offer
+  require turn < history.size
+  require every other in 0..history.size {
+    not upsets_turn(
+      series,
+      subject,
+      history,
+      short.order,
+      other,
+      extended[history.size],
+      history.size,
+    )
+  }
+
+  claim if replayed(series, subject, extended, long.order[..turn]) is some(reached)
+      and advanced(reached, today) is some(before) {
+    every later in turn..history.size { not before.would_count(history[short.order[later]]) }
+  }
+
+  at = history.size
+  event = extended[at]
+  turn_is_taken(series, subject, extended, long.order, long.judged, turn)
+  turn_is_taken(series, subject, history, short.order, short.judged, turn)
+  replays_keep_in_step(series, subject, history, extended, at, short, long, turn)
+  own = short.order[turn]
+  prove extended[shifted(own, at)] == history[own] and not long.order[..turn].has(own)
+  prove history[own].date == today and event.date == today
+  a = replayed(series, subject, history, short.order[..turn]) else return
+  b = replayed(series, subject, extended, long.order[..turn]) else return
+  a_now = advanced(a, today) else return
+  b_now = advanced(b, today) else return
+  advance_keeps_alike(a, b, at, today, today)
+  if not a_now.would_count(history[own]) {
+    prove every later in turn..history.size {
+      not b_now.would_count(history[short.order[later]])
+    } by {
+      prove not short.order[..turn].has(short.order[later])
+        and history[short.order[later]].date == today
+      alike_trackers_agree(a_now, b_now, at, history[short.order[later]])
+    }
+
+    return
+  }
+
+  last_listed_retake_suits_no_later_step(
+    history,
+    extended,
+    a_now,
+    b_now,
+    short.order[..turn],
+    long.order[..turn],
+    own,
+  )
+  prove short.judged[turn] is :counts(step) and step >= first_unfilled(b_now.counted)
+  count_stands_for_the_day(series, subject, history, short, turn, history.size, today)
+  prove short.order[..history.size] == short.order
+  steps_rise(short.tracker.series, short.tracker.subject, short.tracker.counted)
+  prove identical(advanced(short.tracker, today), some(short.tracker))
+  prove offer.step >= first_unfilled(b_now.counted)
+  prove identical(b_now.series, series)
+}
+
+proof fn last_listed_retake_suits_no_later_step(
+  history: [Event],
+  extended: [Event],
+  a: Tracker,
+  b: Tracker,
+  short: [Size],
+  long: [Size],
+  own: Size,
+) {
+  spec at = history.size
+
+  require is_insertion(history, history.size, extended), are_alike(a, b, history.size)
+  require short.size == long.size,
+    every turn in 0..short.size { long[turn] == shifted(short[turn], history.size) }
+  require is_next_event(a, history, short, own), is_next_event(b, extended, long, history.size)
+  require history[own].date == extended[history.size].date, a.would_count(history[own])
+  require not holds_back(a, extended[history.size], history[own], true)
+
+  claim a.is_filled_by(history[own])
+  claim b.counted.last() is some(last)
+    and not suits_later_step(b.series, last.step, extended[at].kind)
+
+  prove rank(a, history, short, own) <= 1
+  ranks_match(history, extended, at, a, b, short, long, own)
+  prove extended[shifted(own, at)] == history[own] and not long.has(own)
+  prove rank(b, extended, long, at) == 0 and rank(b, extended, long, own) == 1
+}
