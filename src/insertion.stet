@@ -161,9 +161,6 @@ proof fn ranks_match(
 
   alike_trackers_agree(a, b, at, history[position])
   prove not long.has(at)
-  prove every other, event in history {
-    extended[shifted(other, at)] == event and short.has(other) == long.has(shifted(other, at))
-  }
 
   prove every other, event in extended {
     if other != at {

@@ -438,7 +438,6 @@ proof fn invited_event_counts(
   // If the event comes before some that are left, either it counts or none of them does.
   if before.would_count(event) and at < history.size { return }
   rest_changes_no_offer(series, subject, history, extended, at, short, long, turn, today, offer)
-  prove are_alike(offering, before, at)
 }
 
 proof fn uninvited_event_is_last(
@@ -661,8 +660,6 @@ proof fn recording_idles(
   claim identical(advanced(after, event.date), some(after))
 
   prove not before.would_count(event)
-
-  recording_begins_waiting(before, event, position, after)
 }
 
 // Nothing that's judged later on the same day can make an event that counts expire.

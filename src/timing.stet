@@ -240,15 +240,11 @@ fn Search.pushing_loops(self, links: [Link]) -> List<List<Link>> {
   var causes = copy @causes, loops = List<List<Link>>()
   for broken in links {
     invariant causes.size == @days.size and are_among(causes, links)
-    invariant every own in loops {
-      every link in own { links.has(link) }
-    }
 
     if not broken.is_broken(@days) { continue }
     var at = broken.leader, trail = List<Link>()
     while causes[at].take() is some(link) {
       decreases causes.count(cause => cause is not none)
-      invariant at < @days.size and causes.size == @days.size
       invariant are_among(causes, links) and every known in trail { links.has(known) }
 
       trail.push(link)
@@ -275,11 +271,7 @@ fn Search.chase_sections(edit self, links: [Link], widest: Size) -> Outcome {
     invariant @follows(old self, links, :moved)
 
     for quarter in 0..4 {
-      invariant @follows(old self, links, :moved)
-
       for section in sections(links, width, quarter * width / 4) {
-        invariant @follows(old self, links, :moved)
-
         if @chase(section, most_rounds) is :blocked { return :blocked }
       }
     }

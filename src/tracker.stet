@@ -202,7 +202,6 @@ pub fn Tracker.try_retake(edit self, retake: Event) -> RetakeEffect {
   last = @counted.size - 1
   entry = Counted { ..@counted[last], kind: retake.kind, date: retake.date }
   older = replace(edit @counted[last], entry)
-  prove @counted == (old self).counted_with(retake)
   effect = effect_on(@series, @subject, @counted, window.step, retake.date)
   @counted[last] = older
   effect

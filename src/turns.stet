@@ -56,7 +56,6 @@ fn first_to_win(
   var winner: Size? = none
   for done, kind in own_kinds {
     invariant identical(tracker, old tracker) and identical(kinds.series, old kinds.series)
-    invariant if winner is some(found) { beats(tracker, backlog, found, rival) }
     invariant every other, event in backlog.history {
       if own_kinds[..done].has(event.kind) and beats(tracker, backlog, other, rival) {
         winner is some(found) and found <= other
@@ -69,11 +68,6 @@ fn first_to_win(
       :too_early => false
       :still_counts => retake < rival or not kinds.suits_step_after(last, kind)
       :step_not_due => retake < rival
-    }
-
-    prove wins == beats(tracker, backlog, retake, rival)
-    prove every other, event in backlog.history {
-      if event.kind == kind and backlog.has_next(other) { event == backlog.history[retake] }
     }
 
     if wins { winner = min(retake, winner else retake) }
@@ -128,12 +122,6 @@ proof fn choice_is_next_event(tracker: Tracker, backlog: Backlog, earlier: [Size
     or (has_none_to_count(tracker, backlog) and backlog.first() == position)
 
   claim is_next_event(tracker, backlog.history, earlier, position)
-
-  prove every other in 0..backlog.history.size {
-    if backlog.has_next(other) {
-      (rank(tracker, backlog.history, earlier, other) == 0) == beats_all(tracker, backlog, other)
-    }
-  }
 }
 
 // The effect that a retake was foreseen to have is the one that it has.

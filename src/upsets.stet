@@ -119,18 +119,15 @@ proof fn other_retake_wins(
   claim is_first_filling(b, extended, long, at)
   claim b.is_renewed_by(extended[other]) and b.effect_of(extended[other]) is :still_counts
 
-  next_events_match(history, extended, at, a, b, short, long, own, other)
   prove rank(a, history, short, own) == 0
-  prove not long.has(at)
   prove every earlier in 0..at {
     history[earlier] == extended[earlier] and short.has(earlier) == long.has(earlier)
   }
 
-  prove is_first_filling(b, extended, long, at)
-  prove rank(b, extended, long, other) == 0
   spec source = if other < at { other } else { other - 1 }
-  prove history[source] == extended[other] and not short.has(source)
   ranks_match(history, extended, at, a, b, short, long, source)
+
+  // A retake that's listed after the event can only win by leaving it counting.
   prove other > at
 }
 
@@ -253,13 +250,13 @@ proof fn last_listed_event_waits(
     long.order[..turn],
     own,
   )
-  prove short.judged[turn] is :counts(step) and step >= first_unfilled(b_now.counted)
   count_stands_for_the_day(series, subject, history, short, turn, history.size, today)
   prove short.order[..history.size] == short.order
   steps_rise(short.tracker.series, short.tracker.subject, short.tracker.counted)
   prove identical(advanced(short.tracker, today), some(short.tracker))
+
+  // So the event suits a later step after all.
   prove offer.step >= first_unfilled(b_now.counted)
-  prove identical(b_now.series, series)
 }
 
 proof fn last_listed_retake_suits_no_later_step(
@@ -284,8 +281,5 @@ proof fn last_listed_retake_suits_no_later_step(
   claim b.counted.last() is some(last)
     and not suits_later_step(b.series, last.step, extended[at].kind)
 
-  prove rank(a, history, short, own) <= 1
   ranks_match(history, extended, at, a, b, short, long, own)
-  prove extended[shifted(own, at)] == history[own] and not long.has(own)
-  prove rank(b, extended, long, at) == 0 and rank(b, extended, long, own) == 1
 }
