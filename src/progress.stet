@@ -65,6 +65,7 @@ pub fn judge(
   claim (fails FutureEvent { .. }) == history.any(event => event.date > today)
   claim if fails MissingDate { .. } { subject.lacks_date_for(series) }
   claim never panics except ["deep recursion"]
+  claim terminates
   claim if succeeds { result.series == series.name }
 
   // What counts is in order, of a suitable kind, and neither early nor late.
