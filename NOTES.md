@@ -30,7 +30,7 @@
 - An early event is said to restart the wait even if its step's minimum gap is zero, or ends before a further wait does.
 - A restart that leaves its own step a day, but no way to finish, makes the series stuck and lapses nothing.
 - With no further waits and no time limit, the offer runs to the step's deadline, even if the later waits would then pass the year 9999. In any other series, it ends on the last day that can finish by then.
-- A gap of months or years keeps the day of the month, or takes the last day of a shorter month. A month after 31 January 2027 is 28 February.
+- A gap of months or years keeps the day of the month, or takes the last day of a shorter month.
 - An event for a later step, whose earlier steps aren't done by the end of its day, is extra and not too early. It restarts no wait.
 - Once a series has started over and no restarted wait is running, any event that suits its first step counts as that step, even the late one. The missed deadline is still in `lapses`.
 - Other events for a missed step are too late until a new attempt has its first step. If a restarted wait caused the miss, they're too early until the deadline, and restart nothing. Their verdicts and the lapse keep the dates of the miss, even if the wait is restarted again.

@@ -65,16 +65,19 @@ A fact holds for the whole history, so an event for the step that it skips no lo
 
 A retake is an event that suits the last step filled in the attempt under way, is on a later day than the event that fills it, and doesn't suit the step that's due. If that last step is renewable, the retake counts and the older event is marked as replaced. The next step's gaps, further waits from the step and, for the attempt's first step, the time limit then run from the retake, and skips see its kind. The offer, the plan and the best series follow, even if the finish is then later.
 
-A step can be renewed any number of times, and in a stuck series too. But like any event, a retake doesn't count after its own step's deadline, or while a restarted wait is running. It's then extra, as it is if the step isn't renewable. Nor does it reopen a series that's complete or has ended, or undo a lapse from an earlier day. The plan never includes a retake, so a series that only a retake could save is stuck until there is one.
+A step can be renewed any number of times, and in a stuck series too. But like any event, a retake doesn't count after its own step's deadline, or while a restarted wait is running. It's then extra, as it is if the step isn't renewable. A completion or a lapse from an earlier day is safe from a retake, but one on the retake's [own day](#events-on-one-day) may not be. The plan never includes a retake, so a series that only a retake could save is stuck until there is one.
+
+### What to watch for
+
+- A skipped step's waits go with it, so a minimum age belongs on every step that needs it.
+- A retake can cost someone the finish, by putting the next step past the time limit. One of another kind can cost them a skip.
+- A record that's there twice can fill two steps with no gap between them.
+- A new attempt never reuses an expired event.
+- Months drift. A month after 31 January 2027 is 28 February, and the next is 28 March. Someone born on 29 February can come of age on the 28th.
 
 ## Reading the result
 
 `assess(alternatives, history, today, facts, dates)` takes a history in any order. `dates` is a `Map<Text, Date>` of the named dates, which may be after today. It fails with `MissingDate` if any series names a date that isn't there, even in a skipped step. Otherwise it fails with `FutureEvent` if an event is after `today`, and with `PastYear9999` if a wait runs off the calendar.
-
-A date doesn't say what came first within a day. So each series takes the first listed of a day's events that would count, and repeats that with those that are left until none would. It then judges the rest in their listed order. That has three limits:
-- Where two of a day's events suit one step, the first listed takes it, even if the other choice would get further. A new event in the offered window counts wherever you list it, but only at the end is it sure to fill the offered step, and not an earlier one of that day.
-- Only a minimum gap of a day or more makes a step follow another in time. With no gap, a day's practice counts after its theory, whichever really came first.
-- A retake is one of the events that would count. If it's listed before that day's event for the next step, it can make that event too early. And it goes before any of that day's events that are too early, so adding it can take back a lapse that a restart caused on that same day.
 
 The result's `progress` has an entry for each series. Steps and events are numbered from 0.
 
@@ -90,6 +93,23 @@ The offer starts on the plan's first date. It ends on the last day on which the 
 
 `best()` returns the `Progress` with the soonest finish, or none if every series is stuck or has ended. A tie goes to the fewest steps left, and then to the series that was given first.
 
+### Events on one day
+
+A date doesn't say what came first within a day. So each series takes the first listed of a day's events that would count, and repeats that with those that are left until none would. It then judges the rest in their listed order.
+
+The exception is when a retake and an event for the step that's due would each count:
+- If the retake would make that event too early for that step, the event goes first.
+- If the event would still count for that step, the retake goes first, provided that it suits no step after its own, skipped or not.
+- Otherwise the first listed goes first.
+
+If there are several, each retake is compared with the first listed such event, and the first listed retake that wins goes first.
+
+So if a series' steps all have different kinds and no substitutes, the order of the history never changes its status, plan or finish. These are the limits:
+- Where a kind suits two steps, or a substitute changes a skip, the listing can still matter. So can which of two events for one step is listed first, since that one takes it, even if the other would get further. A new event in the offered window counts wherever you list it, but only at the end is it sure to fill the offered step. **Add the plan's events at the end of the history, in order.**
+- The rule looks only at the step that's due. A retake that goes first can still make that day's event for a later step too early, and so take back a completion.
+- A retake goes before any of its day's events that are too early anyway, so adding it can take back a lapse that a restart caused on that same day.
+- Only a minimum gap of a day or more makes a step follow another in time. With no gap, a day's practice counts after its theory, whichever really came first.
+
 ## What's proved
 
 These hold for every call of `assess` that returns an answer.
@@ -101,7 +121,7 @@ These hold for every call of `assess` that returns an answer.
 - A step is passed over exactly when its condition holds, and a complete series has no other step unfilled. `skipped` lists just those steps, in order.
 
 **The verdicts**
-- Events are judged in order of date. Within a day, the next is the first listed of those left that would count, or the first listed if none would.
+- Events are judged in order of date. Within a day, the next is chosen as [described above](#events-on-one-day), and a retake then does to the step that's due just what that choice foresaw.
 - Each event is judged as things stood on its turn, and the result has that verdict. The one exception is an event that counted and no longer does. It's marked as replaced if a retake took its place, and otherwise as expired.
 - A retake counts exactly when its step is renewable, a step is still due, and it comes neither after its own step's deadline nor during a restarted wait. Nothing is replaced in a series with no renewable step.
 - A retake that counts takes the older event's place. If it's the latest event and has its day to itself, the other filled steps and the lapses stay as they were. On a shared day, adding one can change the other events' verdicts and take back that day's lapse.
@@ -114,7 +134,7 @@ These hold for every call of `assess` that returns an answer.
 Suppose that you add one event that suits the step, dated today or later, and assess the history again on that date.
 - In the window, the event counts, wherever it's listed. If it's listed last, it counts for that step.
 - After the deadline, and listed last, it's too late, unless it's judged for a new attempt's first step.
-- Before the window, by the deadline and listed last, it's too early. This isn't proved if a restart made the series start over on that same day and the event suits a renewable step, since it may then be a retake in the old attempt.
+- Before the window, by the deadline and listed last, it's too early. This leaves out an event that's only early because of a retake on its own day, since that retake then doesn't go first. Nor is it proved if a restart made the series start over on that same day and the event suits a renewable step, since it may then be a retake in the old attempt.
 
 **The plan, the offer and the best series**
 
@@ -140,10 +160,16 @@ The proofs rely on the claims of Stet's own library, such as those about dates a
 - That `assess` fails with `PastYear9999` only when a wait runs off the calendar, and never just for being stuck. The proofs above say nothing about a call that fails, so near the year 9999 an event in the offered window can get that failure.
 - That `Series(…)` doesn't refuse gaps that always fit.
 - Which event, step or date a failure names, and its message.
-- That adding the whole plan to the history, and assessing it again, gives a complete series with the same finish. The exception is when one of today's uncounted events then takes a step or restarts a wait. With no further waits and no time limit, that only matters if a substitute changes a skip, and listing those events after the plan avoids it.
+- That adding the whole plan at the end of the history, in order, and assessing it again, gives a complete series with the same finish. The exception is when one of today's uncounted events then takes a step or restarts a wait. With no further waits and no time limit, that only matters if a substitute changes a skip, and listing those events after the plan avoids it.
 - That listing a history's days in another order changes no verdict.
-- How long it takes. 200,000 events under ten series of 50 steps take under a second, even all on one day, or with a retake on every day. The test only fails if that's many times slower. Each retake checks the next step's skip again, so 200,000 of them took 3 s by hand in one series of 20,000 steps with `:counted` skips.
+- That if a series' steps all have different kinds and no substitutes, no order of the history changes its status, plan or finish, and so the plan can be listed anywhere.
+- How long it takes. 200,000 events under ten series of 50 steps take under a second, even all on one day, or with a retake on every day. The test only fails if that's many times slower. They take about 2 s with 50 substitutes to a step, or 24 skipped steps in a row. Each retake checks the next step's skip again, so 200,000 of them took 3 s by hand in one series of 20,000 steps with `:counted` skips.
 - That series with no renewable step get the same answers as they did before there were retakes.
-- That a series which nobody could finish takes under a second. Those tried take under 0.1 s, with 50 steps or 20,000. The slow kind misses by only a day or so, and has months or years among the gaps that clash. With 1,100 steps in the clash, one of those took 0.9 s when timed by hand.
+- That a series which nobody could finish takes under a second, however long it is and wherever the steps that clash are, apart from those below. Drawn clashes of up to 6 steps take under 0.1 s among 10,000 others, and by hand, ones of up to 37 steps took under 0.4 s.
+
+These are still slow, as timed by hand. The stuck ones miss by only a few days, and have months or years among the gaps that clash.
+- A clash that itself has over a thousand steps. 3,655 daily steps within 10 years took 0.3 s, but 5,000 monthly ones took 2 s.
+- A few clashes of 300 to 1,000 steps, which took about 1.6 s. Their steps either mix days with years, or have several waits that only clash together.
+- An open series with very many waits that each only fit in some months. With 1,000 waits of 31 days that are due within a month, it took about a second, and the time grows with the square of their number.
 
 The tests also compare the whole result with a day-by-day model, on drawn series and histories.

@@ -41,10 +41,10 @@ pub type PastYear9999 = tracker.PastYear9999
 // `progress` has an entry for each series, in the order that they were given.
 pub data Assessment { progress: List<Progress> }
 
-// Judges a history under each series, as of `today`. The history can be in any order, but where two
-// of a day's events suit one step, the first listed takes it. `facts` says what's true of the
-// subject, for the conditions that skip steps, and `dates` has the named dates that steps wait
-// from.
+// Judges a history under each series, as of `today`. The history can be in any order, but where a
+// kind suits two steps or a step has substitutes, the listing of a day can matter, so add new
+// events at the end. `facts` says what's true of the subject, for the conditions that skip steps,
+// and `dates` has the named dates that steps wait from.
 pub fn assess(
   alternatives: [Series],
   history: [Event],

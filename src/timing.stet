@@ -119,6 +119,7 @@ type Outcome = settled | moved | blocked
 // Enough for a day to cross the whole calendar.
 const most_rounds = last_day - first_day
 
+// Sections overlap by three quarters, so these find any clash of up to 7 neighboring positions.
 const narrowest_section = 8
 
 // Links that can't all be kept push each other to the end of the calendar. But that repeats, so
@@ -282,7 +283,8 @@ fn Search.chase_sections(edit self, links: [Link], widest: Size) -> Outcome {
   :moved
 }
 
-// Cuts the days into runs of `width`, with the first `shift` short, and gives each run's own links.
+// Cuts the days into runs of `width`, of which the first is shorter by `shift`, and returns the
+// links that are within each.
 fn sections(links: [Link], width: Size, shift: Size) -> List<List<Link>> {
   proved require width > 0
 
