@@ -1,4 +1,4 @@
-import ./src/helpers { day, events }
+import ./src/helpers { day, events, offer }
 
 fn repeated(name: Str, kind: Str, count: Size, days_apart: Size) -> Series {
   Series(name, List.filled(count, Step { kind, min_gap: :days(days_apart), max_gap: :days(60) }))
@@ -59,15 +59,13 @@ fn course() -> Series {
 test "when the first step is skipped, the next has no wait" {
   found = assess([course()], events("class 0"), day(1), facts: ["licensed"]).progress[0]
   expect found.skipped == [0] and found.verdicts == [:extra(:not_due)]
-  expect found.status
-    == :open(NextStep { step: 1, kinds: ["practice"], earliest: day(1), latest: none })
+  expect found.status == offer(1, "practice", "day 1")
 }
 
 test "after a skipped step, the gaps run from the last event that counts" {
   found = assess([course()], events("intensive 0"), day(1)).progress[0]
   expect found.skipped == [1]
-  expect found.status
-    == :open(NextStep { step: 2, kinds: ["exam"], earliest: day(10), latest: day(20) })
+  expect found.status == offer(2, "exam", "day 10", "day 20")
 }
 
 test "the skipped steps are those before where the series stands, whatever its status" {

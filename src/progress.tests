@@ -1,4 +1,4 @@
-import ./helpers { date, day, events }
+import ./helpers { date, day, events, offer }
 import ./series { IfLate, Step }
 
 fn course(if_late: IfLate = :end) -> Series {
@@ -19,19 +19,9 @@ fn course(if_late: IfLate = :end) -> Series {
   )
 }
 
-fn practice_between(earliest: Int, latest: Int) -> Status {
-  :open(NextStep {
-    step: 1,
-    kinds: ["practice", "simulator"],
-    earliest: day(earliest),
-    latest: day(latest),
-  })
-}
-
 test "with no history, the first step is offered today" {
   progress = judge(course(), [], day(5))
-  expect progress.status
-    == :open(NextStep { step: 0, kinds: ["class"], earliest: day(5), latest: none })
+  expect progress.status == offer(0, "class", "day 5")
   expect progress.plan == [
     Planned { step: 0, kind: "class", date: day(5) },
     Planned { step: 1, kind: "practice", date: day(15) },
@@ -43,8 +33,10 @@ test "with no history, the first step is offered today" {
 
 test "the window never opens in the past, and closes after its last day" {
   history = events("class 0")
-  expect judge(course(), history, day(0)).status == practice_between(10, 20)
-  expect judge(course(), history, day(20)).status == practice_between(20, 20)
+  expect judge(course(), history, day(0)).status
+    == offer(1, "practice or simulator", "day 10", "day 20")
+  expect judge(course(), history, day(20)).status
+    == offer(1, "practice or simulator", "day 20", "day 20")
 
   missed = judge(course(), history, day(21))
   expect missed.status == :ended and missed.plan.is_empty() and missed.finish() is none
@@ -54,7 +46,8 @@ test "the window never opens in the past, and closes after its last day" {
 
 test "a restarted wait puts off the window and the finish" {
   progress = judge(course(), events("class 0, simulator 4"), day(4))
-  expect progress.status == practice_between(14, 20) and progress.finish() == day(21)
+  expect progress.status == offer(1, "practice or simulator", "day 14", "day 20")
+    and progress.finish() == day(21)
 }
 
 test "starting over expires what had counted" {

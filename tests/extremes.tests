@@ -3,22 +3,23 @@
 import time { Date }
 import whichsteps { Event, FutureEvent, Gap, IfEarly, IfLate, InvalidSeries, PastYear9999 }
 import whichsteps { MissingDate, Series, Step, assess }
+import /src/helpers { born }
 
-data Wait { min_gap: Gap, max_gap: Gap?, if_early: IfEarly }
+data StepGaps { min_gap: Gap, max_gap: Gap?, if_early: IfEarly }
 
-type Waits = List<Wait> where 1 <= it.size <= 3
+type FewSteps = List<StepGaps> where 1 <= it.size <= 3
 
 test "any series that's accepted can be assessed on any dates" (
-  waits: Waits,
+  drawn: FewSteps,
   if_late: IfLate,
   dates: List<Date>,
   today: Date,
 ) {
-  steps = waits.map(wait => Step {
+  steps = drawn.map(gaps => Step {
     kind: "class",
-    min_gap: wait.min_gap,
-    max_gap: wait.max_gap,
-    if_early: wait.if_early,
+    min_gap: gaps.min_gap,
+    max_gap: gaps.max_gap,
+    if_early: gaps.if_early,
   })
 
   series = Series("Course", steps, if_late) catch _ { return }
@@ -47,7 +48,7 @@ data FurtherWait { step: u8, from: u8, gap: Gap }
 fn end_of(gap: Gap, start: Date?) -> Date? { gap.after(try start) }
 
 test "any further waits and time limit can be assessed on any dates" (
-  waits: Waits,
+  drawn: FewSteps,
   further: List<FurtherWait>,
   time_limit: Gap?,
   birth: Date,
@@ -55,7 +56,7 @@ test "any further waits and time limit can be assessed on any dates" (
   today: Date,
 ) {
   var steps =
-    waits.map(wait => Step { kind: "class", min_gap: wait.min_gap, max_gap: wait.max_gap })
+    drawn.map(gaps => Step { kind: "class", min_gap: gaps.min_gap, max_gap: gaps.max_gap })
   for wait in further {
     step = Int(wait.step) % steps.size
     from = Int(wait.from) % (step + 1)
@@ -83,9 +84,7 @@ test "any further waits and time limit can be assessed on any dates" (
     ends.push(if own.has(none) { none } else { own.filter_map(end => end).max() })
   }
 
-  assessment = assess([series], history, today, [], Map.of_pairs([
-    ("birth", birth),
-  ])) catch PastYear9999(failure) {
+  assessment = assess([series], history, today, [], born(birth)) catch PastYear9999(failure) {
     expect ends[failure.step] is none
     return
   }

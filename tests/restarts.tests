@@ -1,7 +1,7 @@
 // What follows when a restarted wait passes the deadline, and the series starts over.
 
-import whichsteps { Lapse, NextStep, Series, Status, Step, Verdict, assess }
-import /src/helpers { day, events, judged }
+import whichsteps { Lapse, Series, Step, assess }
+import /src/helpers { day, events, judged, offer }
 
 const repeat = Step {
   kind: "dose",
@@ -18,21 +18,13 @@ fn course() -> Series {
   Series("Course", [Step { kind: "class" }, Step { ..repeat, kind: "exam" }], :start_over)
 }
 
-fn first_step_from(kind: Str, earliest: Int) -> Status {
-  :open(NextStep { step: 0, kinds: [kind], earliest: day(earliest), latest: none })
-}
-
-fn second_dose_between(earliest: Int, latest: Int) -> Status {
-  :open(NextStep { step: 1, kinds: ["dose"], earliest: day(earliest), latest: day(latest) })
-}
-
 fn lapse() -> Lapse { Lapse { step: 1, earliest: day(17), latest: day(16) } }
 
 test "a new attempt waits until the restarted wait is over" {
   found = judged(doses(), "dose 1, dose 7")
   expect found.verdicts == [:extra(:expired), :too_early(1, day(11), restarted_wait: true)]
   expect found.lapses == [lapse()]
-  expect found.status == first_step_from("dose", 17)
+  expect found.status == offer(0, "dose", "day 17")
   expect found.plan.map(planned => planned.date) == [day(17), day(27)]
 }
 
@@ -47,12 +39,12 @@ test "an event that suits both the first step and the missed one restarts the wa
   found = judged(doses(), "dose 1, dose 7, dose 8")
   expect found.verdicts[2] == :too_early(0, day(17), restarted_wait: true)
   expect found.lapses == [lapse()]
-  expect found.status == first_step_from("dose", 18) and found.finish() == day(28)
+  expect found.status == offer(0, "dose", "day 18") and found.finish() == day(28)
 }
 
 test "the new attempt can begin on the day that the wait ends" {
   found = judged(doses(), "dose 1, dose 7, dose 17")
-  expect found.verdicts[2] == :counts(0) and found.status == second_dose_between(27, 32)
+  expect found.verdicts[2] == :counts(0) and found.status == offer(1, "dose", "day 27", "day 32")
 }
 
 test "an event that suits only one of those steps restarts nothing" {
@@ -62,7 +54,7 @@ test "an event that suits only one of those steps restarts nothing" {
     :too_early(1, day(17), restarted_wait: false),
   ]
 
-  expect found.status == first_step_from("class", 17) and found.finish() == day(27)
+  expect found.status == offer(0, "class", "day 17") and found.finish() == day(27)
 }
 
 test "another restart goes by the missed step's gap and kinds, and leaves the lapse's dates alone" {
@@ -86,12 +78,11 @@ test "the step that waits is the first that isn't skipped" {
   series = Series("Doses", [waived, Step { kind: "dose" }, repeat], :start_over)
   found = assess([series], events("dose 1, dose 7, dose 8"), day(8), ["briefed"]).progress[0]
   expect found.verdicts[2] == :too_early(1, day(17), restarted_wait: true)
-  expect found.status
-    == :open(NextStep { step: 1, kinds: ["dose"], earliest: day(18), latest: none })
+  expect found.status == offer(1, "dose", "day 18")
 }
 
 test "a deadline that simply passes holds nothing back" {
   found = judged(doses(), "dose 1, dose 20")
   expect found.verdicts == [:extra(:expired), :counts(0)]
-  expect found.status == second_dose_between(30, 35)
+  expect found.status == offer(1, "dose", "day 30", "day 35")
 }

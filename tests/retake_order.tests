@@ -1,12 +1,11 @@
 // Which goes first, when a retake and an event for the step that's due would each count on one day.
 
 import whichsteps { Event, Gap, Progress, Series, Step, Verdict, assess }
-import /src/helpers { date, events, judged, offer }
+import /src/helpers { date, events, judged, offer, replaced, taught }
 
 const class = Step { kind: "class", is_renewable: true }
 const practice = Step { kind: "practice", is_renewable: true }
 const exam = Step { kind: "exam", min_gap: :weeks(2) }
-const replaced = Verdict.extra(:replaced)
 
 // Runs the test on every listing of the history. The verdicts are put back in the order given.
 fn in_any_order(series: Series, history: Str) -> Progress {
@@ -43,10 +42,6 @@ test "an event for a later step isn't taken as a retake that puts off the step t
     in_any_order(again(:weeks(1)), "practice 2027-01-08, test 2027-01-15, practice 2027-01-15")
   expect found.verdicts == [:counts(0), :counts(1), :counts(2)]
   expect found.status == :complete and found.finish() == date("2027-01-15")
-}
-
-fn taught() -> Series {
-  Series("Taught", [class, Step { ..exam, max_gap: :months(3) }])
 }
 
 test "an event goes first if the retake would make it too early" {

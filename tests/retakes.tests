@@ -1,24 +1,10 @@
 // A retake of a renewable step takes the place of the event that filled it.
 
-import time { Date }
-import whichsteps {
-  IfLate, Lapse, NextStep, PastYear9999, Progress, Series, Status, Step, Verdict, assess,
-}
-import /src/helpers { date, day, events, judged, offer }
+import whichsteps { IfLate, Lapse, PastYear9999, Series, Step, assess }
+import /src/helpers { date, day, events, judged, offer, progress_of, replaced, taught }
 
 const class = Step { kind: "class", substitutes: ["webinar"], is_renewable: true }
 const exam = Step { kind: "exam", min_gap: :weeks(2), max_gap: :months(3) }
-const replaced = Verdict.extra(:replaced)
-
-fn taught(if_late: IfLate = :end) -> Series { Series("Taught", [class, exam], if_late) }
-
-fn progress_of(series: Series, history: Str, today: Str) -> Progress {
-  assess([series], events(history), date(today)).progress[0]
-}
-
-fn class_from(earliest: Date) -> Status {
-  :open(NextStep { step: 0, kinds: ["class", "webinar"], earliest, latest: none })
-}
 
 test "the next step's gaps run from the retake" {
   history = "class 2027-01-05, class 2027-03-30"
@@ -74,7 +60,7 @@ test "a replaced event keeps its verdict when the series starts over" {
   expect found.verdicts == [replaced, :extra(:expired)]
   expect found.lapses
     == [Lapse { step: 1, earliest: date("2027-04-13"), latest: date("2027-06-30") }]
-  expect found.status == class_from(date("2027-07-01"))
+  expect found.status == offer(0, "class or webinar", "2027-07-01")
 }
 
 test "a series that only a retake could save is stuck until there is one" {
@@ -83,11 +69,10 @@ test "a series that only a retake could save is stuck until there is one" {
     Step { kind: "test", max_gap: :years(2), waits: [:from_date("birth", :years(17))] },
   ])
 
-  dates: Map<Text, Date> = Map.of_pairs([("birth", date("2012-09-01"))])
-  history = events("theory 2027-01-04, theory 2027-10-01")
-  expect assess([series], history[..1], history[0].date, dates: dates).progress[0].status
+  birth = "2012-09-01"
+  expect progress_of(series, "theory 2027-01-04", "2027-01-04", birth).status
     == :stuck(1, date("2029-01-04"))
-  expect assess([series], history, history[1].date, dates: dates).progress[0].status
+  expect progress_of(series, "theory 2027-01-04, theory 2027-10-01", "2027-10-01", birth).status
     == offer(1, "test", "2029-09-01", "2029-10-01")
 }
 
@@ -205,7 +190,7 @@ test "a retake doesn't undo the lapse that a restart caused" {
 
   held = judged(restarting(:start_over), history)
   expect held.verdicts[2] == :too_early(0, day(16), restarted_wait: false)
-  expect held.status == class_from(day(16))
+  expect held.status == offer(0, "class or webinar", "day 16")
 }
 
 test "an offered event counts even if it's listed before the retake that made it due" {

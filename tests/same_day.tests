@@ -1,7 +1,7 @@
 // How the events of one day are fitted to the steps.
 
-import whichsteps { NextStep, Series, Step }
-import /src/helpers { day, judged }
+import whichsteps { Series, Step }
+import /src/helpers { day, judged, offer }
 
 test "a day's events count even if they're listed newest first" {
   series = Series("Course", [Step { kind: "theory" }, Step { kind: "practice" }])
@@ -14,8 +14,7 @@ test "the events that can't count are judged after those that can" {
   exam = Step { kind: "exam", min_gap: :days(10), max_gap: :days(15), if_early: :restart_wait }
   found = judged(Series("Course", [Step { kind: "class" }, exam], :start_over), "exam 1, class 1")
   expect found.verdicts == [:too_early(1, day(11), restarted_wait: true), :counts(0)]
-  expect found.status
-    == :open(NextStep { step: 1, kinds: ["exam"], earliest: day(11), latest: day(16) })
+  expect found.status == offer(1, "exam", "day 11", "day 16")
 }
 
 test "the first listed takes a step, even if the other choice would get further" {
@@ -25,8 +24,7 @@ test "the first listed takes a step, even if the other choice would get further"
 
   found = judged(series, "webinar 1, class 1")
   expect found.verdicts == [:counts(0), :extra(:not_due)]
-  expect found.status
-    == :open(NextStep { step: 1, kinds: ["webinar"], earliest: day(1), latest: none })
+  expect found.status == offer(1, "webinar", "day 1")
 }
 
 test "the first listed takes a step, whichever of its kinds that is" {

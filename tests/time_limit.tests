@@ -1,17 +1,12 @@
 // A limit on the whole attempt.
 
-import time { Date }
-import whichsteps { Gap, IfEarly, Lapse, PastYear9999, Progress, Series, Step, assess }
-import /src/helpers { date, day, events, judged, offer }
+import whichsteps { Gap, IfEarly, Lapse, PastYear9999, Series, Step, assess }
+import /src/helpers { date, day, events, judged, offer, progress_of }
 
 fn course(if_early: IfEarly = :keep_wait) -> Series {
   exam = Step { kind: "exam", min_gap: :weeks(2), if_early }
   steps: List<Step> = [Step { kind: "class" }, Step { kind: "practice" }, exam]
   Series("Course", steps, if_late: :start_over, time_limit: :months(6))
-}
-
-fn progress_of(series: Series, history: Str, today: Str) -> Progress {
-  assess([series], events(history), date(today)).progress[0]
 }
 
 fn exam_lapse(earliest: Str) -> Lapse {
@@ -92,8 +87,7 @@ test "the time limit begins again with a new attempt" {
 test "the first step is put off so that the time limit reaches a minimum age" {
   exam = Step { kind: "exam", waits: [:from_date("birth", :years(17))] }
   series = Series("Course", [Step { kind: "class" }, exam], time_limit: :months(6))
-  dates: Map<Text, Date> = Map.of_pairs([("birth", date("2013-08-31"))])
-  expect assess([series], [], day(0), dates: dates).progress[0].status
+  expect progress_of(series, "", "2027-01-01", birth: "2013-08-31").status
     == offer(0, "class", "2030-03-01")
 }
 
