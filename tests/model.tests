@@ -7,9 +7,9 @@ import whichsteps {
 }
 import ./worlds { World, later, plus }
 
-data Done { step: Size, position: Size, event: Event }
+pub data Done { step: Size, position: Size, event: Event }
 
-type Model {
+pub data Model {
   series: Series,
   facts: List<Text>,
   dates: Map<Text, Date>,
@@ -46,7 +46,7 @@ fn Model.end_of(self, wait: Wait) -> Date? {
 }
 
 // The next step, with a window that may have opened in the past.
-fn Model.next(self, today: Date) -> NextStep? {
+pub fn Model.next(self, today: Date) -> NextStep? {
   if @missed is not none and @series.if_late is :end { return none }
   for index, step in @series.steps {
     if @done.any(done => done.step >= index) { continue }
@@ -96,7 +96,7 @@ fn Model.give_up_if_no_day_is_left(edit self, today: Date) {
 fn has_a_day(next: NextStep) -> Bool { next.earliest <= (next.latest else next.earliest) }
 
 // The last step filled, if the event is a retake of it and it's renewable.
-fn Model.retaken(self, event: Event) -> Done? {
+pub fn Model.retaken(self, event: Event) -> Done? {
   last = try @done.last()
   is_retake = @kinds(last.step).has(event.kind)
     and event.date > last.event.date
@@ -104,7 +104,7 @@ fn Model.retaken(self, event: Event) -> Done? {
   if is_retake and @series.steps[last.step].is_renewable { last } else { none }
 }
 
-fn Model.is_in_restarted_wait(self, date: Date) -> Bool {
+pub fn Model.is_in_restarted_wait(self, date: Date) -> Bool {
   @has_restarted
     and @next(date) is some(next)
     and @waiting_since is some(start)
@@ -112,26 +112,26 @@ fn Model.is_in_restarted_wait(self, date: Date) -> Bool {
 }
 
 // Whether the last step filled would be too late on `date`, had it not been done yet.
-fn Model.is_too_late_to_repeat(self, date: Date) -> Bool {
+pub fn Model.is_too_late_to_repeat(self, date: Date) -> Bool {
   undone = Model { ..self, done: @done.first_items(@done.size - 1) }
   undone.next(date)?.latest is some(latest) and date > latest
 }
 
-fn Model.would_renew(self, event: Event) -> Bool {
+pub fn Model.would_renew(self, event: Event) -> Bool {
   @retaken(event) is not none
     and not @is_in_restarted_wait(event.date)
     and not @is_too_late_to_repeat(event.date)
 }
 
-fn Model.would_count(self, event: Event) -> Bool {
+pub fn Model.would_count(self, event: Event) -> Bool {
   if @would_renew(event) { return true }
   @next(event.date) is some(next) and next.kinds.has(event.kind) and event.date >= next.earliest
 }
 
 // What a retake would do to an event that would count on the same day.
-type Effect = too_early | still_counts | other
+pub type Effect = too_early | still_counts | other
 
-fn Model.effect_of(take self, retake: Event, event: Event) -> Effect {
+pub fn Model.effect_of(take self, retake: Event, event: Event) -> Effect {
   due = @next(event.date)?.step
   _ = @judge(retake, position: 0)
   match @judge(event, position: 0) {
@@ -141,7 +141,7 @@ fn Model.effect_of(take self, retake: Event, event: Event) -> Effect {
   }
 }
 
-fn Model.suits_later_step(self, retake: Event) -> Bool {
+pub fn Model.suits_later_step(self, retake: Event) -> Bool {
   for step in @done[@done.size - 1].step + 1..@series.steps.size {
     if @kinds(step).has(retake.kind) { return true }
   }
@@ -150,7 +150,7 @@ fn Model.suits_later_step(self, retake: Event) -> Bool {
 }
 
 // Which of a day's events goes next, if any would count.
-fn Model.first_to_go(self, left: [Event]) -> Size? {
+pub fn Model.first_to_go(self, left: [Event]) -> Size? {
   filling = left.find_where(event => @would_count(event) and not @would_renew(event))
   rival = filling else return left.find_where(event => @would_renew(event))
   for index, retake in left {
@@ -278,7 +278,7 @@ fn Model.live(edit self, event: Event, position: Size) {
   @give_up_if_no_day_is_left(event.date)
 }
 
-fn lived_through(world: World, series: Series) -> Model {
+pub fn lived_through(world: World, series: Series) -> Model {
   history = world.history
   var model = Model {
     series,
@@ -336,142 +336,4 @@ test "the best series is the first in the model's ranking" (seed: u64) {
   }
 
   expect world.assess().best()?.series == ranking.min().map(rank => world.alternatives[rank.2].name)
-}
-
-test "the worlds reach every verdict and every status" {
-  var seen = Map<Text, Int>()
-  for seed in 0..100 {
-    for progress in World(u64(seed)).assess().progress {
-      seen.increment(progress.status.name)
-      for verdict in progress.verdicts {
-        seen.increment(if verdict is :extra(reason) { reason.name } else { verdict.name })
-      }
-
-      if progress.lapses.any(lapse => lapse.earliest > lapse.latest) {
-        seen.increment("restarted too late")
-      }
-    }
-  }
-
-  expect seen.size == 10 and seen.all((_, count) => count >= 10)
-}
-
-test "the worlds hold back a new attempt, with and without another restart" {
-  var seen = Map<Bool, Int>()
-  for seed in 0..500 {
-    for progress in World(u64(seed)).assess().progress {
-      for verdict in progress.verdicts {
-        if verdict is :too_early(0, _, restarted_wait) { seen.increment(restarted_wait) }
-      }
-    }
-  }
-
-  expect seen.size == 2 and seen.all((_, count) => count >= 10)
-}
-
-test "the worlds fill steps against the order that a day's events are listed in" {
-  var found = 0
-  for seed in 0..200 {
-    found += World(u64(seed))
-      .assess().progress
-      .count(progress => { not progress.counted.map(entry => entry.event).is_sorted() })
-  }
-
-  expect found >= 10
-}
-
-test "the worlds skip steps under every status" {
-  var seen = Map<Text, Int>()
-  for seed in 0..200 {
-    for progress in World(u64(seed)).assess().progress {
-      if not progress.skipped.is_empty() { seen.increment(progress.status.name) }
-    }
-  }
-
-  expect seen.size == 3 and seen.all((_, count) => count >= 10)
-}
-
-test "the worlds fill steps with a substitute that isn't the first" {
-  var found = 0
-  for seed in 0..100 {
-    world = World(u64(seed))
-    for series, progress in world.assess().progress {
-      found += progress.counted.count(entry => {
-        step = world.alternatives[series].steps[entry.step]
-        entry.kind != step.kind and entry.kind != step.substitutes[0]
-      })
-    }
-  }
-
-  expect found >= 10
-}
-
-test "the worlds with waits reach each way that looking ahead matters" {
-  var seen = Map<Text, Int>()
-  for seed in 0..400 {
-    world = World.with_waits(u64(seed))
-    for series in world.alternatives {
-      model = lived_through(world, series)
-      if model.lapses.any(lapse => lapse.earliest > lapse.latest) { seen.increment("had no day") }
-      due = model.next(world.today) else continue
-      if model.done.is_empty() and model.has_restarted { seen.increment("first step restarted") }
-      match assess(
-        [series],
-        world.history,
-        world.today,
-        world.facts,
-        world.dates,
-      ).progress[0].status {
-        :open(next) => {
-          if next.earliest > max(due.earliest, world.today) { seen.increment("put off") }
-          if next.latest != due.latest { seen.increment("cut short") }
-        }
-        :stuck(_, latest) => seen.increment(if latest is none { "stuck for good" } else { "stuck" })
-        :complete | :ended => {}
-      }
-    }
-  }
-
-  expect seen.size == 6 and seen.all((_, count) => count >= 10)
-}
-
-test "the worlds with retakes reach each thing that can become of one" {
-  var seen = Map<Text, Int>()
-  for seed in 0..1000 {
-    world = World(u64(seed)).with_retakes(u64(seed))
-    for series in world.alternatives {
-      model = lived_through(world, series)
-      if model.verdicts.has(:extra(:replaced)) {
-        seen.increment(if model.lapses.is_empty() { "counted" } else { "counted, with a lapse" })
-      }
-
-      retake = Event { kind: model.done.last()?.event.kind else continue, date: world.today }
-      if model.retaken(retake) is none { continue }
-      if model.is_in_restarted_wait(world.today) { seen.increment("in a restarted wait") }
-      if model.is_too_late_to_repeat(world.today) { seen.increment("past its deadline") }
-    }
-  }
-
-  expect seen.size == 4 and seen.all((_, count) => count >= 10)
-}
-
-test "the worlds with a contest reach each way that one is decided" {
-  var seen = Map<Text, Int>()
-  for seed in 0..1000 {
-    world = World.with_contest(u64(seed))
-    (earlier, last_day) = (world.history[..1], world.history[1..])
-    model = lived_through(World { ..world, history: earlier }, world.alternatives[0])
-    rival = last_day.first_where(event => model.would_count(event) and not model.would_renew(event))
-      else continue
-    retakes = last_day.filter(event => model.would_renew(event))
-    for retake in retakes {
-      seen.increment("{model.effect_of(retake, rival)}, {model.suits_later_step(retake)}")
-    }
-
-    if model.first_to_go(last_day) is some(index) and retakes.find(last_day[index]) is some(1..=9) {
-      seen.increment("another retake won")
-    }
-  }
-
-  expect seen.size == 7 and seen.all((_, count) => count >= 10)
 }
