@@ -4,12 +4,14 @@
 import random { Rng }
 import time { Date }
 import whichsteps { Gap, Series, Step, Wait, assess }
+import ./support/stopwatch { assess_within }
 
 const clash_count = 120
 
 // Each has to take under a second, and takes a small part of that.
 const time_limit = 1s
 
+const today = Date { year: 2027, month: 1, day: 8 }
 const step = Step { kind: "class" }
 
 // A step and how often it's repeated. These never clash, but they pass on each delay.
@@ -21,7 +23,7 @@ const paddings = [
 ]
 
 fn is_stuck(series: Series) -> Bool {
-  assess([series], [], Date { year: 2027, month: 1, day: 8 }).progress[0].status is :stuck(0, none)
+  assess([series], [], today).progress[0].status is :stuck(0, none)
 }
 
 // About this many months, in months or in days.
@@ -53,7 +55,7 @@ fn moved(wait: Wait, distance: Size) -> Wait {
   if wait is :from_step(from, gap) { :from_step(from + distance, gap) } else { wait }
 }
 
-fn check(clash: [Step], padding: Step, before: Size, after: Size, limit: Gap?) -> Duration {
+fn padded(clash: [Step], padding: Step, before: Size, after: Size) -> List<Step> {
   var steps = List.filled(before, padding)
   for own in clash {
     // The padding is tied to the clash by the first step's deadline.
@@ -62,29 +64,20 @@ fn check(clash: [Step], padding: Step, before: Size, after: Size, limit: Gap?) -
   }
 
   steps.grow_by(after, padding)
-  series = Series("Padded", steps, time_limit: limit)
-  began = Clock.monotonic()
-  if not is_stuck(series) { panic("it should be stuck from the start") }
-  Clock.monotonic() - began
+  steps
 }
 
 fn main() {
-  var slowest = 0s
   for seed in 0..clash_count {
     var rng = random.new(u64(seed))
     clash = draw_clash(edit rng)
     for (padding, count) in paddings {
       before = count * rng.below(3) / 2
       limit = if rng.below(2) == 0 { Gap.years(600) } else { none }
-      taken = check(clash, padding, before, count - before, limit)
-      if taken > time_limit {
-        Console.print("Clash {seed} took {taken}, after {before} of {count} other steps.")
-        panic("that was too slow")
-      }
-
-      slowest = max(slowest, taken)
+      series = Series("Padded", padded(clash, padding, before, count - before), time_limit: limit)
+      label = "Clash {seed}, after {before} of {count} other steps"
+      found = assess_within(time_limit, label, [series], [], today).progress[0]
+      if found.status is not :stuck(0, none) { panic("it should be stuck from the start") }
     }
   }
-
-  Console.print("The slowest took {slowest}.")
 }

@@ -1,7 +1,8 @@
 // Assesses 200,000 events under ten series, with the ones that count listed last and newest first.
 
 import time { Date }
-import whichsteps { Event, Series, Step, assess }
+import whichsteps { Event, Series, Step }
+import ./support/stopwatch { assess_within }
 
 const event_count = 200_000
 
@@ -19,11 +20,9 @@ fn check(step_count: Size, events_per_day: Size) {
     date: start.plus_days(position / events_per_day) else panic("that day isn't on the calendar"),
   })
 
-  began = Clock.monotonic()
-  assessment = assess(alternatives, history, history[event_count - 1].date)
-  taken = Clock.monotonic() - began
-  Console.print("{step_count} steps, {events_per_day} events a day: {taken}")
-  if taken > time_limit { panic("that was too slow") }
+  label = "{step_count} steps, {events_per_day} events a day"
+  assessment =
+    assess_within(time_limit, label, alternatives, history, history[event_count - 1].date)
   if assessment.progress.any(found => found.counted.size != min(step_count, events_per_day)) {
     panic("each of the last day's events should have filled its step")
   }

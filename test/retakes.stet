@@ -1,7 +1,8 @@
 // Assesses 200,000 events under ten series of renewable steps, with a retake on every day.
 
 import time { Date }
-import whichsteps { Event, Series, Step, assess }
+import whichsteps { Event, Series, Step }
+import ./support/stopwatch { assess_within }
 
 const event_count = 200_000
 const step_count = 50
@@ -29,11 +30,9 @@ fn check(events_per_day: Size) {
     history.push(Event { kind: "{step_count - 2} online", date })
   }
 
-  began = Clock.monotonic()
-  assessment = assess(alternatives, history, history[history.size - 1].date)
-  taken = Clock.monotonic() - began
-  Console.print("{events_per_day} events a day: {taken}")
-  if taken > time_limit { panic("that was too slow") }
+  label = "{events_per_day} events a day"
+  assessment =
+    assess_within(time_limit, label, alternatives, history, history[history.size - 1].date)
   for found in assessment.progress {
     if found.verdicts.count(verdict => verdict is :extra(:replaced)) != days {
       panic("each day's retake should have replaced an event")
@@ -53,11 +52,9 @@ fn check_long_series() {
   }
 
   alternatives = List.filled(10, Series("Long", steps))
-  began = Clock.monotonic()
-  assessment = assess(alternatives, history, history[history.size - 1].date)
-  taken = Clock.monotonic() - began
-  Console.print("{steps.size} steps, each with a retake: {taken}")
-  if taken > time_limit { panic("that was too slow") }
+  label = "{steps.size} steps, each with a retake"
+  assessment =
+    assess_within(time_limit, label, alternatives, history, history[history.size - 1].date)
   for found in assessment.progress {
     if found.verdicts.count(verdict => verdict is :extra(:replaced)) != steps.size - 1 {
       panic("each day's retake should have gone first")

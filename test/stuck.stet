@@ -2,17 +2,15 @@
 // so that every start in the calendar's 400-year cycle has to be ruled out.
 
 import time { Date }
-import whichsteps { Series, Step, Wait, assess }
+import whichsteps { Series, Step, Wait }
+import ./support/stopwatch { assess_within }
 
 // Each has to take under a second, and takes a small part of that.
 const time_limit = 1s
 
 fn check(series: Series) {
-  began = Clock.monotonic()
-  assessment = assess([series], [], Date { year: 2027, month: 1, day: 8 })
-  taken = Clock.monotonic() - began
-  Console.print("{series.name}: {taken}")
-  if taken > time_limit { panic("that was too slow") }
+  today = Date { year: 2027, month: 1, day: 8 }
+  assessment = assess_within(time_limit, series.name, [series], [], today)
   if assessment.progress[0].status != :stuck(0, none) { panic("it should be stuck from the start") }
 }
 
