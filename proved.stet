@@ -3,7 +3,7 @@
 import time { Date }
 import ./src/plan { as_counted }
 import ./src/progress { due_window, looks_ahead }
-import ./src/rules { finishes_from, keeps_ahead }
+import ./src/specs/rules { finishes_from, keeps_ahead }
 import ./src/subject { Subject }
 import ./src/tracker { Window }
 import ./whichsteps { Counted, Event, Progress, Series, assess }

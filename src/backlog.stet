@@ -2,8 +2,8 @@
 // isn't searched again for each step.
 
 import time { Date }
-import ./rules { is_suitable }
 import ./series { Step }
+import ./specs/rules { is_suitable }
 import ./tracker { Event }
 
 pub type Backlog {

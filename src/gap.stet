@@ -1,6 +1,6 @@
 // Lengths of time on the calendar.
 
-part cycle
+part proofs/gaps_repeat
 
 import time { Date, DayNumber }
 

@@ -1,16 +1,18 @@
 // Looks ahead from where a series stands to its finish, doing each step with its own kind.
 
-part links
+part proofs/plan_is_best
 
 import time { Date, DayNumber }
 import ./gap { reach_agrees_with_dates }
-import ./rules {
+import ./proofs/draft_is_soonest {
+  draft_is_soonest, is_draft, is_drafted, is_rival, same_steps_are_due,
+}
+import ./series { Series, Wait }
+import ./specs/rules {
   are_in_step_order, are_waits_over, deadline, each_follows, finishes_from, follows_at,
   follows_series, is_next_step, is_on_time, is_over, is_overdue, keeps_ahead, plain_step_has_a_day,
   steps_rise,
 }
-import ./series { Series, Wait }
-import ./soonest { draft_is_soonest, is_draft, is_drafted, is_rival, same_steps_are_due }
 import ./subject { MissingDate, Subject }
 import ./timing { Link, is_no_later, is_timing, last_workable_day, soonest_timing }
 import ./tracker { Counted, Window, end_of_waits, next_required_step, position_of }

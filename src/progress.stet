@@ -1,19 +1,20 @@
 // Judges a whole history under one series, and looks ahead to its finish.
 
-part insertion, offers, replay, retakes, turns, upsets, waits
+part turns, specs/replayed, proofs/restarts, proofs/retakes
+part proofs/added_event/insertion, proofs/added_event/offers, proofs/added_event/upsets
 
 import time { Date }
 import ./backlog { Backlog }
 import ./condition { only_kinds_matter }
-import ./kinds { KindIndex }
+import ./kind_index { KindIndex }
 import ./plan { Outlook, Planned, as_counted, is_last_start, is_outlook, is_plan, look_ahead }
-import ./rules {
+import ./proofs/draft_is_soonest { same_steps_are_due }
+import ./series { Series, Step }
+import ./specs/rules {
   are_separate_events, are_waits_over, deadline, effect_after, first_step_is_behind, first_unfilled,
   follows_series, is_end_of_waits, is_excused, is_finished, is_next_step, is_suitable, keeps_ahead,
   lists_skipped, marks_exactly, steps_rise, suits_later_step, waits_stay_over,
 }
-import ./series { Series, Step }
-import ./soonest { same_steps_are_due }
 import ./subject { MissingDate, Subject }
 import ./tracker {
   Counted, Event, Lapse, PastYear9999, RetakeEffect, Tracker, Verdict, Window, advanced,
@@ -95,7 +96,7 @@ pub fn judge(
   }
 
   // If a step is due, the plan and the offer look ahead from the days on which it would count.
-  // waits.stet says when the first of those is.
+  // proofs/restarts.stet says when the first of those is.
   claim if succeeds {
     if due_window(series, history, today, subject) is some(window) {
       is_next_step(series, subject, result.counted, window.step)
@@ -127,7 +128,7 @@ pub fn judge(
       }
   }
 
-  // The rest of the result is where the history has led. The proofs in offers.stet build on this.
+  // The rest of the result is where the history has led. The proofs in proofs/ build on this.
   claim if succeeds {
     replay_of(series, history, subject) is some(run)
       and identical(run.tracker.series, series)

@@ -1,6 +1,6 @@
 // Finds the soonest days for things that have to be far enough apart, and close enough together.
 
-part repeats
+part proofs/chase_can_stop
 
 import time { DayNumber }
 import ./gap {

@@ -1,14 +1,14 @@
 // Follows one series through a history, an event at a time.
 
 import time { Date }
-import ./rules {
+import ./gap { Gap }
+import ./series { Series }
+import ./specs/rules {
   are_in_step_order, are_waits_over, dates_rise, deadline, effect_after, first_step_need_not_wait,
   follows_series, is_end_of_waits, is_finished, is_next_step, is_over, is_overdue, is_suitable,
   lists_skipped, retake_follows, steps_rise, suits_later_step, waits_stay_over,
 }
-import ./series { Series }
 import ./subject { MissingDate, Subject }
-import ./gap { Gap }
 
 pub data Event { kind: Text, date: Date }
 

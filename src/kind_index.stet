@@ -1,7 +1,7 @@
 // Knows the last step that each kind suits, so that a long series isn't searched for each retake.
 
-import ./rules { is_suitable, suits_later_step }
 import ./series { Series }
+import ./specs/rules { is_suitable, suits_later_step }
 
 // `last_steps` is only worked out when it's first needed, which for most histories is never.
 pub type KindIndex { pub readonly series: read Series, last_steps: Map<Str, Size>? = none }
