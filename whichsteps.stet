@@ -5,6 +5,7 @@ pub module
 
 import time { Date }
 import ./src/condition
+import ./src/event
 import ./src/gap
 import ./src/plan
 import ./src/progress { judge }
@@ -20,17 +21,17 @@ pub type Gap = gap.Gap
 pub type Condition = condition.Condition
 pub type IfEarly = series.IfEarly
 pub type IfLate = series.IfLate
-pub type Event = tracker.Event
+pub type Event = event.Event
 
 // What an assessment holds.
 pub type Progress = progress.Progress
 pub type Status = progress.Status
 pub type NextStep = progress.NextStep
 pub type Planned = plan.Planned
-pub type Verdict = tracker.Verdict
-pub type ExtraReason = tracker.ExtraReason
-pub type Counted = tracker.Counted
-pub type Lapse = tracker.Lapse
+pub type Verdict = event.Verdict
+pub type ExtraReason = event.ExtraReason
+pub type Counted = event.Counted
+pub type Lapse = event.Lapse
 
 // Failures.
 pub type InvalidSeries = series.InvalidSeries

@@ -2,9 +2,9 @@
 // isn't searched again for each step.
 
 import time { Date }
+import ./event { Event }
 import ./series { Step }
 import ./specs/rules { is_suitable }
-import ./tracker { Event }
 
 pub type Backlog {
   pub readonly history: [Event],

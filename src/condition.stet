@@ -1,6 +1,6 @@
 // The conditions under which a step is skipped.
 
-import ./tracker { Counted }
+import ./event { Counted }
 
 // None of these looks at the date. One that did could change between the day that a step is offered
 // and the day that it's done, and the event would then be turned away.

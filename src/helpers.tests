@@ -1,9 +1,9 @@
 // What the tests share for writing histories and results briefly.
 
 import time { Date }
+import ./event { Event, Verdict }
 import ./progress { NextStep, Progress, Status, judge }
 import ./series { IfLate, Series, Step }
-import ./tracker { Event, Verdict }
 import /whichsteps { assess }
 
 pub const replaced = Verdict.extra(:replaced)

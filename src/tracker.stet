@@ -1,6 +1,7 @@
 // Follows one series through a history, an event at a time.
 
 import time { Date }
+import ./event { Counted, Event, Lapse, Verdict }
 import ./gap { Gap }
 import ./series { Series }
 import ./specs/rules {
@@ -10,24 +11,6 @@ import ./specs/rules {
 }
 import ./subject { MissingDate, Subject }
 
-pub data Event { kind: Text, date: Date }
-
-// An event that counts. `step` is its position in the series, and `event` in the history.
-pub data Counted { step: Size, event: Size, kind: Text, date: Date }
-
-pub type Verdict =
-  | counts(step: Size)
-  // `earliest` is the date that this event should have waited for.
-  | too_early(step: Size, earliest: Date, restarted_wait: Bool)
-  | too_late(step: Size, latest: Date)
-  | extra(ExtraReason)
-
-pub type ExtraReason =
-  | not_due  // The step that was due doesn't accept this kind.
-  | series_over
-  | expired   // It filled a step, but the series has started over since.
-  | replaced  // It filled a step, until a retake took its place.
-
 // The days on which a step would count, including both ends. There may be none.
 // `restart_end` is when its minimum gap ends, if an early event has restarted that.
 pub data Window { step: Size, earliest: Date, latest: Date?, restart_end: Date? = none }
@@ -35,9 +18,6 @@ pub data Window { step: Size, earliest: Date, latest: Date?, restart_end: Date? 
 pub fn Window.from(self, today: Date) -> Window {
   Window { ..self, earliest: max(@earliest, today) }
 }
-
-// A step that missed its deadline. `earliest` is when all of its waits end, which may be later.
-pub data Lapse { step: Size, earliest: Date, latest: Date }
 
 pub type Stage = due(Window) | complete | ended
 

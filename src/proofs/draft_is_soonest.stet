@@ -3,13 +3,13 @@
 
 import time { Date }
 import ../condition { only_kinds_matter }
+import ../event { Counted }
 import ../series { Series, Step }
 import ../specs/rules {
   are_in_step_order, are_waits_over, first_unfilled, follows_at, is_end_of_waits, is_excused,
   is_finished, is_next_step, keeps_ahead,
 }
 import ../subject { Subject }
-import ../tracker { Counted }
 
 // Whether the entry at `at` is for the step that's due, has its own kind, and waits no longer than
 // it has to. The one at `next` may have had to wait for today, or for a restart.

@@ -2,9 +2,10 @@
 // here is compiled.
 
 import time { Date }
+import ../event { Counted, Event, Verdict }
 import ../series { Series, Step, Wait }
 import ../subject { Subject }
-import ../tracker { Counted, Event, RetakeEffect, Verdict }
+import ../tracker { RetakeEffect }
 
 // Whether each entry is an event of the history, and no two are the same event.
 pub spec fn are_separate_events(counted: [Counted], history: [Event]) -> Bool {
