@@ -1,11 +1,11 @@
 // The rules that span several of the package's calls.
 
 import time { Date }
+import ./src/due { Window }
 import ./src/plan { as_counted }
 import ./src/progress { due_window, looks_ahead }
 import ./src/specs/rules { finishes_from, keeps_ahead }
 import ./src/subject { Subject }
-import ./src/tracker { Window }
 import ./whichsteps { Counted, Event, Progress, Series, assess }
 
 // No series can finish before the one that's picked, however its remaining steps are timed, if

@@ -5,13 +5,13 @@ pub module
 
 import time { Date }
 import ./src/condition
+import ./src/due
 import ./src/event
 import ./src/gap
 import ./src/plan
 import ./src/progress { judge }
 import ./src/series
 import ./src/subject { Subject, no_dates }
-import ./src/tracker
 
 // What the user defines.
 pub type Series = series.Series
@@ -37,7 +37,7 @@ pub type Lapse = event.Lapse
 pub type InvalidSeries = series.InvalidSeries
 pub type FutureEvent = progress.FutureEvent
 pub type MissingDate = subject.MissingDate
-pub type PastYear9999 = tracker.PastYear9999
+pub type PastYear9999 = due.PastYear9999
 
 // `progress` has an entry for each series, in the order that they were given.
 pub data Assessment { progress: List<Progress> }

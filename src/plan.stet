@@ -3,6 +3,7 @@
 part proofs/plan_is_best
 
 import time { Date, DayNumber }
+import ./due { Window, end_of_waits, next_required_step, position_of }
 import ./event { Counted }
 import ./gap { reach_agrees_with_dates }
 import ./proofs/draft_is_soonest {
@@ -16,7 +17,6 @@ import ./specs/rules {
 }
 import ./subject { MissingDate, Subject }
 import ./timing { Link, is_no_later, is_timing, last_workable_day, soonest_timing }
-import ./tracker { Window, end_of_waits, next_required_step, position_of }
 
 pub data Planned { step: Size, kind: Text, date: Date }
 

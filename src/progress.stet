@@ -6,6 +6,7 @@ part proofs/added_event/insertion, proofs/added_event/offers, proofs/added_event
 import time { Date }
 import ./backlog { Backlog }
 import ./condition { only_kinds_matter }
+import ./due { PastYear9999, Window }
 import ./event { Counted, Event, Lapse, Verdict }
 import ./kind_index { KindIndex }
 import ./plan { Outlook, Planned, as_counted, is_last_start, is_outlook, is_plan, look_ahead }
@@ -17,7 +18,7 @@ import ./specs/rules {
   lists_skipped, marks_exactly, steps_rise, suits_later_step, waits_stay_over,
 }
 import ./subject { MissingDate, Subject }
-import ./tracker { PastYear9999, RetakeEffect, Tracker, Window, advanced }
+import ./tracker { RetakeEffect, Tracker, advanced }
 
 // Where a subject stands in one series.
 pub data Progress {

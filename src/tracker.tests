@@ -1,3 +1,4 @@
+import ./due { PastYear9999 }
 import ./helpers { date, day, events }
 import ./series { Step }
 
