@@ -13,12 +13,12 @@ import ./plan { Outlook, Planned, as_counted, is_last_start, is_outlook, is_plan
 import ./proofs/draft_is_soonest { same_steps_are_due }
 import ./series { Series, Step }
 import ./specs/rules {
-  are_separate_events, are_waits_over, deadline, effect_after, first_step_is_behind, first_unfilled,
+  are_separate_events, are_waits_over, deadline, first_step_is_behind, first_unfilled,
   follows_series, is_end_of_waits, is_excused, is_finished, is_next_step, is_suitable, keeps_ahead,
   lists_skipped, marks_exactly, steps_rise, suits_later_step, waits_stay_over,
 }
 import ./subject { MissingDate, Subject }
-import ./tracker { RetakeEffect, Tracker, advanced }
+import ./tracker { RetakeEffect, Tracker, advanced, effect_after }
 
 // Where a subject stands in one series.
 pub data Progress {

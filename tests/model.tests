@@ -2,9 +2,7 @@
 // shares the package's types and calls none of its functions.
 
 import time { Date }
-import whichsteps {
-  Condition, Event, Lapse, NextStep, Planned, Series, Status, Verdict, Wait, assess,
-}
+import whichsteps { Condition, Event, Lapse, NextStep, Planned, Series, Status, Verdict, Wait }
 import ./worlds { World, later, plus }
 
 pub data Done { step: Size, position: Size, event: Event }

@@ -1,6 +1,6 @@
 // Which goes first, when a retake and an event for the step that's due would each count on one day.
 
-import whichsteps { Event, Gap, Progress, Series, Step, Verdict, assess }
+import whichsteps { Gap, Progress, Series, Step, Verdict, assess }
 import /src/helpers { date, events, judged, offer, replaced, taught }
 
 const class = Step { kind: "class", is_renewable: true }

@@ -5,7 +5,6 @@ import time { Date }
 import ../event { Counted, Event, Verdict }
 import ../series { Series, Step, Wait }
 import ../subject { Subject }
-import ../tracker { RetakeEffect }
 
 // Whether each entry is an event of the history, and no two are the same event.
 pub spec fn are_separate_events(counted: [Counted], history: [Event]) -> Bool {
@@ -113,22 +112,6 @@ pub spec fn is_suitable(step: Step, kind: Text) -> Bool {
 
 pub spec fn suits_later_step(series: Series, step: Int, kind: Text) -> Bool {
   any number, later in series.steps { number > step and is_suitable(later, kind) }
-}
-
-// What becomes of an event for `step` on `date`, once a retake has left `renewed` counting.
-pub spec fn effect_after(
-  series: Series,
-  subject: Subject,
-  renewed: [Counted],
-  step: Size,
-  date: Date,
-) -> RetakeEffect {
-  if not is_next_step(series, subject, renewed, step) { return :step_not_due }
-  if are_waits_over(series.steps[step], subject, renewed, date) {
-    :still_counts
-  } else {
-    :too_early
-  }
 }
 
 pub spec fn is_on_time(
