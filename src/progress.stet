@@ -18,7 +18,7 @@ import ./specs/rules {
   lists_skipped, marks_exactly, steps_rise, suits_later_step, waits_stay_over,
 }
 import ./subject { MissingDate, Subject }
-import ./tracker { RetakeEffect, Tracker, advanced, effect_after }
+import ./tracker { RetakeEffect, Tracker, advanced }
 
 // Where a subject stands in one series.
 pub data Progress {

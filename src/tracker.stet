@@ -72,7 +72,7 @@ pub fn Tracker.record(edit self, event: Event, position: Size) -> Verdict {
   claim if succeeds {
     advanced(old self, event.date) is some(before)
       and result == before.verdict_for(event)
-      and @shows_effect(before, event, position, result)
+      and @has_recorded(before, event, position, result)
   }
 
   // Only an event that's said to count is added, and it's added once. It either follows the rest,
@@ -108,26 +108,13 @@ pub fn Tracker.record(edit self, event: Event, position: Size) -> Verdict {
 
   @advance_to(event.date)
   :due(window) = @stage else return @judge_for_missed_step(event) else :extra(:series_over)
-  if not @series.steps[window.step].accepts(event.kind) {
-    if @step_to_renew(event.date) is some(step) and @series.steps[step].accepts(event.kind) {
-      retake = Counted { step, event: position, kind: event.kind, date: event.date }
-      proof retake_follows(@series, @subject, @counted, retake)
-      @renew(retake)
-      return :counts(step)
-    }
-
-    return @judge_for_missed_step(event) else :extra(:not_due)
+  if @series.steps[window.step].accepts(event.kind) {
+    @record_for_due_step(window, event, position)
+  } else if @step_to_renew(event.date) is some(step) and @series.steps[step].accepts(event.kind) {
+    @record_retake(step, event, position)
+  } else {
+    @judge_for_missed_step(event) else :extra(:not_due)
   }
-
-  if event.date < window.earliest {
-    restarted = @wait_to_restart(window, event)
-    if restarted is some(step) { @restart_wait(window, step, event.date) }
-    return :too_early(window.step, window.earliest, restarted_wait: restarted is not none)
-  }
-
-  proof waits_stay_over(@series.steps[window.step], @subject, @counted, window.earliest, event.date)
-  @count(Counted { step: window.step, event: position, kind: event.kind, date: event.date })
-  :counts(window.step)
 }
 
 // The step that a retake on `date` would renew, once the tracker has advanced to that date.
@@ -152,19 +139,20 @@ pub fn Tracker.step_to_renew(self, date: Date) -> Size? {
 pub fn Tracker.try_retake(edit self, retake: Event) -> RetakeEffect {
   proved require @is_sound() and @is_renewed_by(retake)
 
-  claim identical(self, old self) and result == @effect_of(retake)
+  claim identical(self, old self) and result == @retake_effect(retake)
 
   proof steps_rise(@series, @subject, @counted)
   :due(window) = @stage else panic("a retake only counts while a step is due")
   last = @counted.size - 1
   entry = Counted { ..@counted[last], kind: retake.kind, date: retake.date }
   older = replace(edit @counted[last], entry)
-  effect = effect_on(@series, @subject, @counted, window.step, retake.date)
+  effect = recheck_step(@series, @subject, @counted, window.step, retake.date)
   @counted[last] = older
   effect
 }
 
-fn effect_on(
+// Looks at `step` again, for an event on `date`, now that a retake has left `renewed` counting.
+fn recheck_step(
   series: Series,
   subject: Subject,
   renewed: [Counted],
@@ -173,7 +161,10 @@ fn effect_on(
 ) -> RetakeEffect {
   proved require step < series.steps.size and are_in_step_order(renewed)
 
-  claim result == effect_after(series, subject, renewed, step, date)
+  claim (result is :step_not_due) == not is_next_step(series, subject, renewed, step)
+  claim if result is not :step_not_due {
+    (result is :still_counts) == are_waits_over(series.steps[step], subject, renewed, date)
+  }
 
   if next_required_step(series, subject, renewed) != step { return :step_not_due }
 
@@ -196,6 +187,32 @@ pub fn Tracker.skipped(self) -> List<Size> {
   List<Size>.filled_by(reached, step => step).filter(step => not filled.has(step))
 }
 
+fn Tracker.record_for_due_step(edit self, window: Window, event: Event, position: Size) -> Verdict {
+  proved require @is_sound() and @has_nothing_after(event.date) and @stage == :due(window)
+  proved require window.suits(@series, event) and not window.has_closed_by(event.date)
+
+  if event.date < window.earliest {
+    restarted = @wait_to_restart(window, event)
+    if restarted is some(step) { @restart_wait(window, step, event.date) }
+    return :too_early(window.step, window.earliest, restarted_wait: restarted is not none)
+  }
+
+  proof waits_stay_over(@series.steps[window.step], @subject, @counted, window.earliest, event.date)
+  @count(Counted { step: window.step, event: position, kind: event.kind, date: event.date })
+  :counts(window.step)
+}
+
+fn Tracker.record_retake(edit self, step: Size, event: Event, position: Size) -> Verdict {
+  proved require @is_sound() and @is_renewed_by(event) and @counted.last()?.step == step
+
+  retake = Counted { step, event: position, kind: event.kind, date: event.date }
+  proof retake_follows(@series, @subject, @counted, retake)
+  older = @counted.pop() else panic("only a step that's filled can be renewed")
+  @replaced.push(older.event)
+  @count(retake)
+  :counts(step)
+}
+
 // Recognizes an event that was meant for the step that lapsed, until a new attempt is under way.
 fn Tracker.judge_for_missed_step(self, event: Event) -> Verdict? {
   if @stage is not :ended and not @counted.is_empty() { return none }
@@ -214,15 +231,6 @@ fn Tracker.count(edit self, take entry: Counted) {
 
   @counted.push(entry)
   @stage = stage_after(@series, @subject, @counted)
-}
-
-fn Tracker.renew(edit self, take retake: Counted) {
-  proved require not @counted.is_empty()
-    and follows_series(@series, @subject, @counted[..@counted.size - 1] + [retake])
-
-  older = @counted.pop() else panic("only a step that's filled can be renewed")
-  @replaced.push(older.event)
-  @count(retake)
 }
 
 // The step whose minimum gap begins again at an event that's too early for `window`, if any does.

@@ -129,7 +129,7 @@ proof fn retake_has_its_effect(before: Tracker, retake: Event, position: Size, a
   require is_recording(before, retake, position, after), before.is_renewed_by(retake)
 
   claim before.stage is :due(window)
-    and before.effect_of(retake)
+    and before.retake_effect(retake)
       == if after.stage is :due(next) and next.step == window.step {
         if next.earliest <= retake.date { RetakeEffect.still_counts } else { :too_early }
       } else {
@@ -157,7 +157,10 @@ proof fn positions_change_no_effect(
 ) {
   require keeps_ahead(a, b), keeps_ahead(b, a)
 
-  claim effect_after(series, subject, a, step, date) == effect_after(series, subject, b, step, date)
+  claim is_next_step(series, subject, a, step) == is_next_step(series, subject, b, step)
+  claim if series.steps.get(step) is some(own) {
+    are_waits_over(own, subject, a, date) == are_waits_over(own, subject, b, date)
+  }
 
   same_steps_are_due(series, subject, a, b)
 }

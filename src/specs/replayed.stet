@@ -193,7 +193,7 @@ spec fn is_recording(before: Tracker, event: Event, position: Size, after: Track
     and after.is_sound()
     and identical(after.series, before.series)
     and identical(after.subject, before.subject)
-    and after.shows_effect(before, event, position, before.verdict_for(event))
+    and after.has_recorded(before, event, position, before.verdict_for(event))
 }
 
 // What happened on one turn of a replay.

@@ -72,34 +72,22 @@ pub spec fn Tracker.is_filled_by(self, event: Event) -> Bool {
 // Whether a retake goes before an event of its day that would fill the step that's due.
 pub spec fn Tracker.lets_go_first(self, retake: Event, is_listed_first: Bool) -> Bool {
   last = @counted.last() else return false
-  match @effect_of(retake) {
+  match @retake_effect(retake) {
     :too_early => false
     :still_counts => is_listed_first or not suits_later_step(@series, last.step, retake.kind)
     :step_not_due => is_listed_first
   }
 }
 
-pub spec fn Tracker.effect_of(self, retake: Event) -> RetakeEffect {
+// What a retake would do to an event of its own day for the step that's due.
+pub spec fn Tracker.retake_effect(self, retake: Event) -> RetakeEffect {
   opaque
 
   :due(window) = @stage else return :step_not_due
-  effect_after(@series, @subject, @counted_with(retake), window.step, retake.date)
-}
-
-// What becomes of an event for `step` on `date`, once a retake has left `renewed` counting.
-pub spec fn effect_after(
-  series: Series,
-  subject: Subject,
-  renewed: [Counted],
-  step: Size,
-  date: Date,
-) -> RetakeEffect {
-  if not is_next_step(series, subject, renewed, step) { return :step_not_due }
-  if are_waits_over(series.steps[step], subject, renewed, date) {
-    :still_counts
-  } else {
-    :too_early
-  }
+  renewed = @counted_with(retake)
+  if not is_next_step(@series, @subject, renewed, window.step) { return :step_not_due }
+  is_ready = are_waits_over(@series.steps[window.step], @subject, renewed, retake.date)
+  if is_ready { :still_counts } else { :too_early }
 }
 
 // What would count, if the retake gave the last entry its kind and date.
@@ -142,7 +130,8 @@ pub spec fn Tracker.wait_from(self, start: Date) -> Date? {
   @series.steps.get(waiting)?.min_gap.after(start)
 }
 
-pub spec fn Tracker.shows_effect(
+// Whether this is what recording the event, with this verdict, makes of `before`.
+pub spec fn Tracker.has_recorded(
   self,
   before: Tracker,
   event: Event,

@@ -186,7 +186,7 @@ proof fn alike_trackers_agree(a: Tracker, b: Tracker, at: Size, event: Event) {
 
   claim a.would_count(event) == b.would_count(event)
   claim a.is_renewed_by(event) == b.is_renewed_by(event)
-    and a.effect_of(event) == b.effect_of(event)
+    and a.retake_effect(event) == b.retake_effect(event)
 
   :due(window) = a.stage else return
   positions_change_no_effect(

@@ -117,7 +117,7 @@ proof fn other_retake_wins(
   require holds_back(a, extended[at], history[own], own < at), a.lets_go_first(history[own], true)
 
   claim is_first_filling(b, extended, long, at)
-  claim b.is_renewed_by(extended[other]) and b.effect_of(extended[other]) is :still_counts
+  claim b.is_renewed_by(extended[other]) and b.retake_effect(extended[other]) is :still_counts
 
   prove rank(a, history, short, own) == 0
   prove every earlier in 0..at {
@@ -159,7 +159,7 @@ proof fn first_filling_follows_retake(
     and advanced(tracker, history[run.order[turn]].date) is some(now)
     and is_first_filling(now, history, run.order[..renewing], run.order[turn])
     and now.is_renewed_by(history[run.order[renewing]])
-    and now.effect_of(history[run.order[renewing]]) is :still_counts
+    and now.retake_effect(history[run.order[renewing]]) is :still_counts
 
   claim run.judged[turn] is :counts(_)
 
