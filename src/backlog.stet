@@ -72,32 +72,6 @@ pub fn Backlog.first_for(self, step: Step) -> Size? {
   found
 }
 
-// The position of that day's first listed event that suits `step`, and doesn't suit `other`.
-pub fn Backlog.first_for_only(self, step: Step, other: Step) -> Size? {
-  claim if result is some(found) {
-    @has_next(found)
-      and is_suitable(step, @history[found].kind)
-      and not is_suitable(other, @history[found].kind)
-  }
-
-  claim every rival, event in @history {
-    if @has_next(rival) and is_suitable(step, event.kind) and not is_suitable(other, event.kind) {
-      result is some(found) and found <= rival
-    }
-  }
-
-  first = try @first()
-  date = @history[first].date
-  var found = if other.accepts(step.kind) { none } else { @first_of(step.kind, date) }
-  for kind in step.substitutes {
-    if @first_of(kind, date) is some(position) and not other.accepts(kind) {
-      found = min(position, found else position)
-    }
-  }
-
-  found
-}
-
 pub fn Backlog.remove(edit self, position: Size) {
   proved require @has(position)
 

@@ -24,23 +24,22 @@ fn first_to_count(
   due = tracker.series.steps[window.step]
   filling = if date >= window.earliest { backlog.first_for(due) } else { none }
   last = tracker.step_to_renew(date) else return filling
-  retake = backlog.first_for_only(tracker.series.steps[last], due) else return filling
-  rival = filling else return retake
-  first_to_win(edit tracker, edit kinds, backlog, date, rival) else rival
+  first_winning_retake(edit tracker, edit kinds, backlog, date, last, filling) else filling
 }
 
-// The first listed of the day's retakes that go before `rival`, which would fill the step that's
-// due.
-fn first_to_win(
+// The first listed of the day's retakes of the step `last` that go before `rival`, which is the
+// first listed event that would fill the step that's due. If there's no rival, any retake does.
+fn first_winning_retake(
   edit tracker: Tracker,
   edit kinds: KindIndex,
   backlog: Backlog,
   date: Date,
-  rival: Size,
+  last: Size,
+  rival: Size?,
 ) -> Size? {
   proved require tracker.is_sound() and identical(kinds.series, tracker.series)
   proved require backlog.first() is some(first) and backlog.history[first].date == date
-  proved require tracker.is_renewable_on(date)
+  proved require tracker.is_renewable_on(date) and tracker.counted.last()?.step == last
 
   claim identical(tracker, old tracker) and identical(kinds.series, old kinds.series)
   claim if result is some(found) { beats(tracker, backlog, found, rival) }
@@ -49,39 +48,107 @@ fn first_to_win(
   }
 
   :due(window) = tracker.stage else panic("a retake only counts while a step is due")
-  last = tracker.counted[tracker.counted.size - 1].step
-  own_kinds = tracker.series.steps[last].kinds()
+  step = tracker.series.steps[last]
+  due = tracker.series.steps[window.step]
 
   // Retakes of one kind only differ in where they're listed, so it's enough to try the first.
   var winner: Size? = none
-  for done, kind in own_kinds {
+  if not due.accepts(step.kind)
+      and backlog.first_of(step.kind, date) is some(retake)
+      and goes_first(edit tracker, edit kinds, backlog, retake, rival) {
+    winner = retake
+  }
+
+  for done, kind in step.substitutes {
     invariant identical(tracker, old tracker) and identical(kinds.series, old kinds.series)
     invariant every other, event in backlog.history {
-      if own_kinds[..done].has(event.kind) and beats(tracker, backlog, other, rival) {
+      if (event.kind == step.kind or step.substitutes[..done].has(event.kind))
+          and beats(tracker, backlog, other, rival) {
         winner is some(found) and found <= other
       }
     }
 
-    retake = backlog.first_of(kind, date) else continue
-    if tracker.series.steps[window.step].accepts(kind) { continue }
-    wins = match tracker.try_retake(backlog.history[retake]) {
-      :too_early => false
-      :still_counts => retake < rival or not kinds.suits_step_after(last, kind)
-      :step_not_due => retake < rival
+    if backlog.first_of(kind, date) is some(retake)
+        and not due.accepts(kind)
+        and goes_first(edit tracker, edit kinds, backlog, retake, rival) {
+      winner = min(retake, winner else retake)
     }
-
-    if wins { winner = min(retake, winner else retake) }
   }
 
   winner
 }
 
-// Whether the event at `position` is one of the day's retakes, and goes before the one at `rival`.
-spec fn beats(tracker: Tracker, backlog: Backlog, position: Int, rival: Int) -> Bool {
+// Whether the retake at `position` goes before the event at `rival`, if there is one.
+fn goes_first(
+  edit tracker: Tracker,
+  edit kinds: KindIndex,
+  backlog: Backlog,
+  position: Size,
+  rival: Size?,
+) -> Bool {
+  proved require tracker.is_sound() and identical(kinds.series, tracker.series)
+  proved require backlog.has_next(position) and tracker.is_renewed_by(backlog.history[position])
+
+  claim identical(tracker, old tracker) and identical(kinds.series, old kinds.series)
+  claim result == beats(tracker, backlog, position, rival)
+
+  other = rival else return true
+  retake = backlog.history[position]
+  last = tracker.counted[tracker.counted.size - 1].step
+  match tracker.try_retake(retake) {
+    :too_early => false
+    :still_counts => position < other or not kinds.suits_step_after(last, retake.kind)
+    :step_not_due => position < other
+  }
+}
+
+// The order within a day. Events of one rank go in the order that they're listed.
+spec type Rank =
+  | winning_retake  // It goes before each event that's left on its day and would fill a step.
+  | fills_due_step
+  | other
+
+spec fn rank(tracker: Tracker, history: [Event], earlier: [Size], position: Int) -> Rank {
+  opaque
+
+  claim if history.get(position) is some(event) {
+    (result is :fills_due_step) == tracker.is_filled_by(event)
+      and if result is :winning_retake { tracker.is_renewed_by(event) }
+  }
+
+  event = history.get(position) else return :other
+  if tracker.is_filled_by(event) { return :fills_due_step }
+  wins = tracker.is_renewed_by(event) and every other, rival in history {
+    if not earlier.has(other) and rival.date == event.date and tracker.is_filled_by(rival) {
+      tracker.lets_go_first(event, position < other)
+    }
+  }
+
+  if wins { :winning_retake } else { :other }
+}
+
+// Of the events that are left, none is on an earlier day. Within the day, it's the first listed of
+// the first rank. So if any of them would count, it does.
+spec fn is_next_event(tracker: Tracker, history: [Event], earlier: [Size], position: Size) -> Bool {
+  event = history.get(position) else return false
+  not earlier.has(position) and every other, rival in history {
+    if not earlier.has(other) {
+      event.date <= rival.date
+        and if event.date == rival.date {
+          (Int(rank(tracker, history, earlier, position)), position)
+              <= (Int(rank(tracker, history, earlier, other)), other)
+            and if tracker.would_count(rival) { tracker.would_count(event) }
+        }
+    }
+  }
+}
+
+// Whether the event at `position` is one of the day's retakes, and goes before any at `rival`.
+spec fn beats(tracker: Tracker, backlog: Backlog, position: Int, rival: Size?) -> Bool {
   backlog.has_next(position)
     and backlog.history.get(position) is some(retake)
     and tracker.is_renewed_by(retake)
-    and tracker.lets_go_first(retake, position < rival)
+    and if rival is some(other) { tracker.lets_go_first(retake, position < other) }
 }
 
 // Whether it's one of the day's retakes, and goes before each event that would fill a step.

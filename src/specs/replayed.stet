@@ -77,43 +77,6 @@ spec fn takes_turns(series: Series, subject: Subject, history: [Event], order: [
     and is_next_event(now, history, earlier, position)
 }
 
-// Of the events that are left, none is on an earlier day. Within the day, it's the first listed of
-// the lowest rank. So if any of them would count, it does.
-spec fn is_next_event(tracker: Tracker, history: [Event], earlier: [Size], position: Size) -> Bool {
-  event = history.get(position) else return false
-  not earlier.has(position) and every other, rival in history {
-    if not earlier.has(other) {
-      event.date <= rival.date
-        and if event.date == rival.date {
-          (rank(tracker, history, earlier, position), position)
-              <= (rank(tracker, history, earlier, other), other)
-            and if tracker.would_count(rival) { tracker.would_count(event) }
-        }
-    }
-  }
-}
-
-// It's 1 for an event that would fill the step that's due, 0 for a retake that goes before all such
-// events that are left on its day, and 2 for any other.
-spec fn rank(tracker: Tracker, history: [Event], earlier: [Size], position: Int) -> Int {
-  opaque
-
-  claim 0 <= result <= 2
-  claim if history.get(position) is some(event) {
-    (result == 1) == tracker.is_filled_by(event) and if result == 0 { tracker.is_renewed_by(event) }
-  }
-
-  event = history.get(position) else return 2
-  if tracker.is_filled_by(event) { return 1 }
-  goes_first = tracker.is_renewed_by(event) and every other, rival in history {
-    if not earlier.has(other) and rival.date == event.date and tracker.is_filled_by(rival) {
-      tracker.lets_go_first(event, position < other)
-    }
-  }
-
-  if goes_first { 0 } else { 2 }
-}
-
 // Whether the tracker has no lapse that's later than the last event of `order`.
 spec fn is_up_to_date(tracker: Tracker, history: [Event], order: [Size]) -> Bool {
   position = order.last() else return tracker.lapses.is_empty()

@@ -154,7 +154,7 @@ proof fn ranks_match(
 
   claim rank(b, extended, long, shifted(position, at))
     == if holds_back(a, extended[at], history[position], position < at) {
-      2
+      Rank.other
     } else {
       rank(a, history, short, position)
     }

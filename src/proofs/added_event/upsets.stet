@@ -119,7 +119,7 @@ proof fn other_retake_wins(
   claim is_first_filling(b, extended, long, at)
   claim b.is_renewed_by(extended[other]) and b.retake_effect(extended[other]) is :still_counts
 
-  prove rank(a, history, short, own) == 0
+  prove rank(a, history, short, own) is :winning_retake
   prove every earlier in 0..at {
     history[earlier] == extended[earlier] and short.has(earlier) == long.has(earlier)
   }
