@@ -1,6 +1,9 @@
 // Finds the soonest days for things that have to be far enough apart, and close enough together.
+//
+// The answer comes from `put_off` alone, which is repeated until every link is kept or one can't
+// be. That can take millions of rounds, and all of shortcuts.stet is only there to save some.
 
-part proofs/chase_can_stop
+part shortcuts, proofs/chase_can_stop
 
 import time { DayNumber }
 import ./gap {
@@ -26,7 +29,7 @@ pub fn soonest_timing(links: [Link], floor: [DayNumber], fixed: Size) -> List<Da
   }
 
   var search = Search { days: copy floor, causes: List.filled(floor.size, none), fixed }
-  var rounds = 1
+  var schedule = Schedule {}
   loop {
     decreases search.days_left()
     invariant search.fixed == fixed
@@ -36,29 +39,13 @@ pub fn soonest_timing(links: [Link], floor: [DayNumber], fixed: Size) -> List<Da
       if is_timing(timing, links, floor, fixed) { is_put_off(timing, search.days, fixed) }
     }
 
-    match search.chase(links, rounds) {
+    match search.chase(links, schedule.rounds) {
       :settled => return search.days
       :blocked => return none
       :moved => {}
     }
 
-    // Usually a few loops of links do all the pushing, and it's far quicker to follow each alone.
-    for own in search.pushing_loops(links) {
-      if search.chase(own, most_rounds, is_loop: true) is :blocked { return none }
-    }
-
-    // Those can miss a clash, and sections can't. Each sweep waits until the rounds so far have
-    // cost about as much as it will, so that a search which is about to settle isn't held up.
-    widest = match rounds {
-      16 => narrowest_section
-      256 => floor.size
-      else => 0
-    }
-
-    if search.chase_sections(links, widest) is :blocked { return none }
-
-    // A chase can't give up while it watches a day that has settled, so it's started afresh.
-    rounds = min(rounds * 16, most_rounds)
+    if search.take_shortcuts(links, edit schedule) is :blocked { return none }
   }
 }
 
@@ -111,45 +98,28 @@ pub fn last_workable_day(
   low
 }
 
-// No timing has a day before its place in `days`. `causes` has the link that last moved each one.
+// No timing has a day before its place in `days`. `causes` has the link that last moved each one,
+// which only the shortcuts read.
 type Search { days: List<DayNumber>, causes: List<Link?>, fixed: Size }
 
 type Outcome = settled | moved | blocked
 
-// Enough for a day to cross the whole calendar.
-const most_rounds = last_day - first_day
-
-// Sections overlap by three quarters, so these find any clash of up to 7 neighboring positions.
-const narrowest_section = 8
-
-// Links that can't all be kept push each other to the end of the calendar. But that repeats, so
-// once the days that broke a link have all moved a whole period, there's nothing new to find.
-fn Search.chase(edit self, links: [Link], rounds: Size, is_loop: Bool = false) -> Outcome {
+// Mends the links up to `rounds` times over. It stops once they're all kept, or never can be.
+fn Search.chase(edit self, links: [Link], rounds: Size) -> Outcome {
   proved require @causes.size == @days.size and are_within(links, @days.size)
 
   claim @follows(old self, links, result)
   claim if result is :moved and rounds > 0 { @days_left() < (old self).days_left() }
 
-  spec start = @days
-  watched = links.filter_map(link => {
-    if link.is_broken(@days) { (link.leader, @days[link.leader]) } else { none }
-  })
-
-  if watched.is_empty() { return :settled }
-
-  period = links.map(link => link.gap.period()).max() else 1
+  watch = Watch.of(links, @days) else return :settled
   for round in 0..rounds {
     invariant @follows(old self, links, :moved)
     invariant if round > 0 { @days_left() < (old self).days_left() }
 
     outcome = @put_off(links)
     if outcome is not :moved { return outcome }
-    if is_loop { @leap(links) }
-    if watched.all(((leader, day)) => @days[leader] >= day + period) {
-      prove every timing: List<DayNumber> { not is_timing(timing, links, start, @fixed) } by {
-        no_timing_is_left(links, start, @days, @fixed, period, watched[0].0, timing)
-      }
-
+    if watch.has_seen_a_period(@days) {
+      proof no_timing_is_left(links, old @days, @days, @fixed, watch)
       return :blocked
     }
   }
@@ -188,114 +158,6 @@ fn Search.put_off(edit self, links: [Link]) -> Outcome {
   }
 
   outcome
-}
-
-// Goes once round a loop from its first day. If that comes back to a later day, so would each day
-// after it until some gap changes its length, and all of those are passed over at once.
-fn Search.leap(edit self, links: [Link]) {
-  proved require @causes.size == @days.size and are_within(links, @days.size)
-
-  claim @follows(old self, links, :moved)
-
-  start = links.first()?.leader else return
-  var at = start, day = @days[start], steady = last_day - day
-  for link in links {
-    invariant at < @days.size and steady >= 0
-
-    // A timing that starts the loop up to `steady` days later stays as many days later.
-    invariant every timing: List<DayNumber> {
-      if is_timing(timing, links, @days, @fixed) {
-        timing[at] >= day + min(steady, timing[start] - @days[start])
-      }
-    }
-
-    next = link.first_day_for_follower(day)
-    if link.leader != at or not (first_day < next <= last_day) { return }
-    steady = min(steady, link.gap.steady_days(day))
-    prove every timing: List<DayNumber> {
-      if is_timing(timing, links, @days, @fixed) {
-        timing[link.follower] >= next + min(steady, timing[start] - @days[start])
-      }
-    } by {
-      spec delay = min(steady, timing[start] - @days[start])
-      delay_is_passed_on(link, day, delay, timing[link.leader], timing[link.follower])
-    }
-
-    (at, day) = (link.follower, next)
-  }
-
-  if at == start and start >= @fixed and day > @days[start] {
-    @days[start] = min(day + steady, last_day)
-  }
-}
-
-// Traces each broken link back through its causes, and returns the loops that those come round in.
-// Each is in the order that it pushes.
-fn Search.pushing_loops(self, links: [Link]) -> List<List<Link>> {
-  proved require @is_for(links)
-
-  claim every own in result {
-    every link in own { links.has(link) }
-  }
-
-  var causes = copy @causes, loops = List<List<Link>>()
-  for broken in links {
-    invariant causes.size == @days.size and are_among(causes, links)
-
-    if not broken.is_broken(@days) { continue }
-    var at = broken.leader, trail = List<Link>()
-    while causes[at].take() is some(link) {
-      decreases causes.count(cause => cause is not none)
-      invariant are_among(causes, links) and every known in trail { links.has(known) }
-
-      trail.push(link)
-      at = link.leader
-    }
-
-    start = trail.find_where(link => link.follower == at) else continue
-    loops.push(trail[start..].reversed())
-  }
-
-  loops
-}
-
-// Chases overlapping sections of the days, each with just its own links, and the narrowest first.
-// So a clash is found in a section that's not much wider than itself, however many days there are.
-fn Search.chase_sections(edit self, links: [Link], widest: Size) -> Outcome {
-  proved require @is_for(links)
-
-  claim @follows(old self, links, result)
-
-  var width = narrowest_section
-  while width <= widest and width < @days.size {
-    decreases widest - width
-    invariant @follows(old self, links, :moved)
-
-    for quarter in 0..4 {
-      for section in sections(links, width, quarter * width / 4) {
-        if @chase(section, most_rounds) is :blocked { return :blocked }
-      }
-    }
-
-    width *= 2
-  }
-
-  :moved
-}
-
-// Cuts the days into runs of `width`, of which the first is shorter by `shift`, and returns the
-// links that are within each.
-fn sections(links: [Link], width: Size, shift: Size) -> List<List<Link>> {
-  proved require width > 0
-
-  claim every section in result {
-    every link in section { links.has(link) }
-  }
-
-  links
-    .filter(link => (link.leader + shift) / width == (link.follower + shift) / width)
-    .group_by(link => (link.leader + shift) / width)
-    .values()
 }
 
 fn Link.is_broken(self, days: [DayNumber]) -> Bool {
@@ -369,20 +231,4 @@ spec fn Search.follows(self, before: Search, links: [Link], outcome: Outcome) ->
         outcome is not :blocked and is_no_later(@days, timing)
       }
     }
-}
-
-proof fn delay_is_passed_on(
-  link: Link,
-  day: DayNumber,
-  delay: Int,
-  leader: DayNumber,
-  follower: DayNumber,
-) {
-  require 0 <= delay <= link.gap.steady_days(day), leader >= day + delay
-  require link.allows(leader, follower), link.first_day_for_follower(day) > first_day
-
-  claim follower >= link.first_day_for_follower(day) + delay
-
-  length_is_steady(link.gap, day, delay)
-  later_start_reaches_further(link.gap, day + delay, leader)
 }

@@ -2,10 +2,29 @@
 
 part of timing
 
+// `reached` is where a chase has got to from `start`, once its watch has seen a period.
+proof fn no_timing_is_left(
+  links: [Link],
+  start: [DayNumber],
+  reached: [DayNumber],
+  fixed: Size,
+  watch: Watch,
+) {
+  require are_within(links, start.size), reached.size == start.size, watch.is_of(links, start)
+  require every leader in watch.leaders { reached[leader.0] >= leader.1 + watch.period }
+  require every timing: List<DayNumber> {
+    if is_timing(timing, links, start, fixed) { is_no_later(reached, timing) }
+  }
+
+  claim every timing: List<DayNumber> { not is_timing(timing, links, start, fixed) } by {
+    timing_would_move_back(links, start, reached, fixed, watch.period, watch.leaders[0].0, timing)
+  }
+}
+
 // Suppose that every timing is as late as `reached`, where the leader of each link that `start`
 // breaks is a period later. A timing could then be moved back a period, as far as `start` allows,
 // and would still be one. That can't go on for ever, so there's none. `watched` is such a leader.
-proof fn no_timing_is_left(
+proof fn timing_would_move_back(
   links: [Link],
   start: [DayNumber],
   reached: [DayNumber],
@@ -42,7 +61,7 @@ proof fn no_timing_is_left(
     )
   }
 
-  no_timing_is_left(links, start, reached, fixed, period, watched, sooner)
+  timing_would_move_back(links, start, reached, fixed, period, watched, sooner)
 }
 
 spec fn moved_back(timing: [DayNumber], floor: [DayNumber], period: Int) -> [DayNumber] {
