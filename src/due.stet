@@ -132,7 +132,7 @@ pub spec fn Window.suits(self, series: Series, event: Event) -> Bool {
   series.steps.get(@step) is some(step) and is_suitable(step, event.kind)
 }
 
-pub spec fn Window.invites(self, series: Series, event: Event) -> Bool {
+pub spec fn Window.includes(self, series: Series, event: Event) -> Bool {
   @suits(series, event) and @earliest <= event.date and not @has_closed_by(event.date)
 }
 

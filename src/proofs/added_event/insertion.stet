@@ -1,5 +1,5 @@
 // Compares the replay of a history with that of one which has another event inserted at `at`. They
-// keep in step until that event's turn, unless it holds back a retake.
+// keep in step until that event's turn, unless it goes before a retake.
 
 part of progress
 
@@ -32,16 +32,21 @@ spec fn have_same_entries(a: [Counted], b: [Counted], at: Int) -> Bool {
   }
 }
 
-// Whether `retake` would count, but doesn't go before `event`.
-spec fn holds_back(tracker: Tracker, event: Event, retake: Event, is_listed_first: Bool) -> Bool {
+// Whether `event` and `retake` would each count, and the order within a day puts `event` first.
+spec fn goes_before_retake(
+  tracker: Tracker,
+  event: Event,
+  retake: Event,
+  is_listed_first: Bool,
+) -> Bool {
   retake.date == event.date
     and tracker.is_renewed_by(retake)
     and tracker.is_filled_by(event)
     and not tracker.lets_go_first(retake, is_listed_first)
 }
 
-// Whether `event`, once it's inserted at `at`, holds back the retake that had this turn.
-spec fn upsets_turn(
+// Whether `event`, once it's inserted at `at`, goes before the retake that had this turn.
+spec fn changes_turn(
   series: Series,
   subject: Subject,
   history: [Event],
@@ -54,7 +59,7 @@ spec fn upsets_turn(
     and history.get(position) is some(retake)
     and replayed(series, subject, history, order[..turn]) is some(tracker)
     and advanced(tracker, retake.date) is some(now)
-    and holds_back(now, event, retake, position < at)
+    and goes_before_retake(now, event, retake, position < at)
 }
 
 proof fn replays_keep_in_step(
@@ -71,7 +76,7 @@ proof fn replays_keep_in_step(
   require short.is_replay_of(series, subject, history), long.is_replay_of(series, subject, extended)
   require every turn in 0..turns {
     long.order[turn] != at
-      and not upsets_turn(series, subject, history, short.order, turn, extended[at], at)
+      and not changes_turn(series, subject, history, short.order, turn, extended[at], at)
   }
 
   claim every turn in 0..turns { long.order[turn] == shifted(short.order[turn], at) }
@@ -126,7 +131,7 @@ proof fn next_events_match(
   require is_next_event(a, history, short, own), is_next_event(b, extended, long, other)
 
   claim history[own].date == extended[other].date
-  claim if are_alike(a, b, at) and not holds_back(a, extended[at], history[own], own < at) {
+  claim if are_alike(a, b, at) and not goes_before_retake(a, extended[at], history[own], own < at) {
     other == shifted(own, at)
   }
 
@@ -137,7 +142,7 @@ proof fn next_events_match(
   ranks_match(history, extended, at, a, b, short, long, source)
 }
 
-// The inserted event changes no other's rank, except that of a retake which it holds back.
+// The inserted event changes no other's rank, except that of a retake which it goes before.
 proof fn ranks_match(
   history: [Event],
   extended: [Event],
@@ -153,7 +158,7 @@ proof fn ranks_match(
     every turn in 0..short.size { long[turn] == shifted(short[turn], at) }
 
   claim rank(b, extended, long, shifted(position, at))
-    == if holds_back(a, extended[at], history[position], position < at) {
+    == if goes_before_retake(a, extended[at], history[position], position < at) {
       Rank.other
     } else {
       rank(a, history, short, position)

@@ -15,7 +15,7 @@ pub proof fn offer_is_honored(
   require at <= history.size, extended == history[..at] + [event] + history[at..]
   require judge(series, history, today, subject) returns before
     and before.status is :open(next)
-    and next.invites(event)
+    and next.includes(event)
   require judge(series, extended, event.date, subject) returns _
 
   spec earlier = judge(series, history, today, subject)
@@ -45,7 +45,7 @@ pub proof fn timely_event_counts(
   require at <= history.size, extended == history[..at] + [event] + history[at..]
   require judge(series, history, today, subject) returns _
   require due_window(series, history, today, subject) is some(window)
-    and window.invites(series, event)
+    and window.includes(series, event)
   require judge(series, extended, event.date, subject) returns _
 
   spec later = judge(series, extended, event.date, subject)
@@ -64,7 +64,7 @@ pub proof fn timely_event_counts(
   prove is_insertion(history, at, extended) and extended[at] == event
   prove long.order.has(at)
   turn = long.order.find(at) else return
-  invited_event_counts(series, subject, history, extended, at, short, long, turn, today, offered)
+  event_in_window_counts(series, subject, history, extended, at, short, long, turn, today, offered)
   count_stands_for_the_day(series, subject, extended, long, turn, extended.size, event.date)
 }
 
@@ -87,7 +87,7 @@ pub proof fn early_event_is_reported(
     and today <= event.date < window.earliest
     and not window.has_closed_by(event.date)
   require not is_made_early_by_retake(series, history, subject, event)
-  require not judge(series, history, today, subject).may_be_forestalled_by(event, series, history)
+  require not judge(series, history, today, subject).may_take_as_retake(event, series, history)
   require judge(series, extended, event.date, subject) returns _
 
   spec earlier = judge(series, history, today, subject)
@@ -126,18 +126,13 @@ spec fn is_made_early_by_retake(
   event: Event,
 ) -> Bool {
   replay_of(series, history, subject) is some(run) and any turn in 0..run.order.size {
-    upsets_turn(series, subject, history, run.order, turn, event, history.size)
+    changes_turn(series, subject, history, run.order, turn, event, history.size)
   }
 }
 
 // A day's retakes are judged before its early events. So if one of those made the series start
 // over, a retake on that same day can still renew the attempt before.
-spec fn Progress.may_be_forestalled_by(
-  self,
-  event: Event,
-  series: Series,
-  history: [Event],
-) -> Bool {
+spec fn Progress.may_take_as_retake(self, event: Event, series: Series, history: [Event]) -> Bool {
   @counted.is_empty()
     and (any step in series.steps { step.is_renewable and is_suitable(step, event.kind) })
     and @lapses.last() is some(lapse)
@@ -236,8 +231,8 @@ spec fn Progress.has_missed(self, offer: Window, position: Int, series: Series) 
   }
 }
 
-// If the event isn't invited, the second call reaches the first call's tracker, and then records
-// it.
+// If the event is outside the window, the second call reaches the first call's tracker, and then
+// records it.
 proof fn added_event_is_judged_last(
   series: Series,
   history: [Event],
@@ -255,9 +250,9 @@ proof fn added_event_is_judged_last(
 
   claim if due_window(series, history, today, subject) is some(offer)
       and offer.suits(series, event)
-      and not offer.invites(series, event)
+      and not offer.includes(series, event)
       and not is_made_early_by_retake(series, history, subject, event)
-      and not earlier.may_be_forestalled_by(event, series, history) {
+      and not earlier.may_take_as_retake(event, series, history) {
     later.turns_away(
       due_window(series, extended, event.date, subject),
       event,
@@ -269,8 +264,8 @@ proof fn added_event_is_judged_last(
   }
 
   offered = due_window(series, history, today, subject) else return
-  if not offered.suits(series, event) or offered.invites(series, event) { return }
-  if earlier.may_be_forestalled_by(event, series, history) { return }
+  if not offered.suits(series, event) or offered.includes(series, event) { return }
+  if earlier.may_take_as_retake(event, series, history) { return }
   if is_made_early_by_retake(series, history, subject, event) { return }
   short = replay_of(series, history, subject) else return
   long = replay_of(series, extended, subject) else return
@@ -278,7 +273,7 @@ proof fn added_event_is_judged_last(
   prove is_insertion(history, at, extended) and extended[at] == event
   prove long.order.has(at)
   turn = long.order.find(at) else return
-  uninvited_event_is_last(
+  event_outside_window_is_last(
     series, subject, history, extended, short, long, turn, today, offered, earlier,
   )
   turn_is_taken(series, subject, extended, long.order, long.judged, at)
@@ -331,7 +326,7 @@ proof fn tracker_turns_away(
   require advanced(tracker, today) is some(now) and window_of(now, today) == offer,
     today <= event.date
   require offer.suits(tracker.series, event),
-    not offer.invites(tracker.series, event),
+    not offer.includes(tracker.series, event),
     position < later.verdicts.size
   require reached.is_sound(), are_alike(tracker, reached, position)
   require identical(advanced(reached, event.date), some(before))
@@ -363,7 +358,7 @@ proof fn tracker_turns_away(
   }
 }
 
-spec fn NextStep.invites(self, event: Event) -> Bool {
+spec fn NextStep.includes(self, event: Event) -> Bool {
   @kinds.has(event.kind) and @earliest <= event.date and event.date <= (@latest else event.date)
 }
 
@@ -390,7 +385,7 @@ spec fn answers_offer(
     and offer.suits(series, extended[at])
 }
 
-proof fn invited_event_counts(
+proof fn event_in_window_counts(
   series: Series,
   subject: Subject,
   history: [Event],
@@ -404,19 +399,19 @@ proof fn invited_event_counts(
 ) {
   require answers_offer(series, subject, history, extended, at, short, long, turn, today, offer)
   require advanced(short.tracker, today) is some(offering) and window_of(offering, today) == offer
-  require offer.invites(series, extended[at])
+  require offer.includes(series, extended[at])
 
   claim long.judged[turn] is :counts(step) and if at == history.size { step == offer.step }
 
   event = extended[at]
   if at == history.size {
     prove every other in 0..history.size {
-      not upsets_turn(series, subject, history, short.order, other, event, at)
+      not changes_turn(series, subject, history, short.order, other, event, at)
     } by {
-      invited_event_is_not_made_early(series, subject, history, short, other, today, offer, event)
+      event_in_window_is_not_made_early(series, subject, history, short, other, today, offer, event)
     }
   } else {
-    event_counts_after_upset(
+    event_counts_if_it_changes_a_turn(
       series, subject, history, extended, at, short, long, turn, today, offer, turn,
     )
     if long.judged[turn] is :counts(_) { return }
@@ -440,7 +435,7 @@ proof fn invited_event_counts(
   rest_changes_no_offer(series, subject, history, extended, at, short, long, turn, today, offer)
 }
 
-proof fn uninvited_event_is_last(
+proof fn event_outside_window_is_last(
   series: Series,
   subject: Subject,
   history: [Event],
@@ -458,10 +453,10 @@ proof fn uninvited_event_is_last(
     series, subject, history, extended, history.size, short, long, turn, today, offer,
   )
   require advanced(short.tracker, today) is some(offering) and window_of(offering, today) == offer
-  require not offer.invites(series, extended[history.size])
-  require not earlier.may_be_forestalled_by(extended[history.size], series, history)
+  require not offer.includes(series, extended[history.size])
+  require not earlier.may_take_as_retake(extended[history.size], series, history)
   require every other in 0..history.size {
-    not upsets_turn(
+    not changes_turn(
       series,
       subject,
       history,
@@ -489,7 +484,7 @@ proof fn uninvited_event_is_last(
   offering = advanced(short.tracker, today) else return
   prove identical(before.series, series)
   prove offering.counted.is_empty()
-  prove earlier.may_be_forestalled_by(extended[history.size], series, history)
+  prove earlier.may_take_as_retake(extended[history.size], series, history)
 }
 
 // If the added event's turn comes before those of other events, they're all from today. If none of
@@ -511,7 +506,7 @@ proof fn rest_changes_no_offer(
   require turn < history.size
   require every other in 0..history.size {
     if other < turn or at == history.size {
-      not upsets_turn(series, subject, history, short.order, other, extended[at], at)
+      not changes_turn(series, subject, history, short.order, other, extended[at], at)
     }
   }
 
@@ -569,7 +564,7 @@ proof fn rest_changes_no_offer(
   }
 
   prove short.order[..history.size] == short.order
-  idle_turns_open_nothing(series, subject, history, short, turn, history.size, a_now, today)
+  uncounted_events_open_nothing(series, subject, history, short, turn, history.size, a_now, today)
 }
 
 // Whether `step` is still due, or was lapsed on `date` by a restart on one of the turns before
@@ -597,66 +592,66 @@ spec fn is_open_on(tracker: Tracker, date: Date) -> Bool {
 
 // Once none of a day's events would count, judging them can't open or close a window that day, or
 // let a retake count.
-proof fn idle_turns_open_nothing(
+proof fn uncounted_events_open_nothing(
   series: Series,
   subject: Subject,
   history: [Event],
   run: Replay,
   start: Size,
   end: Size,
-  idle: Tracker,
+  initial: Tracker,
   date: Date,
 ) {
   require run.is_replay_of(series, subject, history), start <= end <= history.size
   require replayed(series, subject, history, run.order[..start]) is some(tracker)
-    and identical(advanced(tracker, date), some(idle))
+    and identical(advanced(tracker, date), some(initial))
   require every turn in start..end {
-    history[run.order[turn]].date == date and not idle.would_count(history[run.order[turn]])
+    history[run.order[turn]].date == date and not initial.would_count(history[run.order[turn]])
   }
 
   claim if replayed(series, subject, history, run.order[..end]) is some(reached)
       and advanced(reached, date) is some(now) {
-    has_idled(now, idle, date)
-      and if idle.stage is :due(window) and not idle.counted.is_empty() {
+    opens_nothing_new(now, initial, date)
+      and if initial.stage is :due(window) and not initial.counted.is_empty() {
         waits_or_has_lapsed(now, window.step, history, run, end, date)
       }
   }
 
   if end == start { return }
   turn = end - 1
-  idle_turns_open_nothing(series, subject, history, run, start, turn, idle, date)
+  uncounted_events_open_nothing(series, subject, history, run, start, turn, initial, date)
   turn_is_taken(series, subject, history, run.order, run.judged, turn)
   previous = replayed(series, subject, history, run.order[..turn]) else return
   before = advanced(previous, date) else return
   after = replayed(series, subject, history, run.order[..end]) else return
   replay_has_begun_waiting(series, subject, history, run, turn, date)
-  recording_idles(idle, before, after, history[run.order[turn]], run.order[turn])
+  uncounted_event_opens_nothing(initial, before, after, history[run.order[turn]], run.order[turn])
 }
 
-spec fn has_idled(now: Tracker, idle: Tracker, date: Date) -> Bool {
-  if is_open_on(idle, date) { return identical(now, idle) }
+spec fn opens_nothing_new(now: Tracker, initial: Tracker, date: Date) -> Bool {
+  if is_open_on(initial, date) { return identical(now, initial) }
   not is_open_on(now, date)
     and if now.is_renewable_on(date) {
-      idle.is_renewable_on(date)
-        and identical(now.series, idle.series)
-        and now.counted == idle.counted
+      initial.is_renewable_on(date)
+        and identical(now.series, initial.series)
+        and now.counted == initial.counted
         and now.stage is :due(window)
-        and idle.stage is :due(first)
+        and initial.stage is :due(first)
         and window.step == first.step
     }
 }
 
-proof fn recording_idles(
-  idle: Tracker,
+proof fn uncounted_event_opens_nothing(
+  initial: Tracker,
   before: Tracker,
   after: Tracker,
   event: Event,
   position: Size,
 ) {
-  require has_idled(before, idle, event.date), not idle.would_count(event)
+  require opens_nothing_new(before, initial, event.date), not initial.would_count(event)
   require is_recording(before, event, position, after), has_begun_waiting(before, event.date)
 
-  claim not before.would_count(event) and has_idled(after, idle, event.date)
+  claim not before.would_count(event) and opens_nothing_new(after, initial, event.date)
   claim identical(advanced(after, event.date), some(after))
 
   prove not before.would_count(event)

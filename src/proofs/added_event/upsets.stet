@@ -3,7 +3,7 @@
 part of progress
 
 // A retake that makes an event too early leaves nothing on offer for that day.
-proof fn invited_event_is_not_made_early(
+proof fn event_in_window_is_not_made_early(
   series: Series,
   subject: Subject,
   history: [Event],
@@ -16,11 +16,11 @@ proof fn invited_event_is_not_made_early(
   require run.is_replay_of(series, subject, history), turn < history.size
   require advanced(run.tracker, today) is some(offering) and window_of(offering, today) == offer
   require every other in history { other.date <= today }
-  require offer.invites(series, event)
+  require offer.includes(series, event)
 
-  claim not upsets_turn(series, subject, history, run.order, turn, event, history.size)
+  claim not changes_turn(series, subject, history, run.order, turn, event, history.size)
 
-  if not upsets_turn(series, subject, history, run.order, turn, event, history.size) { return }
+  if not changes_turn(series, subject, history, run.order, turn, event, history.size) { return }
   turn_is_taken(series, subject, history, run.order, run.judged, turn)
   retake = history[run.order[turn]]
   prove retake.date == today and event.date == today
@@ -31,12 +31,12 @@ proof fn invited_event_is_not_made_early(
   prove after.counted.last()?.date == today and not is_open_on(after, today)
   prove identical(advanced(after, today), some(after))
   prove run.order[..history.size] == run.order
-  idle_turns_open_nothing(series, subject, history, run, turn + 1, history.size, after, today)
+  uncounted_events_open_nothing(series, subject, history, run, turn + 1, history.size, after, today)
 }
 
-// If an invited event holds back a retake on one of the first `turns`, and doesn't have that turn
-// itself, the turn goes to a retake that leaves it next.
-proof fn event_counts_after_upset(
+// If an event in the window goes before the retake of one of the first `turns`, and doesn't have
+// that turn itself, the turn goes to a retake that leaves it next.
+proof fn event_counts_if_it_changes_a_turn(
   series: Series,
   subject: Subject,
   history: [Event],
@@ -51,33 +51,34 @@ proof fn event_counts_after_upset(
 ) {
   require answers_offer(series, subject, history, extended, at, short, long, turn, today, offer)
   require advanced(short.tracker, today) is some(offering) and window_of(offering, today) == offer
-  require offer.invites(series, extended[at]), turns <= turn
+  require offer.includes(series, extended[at]), turns <= turn
 
   claim long.judged[turn] is :counts(_) or every other in 0..turns {
-    not upsets_turn(series, subject, history, short.order, other, extended[at], at)
+    not changes_turn(series, subject, history, short.order, other, extended[at], at)
   }
 
   if turns == 0 { return }
-  upset = turns - 1
+  changed = turns - 1
   event = extended[at]
-  event_counts_after_upset(
-    series, subject, history, extended, at, short, long, turn, today, offer, upset,
+  event_counts_if_it_changes_a_turn(
+    series, subject, history, extended, at, short, long, turn, today, offer, changed,
   )
   if long.judged[turn] is :counts(_) { return }
-  if not upsets_turn(series, subject, history, short.order, upset, event, at) { return }
-  invited_event_is_not_made_early(series, subject, history, short, upset, today, offer, event)
-  replays_keep_in_step(series, subject, history, extended, at, short, long, upset)
-  turn_is_taken(series, subject, history, short.order, short.judged, upset)
-  turn_is_taken(series, subject, extended, long.order, long.judged, upset)
-  a = replayed(series, subject, history, short.order[..upset]) else return
-  b = replayed(series, subject, extended, long.order[..upset]) else return
-  own = short.order[upset]
-  other = long.order[upset]
-  prove other != at and not long.order[..upset].has(at)
-  prove extended[shifted(own, at)] == history[own] and not long.order[..upset].has(shifted(own, at))
+  if not changes_turn(series, subject, history, short.order, changed, event, at) { return }
+  event_in_window_is_not_made_early(series, subject, history, short, changed, today, offer, event)
+  replays_keep_in_step(series, subject, history, extended, at, short, long, changed)
+  turn_is_taken(series, subject, history, short.order, short.judged, changed)
+  turn_is_taken(series, subject, extended, long.order, long.judged, changed)
+  a = replayed(series, subject, history, short.order[..changed]) else return
+  b = replayed(series, subject, extended, long.order[..changed]) else return
+  own = short.order[changed]
+  other = long.order[changed]
+  prove other != at and not long.order[..changed].has(at)
+  prove extended[shifted(own, at)] == history[own]
+    and not long.order[..changed].has(shifted(own, at))
   prove extended[other].date == event.date by {
     spec source = if other < at { other } else { other - 1 }
-    prove history[source] == extended[other] and not short.order[..upset].has(source)
+    prove history[source] == extended[other] and not short.order[..changed].has(source)
   }
 
   a_now = advanced(a, event.date) else return
@@ -89,12 +90,12 @@ proof fn event_counts_after_upset(
     at,
     a_now,
     b_now,
-    short.order[..upset],
-    long.order[..upset],
+    short.order[..changed],
+    long.order[..changed],
     own,
     other,
   )
-  first_filling_follows_retake(series, subject, extended, long, upset, turn)
+  first_filling_follows_retake(series, subject, extended, long, changed, turn)
 }
 
 // The retake at `own` only went first for being listed first. So the inserted event is the first
@@ -114,7 +115,8 @@ proof fn other_retake_wins(
   require short.size == long.size,
     every turn in 0..short.size { long[turn] == shifted(short[turn], at) }
   require is_next_event(a, history, short, own), is_next_event(b, extended, long, other)
-  require holds_back(a, extended[at], history[own], own < at), a.lets_go_first(history[own], true)
+  require goes_before_retake(a, extended[at], history[own], own < at),
+    a.lets_go_first(history[own], true)
 
   claim is_first_filling(b, extended, long, at)
   claim b.is_renewed_by(extended[other]) and b.retake_effect(extended[other]) is :still_counts
@@ -200,7 +202,7 @@ proof fn last_listed_event_waits(
   require advanced(short.tracker, today) is some(now) and window_of(now, today) == offer
   require turn < history.size
   require every other in 0..history.size {
-    not upsets_turn(
+    not changes_turn(
       series,
       subject,
       history,
@@ -275,7 +277,7 @@ proof fn last_listed_retake_suits_no_later_step(
     every turn in 0..short.size { long[turn] == shifted(short[turn], history.size) }
   require is_next_event(a, history, short, own), is_next_event(b, extended, long, history.size)
   require history[own].date == extended[history.size].date, a.would_count(history[own])
-  require not holds_back(a, extended[history.size], history[own], true)
+  require not goes_before_retake(a, extended[history.size], history[own], true)
 
   claim a.is_filled_by(history[own])
   claim b.counted.last() is some(last)
