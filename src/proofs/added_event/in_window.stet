@@ -1,6 +1,56 @@
-// Proves that an offered event isn't turned away because of a retake on its own day.
+// Proves that an added event in the window counts on its turn, even on a day with retakes.
 
 part of progress
+
+proof fn event_in_window_counts(
+  series: Series,
+  subject: Subject,
+  history: [Event],
+  extended: [Event],
+  at: Size,
+  short: Replay,
+  long: Replay,
+  turn: Size,
+  today: Date,
+  offer: Window,
+) {
+  require answers_offer(series, subject, history, extended, at, short, long, turn, today, offer)
+  require advanced(short.tracker, today) is some(offering) and window_of(offering, today) == offer
+  require offer.includes(series, extended[at])
+
+  claim long.judged[turn] is :counts(step) and if at == history.size { step == offer.step }
+
+  event = extended[at]
+  if at == history.size {
+    prove every other in 0..history.size {
+      not changes_turn(series, subject, history, short.order, other, event, at)
+    } by {
+      event_in_window_is_not_made_early(series, subject, history, short, other, today, offer, event)
+    }
+  } else {
+    event_counts_if_it_changes_a_turn(
+      series, subject, history, extended, at, short, long, turn, today, offer, turn,
+    )
+    if long.judged[turn] is :counts(_) { return }
+  }
+
+  turn_is_taken(series, subject, extended, long.order, long.judged, turn)
+  replays_keep_in_step(series, subject, history, extended, at, short, long, turn)
+  a = replayed(series, subject, history, short.order[..turn]) else return
+  b = replayed(series, subject, extended, long.order[..turn]) else return
+  before = advanced(b, event.date) else return
+  offering = advanced(short.tracker, today) else return
+  prove long.judged[turn] == before.verdict_for(event)
+  if turn == history.size {
+    advance_keeps_alike(a, b, at, today, event.date)
+    prove are_alike(offering, before, at)
+    return
+  }
+
+  // If the event comes before some that are left, either it counts or none of them does.
+  if before.would_count(event) and at < history.size { return }
+  rest_changes_no_offer(series, subject, history, extended, at, short, long, turn, today, offer)
+}
 
 // A retake that makes an event too early leaves nothing on offer for that day.
 proof fn event_in_window_is_not_made_early(
@@ -181,107 +231,4 @@ proof fn first_filling_follows_retake(
   prove after.is_filled_by(history[run.order[next]])
     and before.is_filled_by(history[run.order[next]])
   prove run.order[next] == run.order[turn]
-}
-
-// An event that's listed last, and suits the step that's due once the rest are judged, isn't judged
-// while any of those would count. If it's a retake at that point, it suits a later step.
-proof fn last_listed_event_waits(
-  series: Series,
-  subject: Subject,
-  history: [Event],
-  extended: [Event],
-  short: Replay,
-  long: Replay,
-  turn: Size,
-  today: Date,
-  offer: Window,
-) {
-  require answers_offer(
-    series, subject, history, extended, history.size, short, long, turn, today, offer,
-  )
-  require advanced(short.tracker, today) is some(now) and window_of(now, today) == offer
-  require turn < history.size
-  require every other in 0..history.size {
-    not changes_turn(
-      series,
-      subject,
-      history,
-      short.order,
-      other,
-      extended[history.size],
-      history.size,
-    )
-  }
-
-  claim if replayed(series, subject, extended, long.order[..turn]) is some(reached)
-      and advanced(reached, today) is some(before) {
-    every later in turn..history.size { not before.would_count(history[short.order[later]]) }
-  }
-
-  at = history.size
-  event = extended[at]
-  turn_is_taken(series, subject, extended, long.order, long.judged, turn)
-  turn_is_taken(series, subject, history, short.order, short.judged, turn)
-  replays_keep_in_step(series, subject, history, extended, at, short, long, turn)
-  own = short.order[turn]
-  prove extended[shifted(own, at)] == history[own] and not long.order[..turn].has(own)
-  prove history[own].date == today and event.date == today
-  a = replayed(series, subject, history, short.order[..turn]) else return
-  b = replayed(series, subject, extended, long.order[..turn]) else return
-  a_now = advanced(a, today) else return
-  b_now = advanced(b, today) else return
-  advance_keeps_alike(a, b, at, today, today)
-  if not a_now.would_count(history[own]) {
-    prove every later in turn..history.size {
-      not b_now.would_count(history[short.order[later]])
-    } by {
-      prove not short.order[..turn].has(short.order[later])
-        and history[short.order[later]].date == today
-      alike_trackers_agree(a_now, b_now, at, history[short.order[later]])
-    }
-
-    return
-  }
-
-  last_listed_retake_suits_no_later_step(
-    history,
-    extended,
-    a_now,
-    b_now,
-    short.order[..turn],
-    long.order[..turn],
-    own,
-  )
-  count_stands_for_the_day(series, subject, history, short, turn, history.size, today)
-  prove short.order[..history.size] == short.order
-  steps_rise(short.tracker.series, short.tracker.subject, short.tracker.counted)
-  prove identical(advanced(short.tracker, today), some(short.tracker))
-
-  // So the event suits a later step after all.
-  prove offer.step >= first_unfilled(b_now.counted)
-}
-
-proof fn last_listed_retake_suits_no_later_step(
-  history: [Event],
-  extended: [Event],
-  a: Tracker,
-  b: Tracker,
-  short: [Size],
-  long: [Size],
-  own: Size,
-) {
-  spec at = history.size
-
-  require is_insertion(history, history.size, extended), are_alike(a, b, history.size)
-  require short.size == long.size,
-    every turn in 0..short.size { long[turn] == shifted(short[turn], history.size) }
-  require is_next_event(a, history, short, own), is_next_event(b, extended, long, history.size)
-  require history[own].date == extended[history.size].date, a.would_count(history[own])
-  require not goes_before_retake(a, extended[history.size], history[own], true)
-
-  claim a.is_filled_by(history[own])
-  claim b.counted.last() is some(last)
-    and not suits_later_step(b.series, last.step, extended[at].kind)
-
-  ranks_match(history, extended, at, a, b, short, long, own)
 }
