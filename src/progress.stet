@@ -1,6 +1,6 @@
 // Judges a whole history under one series, and looks ahead to its finish.
 
-part turns, specs/replayed, proofs/restarts, proofs/retakes
+part turns, specs/replayed, specs/run, proofs/restarts, proofs/retakes
 part proofs/added_event/offers, proofs/added_event/one_day, proofs/added_event/insertion
 part proofs/added_event/later_turns, proofs/added_event/in_window, proofs/added_event/outside_window
 

@@ -84,13 +84,15 @@ pub proof fn retake_renews_step(
         + [Counted { step: older.step, event: history.size, kind: event.kind, date: event.date }]
     and later.lapses == earlier.lapses
 
-  short = replay_of(series, history, subject) else return
-  long = replay_of(series, extended, subject) else return
   at = history.size
-  latest_event_is_last(series, subject, history, extended, short, long)
-  turn_is_taken(series, subject, extended, long.order, long.judged, at)
+  prove is_insertion(history, at, extended) and extended[at] == event
+  prove replay_of(series, extended, subject) is some(run) and run.order.has(at)
+  added = insertion_of(series, subject, history, at, extended) else return
+  (short, long) = (added.short.replay, added.long.replay)
+  latest_event_is_last(added)
+  take_turn(added.long, at)
   prove long.order[..at + 1] == long.order
-  reached = replayed(series, subject, extended, long.order[..at]) else return
+  reached = added.long.after(at) else return
   now = advanced(reached, event.date) else return
   prove earlier.reports(short.tracker, event.date)
   offering = advanced(short.tracker, event.date) else return
@@ -102,24 +104,22 @@ pub proof fn retake_renews_step(
   prove later.reports(long.tracker, event.date)
 }
 
-proof fn latest_event_is_last(
-  series: Series,
-  subject: Subject,
-  history: [Event],
-  extended: [Event],
-  short: Replay,
-  long: Replay,
-) {
-  require extended.size == history.size + 1, extended[..history.size] == history
-  require every other in history { other.date < extended[history.size].date }
-  require short.is_replay_of(series, subject, history), long.is_replay_of(series, subject, extended)
+proof fn latest_event_is_last(added: Insertion) {
+  require added.is_listed_last()
+  require every other in added.short.history { other.date < added.event().date }
 
-  claim long.order[history.size] == history.size
-  claim replayed(series, subject, extended, long.order[..history.size]) is some(reached)
+  claim added.turn == added.at
+  claim added.long.after(added.at) is some(reached)
     and reached.is_sound()
-    and are_alike(short.tracker, reached, history.size)
+    and are_alike(added.short.replay.tracker, reached, added.at)
 
-  at = history.size
-  prove long.order.has(at)
-  replays_keep_in_step(series, subject, history, extended, at, short, long, at)
+  if added.turn < added.at {
+    prove added.long.event(added.turn).date <= added.long.event(added.at).date
+    prove added.long.position(added.at) < added.at
+    prove added.long.event(added.at) == added.short.history[added.long.position(added.at)]
+  }
+
+  prove added.turn == added.at
+
+  replays_keep_in_step(added, added.at)
 }

@@ -1,11 +1,66 @@
-// Compares the replay of a history with that of one which has another event inserted at `at`. They
-// keep in step until that event's turn, unless it goes before a retake.
+// Compares the replay of a history with that of one which has another event inserted. They keep in
+// step until that event's turn, unless it goes before a retake.
 
 part of progress
+
+// The two replays. The added event is at `at` in the long one's history, and has the turn `turn`.
+spec type Insertion { short: Run, long: Run, at: Size, turn: Size }
+  claim is_insertion(@short.history, @at, @long.history) and @long.replay.order.get(@turn) == @at
+  claim identical(@short.series, @long.series) and identical(@short.subject, @long.subject)
+
+spec fn insertion_of(
+  series: Series,
+  subject: Subject,
+  history: [Event],
+  at: Size,
+  extended: [Event],
+) -> Insertion? {
+  short = try run_of(series, history, subject)
+  long = try run_of(series, extended, subject)
+  if not is_insertion(history, at, extended) { return none }
+  Insertion { short, long, at, turn: try long.replay.order.find(at) }
+}
+
+spec fn Insertion.event(self) -> Event { @long.history[@at] }
+
+spec fn Insertion.is_listed_last(self) -> Bool { @at == @short.turns() }
+
+spec fn Insertion.changes_turn(self, turn: Size) -> Bool {
+  require turn < @short.turns()
+
+  @short.is_changed_on(turn, @event(), @at)
+}
+
+// Whether the added event changes none of the first `turns`.
+spec fn Insertion.changes_no_turn(self, turns: Size) -> Bool {
+  require turns <= @short.turns()
+
+  every turn in 0..turns { not @changes_turn(turn) }
+}
+
+// Whether the same events had the first `turns` of both replays.
+spec fn Insertion.is_in_step(self, turns: Size) -> Bool {
+  turns <= @short.turns()
+    and every turn in 0..turns { @long.position(turn) == shifted(@short.position(turn), @at) }
+}
+
+// Whether the replays are in step until `turn`, whose events are picked by the trackers `a` and
+// `b`.
+spec fn Insertion.reaches(self, turn: Size, a: Tracker, b: Tracker) -> Bool {
+  turn < @short.turns()
+    and @is_in_step(turn)
+    and is_next_event(a, @short.history, @short.taken(turn), @short.position(turn))
+    and is_next_event(b, @long.history, @long.taken(turn), @long.position(turn))
+}
 
 // Where an event of the shorter history is in the longer.
 spec fn shifted(position: Int, at: Int) -> Int {
   if position < at { position } else { position + 1 }
+}
+
+// Where any but the added event of the longer history is in the shorter.
+spec fn unshifted(position: Int, at: Int) -> Int {
+  if position < at { position } else { position - 1 }
 }
 
 spec fn is_insertion(history: [Event], at: Int, extended: [Event]) -> Bool {
@@ -46,133 +101,106 @@ spec fn goes_before_retake(
 }
 
 // Whether `event`, once it's inserted at `at`, goes before the retake that had this turn.
-spec fn changes_turn(
-  series: Series,
-  subject: Subject,
-  history: [Event],
-  order: [Size],
-  turn: Size,
-  event: Event,
-  at: Size,
-) -> Bool {
-  order.get(turn) is some(position)
-    and history.get(position) is some(retake)
-    and replayed(series, subject, history, order[..turn]) is some(tracker)
-    and advanced(tracker, retake.date) is some(now)
-    and goes_before_retake(now, event, retake, position < at)
+spec fn Run.is_changed_on(self, turn: Size, event: Event, at: Size) -> Bool {
+  require turn < @turns()
+
+  retake = @event(turn)
+  @advanced_after(turn, retake.date) is some(now)
+    and goes_before_retake(now, event, retake, @position(turn) < at)
 }
 
-proof fn replays_keep_in_step(
-  series: Series,
-  subject: Subject,
-  history: [Event],
-  extended: [Event],
-  at: Size,
-  short: Replay,
-  long: Replay,
-  turns: Size,
-) {
-  require is_insertion(history, at, extended), turns <= history.size
-  require short.is_replay_of(series, subject, history), long.is_replay_of(series, subject, extended)
-  require every turn in 0..turns {
-    long.order[turn] != at
-      and not changes_turn(series, subject, history, short.order, turn, extended[at], at)
-  }
+proof fn replays_keep_in_step(added: Insertion, turns: Size) {
+  require turns <= added.turn, added.changes_no_turn(turns)
 
-  claim every turn in 0..turns { long.order[turn] == shifted(short.order[turn], at) }
-  claim replayed(series, subject, history, short.order[..turns]) is some(a)
-    and replayed(series, subject, extended, long.order[..turns]) is some(b)
+  claim added.is_in_step(turns)
+  claim added.short.after(turns) is some(a)
+    and added.long.after(turns) is some(b)
     and a.is_sound()
     and b.is_sound()
-    and are_alike(a, b, at)
+    and are_alike(a, b, added.at)
 
-  if turns == 0 { return }
-
-  turn = turns - 1
-  replays_keep_in_step(series, subject, history, extended, at, short, long, turn)
-  turn_is_taken(series, subject, history, short.order, short.judged, turn)
-  turn_is_taken(series, subject, extended, long.order, long.judged, turn)
-  own = short.order[turn]
-  other = long.order[turn]
-  a = replayed(series, subject, history, short.order[..turn]) else return
-  b = replayed(series, subject, extended, long.order[..turn]) else return
-  a_now = advanced(a, history[own].date) else return
-  b_now = advanced(b, extended[other].date) else return
-  next_events_match(
-    history,
-    extended,
-    at,
-    a_now,
-    b_now,
-    short.order[..turn],
-    long.order[..turn],
-    own,
-    other,
-  )
-  advance_keeps_alike(a, b, at, history[own].date, history[own].date)
-  a_after = replayed(series, subject, history, short.order[..turns]) else return
-  b_after = replayed(series, subject, extended, long.order[..turns]) else return
-  recording_keeps_alike(a_now, b_now, a_after, b_after, history[own], own, other, at)
-}
-
-proof fn next_events_match(
-  history: [Event],
-  extended: [Event],
-  at: Size,
-  a: Tracker,
-  b: Tracker,
-  short: [Size],
-  long: [Size],
-  own: Size,
-  other: Size,
-) {
-  require is_insertion(history, at, extended), other != at, short.size == long.size
-  require every turn in 0..short.size { long[turn] == shifted(short[turn], at) }
-  require is_next_event(a, history, short, own), is_next_event(b, extended, long, other)
-
-  claim history[own].date == extended[other].date
-  claim if are_alike(a, b, at) and not goes_before_retake(a, extended[at], history[own], own < at) {
-    other == shifted(own, at)
+  Insertion { short, long, at, .. } = added
+  if turns == 0 {
+    take_turn(long, 0)
+    prove identical(short.after(0), started(short.series, short.subject))
+    prove identical(long.after(0), started(long.series, long.subject))
+    prove identical(short.after(0), long.after(0))
+    return
   }
 
-  spec source = if other < at { other } else { other - 1 }
-  prove history[source] == extended[other] and not short.has(source)
-  if not are_alike(a, b, at) { return }
-  ranks_match(history, extended, at, a, b, short, long, own)
-  ranks_match(history, extended, at, a, b, short, long, source)
+  turn = turns - 1
+  replays_keep_in_step(added, turn)
+  take_turn(short, turn)
+  take_turn(long, turn)
+  event = short.event(turn)
+  a = short.after(turn) else return
+  b = long.after(turn) else return
+  a_now = advanced(a, event.date) else return
+  b_now = advanced(b, long.event(turn).date) else return
+  next_events_match(added, turn, a_now, b_now)
+  advance_keeps_alike(a, b, at, event.date, event.date)
+  a_after = short.after(turns) else return
+  b_after = long.after(turns) else return
+  recording_keeps_alike(
+    a_now,
+    b_now,
+    a_after,
+    b_after,
+    event,
+    short.position(turn),
+    long.position(turn),
+    at,
+  )
+}
+
+// While the replays are in step, an event other than the added one is left in both or in neither.
+proof fn same_events_are_left(added: Insertion, turns: Size) {
+  require added.is_in_step(turns)
+
+  claim not added.long.taken(turns).has(added.at)
+  claim every position, event in added.long.history {
+    if position != added.at {
+      spec source = unshifted(position, added.at)
+      added.short.history[source] == event
+        and added.short.taken(turns).has(source) == added.long.taken(turns).has(position)
+    }
+  }
+}
+
+proof fn next_events_match(added: Insertion, turn: Size, a: Tracker, b: Tracker) {
+  require added.reaches(turn, a, b), turn != added.turn
+
+  spec own = added.short.position(turn)
+  spec other = added.long.position(turn)
+
+  claim added.short.event(turn).date == added.long.event(turn).date
+  claim if are_alike(a, b, added.at)
+      and not goes_before_retake(a, added.event(), added.short.event(turn), own < added.at) {
+    other == shifted(own, added.at)
+  }
+
+  same_events_are_left(added, turn)
+  prove other != added.at
+  if not are_alike(a, b, added.at) { return }
+  ranks_match(added, turn, a, b, own)
+  ranks_match(added, turn, a, b, unshifted(other, added.at))
 }
 
 // The inserted event changes no other's rank, except that of a retake which it goes before.
-proof fn ranks_match(
-  history: [Event],
-  extended: [Event],
-  at: Size,
-  a: Tracker,
-  b: Tracker,
-  short: [Size],
-  long: [Size],
-  position: Size,
-) {
-  require is_insertion(history, at, extended), are_alike(a, b, at), position < history.size
-  require short.size == long.size,
-    every turn in 0..short.size { long[turn] == shifted(short[turn], at) }
+proof fn ranks_match(added: Insertion, turn: Size, a: Tracker, b: Tracker, position: Size) {
+  require added.is_in_step(turn), are_alike(a, b, added.at), position < added.short.turns()
 
-  claim rank(b, extended, long, shifted(position, at))
-    == if goes_before_retake(a, extended[at], history[position], position < at) {
+  spec history = added.short.history
+
+  claim rank(b, added.long.history, added.long.taken(turn), shifted(position, added.at))
+    == if goes_before_retake(a, added.event(), history[position], position < added.at) {
       Rank.other
     } else {
-      rank(a, history, short, position)
+      rank(a, history, added.short.taken(turn), position)
     }
 
-  alike_trackers_agree(a, b, at, history[position])
-  prove not long.has(at)
-
-  prove every other, event in extended {
-    if other != at {
-      spec source = if other < at { other } else { other - 1 }
-      history[source] == event and short.has(source) == long.has(other)
-    }
-  }
+  alike_trackers_agree(a, b, added.at, history[position])
+  same_events_are_left(added, turn)
 }
 
 // Waiting longer changes nothing more, unless it passes a deadline.

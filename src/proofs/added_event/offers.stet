@@ -74,14 +74,12 @@ pub proof fn timely_event_counts(
       and later.verdicts[at] == :counts(offer.step)
   }
 
-  short = replay_of(series, history, subject) else return
-  long = replay_of(series, extended, subject) else return
   offered = due_window(series, history, today, subject) else return
   prove is_insertion(history, at, extended) and extended[at] == event
-  prove long.order.has(at)
-  turn = long.order.find(at) else return
-  event_in_window_counts(series, subject, history, extended, at, short, long, turn, today, offered)
-  count_stands_for_the_day(series, subject, extended, long, turn, extended.size, event.date)
+  prove replay_of(series, extended, subject) is some(run) and run.order.has(at)
+  added = insertion_of(series, subject, history, at, extended) else return
+  event_in_window_counts(added, today, offered)
+  count_stands_for_the_day(added.long, added.turn, extended.size, event.date)
 }
 
 // Until its step's waits are over, and through its deadline, the event is too early. Its verdict
@@ -141,9 +139,8 @@ spec fn is_made_early_by_retake(
   subject: Subject,
   event: Event,
 ) -> Bool {
-  replay_of(series, history, subject) is some(run) and any turn in 0..run.order.size {
-    changes_turn(series, subject, history, run.order, turn, event, history.size)
-  }
+  run_of(series, history, subject) is some(run)
+    and any turn in 0..run.turns() { run.is_changed_on(turn, event, at: run.turns()) }
 }
 
 // A day's retakes are judged before its early events. So if one of those made the series start

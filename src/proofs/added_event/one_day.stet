@@ -12,20 +12,10 @@ spec fn says_restarted(verdict: Verdict, step: Size) -> Bool {
 
 // Whether `step` is still due, or was lapsed on `date` by a restart on one of the turns before
 // `end`.
-spec fn waits_or_has_lapsed(
-  tracker: Tracker,
-  step: Size,
-  history: [Event],
-  run: Replay,
-  end: Size,
-  date: Date,
-) -> Bool {
+spec fn waits_or_has_lapsed(tracker: Tracker, step: Size, run: Run, end: Size, date: Date) -> Bool {
   if tracker.stage is :due(window) and not tracker.counted.is_empty() { return window.step == step }
-  tracker.lapses.last()?.step == step and any turn, position in run.order {
-    turn < end
-      and history.get(position)?.date == date
-      and run.judged.get(turn) is some(verdict)
-      and says_restarted(verdict, step)
+  tracker.lapses.last()?.step == step and any turn in 0..run.turns() {
+    turn < end and run.event(turn).date == date and says_restarted(run.verdict(turn), step)
   }
 }
 
@@ -45,39 +35,32 @@ spec fn opens_nothing_new(now: Tracker, initial: Tracker, date: Date) -> Bool {
 // Once none of a day's events would count, judging them can't open or close a window that day, or
 // let a retake count.
 proof fn uncounted_events_open_nothing(
-  series: Series,
-  subject: Subject,
-  history: [Event],
-  run: Replay,
+  run: Run,
   start: Size,
   end: Size,
   initial: Tracker,
   date: Date,
 ) {
-  require run.is_replay_of(series, subject, history), start <= end <= history.size
-  require replayed(series, subject, history, run.order[..start]) is some(tracker)
-    and identical(advanced(tracker, date), some(initial))
+  require start <= end <= run.turns(), identical(run.advanced_after(start, date), some(initial))
   require every turn in start..end {
-    history[run.order[turn]].date == date and not initial.would_count(history[run.order[turn]])
+    run.event(turn).date == date and not initial.would_count(run.event(turn))
   }
 
-  claim if replayed(series, subject, history, run.order[..end]) is some(reached)
-      and advanced(reached, date) is some(now) {
+  claim if run.advanced_after(end, date) is some(now) {
     opens_nothing_new(now, initial, date)
       and if initial.stage is :due(window) and not initial.counted.is_empty() {
-        waits_or_has_lapsed(now, window.step, history, run, end, date)
+        waits_or_has_lapsed(now, window.step, run, end, date)
       }
   }
 
   if end == start { return }
   turn = end - 1
-  uncounted_events_open_nothing(series, subject, history, run, start, turn, initial, date)
-  turn_is_taken(series, subject, history, run.order, run.judged, turn)
-  previous = replayed(series, subject, history, run.order[..turn]) else return
-  before = advanced(previous, date) else return
-  after = replayed(series, subject, history, run.order[..end]) else return
-  replay_has_begun_waiting(series, subject, history, run, turn, date)
-  uncounted_event_opens_nothing(initial, before, after, history[run.order[turn]], run.order[turn])
+  uncounted_events_open_nothing(run, start, turn, initial, date)
+  take_turn(run, turn)
+  before = run.advanced_after(turn, date) else return
+  after = run.after(end) else return
+  replay_has_begun_waiting(run.series, run.subject, run.history, run.replay, turn, date)
+  uncounted_event_opens_nothing(initial, before, after, run.event(turn), run.position(turn))
 }
 
 proof fn uncounted_event_opens_nothing(
@@ -104,39 +87,31 @@ spec fn has_just_counted(tracker: Tracker, position: Size, step: Size, date: Dat
 }
 
 // Nothing that's judged later on the same day can make an event that counts expire.
-proof fn count_stands_for_the_day(
-  series: Series,
-  subject: Subject,
-  history: [Event],
-  run: Replay,
-  counting: Size,
-  end: Size,
-  date: Date,
-) {
-  require run.is_replay_of(series, subject, history), counting < end <= history.size
-  require run.judged[counting] is :counts(_), history[run.order[counting]].date == date
-  require every event in history { event.date <= date }
+proof fn count_stands_for_the_day(run: Run, counting: Size, end: Size, date: Date) {
+  require counting < end <= run.turns()
+  require run.verdict(counting) is :counts(_), run.event(counting).date == date
+  require every event in run.history { event.date <= date }
 
-  claim replayed(series, subject, history, run.order[..end]) is some(reached)
-    and run.judged[counting] is :counts(step)
-    and has_just_counted(reached, run.order[counting], step, date)
+  claim run.after(end) is some(reached)
+    and run.verdict(counting) is :counts(step)
+    and has_just_counted(reached, run.position(counting), step, date)
 
   turn = end - 1
-  turn_is_taken(series, subject, history, run.order, run.judged, turn)
+  take_turn(run, turn)
   if turn == counting { return }
-  count_stands_for_the_day(series, subject, history, run, counting, turn, date)
-  prove history[run.order[turn]].date == date
-  previous = replayed(series, subject, history, run.order[..turn]) else return
+  count_stands_for_the_day(run, counting, turn, date)
+  prove run.event(turn).date == date
+  previous = run.after(turn) else return
   before = advanced(previous, date) else return
-  after = replayed(series, subject, history, run.order[..end]) else return
-  :counts(filled) = run.judged[counting] else return
+  after = run.after(end) else return
+  :counts(filled) = run.verdict(counting) else return
   recording_keeps_count(
     previous,
     before,
     after,
-    history[run.order[turn]],
-    run.order[turn],
-    run.order[counting],
+    run.event(turn),
+    run.position(turn),
+    run.position(counting),
     filled,
   )
 }

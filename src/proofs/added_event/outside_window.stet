@@ -38,23 +38,21 @@ proof fn added_event_is_judged_last(
   if not offered.suits(series, event) or offered.includes(series, event) { return }
   if earlier.may_take_as_retake(event, series, history) { return }
   if is_made_early_by_retake(series, history, subject, event) { return }
-  short = replay_of(series, history, subject) else return
-  long = replay_of(series, extended, subject) else return
   at = history.size
   prove is_insertion(history, at, extended) and extended[at] == event
-  prove long.order.has(at)
-  turn = long.order.find(at) else return
-  event_outside_window_is_last(
-    series, subject, history, extended, short, long, turn, today, offered, earlier,
-  )
-  turn_is_taken(series, subject, extended, long.order, long.judged, at)
-  replays_keep_in_step(series, subject, history, extended, at, short, long, at)
-  prove short.order[..at] == short.order and long.order[..at + 1] == long.order
-  reached = replayed(series, subject, extended, long.order[..at]) else return
+  prove replay_of(series, extended, subject) is some(run) and run.order.has(at)
+  added = insertion_of(series, subject, history, at, extended) else return
+  Insertion { short, long, .. } = added
+  event_outside_window_is_last(added, today, offered, earlier)
+  take_turn(long, at)
+  replays_keep_in_step(added, at)
+  prove short.taken(at) == short.replay.order and long.taken(at + 1) == long.replay.order
+  reached = long.after(at) else return
   before = advanced(reached, event.date) else return
   prove is_report_of(later.verdicts[at], before.verdict_for(event))
   tracker_turns_away(
-    short.tracker, reached, before, long.tracker, today, offered, event, at, earlier, later,
+    short.replay.tracker, reached, before, long.replay.tracker, today, offered, event, at, earlier,
+    later,
   )
 }
 
@@ -80,55 +78,36 @@ spec fn Progress.turns_away(
 }
 
 proof fn event_outside_window_is_last(
-  series: Series,
-  subject: Subject,
-  history: [Event],
-  extended: [Event],
-  short: Replay,
-  long: Replay,
-  turn: Size,
+  added: Insertion,
   today: Date,
   offer: Window,
   earlier: Progress,
 ) {
-  require earlier.reports(short.tracker, today),
-    reports_each(earlier.verdicts, short.order, short.judged)
-  require answers_offer(
-    series, subject, history, extended, history.size, short, long, turn, today, offer,
-  )
-  require advanced(short.tracker, today) is some(offering) and window_of(offering, today) == offer
-  require not offer.includes(series, extended[history.size])
-  require not earlier.may_take_as_retake(extended[history.size], series, history)
-  require every other in 0..history.size {
-    not changes_turn(
-      series,
-      subject,
-      history,
-      short.order,
-      other,
-      extended[history.size],
-      history.size,
-    )
-  }
+  spec short = added.short
+  spec event = added.event()
 
-  claim turn == history.size
+  require earlier.reports(short.replay.tracker, today)
+  require reports_each(earlier.verdicts, short.replay.order, short.replay.judged)
+  require added.answers(today, offer), not offer.includes(short.series, event)
+  require added.is_listed_last(), added.changes_no_turn(short.turns())
+  require not earlier.may_take_as_retake(event, short.series, short.history)
 
-  if turn == history.size { return }
-  turn_is_taken(series, subject, extended, long.order, long.judged, turn)
-  rest_changes_no_offer(
-    series, subject, history, extended, history.size, short, long, turn, today, offer,
-  )
-  last = long.order[history.size]
-  prove last < history.size and not long.order[..turn].has(last)
-  prove extended[shifted(last, history.size)] == history[last]
-  reached = replayed(series, subject, extended, long.order[..turn]) else return
-  before = advanced(reached, today) else return
-  prove before.would_count(extended[history.size])
-  prove before.is_renewed_by(extended[history.size])
-  offering = advanced(short.tracker, today) else return
-  prove identical(before.series, series)
+  claim added.turn == short.turns()
+
+  Insertion { long, at, turn, .. } = added
+  if turn == at { return }
+  take_turn(long, turn)
+  rest_changes_no_offer(added, today, offer)
+  last = long.position(at)
+  prove last < at and not long.taken(turn).has(last)
+  prove long.history[shifted(last, at)] == short.history[last]
+  before = long.advanced_after(turn, today) else return
+  prove before.would_count(event)
+  prove before.is_renewed_by(event)
+  offering = advanced(short.replay.tracker, today) else return
+  prove identical(before.series, short.series)
   prove offering.counted.is_empty()
-  prove earlier.may_take_as_retake(extended[history.size], series, history)
+  prove earlier.may_take_as_retake(event, short.series, short.history)
 }
 
 // `tracker` is where the first call ended. The second call had `reached` the same, advanced to
