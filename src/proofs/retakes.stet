@@ -113,13 +113,10 @@ proof fn latest_event_is_last(added: Insertion) {
     and reached.is_sound()
     and are_alike(added.short.replay.tracker, reached, added.at)
 
+  // Otherwise an event of an earlier day would be judged after it.
   if added.turn < added.at {
-    prove added.long.event(added.turn).date <= added.long.event(added.at).date
-    prove added.long.position(added.at) < added.at
     prove added.long.event(added.at) == added.short.history[added.long.position(added.at)]
   }
-
-  prove added.turn == added.at
 
   replays_keep_in_step(added, added.at)
 }

@@ -19,6 +19,7 @@ spec fn waits_or_has_lapsed(tracker: Tracker, step: Size, run: Run, end: Size, d
   }
 }
 
+// Whether nothing could count on `date` that couldn't under `initial`, and an open window still is.
 spec fn opens_nothing_new(now: Tracker, initial: Tracker, date: Date) -> Bool {
   if is_open_on(initial, date) { return identical(now, initial) }
   not is_open_on(now, date)
