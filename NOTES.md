@@ -10,17 +10,17 @@
 7. If a series' steps all have different kinds and no substitutes, the order of the history never changes its status, plan or finish.
 
 ## Other rules
-- Unless a step is renewable, it goes to the first event that fits it, and a repeat buys no time for the next step. Counting from the repeat could make that step too early.
 - An event for a later step, whose earlier steps aren't done by the end of its day, is extra and not too early. It restarts no wait.
 - Once its deadline has passed, an event for a step is too late, even if the step's waits aren't over.
-- An early event is said to restart the wait even if its step's minimum gap is zero, or ends before a further wait does.
+- An event that's too early for any reason can restart the wait, even on the first step that's done. It's said to do so even if its step's minimum gap is zero, or ends before a further wait does.
 - A restart that leaves its own step a day, but no way to finish, makes the series stuck and lapses nothing.
+- A replaced event stays marked as replaced, even if the series starts over.
 - When a series ends, the events that had counted are still marked as counting.
+- If the missed step's wait had restarted, the new attempt's first step waits until that's over, whatever its kind, and has no deadline. Until then, an event that suits it is too early, and restarts that wait again if it suits the missed step too. Nothing else holds back a new attempt.
 - Once a series has started over and no restarted wait is running, any event that suits its first step counts as that step, even the late one. The missed deadline is still in `lapses`.
 - Other events for a missed step are too late until a new attempt has its first step. If a restarted wait caused the miss, they're too early until the deadline, and restart nothing. Their verdicts and the lapse keep the dates of the miss, even if the wait is restarted again.
 - A series whose steps are all skipped is complete, and beats any that has a finish date.
-- Dates that no series names are ignored.
-- With no series to assess, the result is empty, and an event after today isn't refused.
+- A named date may be after today. Dates that no series names are ignored.
 - A wait past the year 9999 fails the whole assessment, even if another series is complete, or its own would be stuck anyway. If only putting a step off would pass that year, the series is stuck.
 - A retake that would take the wait of the step that's due past the year 9999 makes that day's event for the step too early, so the event goes first.
 - With no further waits and no time limit, the offer runs to the step's deadline, even if the later waits would then pass the year 9999. In any other series, it ends on the last day that can finish by then.
